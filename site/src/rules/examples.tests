@@ -1,5 +1,5 @@
 // Short ways for tests to write counts. Each pair is one stop's boardings and then its exits.
-import ./sheet { Count, Flow, Riders, Sheet, Stop }
+import ./sheet { Certainty, Count, Flow, Riders, Sheet, Stop }
 
 pub fn sheet_of(counts: [(Riders, Riders)], starting: Riders = 0, carried: Riders = 0) -> Sheet {
   var stops = List<Stop>()
@@ -16,4 +16,22 @@ pub fn sheet_of(counts: [(Riders, Riders)], starting: Riders = 0, carried: Rider
 
 pub fn flows_of(counts: [(Int, Int)]) -> List<Flow> {
   counts.map(((boardings, exits)) => Flow { boardings, exits })
+}
+
+// Generated counts are small, so that they often tie, run the bus empty or clash with a pin.
+pub type Few = Int where 0 <= it <= 4
+pub data SmallStop { boardings: (Few, Bool), exits: (Few, Bool), certainty: Certainty }
+
+pub fn small_sheet(stops: [SmallStop], starting: Few, carried: Few) -> Sheet {
+  var sheet = sheet_of([], starting: starting, carried: carried)
+  for at, stop in stops {
+    sheet.stops.push(Stop {
+      name: "Stop {at + 1}",
+      boardings: Count { riders: stop.boardings.0, is_pinned: stop.boardings.1 },
+      exits: Count { riders: stop.exits.0, is_pinned: stop.exits.1 },
+      certainty: stop.certainty,
+    })
+  }
+
+  sheet
 }
