@@ -31,6 +31,11 @@ pub fn Stop.count(self, side: Side) -> Count {
   if side is :boardings { @boardings } else { @exits }
 }
 
+pub fn Stop.toggle_pin(edit self, side: Side) {
+  edit count = if side is :boardings { @boardings } else { @exits }
+  count.is_pinned = not count.is_pinned
+}
+
 pub fn Flow.riders(self, side: Side) -> Int {
   if side is :boardings { @boardings } else { @exits }
 }

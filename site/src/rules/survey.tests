@@ -1,0 +1,67 @@
+import ./examples { sheet_of }
+import ./sheet { Flow }
+
+// Bus B1 ends its first trip with three riders too many, and its second with three too few.
+fn morning() -> Survey {
+  Survey {
+    trips: [
+      Trip(TripId { bus: "B1", departs: 420, route: "7" }, sheet_of([(10, 0), (0, 7)])),
+      Trip(TripId { bus: "B1", departs: 460, route: "7" }, sheet_of([(5, 0), (0, 8)])),
+      Trip(TripId { bus: "B2", departs: 480, route: "7" }, sheet_of([(5, 0), (0, 4)])),
+    ],
+  }
+}
+
+fn ends(survey: Survey) -> List<(Int, Int)> {
+  survey.trips.map(trip => (Int(trip.sheet.starting), Int(trip.sheet.carried)))
+}
+
+test "riders who stay on start the same bus's next trip, and no other" {
+  var survey = morning()
+  survey.set_carried(0, 3)
+  survey.set_carried(1, 2)
+  expect ends(survey) == [(0, 3), (3, 2), (0, 0)]
+
+  survey.set_starting(1, 4)
+  survey.set_starting(2, 1)
+  expect ends(survey) == [(0, 4), (4, 2), (1, 0)]
+}
+
+test "an accepted trip goes back to the queue only if its starting riders really change" {
+  var survey = morning()
+  survey.decide(1, :accept)
+  survey.set_carried(0, 0)
+  expect survey.trips[1].status is :accepted(_)
+
+  survey.set_carried(0, 3)
+  expect survey.trips[1].status is :waiting
+}
+
+test "a trip can't be accepted while its pins conflict" {
+  var survey = morning()
+  survey.decide(0, :toggle_pin(0, :boardings))
+  survey.decide(0, :toggle_pin(1, :exits))
+  survey.decide(0, :accept)
+  expect survey.trips[0].status is :waiting
+
+  survey.decide(0, :toggle_pin(1, :exits))
+  survey.decide(0, :accept)
+  expect survey.trips[0].status
+    == :accepted([Flow { boardings: 10, exits: 0 }, Flow { boardings: 0, exits: 10 }])
+}
+
+test "a decided trip has to be reopened before it's pinned or decided again" {
+  var survey = morning()
+  survey.decide(0, :accept)
+  survey.decide(2, :order_recount)
+  decided = copy survey
+  survey.decide(0, :toggle_pin(0, :boardings))
+  survey.decide(0, :set_certainty(0, :guess))
+  survey.decide(0, :order_recount)
+  survey.decide(2, :accept)
+  expect survey == decided
+
+  survey.decide(0, :reopen)
+  survey.decide(2, :reopen)
+  expect survey == morning()
+}

@@ -1,0 +1,119 @@
+// A surveyed trip, and what the supervisor has decided about it.
+import ./repair { repair }
+import ./sheet { Certainty, Flow, Riders, Sheet, Side, balances }
+
+// Minutes after midnight. A timetable's day runs past midnight, to times such as 25:10.
+pub type Departure = Int where 0 <= it < 48 * 60
+
+// After this many minutes, a bus is taken to have made other trips that nobody surveyed.
+const longest_trip = 120
+
+// What tells one trip from another. The order of the fields keeps each bus's trips together.
+pub data TripId {
+  date: Text = "",
+  bus: Text = "",
+  departs: Departure,
+  route: Text,
+  direction: Text = "",
+}
+
+pub TripId is Ordered
+
+// Whether those who stay aboard at the end of this trip are the starting riders of `next`.
+pub fn TripId.runs_into(self, next: TripId) -> Bool {
+  not @bus.is_empty()
+    and @bus == next.bus
+    and @date == next.date
+    and 0 < next.departs - @departs <= longest_trip
+}
+
+pub fn TripId.time(self) -> Text {
+  "{(@departs / 60).zero_pad(2)}:{(@departs % 60).zero_pad(2)}"
+}
+
+// A trip is `recounted` once it has been surveyed again on another day or another bus.
+pub type Status = waiting | accepted(List<Flow>) | recount | recounted
+
+pub type Trip { pub readonly id: TripId, pub readonly sheet: Sheet, pub readonly status: Status }
+  claim if @status is :accepted(flows) { balances(@sheet, flows) }
+
+pub fn Trip.new(take id: TripId, take sheet: Sheet) -> Trip { Trip { id, sheet, status: :waiting } }
+
+pub type Decision =
+  | accept
+  | order_recount
+  | reopen
+  | toggle_pin(stop: Size, side: Side)
+  | set_certainty(stop: Size, certainty: Certainty)
+
+// A trip that has left the queue has to be reopened before anything else is decided about it.
+pub fn Trip.decide(edit self, decision: Decision) {
+  claim @id == old @id
+    and @sheet.starting == old @sheet.starting
+    and @sheet.carried == old @sheet.carried
+
+  // What the surveyor wrote down is never overwritten, and only toggling a pin can lift it.
+  claim @sheet.stops.size == old @sheet.stops.size
+  claim every at, stop in old @sheet.stops {
+    every side: Side {
+      @sheet.stops[at].count(side).riders == stop.count(side).riders
+        and (@sheet.stops[at].count(side) == stop.count(side) or decision == :toggle_pin(at, side))
+    }
+  }
+
+  // A waiting trip is only refused if nothing could balance it.
+  claim if decision is :accept and old @status is :waiting and @status is not :accepted(_) {
+    every flows: List<Flow> { not balances(@sheet, flows) }
+  }
+
+  if @status is not :waiting and decision is not :reopen { return }
+  match decision {
+    :accept => if repair(@sheet) is some(flows) { @status = :accepted(flows) }
+    :order_recount => @status = :recount
+    :reopen => @status = :waiting
+    :toggle_pin(stop, side) => @sheet.stops[stop].toggle_pin(side)
+    :set_certainty(stop, certainty) => @sheet.stops[stop].certainty = certainty
+  }
+}
+
+// An accepted trip goes back to the queue if these change, since it no longer balances.
+pub fn Trip.set_ends(edit self, starting: Riders, carried: Riders) {
+  if starting == @sheet.starting and carried == @sheet.carried { return }
+  if @status is :accepted(_) { @status = :waiting }
+  @sheet.starting = starting
+  @sheet.carried = carried
+}
+
+// A repair adds or removes `changed` of the `counted` boardings and exits.
+pub data Correction { changed: Int, counted: Int }
+
+// A trip that needs more repair than this wasn't counted well enough to plan a route by.
+pub const heavy_percent = 10
+
+pub fn Correction.of(sheet: Sheet, flows: [Flow]) -> Correction {
+  var correction = Correction { changed: 0, counted: 0 }
+  for at, stop in sheet.stops {
+    for side in Side.all {
+      correction.changed += (flows[at].riders(side) - stop.count(side).riders).abs()
+      correction.counted += stop.count(side).riders
+    }
+  }
+
+  correction
+}
+
+// It's rounded up, so that only an untouched trip shows 0%, and a heavy repair never shows 10%.
+pub fn Correction.percent(self) -> Int { (100 * @changed).ceil_div(max(@counted, 1)) }
+
+pub fn Correction.is_heavy(self) -> Bool { @percent() > heavy_percent }
+
+// The brief's rules again, as a planner who adds up the columns would check them.
+pub proof fn accepted_trips_add_up(trip: Trip, flows: List<Flow>) {
+  require trip.status == :accepted(flows)
+  claim trip.sheet.starting + flows.sum(flow => flow.boardings)
+    == flows.sum(flow => flow.exits) + trip.sheet.carried
+  claim every served in 0..=flows.size {
+    flows[..served].sum(flow => flow.exits)
+      <= trip.sheet.starting + flows[..served].sum(flow => flow.boardings)
+  }
+}
