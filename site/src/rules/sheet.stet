@@ -44,6 +44,19 @@ pub fn Sheet.counted(self) -> List<Flow> {
   @stops.map(stop => Flow { boardings: stop.boardings.riders, exits: stop.exits.riders })
 }
 
+pub fn Sheet.has_pins(self) -> Bool {
+  @stops.any(stop => stop.boardings.is_pinned or stop.exits.is_pinned)
+}
+
+// Pins and certainties are left out, since the supervisor may have changed those since.
+pub fn Sheet.has_counts_of(self, stops: [Stop]) -> Bool {
+  @stops.map(as_counted) == stops.map(as_counted)
+}
+
+fn as_counted(stop: Stop) -> (Text, Riders, Riders) {
+  (stop.name, stop.boardings.riders, stop.exits.riders)
+}
+
 pub fn total(flows: [Flow], side: Side) -> Int { flows.sum(flow => flow.riders(side)) }
 
 // How many riders were counted on and never off. It's negative if too many got off.

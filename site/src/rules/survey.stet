@@ -1,5 +1,5 @@
 // All the surveyed trips, and the riders that each hands over to the next.
-import ./sheet { Riders }
+import ./sheet { Riders, Sheet, Stop }
 import ./trip { Decision, Trip, TripId }
 
 pub type Survey { pub readonly trips: List<Trip> }
@@ -50,4 +50,70 @@ pub fn Survey.set_starting(edit self, at: Size, riders: Riders) {
 
   if @before(at) is some(previous) { return @set_carried(previous, riders) }
   @trips[at].set_ends(riders, @trips[at].sheet.carried)
+}
+
+// One trip's counts as they were pasted. `starting` is none if they didn't say.
+pub data Ride { id: TripId, starting: Riders? = none, stops: List<Stop> }
+
+// A ride is `held` back if it would overwrite counts that have been accepted or pinned.
+pub type Outcome = added | replaced | unchanged | held
+
+// Adds the rides, and accepts those that balance as they were counted.
+pub fn Survey.add_all(edit self, rides: [Ride]) -> List<Outcome> {
+  var outcomes = List<Outcome>()
+  for ride in rides { outcomes.push(@add(ride)) }
+
+  // This waits until they're all in, since one trip's starting riders are another's carried ones.
+  for number, ride in rides {
+    if outcomes[number] is :unchanged | :held { continue }
+    at = @find(ride.id) else panic("the ride has just been added")
+    sheet = @trips[at].sheet
+    if sheet.is_balanced_by(sheet.counted()) { @decide(at, :accept) }
+  }
+
+  outcomes
+}
+
+fn Survey.add(edit self, ride: Ride) -> Outcome {
+  at = @find(ride.id) else {
+    @insert(ride)
+    return :added
+  }
+
+  if @trips[at].sheet.has_counts_of(ride.stops) { return :unchanged }
+  if @replace(at, ride) { :replaced } else { :held }
+}
+
+fn Survey.replace(edit self, at: Size, ride: Ride) -> Bool {
+  claim every other, trip in old @trips {
+    if trip.status is :accepted(_) or (trip.status is :waiting and trip.sheet.has_pins()) {
+      @trips[other].sheet.stops == trip.sheet.stops
+    }
+  }
+
+  known = @trips[at]
+  if known.status is :accepted(_) or (known.status is :waiting and known.sheet.has_pins()) {
+    return false
+  }
+
+  @trips[at] = Trip(known.id, Sheet { ..known.sheet, stops: ride.stops })
+  if ride.starting is some(riders) { @set_starting(at, riders) }
+  true
+}
+
+fn Survey.insert(edit self, ride: Ride) {
+  for at in 0..@trips.size { @trips[at].note_new_survey(ride.id) }
+
+  place = @trips.partition_point(trip => trip.id < ride.id)
+  var sheet = Sheet { stops: ride.stops }
+  if place > 0 and @trips[place - 1].id.runs_into(ride.id) {
+    sheet.starting = @trips[place - 1].sheet.carried
+  }
+
+  if place < @trips.size and ride.id.runs_into(@trips[place].id) {
+    sheet.carried = @trips[place].sheet.starting
+  }
+
+  @trips.insert(place, Trip(ride.id, sheet))
+  if ride.starting is some(riders) { @set_starting(place, riders) }
 }

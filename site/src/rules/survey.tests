@@ -65,3 +65,60 @@ test "a decided trip has to be reopened before it's pinned or decided again" {
   survey.decide(2, :reopen)
   expect survey == morning()
 }
+
+fn ride(departs: Int, counts: [(Riders, Riders)], starting: Riders? = none) -> Ride {
+  Ride { id: TripId { bus: "B1", departs, route: "7" }, starting, stops: sheet_of(counts).stops }
+}
+
+test "trips go in the bus's order, and those that balance skip the queue" {
+  var survey = Survey()
+  outcomes = survey.add_all([
+    ride(500, [(5, 0), (0, 4)]),
+    ride(420, [(10, 0), (0, 7)]),
+    ride(460, [(5, 0), (0, 8)], starting: 3),
+  ])
+  expect outcomes == [:added, :added, :added]
+  expect ends(survey) == [(0, 3), (3, 0), (0, 0)]
+  expect survey.trips.map(trip => trip.status is :waiting) == [false, false, true]
+}
+
+test "a trip that's pasted later takes over the riders who were marked as staying on" {
+  var survey = morning()
+  survey.set_carried(1, 2)
+  _ = survey.add_all([ride(500, [(5, 0), (0, 4)])])
+  expect ends(survey) == [(0, 0), (0, 2), (2, 0), (0, 0)]
+}
+
+test "pasting the same counts again undoes no decision" {
+  var survey = morning()
+  survey.set_carried(0, 3)
+  survey.decide(0, :order_recount)
+  decided = copy survey
+  expect survey.add_all([ride(420, [(10, 0), (0, 7)]), ride(460, [(5, 0), (0, 8)], starting: 0)])
+    == [:unchanged, :unchanged]
+  expect survey == decided
+}
+
+test "new counts don't overwrite accepted or pinned ones, until a recount is ordered" {
+  var survey = morning()
+  survey.decide(0, :accept)
+  survey.decide(1, :toggle_pin(0, :boardings))
+  decided = copy survey
+  rides = [ride(420, [(9, 0), (0, 8)]), ride(460, [(9, 0), (0, 8)])]
+  expect survey.add_all(rides) == [:held, :held]
+  expect survey == decided
+
+  survey.decide(1, :order_recount)
+  expect survey.add_all(rides) == [:held, :replaced]
+  expect survey.trips[1] == Trip(rides[1].id, sheet_of([(9, 0), (0, 8)]))
+}
+
+test "a recount is answered by the same departure on another day, and by no other trip" {
+  var survey = morning()
+  survey.decide(0, :order_recount)
+  survey.decide(1, :order_recount)
+  var again = ride(420, [(9, 0), (0, 9)])
+  again.id.date = "Tue"
+  _ = survey.add_all([again])
+  expect survey.trips[0].status is :recounted and survey.trips[1].status is :recount
+}

@@ -76,6 +76,13 @@ pub fn Trip.decide(edit self, decision: Decision) {
   }
 }
 
+// Surveying the same departure on another day, or on another bus, answers an order for a recount.
+pub fn Trip.note_new_survey(edit self, other: TripId) {
+  is_same_departure =
+    @id.route == other.route and @id.direction == other.direction and @id.departs == other.departs
+  if @status is :recount and is_same_departure { @status = :recounted }
+}
+
 // An accepted trip goes back to the queue if these change, since it no longer balances.
 pub fn Trip.set_ends(edit self, starting: Riders, carried: Riders) {
   if starting == @sheet.starting and carried == @sheet.carried { return }
