@@ -1,0 +1,69 @@
+const headings = "route,departs,stop,on,off,certainty\n"
+
+test "cells from a spreadsheet are read by their headings, in any order" {
+  reading = read_counts(
+    "Exits\tBoardings\tNotes\tStop\tDeparts\tRoute\tBus\tStarting\tCertainty\r\n"
+      + "\t12\train\tMill, North\t7:40 AM\t7\tB1\t2\tGuess\r\n"
+      + " 9 \t\t\tQuay\r\n"
+      + "9\t12\t\tTotal\r\n"
+      + "\t\t\t\r\n"
+  )
+  stops: List<Stop> = [
+    Stop {
+      name: "Mill, North",
+      boardings: Count { riders: 12 },
+      exits: Count { riders: 0 },
+      certainty: :guess,
+    },
+    Stop { name: "Quay", boardings: Count { riders: 0 }, exits: Count { riders: 9 } },
+  ]
+  expect reading == Reading {
+    rides: [Ride { id: TripId { bus: "B1", departs: 460, route: "7" }, starting: 2, stops }],
+  }
+}
+
+test "a trip with no counts is left out, and one counted as empty is not" {
+  reading = read_counts(headings + "7,7:00,A,,\n7,7:00,B,,\n7,8:00,A,0,\n7,8:00,B,,")
+  expect reading.uncounted == 1 and reading.rides.map(ride => ride.id.time()) == ["08:00"]
+}
+
+fn complaints(text: Str) -> List<Text> {
+  read_counts(text).problems.map(problem => "{problem.line}: {problem.message}")
+}
+
+test "each faulty trip is reported with its line" {
+  expect complaints(
+    headings + "7,7:00,A,2.5,0\n,,B,0,2\n\n7,8:00,A,1,0\n,,B,0,1,maybe\n7,9:00,A,1,0"
+  )
+    == [
+      "2: “2.5” isn't a whole number from 0 to 999.",
+      "6: “maybe” should be sure, fair or guess.",
+      "7: This trip has only one stop. Give all its rows the time that it departs.",
+    ]
+}
+
+test "a table of the wrong shape is refused" {
+  expect complaints("route,stop,on\n7,A,1")
+    == ["1: The first row has to name the columns. It lacks departs, off."]
+  expect complaints("route,departs,stop,on,off,ons")
+    == ["1: Two headings both mean “on”. Rename one of them."]
+  expect complaints("route,departs,stop,on,off\n7,7:00,Bay,2,5,0")
+    == ["2: There are more cells than headings. A name with a comma needs quotes."]
+  expect complaints(headings + "7,noon,A,1,0") == ["2: “noon” isn't a time such as 07:40."]
+  expect complaints(headings + ",,A,1,0") == ["2: The route is missing."]
+  expect complaints(headings + "7,7:00,A,1,0\n,,,0,1") == ["3: The stop has no name."]
+  expect complaints(headings + "7,7:00,\"A,1,0")
+    == ["2: This can't be split into cells, because a quote isn't closed."]
+}
+
+test "a trip that's pasted twice isn't read as one long trip" {
+  trip = "7,7:00,A,1,0\n7,7:00,B,0,1\n"
+  expect complaints(headings + trip + headings + trip) == ["2: This trip's stops are listed twice."]
+  expect complaints(headings + trip + "9,7:00,A,1,0\n" + trip)
+    == ["5: This trip is also listed above. Keep its stops together."]
+}
+
+test "no text makes the reader panic" (text: Text) {
+  _ = read_counts(text)
+  _ = read_counts(headings + text)
+}
