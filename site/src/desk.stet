@@ -1,0 +1,27 @@
+// The page's state: the survey, and which of its trips is open.
+import ./rules/queue { Tray, tray_for }
+import ./rules/trip { TripId }
+import ./sample { sample_survey }
+
+pub var survey = sample_survey()
+pub var tray = Tray.waiting
+
+// Once this trip has left the tray, the one that followed it is open.
+var bookmark: TripId? = none
+
+pub live listed = @tray.places(@survey)
+
+live position =
+  @listed.find_where(at => @bookmark is some(id) and @survey.trips[at].id >= id) else 0
+
+pub live current: Size? = @listed.get(@position)
+
+pub fn show_tray(chosen: Tray) {
+  @tray = chosen
+  @bookmark = none
+}
+
+pub fn open(at: Size) {
+  @tray = tray_for(@survey.trips[at].status)
+  @bookmark = @survey.trips[at].id
+}

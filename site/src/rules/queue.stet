@@ -1,0 +1,51 @@
+// The three lists that trips are sorted into, and what's wrong with a trip as it was counted.
+import ./sheet { Flow, Sheet }
+import ./survey { Survey }
+import ./trip { Status }
+
+pub table Tray | label: Str {
+  waiting      | "To review"
+  recount      | "Recount"
+  accepted     | "Accepted"
+}
+
+pub table tray_for(status: Status) -> Tray {
+  :waiting               => :waiting
+  :recount or :recounted => :recount
+  :accepted(_)           => :accepted
+}
+
+// The positions in the survey of this tray's trips.
+pub fn Tray.places(self, survey: Survey) -> List<Size> {
+  var places = List<Size>()
+  for at, trip in survey.trips {
+    if tray_for(trip.status) == self { places.push(at) }
+  }
+
+  places
+}
+
+// At one stop, `through` riders stay in their seats, and `leaving` are aboard as the bus pulls
+// away.
+pub data Load { through: Int, leaving: Int }
+
+pub fn loads(starting: Int, flows: [Flow]) -> List<Load> {
+  var found = List<Load>(), aboard = starting
+  for flow in flows {
+    through = aboard - flow.exits
+    aboard = through + flow.boardings
+    found.push(Load { through, leaving: aboard })
+  }
+
+  found
+}
+
+pub type Fault = extra_on(Int) | extra_off(Int) | below_zero(stop: Text)
+
+pub fn find_fault(sheet: Sheet) -> Fault? {
+  gap = sheet.gap()
+  if gap > 0 { return :extra_on(gap) }
+  if gap < 0 { return :extra_off(-gap) }
+  at = try loads(sheet.starting, sheet.counted()).find_where(load => load.through < 0)
+  :below_zero(sheet.stops[at].name)
+}
