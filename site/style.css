@@ -22,6 +22,16 @@ body { background: var(--paper); font-variant-numeric: tabular-nums }
 .masthead h1 span { color: var(--muted-foreground); font-weight: 400 }
 .masthead h1 svg { box-sizing: content-box; margin-right: 0.3rem; padding: 0.45rem; border-radius: 50%; background: #ffc933; color: #1c2524 }
 
+.panel {
+  display: grid;
+  grid-template-columns: minmax(0, 1fr);
+  gap: 0.9rem;
+  padding: 1.1rem clamp(0.75rem, 2vw, 1.4rem);
+  border: 1px solid var(--border);
+  border-radius: var(--panel-radius);
+  background: var(--card);
+}
+
 .review { display: grid; grid-template-columns: 20.5rem minmax(0, 1fr); gap: 1rem; align-items: start }
 
 .route-sign {

@@ -1,5 +1,7 @@
 import icons { Icon }
+import ./desk
 import ./views/trip_list { TripList }
+import ./views/trip_panel { TripPanel }
 
 view Page() {
   <div class="app">
@@ -7,7 +9,10 @@ view Page() {
       <h1><Icon name={icons.bus_front}/>"Bus Counts " <span>"That Don't Balance"</span></h1>
     </header>
     <main>
-      <div class="review"><TripList/></div>
+      <div class="review">
+        <TripList/>
+        if desk.trip is some(trip) { <TripPanel trip={trip}/> }
+      </div>
     </main>
   </div>
 }

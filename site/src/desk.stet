@@ -15,6 +15,7 @@ live position =
   @listed.find_where(at => @bookmark is some(id) and @survey.trips[at].id >= id) else 0
 
 pub live current: Size? = @listed.get(@position)
+pub live trip = @current.map(at => @survey.trips[at])
 
 pub fn show_tray(chosen: Tray) {
   @tray = chosen
