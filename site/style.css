@@ -13,7 +13,7 @@
   --faulty: light-dark(#c22f2f, #ff8f87);
 }
 
-body { background: var(--paper); font-variant-numeric: tabular-nums }
+html, body { background: var(--paper); font-variant-numeric: tabular-nums }
 
 .app { max-width: 96rem; margin: 0 auto; padding: 0 1.25rem 1.5rem }
 

@@ -1,4 +1,5 @@
 import icons { Icon }
+import widgets/tooltips
 import ./desk
 import ./views/trip_list { TripList }
 import ./views/trip_panel { TripPanel }
@@ -14,5 +15,6 @@ view Page() {
         if desk.trip is some(trip) { <TripPanel trip={trip}/> }
       </div>
     </main>
+    <tooltips.Tooltips/>
   </div>
 }

@@ -1,10 +1,11 @@
 import test_tabs { css, open_tab }
+import ./steps { boardings, exits, open_title, open_trip, tray_sizes, verdict }
 
 with test_tabs
 
 test "a first visit shows the sample's faulty trips, with the sound ones already accepted" {
   tab = open_tab("/")
-  expect tab.texts(css(".trays b")) == ["8", "0", "7"]
+  expect tray_sizes(tab) == "8 0 7"
   expect tab.texts(css(".trip-row .badge")) == [
     "9 extra off", "7 extra on", "7 extra off", "14 extra off", "5 extra on", "4 extra on",
     "3 extra off", "Below zero",
@@ -16,7 +17,7 @@ test "a first visit shows the sample's faulty trips, with the sound ones already
 
 test "the chart follows the riders aboard, through each stop's exits and then its boardings" {
   tab = open_tab("/")
-  tab.click(css(".trip-row", showing: "21:40"))
+  open_trip(tab, "21:40")
   expect tab.attribute(css("polyline.counted"), "points")
     == "0,0 3,0 5,0 7,-9 13,-9 15,-7 17,-8 23,-8 25,-4 27,-6 33,-6 35,2 37,2 43,2 45,2 47,-1 "
       + "53,-1 55,0 57,-14 63,-14 65,-10 67,-15 73,-15 75,-8 77,-8 83,-8 85,0 87,0 90,0"
@@ -27,4 +28,58 @@ test "the chart follows the riders aboard, through each stop's exits and then it
     == "0,0 3,0 5,0 7,-10 13,-10 15,-8 17,-9 23,-9 25,-5 27,-7 33,-7 35,0 37,0 43,0 45,0 47,-3 "
       + "53,-3 55,-2 57,-16 63,-16 65,-12 67,-17 73,-17 75,-8 77,-8 83,-8 85,0 87,0 90,0"
   expect tab.texts(css(".axis span")) == ["0", "5", "10", "15"]
+}
+
+test "a pin keeps its count, and sends the repair to another stop" {
+  tab = open_tab("/")
+  open_trip(tab, "21:40")
+  expect boardings(tab) == "9 10, 1, 2, 0, 3, 14, 5, 0, 0"
+  expect exits(tab) == "0, 2, 4, 8 7, 0, 1, 4, 7 9, 8"
+  expect verdict(tab) == [
+    "The totals agree, but the load falls below zero at Westgate.",
+    "The repair changes the counts by 4 in all, which is 6% of the 68 boardings and exits counted.",
+  ]
+
+  tab.click("Pin 9 boardings at Airport")
+  expect boardings(tab) == "9, 1, 2, 0, 3, 14, 5, 0, 0"
+  expect exits(tab) == "0, 2, 4, 8 6, 0, 1, 4, 7 9, 8"
+  expect tab.texts(css(".count[aria-pressed=true]")) == ["9"]
+}
+
+test "a stop that's marked as sure gives up its share of the repair" {
+  tab = open_tab("/")
+  open_trip(tab, "21:40")
+  tab.type("Certainty at Westgate", "Sure")
+  expect boardings(tab) == "9 11, 1, 2, 0, 3, 14, 5, 0, 0"
+  expect exits(tab) == "0, 2, 4, 8, 0, 1, 4, 7 9, 8"
+}
+
+test "the page says when pins make a repair impossible, and which pins those are" {
+  tab = open_tab("/")
+  open_trip(tab, "09:20")
+  for count in [
+    "12 boardings at Hospital",
+    "2 boardings at Beech Grove",
+    "5 boardings at Cemetery",
+    "0 boardings at The Green",
+    "3 boardings at Windmill",
+    "2 exits at Cemetery",
+    "13 exits at The Green",
+    "9 exits at Long Meadow",
+    "4 exits at Upper Ash",
+  ] {
+    tab.click("Pin {count}")
+  }
+
+  expect verdict(tab) == [
+    "The pinned counts make a repair impossible.",
+    "By Long Meadow, 24 must get off, but only 22 can have been aboard. "
+      + "Unpin a count that's marked in red, or order a recount.",
+  ]
+  expect tab.texts(css(".clashing")) == ["12", "2", "5", "2", "0", "13", "3", "9"]
+  expect tab.count(css("polyline.repaired")) == 0
+
+  tab.click("Pin 13 exits at The Green")
+  expect verdict(tab)[0] == "14 riders got off who never got on."
+  expect verdict(tab)[1].ends_with("That's a heavy repair, so a recount would be safer.")
 }

@@ -1,6 +1,6 @@
 // The page's state: the survey, and which of its trips is open.
 import ./rules/queue { Tray, tray_for }
-import ./rules/trip { TripId }
+import ./rules/trip { Decision, TripId }
 import ./sample { sample_survey }
 
 pub var survey = sample_survey()
@@ -25,4 +25,10 @@ pub fn show_tray(chosen: Tray) {
 pub fn open(at: Size) {
   @tray = tray_for(@survey.trips[at].status)
   @bookmark = @survey.trips[at].id
+}
+
+pub fn decide(decision: Decision) {
+  at = @current else return
+  @bookmark = @survey.trips[at].id
+  @survey.decide(at, decision)
 }

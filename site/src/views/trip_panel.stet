@@ -1,10 +1,13 @@
 // The trip that's open, with its chart and the ways to decide it.
 import ../desk
+import ../rules/conflict { find_conflict }
 import ../rules/repair { repair }
 import ../rules/sheet { Flow }
 import ../rules/trip { Trip }
 import ./labels { RouteSign, date_and_bus, title }
 import ./load_chart { LoadChart }
+import ./stop_columns { StopColumns }
+import ./verdict { Verdict }
 
 pub view TripPanel(trip: Trip) {
   live repaired: List<Flow>? = match trip.status {
@@ -12,6 +15,9 @@ pub view TripPanel(trip: Trip) {
     :accepted(flows) => flows
     :recount | :recounted => none
   }
+
+  live is_waiting = trip.status is :waiting
+  live conflict = if @is_waiting { find_conflict(trip.sheet) } else { none }
 
   <article class="panel trip" aria-labelledby="trip-title">
     <header>
@@ -21,6 +27,19 @@ pub view TripPanel(trip: Trip) {
         <p>{date_and_bus(trip.id)}</p>
       </hgroup>
     </header>
-    <LoadChart sheet={trip.sheet} repaired={@repaired}></LoadChart>
+    <Verdict trip={trip} repaired={@repaired} conflict={@conflict}/>
+    <LoadChart key={trip.id} sheet={trip.sheet} repaired={@repaired}>
+      <StopColumns
+        stops={trip.sheet.stops}
+        flows={@repaired else trip.sheet.counted()}
+        clashing={@conflict?.pins else []}
+        is_locked={not @is_waiting}
+      />
+    </LoadChart>
+    if @is_waiting {
+      <p class="hint muted">
+        "Click a count that you trust to pin it, and the repair moves elsewhere."
+      </p>
+    }
   </article>
 }
