@@ -32,6 +32,11 @@ html, body { background: var(--paper); font-variant-numeric: tabular-nums }
   background: var(--card);
 }
 
+.blank { gap: 0.5rem; place-items: center; align-content: center; min-height: 26rem; text-align: center }
+.blank > svg { width: 3rem; height: 3rem; color: var(--balanced); stroke-width: 1.5 }
+.blank h2 { margin: 0; font-size: 1.4rem }
+.blank p { max-width: 28rem; margin: 0 0 0.6rem; color: var(--muted-foreground) }
+
 .review { display: grid; grid-template-columns: 20.5rem minmax(0, 1fr); gap: 1rem; align-items: start }
 
 .route-sign {

@@ -1,8 +1,7 @@
 import icons { Icon }
+import widgets/toasts
 import widgets/tooltips
-import ./desk
-import ./views/trip_list { TripList }
-import ./views/trip_panel { TripPanel }
+import ./views/review { Review }
 
 view Page() {
   <div class="app">
@@ -10,11 +9,9 @@ view Page() {
       <h1><Icon name={icons.bus_front}/>"Bus Counts " <span>"That Don't Balance"</span></h1>
     </header>
     <main>
-      <div class="review">
-        <TripList/>
-        if desk.trip is some(trip) { <TripPanel trip={trip}/> }
-      </div>
+      <Review/>
     </main>
+    <toasts.ToastList/>
     <tooltips.Tooltips/>
   </div>
 }

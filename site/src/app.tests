@@ -77,9 +77,42 @@ test "the page says when pins make a repair impossible, and which pins those are
       + "Unpin a count that's marked in red, or order a recount.",
   ]
   expect tab.texts(css(".clashing")) == ["12", "2", "5", "2", "0", "13", "3", "9"]
-  expect tab.count(css("polyline.repaired")) == 0
+  expect tab.count(css("polyline.repaired")) == 0 and tab.is_disabled("Accept")
 
   tab.click("Pin 13 exits at The Green")
   expect verdict(tab)[0] == "14 riders got off who never got on."
   expect verdict(tab)[1].ends_with("That's a heavy repair, so a recount would be safer.")
+}
+
+test "a decided trip leaves the queue, and the one after it comes up" {
+  tab = open_tab("/")
+  open_trip(tab, "09:20")
+  tab.click("Order a recount")
+  expect open_title(tab) == "16:40 Eastbound"
+  tab.click("Accept")
+  expect tab.is_visible("Accepted the 16:40 on route 24.")
+  expect open_title(tab) == "17:10 Outbound" and tray_sizes(tab) == "6 1 8"
+
+  for _ in 0..6 { tab.click("Accept") }
+  expect tab.is_visible("The queue is clear") and tray_sizes(tab) == "0 1 14"
+}
+
+test "what's accepted is the repair that was shown, and it's locked until it's reopened" {
+  tab = open_tab("/")
+  tab.click("Pin 22 exits at Hospital")
+  shown = (boardings(tab), exits(tab))
+  tab.click("Accept")
+  tab.click("8 Accepted")
+  expect (boardings(tab), exits(tab)) == shown and tab.is_visible("Repaired by 9")
+  expect tab.is_disabled("Pin 22 exits at Hospital") and tab.is_disabled("Certainty at Hospital")
+
+  tab.click("Reopen")
+  expect open_title(tab) == "07:10 Outbound" and tray_sizes(tab) == "8 0 7"
+  expect tab.texts(css(".count[aria-pressed=true]:enabled")) == ["22"]
+}
+
+test "a double click decides only one trip" {
+  tab = open_tab("/")
+  tab.double_click("Accept")
+  expect tray_sizes(tab) == "7 0 8"
 }

@@ -1,4 +1,5 @@
 // The page's state: the survey, and which of its trips is open.
+import widgets/toasts
 import ./rules/queue { Tray, tray_for }
 import ./rules/trip { Decision, TripId }
 import ./sample { sample_survey }
@@ -31,4 +32,11 @@ pub fn decide(decision: Decision) {
   at = @current else return
   @bookmark = @survey.trips[at].id
   @survey.decide(at, decision)
+  decided = @survey.trips[at]
+  if tray_for(decided.status) == @tray { return }
+  match decided.status {
+    :waiting => open(at)
+    :accepted(_) => toasts.show("Accepted {decided.id.name()}.", kind: :success, duration: 3s)
+    else => toasts.show("Ordered a recount of {decided.id.name()}.", duration: 3s)
+  }
 }

@@ -31,6 +31,8 @@ pub fn TripId.time(self) -> Text {
   "{(@departs / 60).zero_pad(2)}:{(@departs % 60).zero_pad(2)}"
 }
 
+pub fn TripId.name(self) -> Text { "the {@time()} on route {@route}" }
+
 // A trip is `recounted` once it has been surveyed again on another day or another bus.
 pub type Status = waiting | accepted(List<Flow>) | recount | recounted
 

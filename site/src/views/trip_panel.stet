@@ -1,9 +1,10 @@
 // The trip that's open, with its chart and the ways to decide it.
+import icons { Icon }
 import ../desk
 import ../rules/conflict { find_conflict }
 import ../rules/repair { repair }
 import ../rules/sheet { Flow }
-import ../rules/trip { Trip }
+import ../rules/trip { Decision, Trip }
 import ./labels { RouteSign, date_and_bus, title }
 import ./load_chart { LoadChart }
 import ./stop_columns { StopColumns }
@@ -26,6 +27,7 @@ pub view TripPanel(trip: Trip) {
         <h2 id="trip-title">{title(trip.id)}</h2>
         <p>{date_and_bus(trip.id)}</p>
       </hgroup>
+      <Decisions is_waiting={@is_waiting} can_accept={@repaired is not none}/>
     </header>
     <Verdict trip={trip} repaired={@repaired} conflict={@conflict}/>
     <LoadChart key={trip.id} sheet={trip.sheet} repaired={@repaired}>
@@ -42,4 +44,24 @@ pub view TripPanel(trip: Trip) {
       </p>
     }
   </article>
+}
+
+view Decisions(is_waiting: Bool, can_accept: Bool) {
+  // The first click brings up the next trip, so a double click would decide that one unseen.
+  fn decide(decision: Decision, click: PointerEvent) {
+    if click.click_count <= 1 { desk.decide(decision) }
+  }
+
+  <div class="row">
+    if is_waiting {
+      <button on.click={decide(:order_recount, event)}>
+        <Icon name={icons.clipboard_list}/>"Order a recount"
+      </button>
+      <button class="primary" disabled={not can_accept} on.click={decide(:accept, event)}>
+        <Icon name={icons.check}/>"Accept"
+      </button>
+    } else {
+      <button on.click={decide(:reopen, event)}><Icon name={icons.rotate_ccw}/>"Reopen"</button>
+    }
+  </div>
 }
