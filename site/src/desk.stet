@@ -1,6 +1,7 @@
 // The page's state: the survey, and which of its trips is open.
 import widgets/toasts
 import ./rules/queue { Tray, tray_for }
+import ./rules/sheet { Riders }
 import ./rules/trip { Decision, TripId }
 import ./sample { sample_survey }
 
@@ -16,7 +17,6 @@ live position =
   @listed.find_where(at => @bookmark is some(id) and @survey.trips[at].id >= id) else 0
 
 pub live current: Size? = @listed.get(@position)
-pub live trip = @current.map(at => @survey.trips[at])
 
 pub fn show_tray(chosen: Tray) {
   @tray = chosen
@@ -38,5 +38,28 @@ pub fn decide(decision: Decision) {
     :waiting => open(at)
     :accepted(_) => toasts.show("Accepted {decided.id.name()}.", kind: :success, duration: 3s)
     else => toasts.show("Ordered a recount of {decided.id.name()}.", duration: 3s)
+  }
+}
+
+pub fn set_starting(riders: Riders) {
+  at = @current else return
+  if riders == @survey.trips[at].sheet.starting { return }
+  warn_if_accepted(@survey.before(at))
+  @bookmark = @survey.trips[at].id
+  @survey.set_starting(at, riders)
+}
+
+pub fn set_carried(riders: Riders) {
+  at = @current else return
+  if riders == @survey.trips[at].sheet.carried { return }
+  warn_if_accepted(@survey.after(at))
+  @bookmark = @survey.trips[at].id
+  @survey.set_carried(at, riders)
+}
+
+fn warn_if_accepted(neighbor: Size?) {
+  trip = @survey.trips[neighbor else return]
+  if trip.status is :accepted(_) {
+    toasts.show("That also changes {trip.id.name()}, so it's back in the queue.", kind: :warning)
   }
 }

@@ -1,5 +1,5 @@
 // The three lists that trips are sorted into, and what's wrong with a trip as it was counted.
-import ./sheet { Flow, Sheet }
+import ./sheet { Flow, Riders, Sheet }
 import ./survey { Survey }
 import ./trip { Status }
 
@@ -48,4 +48,13 @@ pub fn find_fault(sheet: Sheet) -> Fault? {
   if gap < 0 { return :extra_off(-gap) }
   at = try loads(sheet.starting, sheet.counted()).find_where(load => load.through < 0)
   :below_zero(sheet.stops[at].name)
+}
+
+// If a trip ends with riders left over, and the bus's next trip is short of some, they probably
+// stayed aboard. This is how many to carry over, counting any that already are.
+pub fn likely_carried(survey: Survey, at: Size) -> Riders? {
+  sheet = survey.trips[at].sheet
+  next = survey.trips[try survey.after(at)].sheet
+  unexplained = min(sheet.gap(), -next.gap())
+  if unexplained > 0 { Riders.of(sheet.carried + unexplained) } else { none }
 }

@@ -7,7 +7,12 @@ import ./trip_panel { TripPanel }
 pub view Review() {
   <div class="review">
     <TripList/>
-    if desk.trip is some(trip) { <TripPanel trip={trip}/> } else { <EmptyTray/> }
+    if desk.current is some(at) {
+      trip = desk.survey.trips[at]
+      <TripPanel key={trip.id} at={at} saved={trip}/>
+    } else {
+      <EmptyTray/>
+    }
   </div>
 }
 

@@ -6,34 +6,40 @@ import ../rules/repair { repair }
 import ../rules/sheet { Flow }
 import ../rules/trip { Decision, Trip }
 import ./labels { RouteSign, date_and_bus, title }
+import ./ledger { CarryHint, Ledger, Preview }
 import ./load_chart { LoadChart }
 import ./stop_columns { StopColumns }
 import ./verdict { Verdict }
 
-pub view TripPanel(trip: Trip) {
-  live repaired: List<Flow>? = match trip.status {
-    :waiting => repair(trip.sheet)
+pub view TripPanel(at: Size, saved: Trip) {
+  var preview = Preview {}
+  live trip = previewed(saved, @preview)
+  live repaired: List<Flow>? = match @trip.status {
+    :waiting => repair(@trip.sheet)
     :accepted(flows) => flows
     :recount | :recounted => none
   }
 
-  live is_waiting = trip.status is :waiting
-  live conflict = if @is_waiting { find_conflict(trip.sheet) } else { none }
+  live shown = @repaired else @trip.sheet.counted()
+  live is_waiting = @trip.status is :waiting
+  live conflict = if @is_waiting { find_conflict(@trip.sheet) } else { none }
 
   <article class="panel trip" aria-labelledby="trip-title">
     <header>
-      <RouteSign route={trip.id.route}/>
+      <RouteSign route={@trip.id.route}/>
       <hgroup>
-        <h2 id="trip-title">{title(trip.id)}</h2>
-        <p>{date_and_bus(trip.id)}</p>
+        <h2 id="trip-title">{title(@trip.id)}</h2>
+        <p>{date_and_bus(@trip.id)}</p>
       </hgroup>
       <Decisions is_waiting={@is_waiting} can_accept={@repaired is not none}/>
     </header>
-    <Verdict trip={trip} repaired={@repaired} conflict={@conflict}/>
-    <LoadChart key={trip.id} sheet={trip.sheet} repaired={@repaired}>
+    <Verdict trip={@trip} repaired={@repaired} conflict={@conflict}>
+      if @is_waiting { <CarryHint at={at}/> }
+    </Verdict>
+    <LoadChart sheet={@trip.sheet} repaired={@repaired}>
       <StopColumns
-        stops={trip.sheet.stops}
-        flows={@repaired else trip.sheet.counted()}
+        stops={@trip.sheet.stops}
+        flows={@shown}
         clashing={@conflict?.pins else []}
         is_locked={not @is_waiting}
       />
@@ -43,7 +49,19 @@ pub view TripPanel(trip: Trip) {
         "Click a count that you trust to pin it, and the repair moves elsewhere."
       </p>
     }
+    <Ledger
+      at={at}
+      preview={edit @preview}
+      sheet={@trip.sheet}
+      flows={@shown}
+      is_locked={not @is_waiting}
+    />
   </article>
+}
+
+fn previewed(take trip: Trip, preview: Preview) -> Trip {
+  trip.set_ends(preview.starting else trip.sheet.starting, preview.carried else trip.sheet.carried)
+  trip
 }
 
 view Decisions(is_waiting: Bool, can_accept: Bool) {

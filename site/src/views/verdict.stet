@@ -4,7 +4,7 @@ import ../rules/queue { find_fault }
 import ../rules/sheet { Flow, Sheet }
 import ../rules/trip { Correction, Trip }
 
-pub view Verdict(trip: Trip, repaired: List<Flow>?, conflict: Conflict?) {
+pub view Verdict(trip: Trip, repaired: List<Flow>?, conflict: Conflict?, children: view()) {
   <div class="verdict" role="status">
     match trip.status {
       :waiting => {
@@ -27,6 +27,7 @@ pub view Verdict(trip: Trip, repaired: List<Flow>?, conflict: Conflict?) {
         "The new counts are a trip of their own, and these aren't exported."
       </Note>
     }
+    children()
   </div>
 }
 
