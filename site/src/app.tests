@@ -170,3 +170,44 @@ test "a number that's still being typed is shown, so Accept takes the repair on 
   expect tab.is_visible("Enter a whole number of riders, from 0 to 999.")
   expect tab.value("Starting riders") == "5" and tray_sizes(tab) == "7 0 8"
 }
+
+test "undo takes back each step and shows its trip, and redo makes it again" {
+  tab = open_tab("/")
+  expect tab.is_disabled("Undo") and tab.is_disabled("Redo")
+  tab.click("Staying on: one more")
+  tab.click("Accept")
+  open_trip(tab, "21:40")
+
+  tab.click("Undo")
+  expect open_title(tab) == "07:10 Outbound" and tray_sizes(tab) == "9 0 6"
+  tab.click("Undo")
+  expect tab.value("Staying on") == "0" and tray_sizes(tab) == "8 0 7" and tab.is_disabled("Undo")
+  tab.click("Redo")
+  expect tab.value("Staying on") == "1" and tray_sizes(tab) == "9 0 6"
+}
+
+test "decisions and pins outlast a reload" {
+  tab = open_tab("/")
+  tab.click("Accept")
+  tab.click("Pin 22 boardings at University")
+  tab.reload()
+  expect tray_sizes(tab) == "7 0 8" and tab.texts(css(".count[aria-pressed=true]")) == ["22"]
+}
+
+test "two tabs share the survey, and neither can undo the other's work" {
+  (first, second) = (open_tab("/"), open_tab("/"))
+  first.click("Accept")
+  second.click("Order a recount")
+  expect tray_sizes(first) == "6 1 8" and tray_sizes(second) == "6 1 8"
+  expect first.is_disabled("Undo") and not second.is_disabled("Undo")
+}
+
+test "a saved trip that has been edited so that it doesn't balance is never shown as accepted" {
+  tab = open_tab("/")
+  tab.click("Accept")
+  saved = tab.stored(:local, "survey") else panic("accepting saves the survey")
+  tab.store(:local, "survey", saved.replace(`"boardings":30,`, `"boardings":31,`))
+  tab.reload()
+  expect tray_sizes(tab) == "8 0 7"
+  expect tab.has_text(css(".alert"), "can't be read")
+}

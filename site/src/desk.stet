@@ -1,37 +1,52 @@
-// The page's state: the survey, and which of its trips is open.
+// The page's state: the survey, which of its trips is open, and what can be undone.
+import json { Json }
+import storage
+import extra/undo
 import widgets/toasts
 import ./rules/queue { Tray, tray_for }
 import ./rules/sheet { Riders }
+import ./rules/survey { Survey }
 import ./rules/trip { Decision, TripId }
 import ./sample { sample_survey }
 
-pub var survey = sample_survey()
-pub var tray = Tray.waiting
+data Work { survey: Survey, is_sample: Bool = false }
+Work is Json
 
-// Once this trip has left the tray, the one that followed it is open.
-var bookmark: TripId? = none
+// Once the bookmarked trip has left the tray, the one that followed it is open.
+data Place { tray: Tray = :waiting, bookmark: TripId? = none }
 
+var place = Place {}
+
+// Undo brings back the place too, so that what it changed is in view.
+var history = undo.History<(Work, Place)>.new(max_steps: 50)
+
+live saved = storage.slot("survey", sample_work(), on.outside_change: @history.clear())
+
+pub live survey = @saved.value.survey
+pub live is_sample = @saved.value.is_sample
+pub live is_unreadable = @saved.is_unreadable
+pub live can_undo = @history.can_undo()
+pub live can_redo = @history.can_redo()
+pub live tray = @place.tray
 pub live listed = @tray.places(@survey)
 
 live position =
-  @listed.find_where(at => @bookmark is some(id) and @survey.trips[at].id >= id) else 0
+  @listed.find_where(at => @place.bookmark is some(id) and @survey.trips[at].id >= id) else 0
 
 pub live current: Size? = @listed.get(@position)
 
-pub fn show_tray(chosen: Tray) {
-  @tray = chosen
-  @bookmark = none
-}
+fn sample_work() -> Work { Work { survey: sample_survey(), is_sample: true } }
+
+pub fn show_tray(chosen: Tray) { @place = Place { tray: chosen } }
 
 pub fn open(at: Size) {
-  @tray = tray_for(@survey.trips[at].status)
-  @bookmark = @survey.trips[at].id
+  trip = @survey.trips[at]
+  @place = Place { tray: tray_for(trip.status), bookmark: trip.id }
 }
 
 pub fn decide(decision: Decision) {
   at = @current else return
-  @bookmark = @survey.trips[at].id
-  @survey.decide(at, decision)
+  change_trip(at, it => it.decide(at, decision))
   decided = @survey.trips[at]
   if tray_for(decided.status) == @tray { return }
   match decided.status {
@@ -43,18 +58,14 @@ pub fn decide(decision: Decision) {
 
 pub fn set_starting(riders: Riders) {
   at = @current else return
-  if riders == @survey.trips[at].sheet.starting { return }
-  warn_if_accepted(@survey.before(at))
-  @bookmark = @survey.trips[at].id
-  @survey.set_starting(at, riders)
+  if riders != @survey.trips[at].sheet.starting { warn_if_accepted(@survey.before(at)) }
+  change_trip(at, it => it.set_starting(at, riders))
 }
 
 pub fn set_carried(riders: Riders) {
   at = @current else return
-  if riders == @survey.trips[at].sheet.carried { return }
-  warn_if_accepted(@survey.after(at))
-  @bookmark = @survey.trips[at].id
-  @survey.set_carried(at, riders)
+  if riders != @survey.trips[at].sheet.carried { warn_if_accepted(@survey.after(at)) }
+  change_trip(at, it => it.set_carried(at, riders))
 }
 
 fn warn_if_accepted(neighbor: Size?) {
@@ -62,4 +73,33 @@ fn warn_if_accepted(neighbor: Size?) {
   if trip.status is :accepted(_) {
     toasts.show("That also changes {trip.id.name()}, so it's back in the queue.", kind: :warning)
   }
+}
+
+// The trip is bookmarked first, so that it stays open if the change puts another ahead of it.
+fn change_trip(at: Size, change: fn(edit Survey)) {
+  open(at)
+  var work = copy @saved.value
+  change(edit work.survey)
+  save(work)
+}
+
+fn save(take work: Work) {
+  if work == @saved.value { return }
+  @history.record((@saved.value, @place))
+  @saved.set(work)
+}
+
+pub fn step_back() {
+  var state = (copy @saved.value, copy @place)
+  if @history.undo(edit state) { restore(state) }
+}
+
+pub fn step_forward() {
+  var state = (copy @saved.value, copy @place)
+  if @history.redo(edit state) { restore(state) }
+}
+
+fn restore(state: (Work, Place)) {
+  @saved.set(state.0)
+  @place = state.1
 }

@@ -1,4 +1,5 @@
 // What a surveyor counted on one trip, and what it means for those counts to balance.
+import json { Json }
 
 // No bus holds a thousand people, so a larger number is a slip of the keyboard.
 pub const max_riders = 999
@@ -22,6 +23,9 @@ pub data Sheet { starting: Riders = 0, stops: List<Stop>, carried: Riders = 0 }
 
 // How many got on and off at one stop, either as counted or as repaired.
 pub data Flow { boardings: Int, exits: Int }
+
+pub Sheet is Json
+pub Flow is Json
 
 pub fn Count.allows(self, riders: Int) -> Bool {
   if @is_pinned { riders == @riders } else { riders >= 0 }

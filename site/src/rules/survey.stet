@@ -1,4 +1,5 @@
 // All the surveyed trips, and the riders that each hands over to the next.
+import json { Json }
 import ./sheet { Riders, Sheet, Stop }
 import ./trip { Decision, Trip, TripId }
 
@@ -9,6 +10,8 @@ pub type Survey { pub readonly trips: List<Trip> }
       @trips[at - 1].sheet.carried == @trips[at].sheet.starting
     }
   }
+
+pub Survey is Json
 
 pub fn Survey.new() -> Survey { Survey { trips: [] } }
 

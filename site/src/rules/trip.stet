@@ -1,4 +1,5 @@
 // A surveyed trip, and what the supervisor has decided about it.
+import json { Json }
 import ./repair { repair }
 import ./sheet { Certainty, Flow, Riders, Sheet, Side, balances }
 
@@ -38,6 +39,8 @@ pub type Status = waiting | accepted(List<Flow>) | recount | recounted
 
 pub type Trip { pub readonly id: TripId, pub readonly sheet: Sheet, pub readonly status: Status }
   claim if @status is :accepted(flows) { balances(@sheet, flows) }
+
+pub Trip is Json
 
 pub fn Trip.new(take id: TripId, take sheet: Sheet) -> Trip { Trip { id, sheet, status: :waiting } }
 
