@@ -1,7 +1,10 @@
 import icons { Icon }
+import widgets/dialog
 import widgets/toasts
 import widgets/tooltips
 import ./desk
+import ./rules/survey { Survey }
+import ./views/paste_dialog { PasteDialog, start_pasting }
 import ./views/review { Review }
 
 view Page() {
@@ -27,6 +30,18 @@ view Page() {
         >
           <Icon name={icons.redo_2}/>
         </button>
+        <button
+          class="ghost icon"
+          aria-label="Remove all trips"
+          data-tip="Remove all trips"
+          disabled={desk.survey.trips.is_empty()}
+          on.click={ask_to_clear()}
+        >
+          <Icon name={icons.trash}/>
+        </button>
+        <button on.click={start_pasting()}>
+          <Icon name={icons.clipboard_paste}/>"Paste counts"
+        </button>
       </div>
     </header>
     if desk.is_unreadable {
@@ -35,9 +50,39 @@ view Page() {
       </p>
     }
     <main>
-      <Review/>
+      if desk.survey.trips.is_empty() { <Welcome/> } else { <Review/> }
     </main>
+    <PasteDialog/>
+    <dialog.ConfirmDialog/>
     <toasts.ToastList/>
     <tooltips.Tooltips/>
+  </div>
+}
+
+action ask_to_clear() {
+  skip if running
+
+  detail = "Their counts, pins and decisions go too, so export what you need first."
+  if await dialog.confirm(
+    "Remove all trips?",
+    detail: detail,
+    accept: "Remove",
+    is_destructive: true,
+  ) {
+    desk.replace_survey(Survey())
+  }
+}
+
+view Welcome() {
+  <div class="panel blank">
+    <Icon name={icons.bus_front}/>
+    <h2>"No trips yet"</h2>
+    <p>
+      "Paste your surveyors' counts, and each trip that doesn't balance gets a proposed repair."
+    </p>
+    <div class="row">
+      <button class="primary" on.click={start_pasting()}>"Paste your counts"</button>
+      <button on.click={desk.load_sample()}>"Try the sample"</button>
+    </div>
   </div>
 }

@@ -75,6 +75,15 @@ fn warn_if_accepted(neighbor: Size?) {
   }
 }
 
+pub fn replace_survey(take next: Survey) { start_on(Work { survey: next }) }
+
+pub fn load_sample() { start_on(sample_work()) }
+
+fn start_on(take work: Work) {
+  save(work)
+  @place = Place {}
+}
+
 // The trip is bookmarked first, so that it stays open if the change puts another ahead of it.
 fn change_trip(at: Size, change: fn(edit Survey)) {
   open(at)

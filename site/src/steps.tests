@@ -1,5 +1,5 @@
 // Steps and readings that the page's tests share.
-import test_tabs { BrowserTab, css }
+import test_tabs { BrowserTab, css, role }
 
 pub fn open_trip(tab: BrowserTab, time: Str) { tab.click(css(".trip-row", showing: time)) }
 
@@ -13,3 +13,16 @@ pub fn verdict(tab: BrowserTab) -> List<Text> { tab.texts(css(".verdict p > *"))
 // A count that the repair changes reads as the old number and then the new one.
 pub fn boardings(tab: BrowserTab) -> Text { tab.texts(css(".count.boardings")).join(", ") }
 pub fn exits(tab: BrowserTab) -> Text { tab.texts(css(".count.exits")).join(", ") }
+
+// Leaves the dialog open, and returns what it says about the text.
+pub fn try_pasting(tab: BrowserTab, text: Str) -> List<Text> {
+  tab.click(role(:button, "Paste counts"))
+  tab.type("Counts", "")
+  tab.paste("Counts", text)
+  tab.texts(css(".findings p"))
+}
+
+pub fn add_counts(tab: BrowserTab, text: Str) {
+  _ = try_pasting(tab, text)
+  tab.click("Add to the survey")
+}

@@ -32,6 +32,8 @@ button { outline-offset: -2px }
 .trip-row:hover { background: var(--muted) }
 .trip-row[aria-current="true"] { background: var(--wash); box-shadow: inset 3px 0 var(--primary) }
 
+.sample { margin: 0; padding: 0.6rem 0.8rem; border-top: 1px solid var(--border); font-size: 0.8rem }
+
 @media (width < 60rem) {
   .trip-list { position: static }
   ul { max-height: 9.5rem }

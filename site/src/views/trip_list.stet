@@ -27,6 +27,9 @@ pub view TripList() {
         </li>
       }
     </ul>
+    if desk.is_sample {
+      <p class="sample muted">"These are sample trips, until you paste your own."</p>
+    }
   </nav>
 }
 

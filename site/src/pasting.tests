@@ -1,0 +1,89 @@
+import test_tabs { css, open_tab, role }
+import ./steps { add_counts, boardings, exits, tray_sizes, try_pasting }
+
+with test_tabs
+
+const headings = "bus,route,departs,stop,on,off,starting\n"
+const sound = "B1,5,7:00,Depot,6,0\n,,,Quay,0,6\n"
+const faulty = "B2,5,8:00,Depot,9,0\n,,,Quay,0,8\n"
+
+test "the example replaces the sample, and Undo brings that back" {
+  tab = open_tab("/")
+  tab.click("Paste counts")
+  expect tab.is_disabled("Add to the survey")
+  tab.click("Show an example")
+  tab.click("Add to the survey")
+  expect tray_sizes(tab) == "1 0 0" and tab.count(css(".sample")) == 0
+  expect boardings(tab) == "14, 9 8, 3, 0" and exits(tab) == "0, 4 5, 8, 12"
+
+  tab.click("Undo")
+  expect tray_sizes(tab) == "8 0 7" and tab.count(css(".sample")) == 1
+}
+
+test "the sample can be kept" {
+  tab = open_tab("/")
+  expect try_pasting(tab, headings + sound + faulty)
+    == ["1 trip will join the queue.", "1 trip will be accepted as counted."]
+  tab.click("Remove the sample trips")
+  tab.click("Add to the survey")
+  expect tray_sizes(tab) == "9 0 8"
+}
+
+test "a paste with a mistake adds nothing, and is still there after Cancel" {
+  tab = open_tab("/")
+  text = headings + sound + faulty.replace("9", "-9")
+  expect try_pasting(tab, text) == ["Line 4: “-9” isn't a whole number from 0 to 999."]
+  expect tab.is_disabled("Add to the survey")
+
+  tab.click("Cancel")
+  expect tray_sizes(tab) == "8 0 7"
+  tab.click("Paste counts")
+  expect tab.value("Counts") == text
+}
+
+test "the preview says what will happen to trips that are already here" {
+  tab = open_tab("/")
+  add_counts(tab, headings + sound + faulty)
+  expect try_pasting(tab, headings + sound + faulty)
+    == ["2 trips that you already have will be skipped."]
+  expect tab.is_disabled("Add to the survey")
+  tab.click("Cancel")
+
+  follower = "B1,5,7:45,Quay,1,0,2\n,,,Depot,0,3\n"
+  expect try_pasting(tab, headings + sound.replace("6", "4") + faulty.replace("9", "7") + follower)
+    == [
+      "1 trip will join the queue.",
+      "1 trip will be accepted as counted.",
+      "1 trip will replace earlier counts.",
+      "1 trip will be skipped, to keep counts that are accepted or pinned. Reopen and unpin those to replace them.",
+      "1 trip that had been accepted will go back to the queue, as the riders staying on have changed.",
+    ]
+  tab.click("Add to the survey")
+  expect tab.texts(css(".trip-row .badge")) == ["2 extra off", "1 extra off"]
+}
+
+test "a dropped file is read, unless it isn't text" {
+  tab = open_tab("/")
+  tab.add_file("counts.xlsx", "application/zip", [0x50, 0x4b, 0xff, 0xfe])
+  tab.add_file("counts.csv", "text/csv", ("\u{feff}" + headings + faulty).replace(",", ";").bytes)
+  tab.click("Paste counts")
+  tab.drop_files(css(".drop-zone"), ["counts.xlsx"])
+  expect tab.is_visible("That file isn't text. Save it as CSV (UTF-8), or paste its cells.")
+
+  tab.drop_files(css(".drop-zone"), ["counts.csv"])
+  tab.click("Add to the survey")
+  expect tab.texts(css(".trip-row .badge")) == ["1 extra on"]
+}
+
+test "removing all the trips asks first, and stays done after a reload" {
+  tab = open_tab("/")
+  tab.click("Remove all trips")
+  tab.click("Cancel")
+  expect tray_sizes(tab) == "8 0 7"
+
+  tab.click("Remove all trips")
+  tab.click("Remove")
+  tab.reload()
+  tab.click("Try the sample")
+  expect tray_sizes(tab) == "8 0 7"
+}

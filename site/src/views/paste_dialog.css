@@ -1,0 +1,4 @@
+.paste { width: 46rem; max-width: calc(100vw - 1.5rem); --code-min-height: 13rem; --code-max-height: 36vh }
+h2, p { margin: 0 }
+b { color: var(--foreground) }
+.findings { min-height: 1.5rem; font-weight: 500; overflow-wrap: anywhere }
