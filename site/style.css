@@ -22,6 +22,8 @@ html, body { background: var(--paper); font-variant-numeric: tabular-nums }
 .masthead h1 span { color: var(--muted-foreground); font-weight: 400 }
 .masthead h1 svg { box-sizing: content-box; margin-right: 0.3rem; padding: 0.45rem; border-radius: 50%; background: #ffc933; color: #1c2524 }
 
+[role="tabpanel"] { display: grid; grid-template-columns: minmax(0, 1fr); gap: 1rem; padding: 0 }
+
 .panel {
   display: grid;
   grid-template-columns: minmax(0, 1fr);
@@ -31,6 +33,12 @@ html, body { background: var(--paper); font-variant-numeric: tabular-nums }
   border-radius: var(--panel-radius);
   background: var(--card);
 }
+
+.panel-heading { display: flex; flex-wrap: wrap; gap: 0.6rem 0.8rem; align-items: center }
+.panel-heading hgroup { gap: 0; margin-right: auto }
+.panel-heading h2 { margin: 0; font-size: 1.3rem }
+.panel-heading p { margin: 0; font-size: 0.85rem }
+.panel-heading .route-sign { font-size: 1.3rem }
 
 .blank { gap: 0.5rem; place-items: center; align-content: center; min-height: 26rem; text-align: center }
 .blank > svg { width: 3rem; height: 3rem; color: var(--balanced); stroke-width: 1.5 }

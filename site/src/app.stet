@@ -1,48 +1,35 @@
 import icons { Icon }
 import widgets/dialog
+import widgets/tabs
 import widgets/toasts
 import widgets/tooltips
 import ./desk
 import ./rules/survey { Survey }
 import ./views/paste_dialog { PasteDialog, start_pasting }
 import ./views/review { Review }
+import ./views/routes { Routes }
+
+table Screen | label: Str {
+  queue      | "Queue"
+  routes     | "Routes"
+}
+
+var screen = Screen.queue
 
 view Page() {
   <div class="app">
     <header class="masthead">
       <h1><Icon name={icons.bus_front}/>"Bus Counts " <span>"That Don't Balance"</span></h1>
-      <div class="row end">
-        <button
-          class="ghost icon"
-          aria-label="Undo"
-          data-tip="Undo"
-          disabled={not desk.can_undo}
-          on.click={desk.step_back()}
-        >
-          <Icon name={icons.undo_2}/>
-        </button>
-        <button
-          class="ghost icon"
-          aria-label="Redo"
-          data-tip="Redo"
-          disabled={not desk.can_redo}
-          on.click={desk.step_forward()}
-        >
-          <Icon name={icons.redo_2}/>
-        </button>
-        <button
-          class="ghost icon"
-          aria-label="Remove all trips"
-          data-tip="Remove all trips"
-          disabled={desk.survey.trips.is_empty()}
-          on.click={ask_to_clear()}
-        >
-          <Icon name={icons.trash}/>
-        </button>
-        <button on.click={start_pasting()}>
-          <Icon name={icons.clipboard_paste}/>"Paste counts"
-        </button>
-      </div>
+      <tabs.Tabs
+        id="screens"
+        aria-label="Screens"
+        items={Screen.all}
+        selected={@screen}
+        on.select={@screen = value}
+      >
+        view label(tab) { {tab.label} }
+      </tabs.Tabs>
+      <Tools/>
     </header>
     if desk.is_unreadable {
       <p class="alert danger" role="alert">
@@ -50,12 +37,53 @@ view Page() {
       </p>
     }
     <main>
-      if desk.survey.trips.is_empty() { <Welcome/> } else { <Review/> }
+      <tabs.Panel id="screens">
+        match @screen {
+          _ if desk.survey.trips.is_empty() => <Welcome/>
+          :queue => <Review/>
+          :routes => <Routes/>
+        }
+      </tabs.Panel>
     </main>
-    <PasteDialog/>
+    <PasteDialog on.add={@screen = :queue}/>
     <dialog.ConfirmDialog/>
     <toasts.ToastList/>
     <tooltips.Tooltips/>
+  </div>
+}
+
+view Tools() {
+  <div class="row end">
+    <button
+      class="ghost icon"
+      aria-label="Undo"
+      data-tip="Undo"
+      disabled={not desk.can_undo}
+      on.click={desk.step_back()}
+    >
+      <Icon name={icons.undo_2}/>
+    </button>
+    <button
+      class="ghost icon"
+      aria-label="Redo"
+      data-tip="Redo"
+      disabled={not desk.can_redo}
+      on.click={desk.step_forward()}
+    >
+      <Icon name={icons.redo_2}/>
+    </button>
+    <button
+      class="ghost icon"
+      aria-label="Remove all trips"
+      data-tip="Remove all trips"
+      disabled={desk.survey.trips.is_empty()}
+      on.click={ask_to_clear()}
+    >
+      <Icon name={icons.trash}/>
+    </button>
+    <button on.click={start_pasting()}>
+      <Icon name={icons.clipboard_paste}/>"Paste counts"
+    </button>
   </div>
 }
 

@@ -26,3 +26,7 @@ pub fn add_counts(tab: BrowserTab, text: Str) {
   _ = try_pasting(tab, text)
   tab.click("Add to the survey")
 }
+
+pub fn table_rows(tab: BrowserTab, columns: Size) -> List<Text> {
+  tab.texts(css("tbody tr:has(.route-sign) > *")).chunks(columns).map(cells => cells.join(" | "))
+}

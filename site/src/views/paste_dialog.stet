@@ -36,15 +36,15 @@ action open_file(file: File) {
   }
 }
 
-pub view PasteDialog() {
+pub view PasteDialog(on.add) {
   if @is_open {
     <dialog.AlertDialog class="paste" aria-label="Paste counts" on.close={@is_open = false}>
-      <PasteForm/>
+      <PasteForm on.add={on.add()}/>
     </dialog.AlertDialog>
   }
 }
 
-view PasteForm() {
+view PasteForm(on.add) {
   var drops_sample = true
   live base = if desk.is_sample and @drops_sample { Survey() } else { desk.survey }
   live reading = read_counts(@text)
@@ -58,6 +58,7 @@ view PasteForm() {
 
   fn add() {
     desk.replace_survey(@summary.survey)
+    on.add()
     @text = ""
     @is_open = false
   }

@@ -25,7 +25,7 @@ pub view TripPanel(at: Size, saved: Trip) {
   live conflict = if @is_waiting { find_conflict(@trip.sheet) } else { none }
 
   <article class="panel trip" aria-labelledby="trip-title">
-    <header>
+    <header class="panel-heading">
       <RouteSign route={@trip.id.route}/>
       <hgroup>
         <h2 id="trip-title">{title(@trip.id)}</h2>
