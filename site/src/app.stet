@@ -5,6 +5,7 @@ import widgets/toasts
 import widgets/tooltips
 import ./desk
 import ./rules/survey { Survey }
+import ./views/downloads { Downloads }
 import ./views/paste_dialog { PasteDialog, start_pasting }
 import ./views/review { Review }
 import ./views/routes { Routes }
@@ -12,6 +13,7 @@ import ./views/routes { Routes }
 table Screen | label: Str {
   queue      | "Queue"
   routes     | "Routes"
+  downloads  | "Export"
 }
 
 var screen = Screen.queue
@@ -42,6 +44,7 @@ view Page() {
           _ if desk.survey.trips.is_empty() => <Welcome/>
           :queue => <Review/>
           :routes => <Routes/>
+          :downloads => <Downloads/>
         }
       </tabs.Panel>
     </main>

@@ -40,3 +40,50 @@ test "a heavy repair doesn't count as good, and a recount is owed even on a full
   ]
   expect tab.count(css("td .missing")) == 4 and tab.count(css("td .recount")) == 1
 }
+
+const counts = """
+  date,bus,route,departs,stop,on,off
+  Mon,B1,5,7:00,Depot,10,0
+  Mon,B1,5,7:00,Quay,0,7
+  Mon,B1,5,7:45,Quay,4,0
+  Mon,B1,5,7:45,Depot,0,9
+  """
+
+test "the export has the accepted trips, as they were repaired, and no others" {
+  tab = open_tab("/")
+  add_counts(tab, counts)
+  tab.click("Export")
+  expect tab.is_disabled("Download balanced trips") and tab.is_disabled("Download recount sheet")
+
+  tab.click("Queue")
+  tab.type("Staying on", "2")
+  tab.click("Pin 10 boardings at Depot")
+  tab.click("Accept")
+  tab.click("Export")
+  expect tab.texts(css("h2")) == ["1 balanced trip", "0 trips to recount"]
+  expect tab.has_text(css("main"), "It leaves out the 1 trip still to review.")
+  expect table_rows(tab, 8) == ["Route 5 | 07:00 | Mon · Bus B1 | 0 | 10 | 8 | 2 | 6%"]
+
+  tab.click("Download balanced trips")
+  expect tab.downloads()[0].body.starts_with("\u{feff}")
+  expect tab.downloads()[0].text().lines() == [
+    "date,bus,route,direction,departs,stop,starting,on,off,carried,load,counted_on,counted_off,pinned",
+    "Mon,B1,5,,07:00,Depot,0,10,0,,10,10,0,on",
+    "Mon,B1,5,,07:00,Quay,,0,8,2,2,0,7,",
+  ]
+}
+
+test "a recount sheet can be filled in and pasted back" {
+  tab = open_tab("/")
+  add_counts(tab, counts)
+  tab.click("Order a recount")
+  tab.click("Export")
+  tab.click("Download recount sheet")
+  sheet = tab.downloads()[0].text()
+  expect sheet.lines()[1..] == ["Mon,B1,5,,07:00,Depot,,,", "Mon,B1,5,,07:00,Quay,,,"]
+
+  add_counts(tab, sheet.replace("Depot,,", "Depot,8,").replace("Quay,,", "Quay,,8"))
+  tab.click("Export")
+  expect tab.texts(css("h2")) == ["1 balanced trip", "0 trips to recount"]
+  expect table_rows(tab, 8) == ["Route 5 | 07:00 | Mon · Bus B1 | 0 | 8 | 8 | 0 | None"]
+}

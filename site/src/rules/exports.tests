@@ -1,0 +1,84 @@
+import ./examples { Few, SmallStop, sheet_of, small_sheet }
+import ./paste { read_counts }
+import ./sheet { Side }
+import ./survey { Ride }
+
+type Third = Int where 0 <= it <= 2
+
+type Step =
+  | accept
+  | recount
+  | reopen
+  | pin(Third, Side)
+  | carry(Few)
+  | start(Few)
+  | paste([SmallStop; 3], Few?)
+
+fn ride(at: Third, stops: [SmallStop], starting: Few?) -> Ride {
+  id = TripId { bus: "B1", departs: 60 * at, route: "7" }
+  Ride { id, starting: starting.map(riders => riders), stops: small_sheet(stops, 0, 0).stops }
+}
+
+data Line {
+  departs: Text,
+  starting: Int?,
+  on: Size,
+  off: Size,
+  carried: Int?,
+  load: Int,
+  counted_on: Int,
+  counted_off: Int,
+  pinned: Text,
+}
+
+Line is csv.Csv
+
+test "whatever is done to a survey, the exported file keeps the rules" (
+  trips: [[SmallStop; 3]; 3],
+  steps: List<(Third, Step)>,
+) {
+  var survey = Survey()
+  for at, stops in trips { _ = survey.add_all([ride(at, stops, none)]) }
+  for at in 0..3 { survey.decide(at, :accept) }
+  for (at, step) in steps {
+    match step {
+      :accept => survey.decide(at, :accept)
+      :recount => survey.decide(at, :order_recount)
+      :reopen => survey.decide(at, :reopen)
+      :pin(stop, side) => survey.decide(at, :toggle_pin(stop, side))
+      :carry(riders) => survey.set_carried(at, riders)
+      :start(riders) => survey.set_starting(at, riders)
+      :paste(stops, starting) => _ = survey.add_all([ride(at, stops, starting)])
+    }
+  }
+
+  lines = csv.decode<Line>(balanced_csv(survey), ',')
+  expect lines.size == 3 * survey.trips.count(trip => trip.status is :accepted(_))
+  for trip in lines.chunks(3) {
+    var aboard = trip.sum(line => line.starting else 0)
+    for line in trip {
+      expect line.off <= aboard
+      aboard += line.on - line.off
+      expect line.load == aboard
+      if line.pinned is "on" | "both" { expect line.on == line.counted_on }
+      if line.pinned is "off" | "both" { expect line.off == line.counted_off }
+    }
+
+    expect aboard == trip.sum(line => line.carried else 0)
+  }
+}
+
+test "awkward names can't run as formulas, and read back as they were" {
+  var odd = Ride {
+    id: TripId { bus: "007", departs: 1510, route: "3-4" },
+    starting: 0,
+    stops: sheet_of([(2, 0), (0, 2)]).stops,
+  }
+
+  odd.stops[0].name = "=1+1"
+  odd.stops[1].name = `Café "Ost", north`
+  var survey = Survey()
+  _ = survey.add_all([odd])
+  expect balanced_csv(survey).contains("'=1+1")
+  expect read_counts(balanced_csv(survey)).rides == [odd]
+}
