@@ -22,6 +22,10 @@ html, body { background: var(--paper); font-variant-numeric: tabular-nums }
 .masthead h1 span { color: var(--muted-foreground); font-weight: 400 }
 .masthead h1 svg { box-sizing: content-box; margin-right: 0.3rem; padding: 0.45rem; border-radius: 50%; background: #ffc933; color: #1c2524 }
 
+.tools { --gap: 0.2rem }
+.paste-button { background: #ffc933; color: #1c2524 }
+.paste-button:hover { background: #ffd666 }
+
 [role="tabpanel"] { display: grid; grid-template-columns: minmax(0, 1fr); gap: 1rem; padding: 0 }
 
 .panel {
@@ -73,4 +77,10 @@ html, body { background: var(--paper); font-variant-numeric: tabular-nums }
 @media (width < 60rem) {
   .app { padding-inline: 0.6rem }
   .review { grid-template-columns: minmax(0, 1fr) }
+}
+
+@media (width < 40rem) {
+  .masthead { column-gap: 0.5rem }
+  .masthead h1 { width: 100% }
+  .paste-button span { position: absolute; width: 1px; overflow: hidden; clip-path: inset(50%) }
 }

@@ -56,7 +56,7 @@ view Page() {
 }
 
 view Tools() {
-  <div class="row end">
+  <div class="row end tools">
     <button
       class="ghost icon"
       aria-label="Undo"
@@ -84,8 +84,8 @@ view Tools() {
     >
       <Icon name={icons.trash}/>
     </button>
-    <button on.click={start_pasting()}>
-      <Icon name={icons.clipboard_paste}/>"Paste counts"
+    <button class="paste-button" on.click={start_pasting()}>
+      <Icon name={icons.clipboard_paste}/><span>"Paste counts"</span>
     </button>
   </div>
 }

@@ -211,3 +211,12 @@ test "a saved trip that has been edited so that it doesn't balance is never show
   expect tray_sizes(tab) == "8 0 7"
   expect tab.has_text(css(".alert"), "can't be read")
 }
+
+test "every screen fits a phone" {
+  tab = open_tab("/")
+  tab.resize(360, 740)
+  for screen in ["Routes", "Export", "Queue", "Paste counts"] {
+    tab.click(screen)
+    expect not tab.overflows_horizontally(css("html"))
+  }
+}

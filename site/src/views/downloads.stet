@@ -63,7 +63,7 @@ view BalancedTrips() {
     data_table.column("repair", "Repair"),
   ]
   live rows = accepted_rows(desk.survey.trips)
-  live table = data_table.table(@rows, row => "{row.place}", @columns, is_paged: false)
+  live table = data_table.table(@rows, row => "{row.place}", @columns)
   live waiting = desk.survey.trips.count(trip => trip.status is :waiting)
 
   <div class="panel">
@@ -90,7 +90,6 @@ view BalancedTrips() {
       table={@table}
       label="Balanced trips"
       empty="Accept a trip, and it will be listed here."
-      style.max-height="55vh"
     >
       view cell(row, field) {
         match field {
@@ -104,6 +103,7 @@ view BalancedTrips() {
         }
       }
     </data_table.Table>
+    if @table.page_count > 1 { <data_table.Footer table={@table}/> }
   </div>
 }
 
@@ -115,7 +115,7 @@ view RecountSheet() {
       <hgroup>
         <h2>"{@ordered.with_noun("trip", "trips")} to recount"</h2>
         <p>
-          "The sheet lists their stops, for surveyors to fill in. Paste it back when they have."
+          "The sheet lists each trip's stops, for surveyors to fill in. Paste it back when they have."
         </p>
       </hgroup>
       <button

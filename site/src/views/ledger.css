@@ -11,12 +11,16 @@
 .sign { color: var(--muted-foreground); font-size: 1.5rem; line-height: 1 }
 .sign.danger { color: var(--faulty); font-weight: 700 }
 
-.stepper { display: flex; gap: 0.15rem; align-items: center }
-.stepper input { width: 3.6rem; height: 2.1rem; min-height: 0; padding: 0; text-align: center }
-.stepper input:disabled { border-color: transparent; background: none; box-shadow: none; color: inherit; opacity: 1 }
+/* One box holds a field and its buttons, so that those aren't read as part of the sum. */
+.stepper { display: flex; align-items: center; border: 1px solid var(--input); border-radius: 8px }
+.stepper input { width: 3rem; height: 2rem; min-height: 0; padding: 0; border: 0; background: none; box-shadow: none; color: inherit; text-align: center; opacity: 1 }
+.stepper:has(input:focus) { outline: 2px solid var(--ring) }
+.stepper input:focus { outline: none }
+.stepper:has(input:disabled) { border-color: transparent }
 .stepper:has(input:disabled) button { visibility: hidden }
 
-.carry-hint { display: flex; flex-wrap: wrap; gap: 0.25rem 0.6rem; align-items: center }
+.carry-hint { display: grid; justify-items: center; font-size: 0.85rem; line-height: 1.2 }
+.carry-hint button { border: 1px solid var(--changed); background: var(--card); color: var(--changed) }
 
 @media (width < 40rem) {
   .ledger { flex-direction: column }

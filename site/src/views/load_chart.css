@@ -11,12 +11,12 @@ figcaption strong { margin-right: auto; color: var(--foreground); font-size: 0.9
 .chart {
   display: grid;
   grid-template-columns: 4.2rem repeat(var(--stops), minmax(4.5rem, 1fr));
-  grid-template-rows: clamp(11rem, 100dvh - 38rem, 22rem);
+  grid-template-rows: clamp(11rem, 100dvh - 37rem, 24rem);
   min-width: min-content;
   padding: 0.75rem 0.9rem 0.25rem 0;
 }
 
-.axis { position: sticky; left: 0; z-index: 1; background: var(--card); color: var(--muted-foreground); font-size: 0.75rem }
+.axis { position: sticky; left: 0; z-index: 2; background: var(--card); color: var(--muted-foreground); font-size: 0.75rem }
 .axis span { position: absolute; right: 0.6rem; translate: 0 50% }
 
 .plot { position: relative; grid-column: 2 / -1 }

@@ -46,7 +46,7 @@ pub view Routes() {
     data_table.column("recount", Grade.recount.label),
   ]
   live rows = @routes.map(route => row_for(route, @target.value))
-  live table = data_table.table(@rows, row => row.route, @columns, is_paged: false)
+  live table = data_table.table(@rows, row => row.route, @columns)
 
   <div class="panel">
     <header class="panel-heading">
@@ -66,7 +66,7 @@ pub view Routes() {
         <input type="number" min="1" max="99" value={@target.value} on.change={@target.set(value)}/>
       </label>
     </header>
-    <data_table.Table table={@table} label="Routes" style.max-height="70vh">
+    <data_table.Table table={@table} label="Routes">
       view cell(row, field) {
         match field {
           "route" => <RouteSign route={row.route}/>
@@ -76,6 +76,7 @@ pub view Routes() {
         }
       }
     </data_table.Table>
+    if @table.page_count > 1 { <data_table.Footer table={@table}/> }
     <div class="row legend muted">
       for grade in Grade.all {
         <span><i class="square {grade.name}"></i>{grade.label}</span>
