@@ -18,13 +18,13 @@ test "a first visit shows the sample's faulty trips, with the sound ones already
 test "the chart follows the riders aboard, through each stop's exits and then its boardings" {
   tab = open_tab("/")
   open_trip(tab, "21:40")
-  expect tab.attribute(css("polyline.counted"), "points")
+  expect tab.attribute(css(".plot polyline.counted"), "points")
     == "0,0 3,0 5,0 7,-9 13,-9 15,-7 17,-8 23,-8 25,-4 27,-6 33,-6 35,2 37,2 43,2 45,2 47,-1 "
       + "53,-1 55,0 57,-14 63,-14 65,-10 67,-15 73,-15 75,-8 77,-8 83,-8 85,0 87,0 90,0"
 
   // Two riders are missing by Westgate. The guesses at Airport and Westgate give one each.
   expect tab.texts(css(".load")) == ["10", "9", "7", "0", "3", "16", "17", "8", "0"]
-  expect tab.attribute(css("polyline.repaired"), "points")
+  expect tab.attribute(css(".plot polyline.repaired"), "points")
     == "0,0 3,0 5,0 7,-10 13,-10 15,-8 17,-9 23,-9 25,-5 27,-7 33,-7 35,0 37,0 43,0 45,0 47,-3 "
       + "53,-3 55,-2 57,-16 63,-16 65,-12 67,-17 73,-17 75,-8 77,-8 83,-8 85,0 87,0 90,0"
   expect tab.texts(css(".axis span")) == ["0", "5", "10", "15"]
@@ -77,7 +77,7 @@ test "the page says when pins make a repair impossible, and which pins those are
       + "Unpin a count that's marked in red, or order a recount.",
   ]
   expect tab.texts(css(".clashing")) == ["12", "2", "5", "2", "0", "13", "3", "9"]
-  expect tab.count(css("polyline.repaired")) == 0 and tab.is_disabled("Accept")
+  expect tab.count(css(".plot polyline.repaired")) == 0 and tab.is_disabled("Accept")
   expect tab.texts(css(".equals")) == ["≠"]
 
   tab.click("Pin 13 exits at The Green")
@@ -219,4 +219,16 @@ test "every screen fits a phone" {
     tab.click(screen)
     expect not tab.overflows_horizontally(css("html"))
   }
+}
+
+test "a trip that doesn't fit gets an overview, which marks the repaired stops and goes to them" {
+  tab = open_tab("/")
+  tab.resize(1440, 900)
+  expect tab.bounding_box(css(".overview")).height == 0.0
+
+  tab.resize(390, 800)
+  marked = ["Market Hall", "High School", "Hospital"]
+  expect tab.count(css(".overview .changed")) == marked.size
+  for name in marked { tab.click(css(".overview .changed[data-tip='{name}']")) }
+  expect 0.0 < tab.bounding_box("Pin 22 exits at Hospital").x < 320.0
 }

@@ -1,4 +1,4 @@
-figure { min-width: 0; margin: 0 }
+figure { --axis-width: 4.2rem; --stop-width: 4.5rem; --end-gap: 0.9rem; container-type: inline-size; margin: 0 }
 figcaption { display: flex; flex-wrap: wrap; gap: 0 1rem; align-items: center; margin: 0; font-size: 0.8rem }
 figcaption strong { margin-right: auto; color: var(--foreground); font-size: 0.9rem }
 
@@ -6,14 +6,14 @@ figcaption strong { margin-right: auto; color: var(--foreground); font-size: 0.9
 .key.counted::before { border-top: 2px dashed var(--faulty) }
 .key.repaired::before { border-top: 3px solid var(--balanced) }
 
-.scroller { position: relative; overflow-x: auto }
+.scroller { position: relative; overflow-x: auto; scroll-padding-inline: 30% }
 
 .chart {
   display: grid;
-  grid-template-columns: 4.2rem repeat(var(--stops), minmax(4.5rem, 1fr));
+  grid-template-columns: var(--axis-width) repeat(var(--stops), minmax(var(--stop-width), 1fr));
   grid-template-rows: clamp(11rem, 100dvh - 37rem, 24rem);
   min-width: min-content;
-  padding: 0.75rem 0.9rem 0.25rem 0;
+  padding: 0.75rem var(--end-gap) 0.25rem 0;
 }
 
 .axis { position: sticky; left: 0; z-index: 2; background: var(--card); color: var(--muted-foreground); font-size: 0.75rem }
@@ -28,6 +28,9 @@ line, polyline { fill: none; stroke-linejoin: round; vector-effect: non-scaling-
 .area { fill: var(--balanced); opacity: 0.15 }
 polyline.repaired { stroke: var(--balanced); stroke-width: 3 }
 polyline.counted { stroke: var(--faulty); stroke-width: 1.75; stroke-dasharray: 5 4 }
+
+:global(.overview) polyline { stroke-width: 1.5 }
+:global(.overview) .rule:not(.zero) { display: none }
 
 .load { position: absolute; translate: -50% -0.15rem; font-size: 0.8rem; font-weight: 700; text-shadow: 0 0 3px var(--card), 0 0 3px var(--card), 0 0 3px var(--card) }
 .load.negative { color: var(--faulty) }

@@ -3,38 +3,35 @@ import ../rules/plot { Point, Scale, profile, stop_width }
 import ../rules/queue { loads }
 import ../rules/sheet { Flow, Sheet }
 import ./labels { number }
+import ./overview { Overview }
 
 // `children` are drawn under the chart, in a grid that has a column for the axis and for each stop.
 pub view LoadChart(sheet: Sheet, repaired: List<Flow>?, children: view()) {
+  live stops = sheet.stops.size
+  live shown = repaired else sheet.counted()
   live counted_line = profile(sheet.starting, sheet.counted())
   live repaired_line = repaired.map(flows => profile(sheet.starting, flows)) else []
   live scale = Scale.around(@counted_line + @repaired_line)
 
-  <figure>
+  <figure style.--stops={@stops}>
     <figcaption>
       <strong>"Passengers aboard"</strong>
       <span class="key counted">"As counted"</span>
       if repaired is not none { <span class="key repaired">"Balanced"</span> }
     </figcaption>
+    <Overview sheet={sheet} flows={@shown}>
+      <Lines scale={@scale} stops={@stops} counted={@counted_line} repaired={@repaired_line}/>
+    </Overview>
     <div class="scroller" tabindex="0" role="group" aria-label="Stops">
-      <div class="chart" style.--stops={sheet.stops.size}>
+      <div class="chart">
         <div class="axis" aria-hidden="true">
           for tick in @scale.ticks() {
             <span style.bottom="{@scale.percent(tick)}%">{number(tick)}</span>
           }
         </div>
         <div class="plot">
-          <Lines
-            scale={@scale}
-            stops={sheet.stops.size}
-            counted={@counted_line}
-            repaired={@repaired_line}
-          />
-          <LoadLabels
-            scale={@scale}
-            starting={sheet.starting}
-            flows={repaired else sheet.counted()}
-          />
+          <Lines scale={@scale} stops={@stops} counted={@counted_line} repaired={@repaired_line}/>
+          <LoadLabels scale={@scale} starting={sheet.starting} flows={@shown}/>
           if @scale.low < 0 { <span class="below-note">"Below zero"</span> }
         </div>
         children()

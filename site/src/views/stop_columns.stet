@@ -18,7 +18,7 @@ pub view StopColumns(
   </div>
   for at, stop in stops key at {
     <div class="stop">
-      <span class="name">{stop.name}</span>
+      <span class="name" id="stop-{at}">{stop.name}</span>
       for side in Side.all {
         <CountButton
           class={side.name}
