@@ -4,11 +4,12 @@ import widgets/tabs
 import widgets/toasts
 import widgets/tooltips
 import ./desk
-import ./rules/survey { Survey }
 import ./views/downloads { Downloads }
-import ./views/paste_dialog { PasteDialog, start_pasting }
+import ./views/keys { ShortcutHelp }
+import ./views/paste_dialog { PasteDialog, catch_paste, start_pasting }
 import ./views/review { Review }
 import ./views/routes { Routes }
+import ./views/toolbar { Toolbar }
 
 table Screen | label: Str {
   queue      | "Queue"
@@ -19,7 +20,7 @@ table Screen | label: Str {
 var screen = Screen.queue
 
 view Page() {
-  <div class="app">
+  <div class="app" on.keydown={keys.press(event, @screen == :queue)} on.paste={catch_paste(event)}>
     <header class="masthead">
       <h1><Icon name={icons.bus_front}/>"Bus Counts " <span>"That Don't Balance"</span></h1>
       <tabs.Tabs
@@ -31,7 +32,7 @@ view Page() {
       >
         view label(tab) { {tab.label} }
       </tabs.Tabs>
-      <Tools/>
+      <Toolbar/>
     </header>
     if desk.is_unreadable {
       <p class="alert danger" role="alert">
@@ -49,59 +50,11 @@ view Page() {
       </tabs.Panel>
     </main>
     <PasteDialog on.add={@screen = :queue}/>
+    <ShortcutHelp/>
     <dialog.ConfirmDialog/>
     <toasts.ToastList/>
     <tooltips.Tooltips/>
   </div>
-}
-
-view Tools() {
-  <div class="row end tools">
-    <button
-      class="ghost icon"
-      aria-label="Undo"
-      data-tip="Undo"
-      disabled={not desk.can_undo}
-      on.click={desk.step_back()}
-    >
-      <Icon name={icons.undo_2}/>
-    </button>
-    <button
-      class="ghost icon"
-      aria-label="Redo"
-      data-tip="Redo"
-      disabled={not desk.can_redo}
-      on.click={desk.step_forward()}
-    >
-      <Icon name={icons.redo_2}/>
-    </button>
-    <button
-      class="ghost icon"
-      aria-label="Remove all trips"
-      data-tip="Remove all trips"
-      disabled={desk.survey.trips.is_empty()}
-      on.click={ask_to_clear()}
-    >
-      <Icon name={icons.trash}/>
-    </button>
-    <button class="paste-button" on.click={start_pasting()}>
-      <Icon name={icons.clipboard_paste}/><span>"Paste counts"</span>
-    </button>
-  </div>
-}
-
-action ask_to_clear() {
-  skip if running
-
-  detail = "Their counts, pins and decisions go too, so export what you need first."
-  if await dialog.confirm(
-    "Remove all trips?",
-    detail: detail,
-    accept: "Remove",
-    is_destructive: true,
-  ) {
-    desk.replace_survey(Survey())
-  }
 }
 
 view Welcome() {

@@ -44,6 +44,10 @@ pub fn open(at: Size) {
   @place = Place { tray: tray_for(trip.status), bookmark: trip.id }
 }
 
+pub fn move_by(steps: Int) {
+  if 0 <= @position + steps < @listed.size { open(@listed[@position + steps]) }
+}
+
 pub fn decide(decision: Decision) {
   at = @current else return
   change_trip(at, it => it.decide(at, decision))

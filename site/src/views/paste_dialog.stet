@@ -26,6 +26,14 @@ var text = ""
 
 pub fn start_pasting() { @is_open = true }
 
+// Pasting anywhere on the page opens the dialog, with that text in it.
+pub fn catch_paste(paste: TextEvent) {
+  if paste.in_text_field or paste.text.is_blank() { return }
+  paste.prevent_default()
+  @text = paste.text
+  @is_open = true
+}
+
 action open_file(file: File) {
   restart if running
 
@@ -66,14 +74,17 @@ view PasteForm(on.add) {
   <uploads.DropZone class="stack" on.files={if value.first() is some(file) { open_file(file) }}>
     <h2>"Paste counts"</h2>
     <Instructions/>
-    <code_view.CodeField
-      aria-label="Counts"
-      autofocus
-      placeholder="Paste here, or drop a CSV file."
-      indent="\t"
-      marks={@marks}
-      value={edit @text}
-    />
+    // The field keeps Tab for itself, so the first Escape leaves it, and the second closes the dialog.
+    <div on.keydown.escape.prevent={Window.focus("cancel-paste")}>
+      <code_view.CodeField
+        aria-label="Counts"
+        autofocus
+        placeholder="Paste here, or drop a CSV file."
+        indent="\t"
+        marks={@marks}
+        value={edit @text}
+      />
+    </div>
     <div class="findings" role="status">
       if not @reading.problems.is_empty() {
         <Problems problems={@reading.problems}/>
@@ -97,7 +108,7 @@ view PasteForm(on.add) {
       if @text.is_blank() {
         <button class="ghost" on.click={@text = example}>"Show an example"</button>
       }
-      <button class="end" on.click={@is_open = false}>"Cancel"</button>
+      <button id="cancel-paste" class="end" on.click={@is_open = false}>"Cancel"</button>
       <button
         class="primary"
         disabled={not @reading.problems.is_empty() or @summary.survey == @base}

@@ -5,6 +5,12 @@ import ../rules/trip { Correction, Trip }
 import ./labels { RouteSign, date_and_bus, title }
 
 pub view TripList() {
+  task keep_open_trip_in_view {
+    restart on desk.current
+
+    if desk.current is some(at) { Window.reveal_row("trips", "{at}") }
+  }
+
   <nav class="trip-list" aria-label="Trips">
     <div class="trays">
       for tray in Tray.all {
