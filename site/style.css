@@ -16,6 +16,7 @@
 html, body { background: var(--paper); font-variant-numeric: tabular-nums }
 
 .app { max-width: 96rem; margin: 0 auto; padding: 0 1.25rem 1.5rem }
+.app > .alert { margin: 0 0 1rem }
 
 .masthead { display: flex; flex-wrap: wrap; gap: 0.5rem 2rem; align-items: center; padding: 0.85rem 0 }
 .masthead h1 { display: flex; gap: 0.35rem; align-items: center; margin: 0; font-size: 1.15rem; white-space: nowrap }
@@ -48,6 +49,9 @@ html, body { background: var(--paper); font-variant-numeric: tabular-nums }
 .blank > svg { width: 3rem; height: 3rem; color: var(--balanced); stroke-width: 1.5 }
 .blank h2 { margin: 0; font-size: 1.4rem }
 .blank p { max-width: 28rem; margin: 0 0 0.6rem; color: var(--muted-foreground) }
+
+/* On the right, toasts would cover the counts of the trip that has just come up. */
+.toasts { --toasts-inset: auto auto 1rem 1rem }
 
 .review { display: grid; grid-template-columns: 20.5rem minmax(0, 1fr); gap: 1rem; align-items: start }
 

@@ -34,11 +34,7 @@ view Page() {
       </tabs.Tabs>
       <Toolbar/>
     </header>
-    if desk.is_unreadable {
-      <p class="alert danger" role="alert">
-        "The survey that was saved in this browser can't be read, so this is the sample."
-      </p>
-    }
+    <StorageWarning/>
     <main>
       <tabs.Panel id="screens">
         match @screen {
@@ -55,6 +51,18 @@ view Page() {
     <toasts.ToastList/>
     <tooltips.Tooltips/>
   </div>
+}
+
+view StorageWarning() {
+  if desk.is_unsaved {
+    <p class="alert danger" role="alert">
+      "This browser couldn't save your latest changes. Export your trips before you close the page."
+    </p>
+  } else if desk.is_unreadable {
+    <p class="alert danger" role="alert">
+      "The survey that was saved in this browser can't be read, so this is the sample."
+    </p>
+  }
 }
 
 view Welcome() {

@@ -232,3 +232,19 @@ test "a trip that doesn't fit gets an overview, which marks the repaired stops a
   for name in marked { tab.click(css(".overview .changed[data-tip='{name}']")) }
   expect 0.0 < tab.bounding_box("Pin 22 exits at Hospital").x < 320.0
 }
+
+test "work goes on when the browser's storage is full, and the page says it isn't saved" {
+  tab = open_tab("/")
+  tab.set_storage_full(true)
+  tab.click("Accept")
+  expect tray_sizes(tab) == "7 0 8" and tab.has_text(css(".alert"), "Export your trips")
+
+  tab.set_storage_full(false)
+  tab.click("Accept")
+  expect tray_sizes(tab) == "6 0 9" and tab.count(css(".alert")) == 0
+}
+
+test "clicking and typing at random never breaks the page" {
+  set_time_limit(2m)
+  open_tab("/").run_random_steps(120)
+}

@@ -20,11 +20,13 @@ var place = Place {}
 // Undo brings back the place too, so that what it changed is in view.
 var history = undo.History<(Work, Place)>.new(max_steps: 50)
 
-live saved = storage.slot("survey", sample_work(), on.outside_change: @history.clear())
+live saved =
+  storage.slot("survey", sample_work(), shows_notice: false, on.outside_change: @history.clear())
 
 pub live survey = @saved.value.survey
 pub live is_sample = @saved.value.is_sample
 pub live is_unreadable = @saved.is_unreadable
+pub live is_unsaved = @saved.has_failed
 pub live can_undo = @history.can_undo()
 pub live can_redo = @history.can_redo()
 pub live tray = @place.tray

@@ -74,7 +74,8 @@ view PasteForm(on.add) {
   <uploads.DropZone class="stack" on.files={if value.first() is some(file) { open_file(file) }}>
     <h2>"Paste counts"</h2>
     <Instructions/>
-    // The field keeps Tab for itself, so the first Escape leaves it, and the second closes the dialog.
+    // The field keeps Tab for itself, so the first Escape leaves it, and the second closes the
+    // dialog.
     <div on.keydown.escape.prevent={Window.focus("cancel-paste")}>
       <code_view.CodeField
         aria-label="Counts"

@@ -9,6 +9,7 @@ pub view Review() {
     <TripList/>
     if desk.current is some(at) {
       trip = desk.survey.trips[at]
+      // Each trip gets its own buttons, so a double click on Accept can't take the next one too.
       <TripPanel key={trip.id} at={at} saved={trip}/>
     } else {
       <EmptyTray/>

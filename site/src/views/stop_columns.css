@@ -2,7 +2,7 @@
 .legend { position: sticky; left: 0; z-index: 1; align-items: center; padding: 0 0.6rem 0 0; background: var(--card); color: var(--muted-foreground); font-size: 0.75rem; text-align: right }
 
 /* The stops hang from one line, as on a route map. */
-.name { position: relative; margin: 0 -0.15rem; padding: 1.4rem 0.15rem 0.2rem; font-size: 0.75rem; line-height: 1.2; text-align: center; overflow-wrap: anywhere }
+.name { position: relative; margin: 0 -0.15rem; padding: 1.4rem 0.2rem 0.2rem; font-size: 0.75rem; line-height: 1.2; text-align: center; overflow-wrap: anywhere; hyphens: auto; hyphenate-limit-chars: 12 }
 .name::before { content: ""; position: absolute; inset: 0.65rem 0 auto; border-top: 3px solid var(--muted-foreground) }
 .name::after { content: ""; position: absolute; top: calc(0.65rem - 4px); left: calc(50% - 5.5px); box-sizing: border-box; width: 11px; height: 11px; border: 2px solid var(--foreground); border-radius: 50%; background: var(--card) }
 

@@ -22,7 +22,7 @@ pub view StopColumns(
       for side in Side.all {
         <CountButton
           class={side.name}
-          class.clashing={clashing.has((at, side))}
+          class.clashing={clashing.has((Size(at), side))}
           aria-label="Pin {stop.count(side).riders} {side.name} at {stop.name}"
           disabled={is_locked}
           count={stop.count(side)}

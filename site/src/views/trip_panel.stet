@@ -4,7 +4,7 @@ import ../desk
 import ../rules/conflict { find_conflict }
 import ../rules/repair { repair }
 import ../rules/sheet { Flow }
-import ../rules/trip { Decision, Trip }
+import ../rules/trip { Trip }
 import ./labels { RouteSign, date_and_bus, title }
 import ./ledger { CarryHint, Ledger, Preview }
 import ./load_chart { LoadChart }
@@ -65,21 +65,16 @@ fn previewed(take trip: Trip, preview: Preview) -> Trip {
 }
 
 view Decisions(is_waiting: Bool, can_accept: Bool) {
-  // The first click brings up the next trip, so a double click would decide that one unseen.
-  fn decide(decision: Decision, click: PointerEvent) {
-    if click.click_count <= 1 { desk.decide(decision) }
-  }
-
   <div class="row">
     if is_waiting {
-      <button on.click={decide(:order_recount, event)}>
+      <button on.click={desk.decide(:order_recount)}>
         <Icon name={icons.clipboard_list}/>"Order a recount"
       </button>
-      <button class="primary" disabled={not can_accept} on.click={decide(:accept, event)}>
+      <button class="primary" disabled={not can_accept} on.click={desk.decide(:accept)}>
         <Icon name={icons.check}/>"Accept"
       </button>
     } else {
-      <button on.click={decide(:reopen, event)}><Icon name={icons.rotate_ccw}/>"Reopen"</button>
+      <button on.click={desk.decide(:reopen)}><Icon name={icons.rotate_ccw}/>"Reopen"</button>
     }
   </div>
 }
