@@ -87,3 +87,20 @@ test "a recount sheet can be filled in and pasted back" {
   expect tab.texts(css("h2")) == ["1 balanced trip", "0 trips to recount"]
   expect table_rows(tab, 8) == ["Route 5 | 07:00 | Mon · Bus B1 | 0 | 8 | 8 | 0 | None"]
 }
+
+test "a recount that's made on another day is no longer owed" {
+  tab = open_tab("/")
+  add_counts(tab, counts)
+  tab.click("Order a recount")
+  tab.click("Order a recount")
+  add_counts(tab, "date,route,departs,stop,on,off\nTue,5,7:00,Depot,8,0\n,,,Quay,0,8")
+  tab.click("2 Recount")
+  expect tab.texts(css(".trip-row .badge")) == ["Recounted", "Ordered"]
+
+  tab.click("Routes")
+  expect table_rows(tab, 7) == ["Route 5 | 3 more trips |  | 1 | 0 | 0 | 1"]
+  tab.click("Export")
+  tab.click("Download recount sheet")
+  expect tab.downloads()[0].text().lines()[1..]
+    == ["Mon,B1,5,,07:45,Quay,,,", "Mon,B1,5,,07:45,Depot,,,"]
+}
