@@ -11,6 +11,12 @@ pub fn repair(sheet: Sheet) -> List<Flow>? {
     every flows: List<Flow> { not balances(sheet, flows) }
   }
 
+  // Counts that already balance are left alone.
+  claim if balances(sheet, sheet.counted()) { result == sheet.counted() }
+
+  counted = sheet.counted()
+  if sheet.is_balanced_by(counted) { return counted }
+
   first = try any_repair(sheet)
   best = improve(sheet, first)
 

@@ -45,6 +45,10 @@ pub fn Flow.riders(self, side: Side) -> Int {
 }
 
 pub fn Sheet.counted(self) -> List<Flow> {
+  claim result.size == @stops.size and every at, stop in @stops {
+    result[at].boardings == stop.boardings.riders and result[at].exits == stop.exits.riders
+  }
+
   @stops.map(stop => Flow { boardings: stop.boardings.riders, exits: stop.exits.riders })
 }
 
