@@ -3,7 +3,7 @@
 // Working back from the last stop, each stop has a range of loads that the bus can arrive with and
 // still end with the right number aboard. A repair exists if the first range has the starting
 // riders.
-import ./sheet { Flow, Sheet, Stop, aboard, balances, is_allowed }
+import ./sheet { Flow, Sheet, Stop, aboard, balances, is_allowed, is_beyond_repair }
 
 // `most` is none if there's no upper limit. The range is empty if `most` is below `least`.
 data Loads { least: Int, most: Int? } where least >= 0
@@ -80,9 +80,7 @@ fn serve(stop: Stop, load: Int, leaving: Loads) -> Flow {
 // A repair that puts off each change for as long as it can, so it's valid but seldom a likely one.
 pub fn any_repair(sheet: Sheet) -> List<Flow>? {
   claim if result is some(flows) { balances(sheet, flows) }
-  claim if result is none {
-    every flows: List<Flow> { not balances(sheet, flows) }
-  }
+  claim (result is none) == is_beyond_repair(sheet)
 
   loads = workable_loads(sheet)
   if not loads[0].has(sheet.starting) {

@@ -3,13 +3,11 @@
 // Changing a count costs the square of the change, times a weight that's low for a doubtful or busy
 // stop. The square is what spreads a repair over several stops, in place of piling it on one.
 import ./reach { any_repair }
-import ./sheet { Count, Flow, Sheet, Side, Stop, balances }
+import ./sheet { Count, Flow, Sheet, Side, Stop, balances, is_beyond_repair }
 
 pub fn repair(sheet: Sheet) -> List<Flow>? {
   claim if result is some(flows) { balances(sheet, flows) }
-  claim if result is none {
-    every flows: List<Flow> { not balances(sheet, flows) }
-  }
+  claim (result is none) == is_beyond_repair(sheet)
 
   // Counts that already balance are left alone.
   claim if balances(sheet, sheet.counted()) { result == sheet.counted() }

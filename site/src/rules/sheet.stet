@@ -90,6 +90,11 @@ pub spec fn balances(sheet: Sheet, flows: [Flow]) -> Bool {
     and aboard(sheet, flows, flows.size) == sheet.carried
 }
 
+// No counts at all could keep the pins and balance.
+pub spec fn is_beyond_repair(sheet: Sheet) -> Bool {
+  every flows: List<Flow> { not balances(sheet, flows) }
+}
+
 // No count is negative, and a pinned one is as it was counted.
 pub spec fn is_allowed(stop: Stop, flow: Flow) -> Bool {
   flow.boardings >= 0

@@ -1,7 +1,8 @@
 // All the surveyed trips, and the riders that each hands over to the next.
 import json { Json }
+import ./repair { repair }
 import ./sheet { Riders, Sheet, Stop }
-import ./trip { Decision, Trip, TripId }
+import ./trip { Decision, Trip, TripId, carries_out, respects_counts }
 
 pub type Survey { pub readonly trips: List<Trip> }
   // No rider appears or vanishes between one trip and the next on the same bus.
@@ -35,6 +36,16 @@ spec fn keeps_counts(before: Survey, after: Survey) -> Bool {
 }
 
 pub fn Survey.decide(edit self, at: Size, decision: Decision) {
+  spec before = old @trips[at]
+  claim respects_counts(before, decision, @trips[at])
+  claim carries_out(before, decision, @trips[at])
+
+  // What's accepted is the repair that was proposed.
+  claim if before.status is :waiting and @trips[at].status is :accepted(flows) {
+    if repair(before.sheet) returns proposed { proposed == flows }
+  }
+
+  claim @trips.size == old @trips.size
   claim every other, trip in old @trips { other == at or @trips[other] == trip }
 
   @trips[at].decide(decision)

@@ -1,7 +1,7 @@
 // A surveyed trip, and what the supervisor has decided about it.
 import json { Json }
 import ./repair { repair }
-import ./sheet { Certainty, Flow, Riders, Sheet, Side, balances }
+import ./sheet { Certainty, Flow, Riders, Sheet, Side, balances, is_beyond_repair }
 
 // Minutes after midnight. A timetable's day runs past midnight, to times such as 25:10.
 pub type Departure = Int where 0 <= it < 48 * 60
@@ -51,25 +51,44 @@ pub type Decision =
   | toggle_pin(stop: Size, side: Side)
   | set_certainty(stop: Size, certainty: Certainty)
 
-// A trip that has left the queue has to be reopened before anything else is decided about it.
-pub fn Trip.decide(edit self, decision: Decision) {
-  claim @id == old @id
-    and @sheet.starting == old @sheet.starting
-    and @sheet.carried == old @sheet.carried
-
-  // What the surveyor wrote down is never overwritten, and only toggling a pin can lift it.
-  claim @sheet.stops.size == old @sheet.stops.size
-  claim every at, stop in old @sheet.stops {
-    every side: Side {
-      @sheet.stops[at].count(side).riders == stop.count(side).riders
-        and (@sheet.stops[at].count(side) == stop.count(side) or decision == :toggle_pin(at, side))
+// What the surveyor wrote down is never overwritten, and only toggling a pin can lift it.
+pub spec fn respects_counts(before: Trip, decision: Decision, after: Trip) -> Bool {
+  after.id == before.id
+    and after.sheet.starting == before.sheet.starting
+    and after.sheet.carried == before.sheet.carried
+    and after.sheet.stops.size == before.sheet.stops.size
+    and every at, was in before.sheet.stops {
+      now = after.sheet.stops[at]
+      now.name == was.name
+        and now.boardings.riders == was.boardings.riders
+        and now.exits.riders == was.exits.riders
+        and (now.boardings == was.boardings or decision == :toggle_pin(at, :boardings))
+        and (now.exits == was.exits or decision == :toggle_pin(at, :exits))
+        and (now.certainty == was.certainty or decision == :set_certainty(at, now.certainty))
     }
-  }
+}
 
-  // A waiting trip is only refused if nothing could balance it.
-  claim if decision is :accept and old @status is :waiting and @status is not :accepted(_) {
-    every flows: List<Flow> { not balances(@sheet, flows) }
+// Each decision does what it says. A trip that has left the queue has to be reopened before
+// anything else is decided about it, and one in the queue is only refused if nothing could balance
+// it.
+pub spec fn carries_out(before: Trip, decision: Decision, after: Trip) -> Bool {
+  (was, now) = (before.sheet.stops, after.sheet.stops)
+  match decision {
+    :reopen => after.status is :waiting
+    _ if before.status is not :waiting => after == before
+    :accept => after.status is :accepted(_) or (after == before and is_beyond_repair(before.sheet))
+    :order_recount => after.status is :recount
+    :toggle_pin(at, side) => after.status is :waiting
+      and at < was.size == now.size
+      and now[at].count(side).is_pinned != was[at].count(side).is_pinned
+    :set_certainty(at, certainty) =>
+      after.status is :waiting and at < now.size and now[at].certainty == certainty
   }
+}
+
+pub fn Trip.decide(edit self, decision: Decision) {
+  claim respects_counts(old self, decision, self)
+  claim carries_out(old self, decision, self)
 
   if @status is not :waiting and decision is not :reopen { return }
   match decision {
