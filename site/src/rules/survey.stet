@@ -5,6 +5,8 @@ import ./sheet { Riders, Sheet, Stop }
 import ./trip { Decision, Trip, TripId, carries_out, respects_counts }
 
 pub type Survey { pub readonly trips: List<Trip> }
+  // The trips are in order. Comparing only neighbors keeps a saved survey quick to read.
+  claim every at in 1..@trips.size { @trips[at - 1].id < @trips[at].id }
   // No rider appears or vanishes between one trip and the next on the same bus.
   claim every at in 1..@trips.size {
     if @trips[at - 1].id.runs_into(@trips[at].id) {
@@ -16,7 +18,47 @@ pub Survey is Json
 
 pub fn Survey.new() -> Survey { Survey { trips: [] } }
 
-pub fn Survey.find(self, id: TripId) -> Size? { @trips.find_where(trip => trip.id == id) }
+// The whole list is in order, and so has no trip twice.
+pub proof fn lists_each_trip_once(survey: Survey) {
+  claim every later in 0..survey.trips.size {
+    every earlier in 0..later {
+      survey.trips[earlier].id < survey.trips[later].id
+        and survey.trips[earlier].id != survey.trips[later].id
+    }
+  }
+}
+
+// The handover again, in terms of buses and clocks and not of places in the list. Those who stay
+// aboard start the bus's next trip, if that leaves within two hours. It leaves out a bus that has
+// two trips at either time, since neither of those is the next.
+pub proof fn hands_over_to_next_trip(survey: Survey, from: Size, to: Size) {
+  require from < survey.trips.size and to < survey.trips.size
+  require is_next_on_bus(survey, survey.trips[from].id, survey.trips[to].id)
+  claim survey.trips[from].sheet.carried == survey.trips[to].sheet.starting
+  claim survey.after(from) == to and survey.before(to) == from
+
+  lists_each_trip_once(survey)
+}
+
+spec fn is_next_on_bus(survey: Survey, first: TripId, next: TripId) -> Bool {
+  first.bus != ""
+    and (first.date, first.bus) == (next.date, next.bus)
+    and first.departs < next.departs <= first.departs + 2 * 60
+    and every trip in survey.trips {
+      id = trip.id
+      if (id.date, id.bus) == (first.date, first.bus)
+          and first.departs <= id.departs <= next.departs {
+        id == first or id == next
+      }
+    }
+}
+
+pub fn Survey.find(self, id: TripId) -> Size? {
+  claim every at, trip in @trips { (trip.id == id) == (result == at) }
+
+  proof lists_each_trip_once(self)
+  @trips.find_where(trip => trip.id == id)
+}
 
 // The trip that hands its riders over to this one.
 pub fn Survey.before(self, at: Size) -> Size? {
@@ -116,6 +158,8 @@ fn Survey.replace(edit self, at: Size, ride: Ride) -> Bool {
 }
 
 fn Survey.insert(edit self, ride: Ride) {
+  proved require every trip in @trips { trip.id != ride.id }
+
   for at in 0..@trips.size { @trips[at].note_new_survey(ride.id) }
 
   place = @trips.partition_point(trip => trip.id < ride.id)

@@ -1,3 +1,4 @@
+import json
 import ./examples { sheet_of }
 import ./sheet { Flow }
 
@@ -121,4 +122,12 @@ test "a recount is answered by the same departure on another day, and by no othe
   again.id.date = "Tue"
   _ = survey.add_all([again])
   expect survey.trips[0].status is :recounted and survey.trips[1].status is :recount
+}
+
+test "a saved survey isn't read if its trips are out of order, or if it has one twice" {
+  saved = json.encode(morning())
+  expect json.try_decode<Survey>(saved) == morning()
+  expect json.try_decode<Survey>(saved.replace("460", "421")) is not none
+  expect json.try_decode<Survey>(saved.replace("460", "420")) is none
+  expect json.try_decode<Survey>(saved.replace("460", "419")) is none
 }
