@@ -116,45 +116,40 @@ pub type Outcome = added | replaced | unchanged | held
 
 // Adds the rides, and accepts those that balance as they were counted.
 pub fn Survey.add_all(edit self, rides: [Ride]) -> List<Outcome> {
-  var outcomes = List<Outcome>()
-  for ride in rides { outcomes.push(@add(ride)) }
+  // Each ride is judged before any goes in, since one can send an accepted trip back to the queue.
+  outcomes = rides.map(ride => @outcome(ride))
+
+  // They go in by the clock, or starting riders could be taken from a trip that isn't the one
+  // before.
+  taken = rides.filter(ride => @outcome(ride) is :added | :replaced).sorted_by(ride => ride.id)
+  for ride in taken { @put(ride) }
 
   // This waits until they're all in, since one trip's starting riders are another's carried ones.
-  for number, ride in rides {
-    if outcomes[number] is :unchanged | :held { continue }
-    at = @find(ride.id) else panic("the ride has just been added")
-    sheet = @trips[at].sheet
-    if sheet.is_balanced_by(sheet.counted()) { @decide(at, :accept) }
-  }
+  for ride in taken { @accept_if_balanced(ride.id) }
 
   outcomes
 }
 
-fn Survey.add(edit self, ride: Ride) -> Outcome {
-  at = @find(ride.id) else {
-    @insert(ride)
-    return :added
+fn Survey.outcome(self, ride: Ride) -> Outcome {
+  known = @trips[@find(ride.id) else return :added]
+  if known.sheet.has_counts_of(ride.stops) { return :unchanged }
+  match known.status {
+    :accepted(_) => :held
+    :waiting if known.sheet.has_pins() => :held
+    else => :replaced
   }
-
-  if @trips[at].sheet.has_counts_of(ride.stops) { return :unchanged }
-  if @replace(at, ride) { :replaced } else { :held }
 }
 
-fn Survey.replace(edit self, at: Size, ride: Ride) -> Bool {
-  claim every other, trip in old @trips {
-    if trip.status is :accepted(_) or (trip.status is :waiting and trip.sheet.has_pins()) {
-      @trips[other].sheet.stops == trip.sheet.stops
-    }
-  }
+fn Survey.accept_if_balanced(edit self, id: TripId) {
+  at = @find(id) else panic("the ride has just been added")
+  sheet = @trips[at].sheet
+  if sheet.is_balanced_by(sheet.counted()) { @decide(at, :accept) }
+}
 
-  known = @trips[at]
-  if known.status is :accepted(_) or (known.status is :waiting and known.sheet.has_pins()) {
-    return false
-  }
-
-  @trips[at] = Trip(known.id, Sheet { ..known.sheet, stops: ride.stops })
+fn Survey.put(edit self, ride: Ride) {
+  at = @find(ride.id) else return @insert(ride)
+  @trips[at] = Trip(ride.id, Sheet { ..@trips[at].sheet, stops: ride.stops })
   if ride.starting is some(riders) { @set_starting(at, riders) }
-  true
 }
 
 fn Survey.insert(edit self, ride: Ride) {

@@ -1,5 +1,5 @@
 import json
-import ./examples { sheet_of }
+import ./examples { Few, sheet_of }
 import ./sheet { Flow }
 
 // Bus B1 ends its first trip with three riders too many, and its second with three too few.
@@ -112,6 +112,62 @@ test "new counts don't overwrite accepted or pinned ones, until a recount is ord
   survey.decide(1, :order_recount)
   expect survey.add_all(rides) == [:held, :replaced]
   expect survey.trips[1] == Trip(rides[1].id, sheet_of([(9, 0), (0, 8)]))
+}
+
+test "a paste that reopens an accepted trip can't go on to overwrite it" {
+  var survey = morning()
+  survey.decide(0, :accept)
+  outcomes = survey.add_all([ride(460, [(5, 0), (0, 7)], starting: 2), ride(420, [(9, 0), (0, 8)])])
+  expect outcomes == [:replaced, :held]
+  expect survey.trips[0].sheet == sheet_of([(10, 0), (0, 7)], carried: 2)
+  expect survey.trips[0].status is :waiting
+}
+
+test "starting riders come from the trip before, even if that's further down the paste" {
+  var survey = Survey()
+  _ = survey.add_all([
+    ride(420, [(5, 0), (0, 5)]),
+    ride(500, [(5, 0), (0, 8)], starting: 3),
+    ride(460, [(5, 0), (0, 2)]),
+  ])
+  expect ends(survey) == [(0, 0), (0, 3), (3, 0)]
+  expect survey.trips.all(trip => trip.status is :accepted(_))
+}
+
+// One trip of a paste. With five times to choose from, two pastes often have the same trip.
+type Hour = Int where 0 <= it <= 4
+data Listing { hour: Hour, starting: Few?, boardings: Few, exits: Few }
+
+// A paste that lists a trip twice is refused as it's read, so only the last listing is kept.
+fn paste_of(listings: [Listing]) -> List<Ride> {
+  var rides = Map<Hour, Ride>()
+  for listing in listings {
+    rides[listing.hour] = ride(
+      50 * listing.hour,
+      [(listing.boardings, 0), (0, listing.exits)],
+      starting: listing.starting.map(riders => riders),
+    )
+  }
+
+  rides.values()
+}
+
+test "the order of the trips in a paste makes no difference" (
+  earlier: [Listing; 3],
+  accepts: [Bool; 3],
+  later: [Listing; 4],
+) {
+  var forward = Survey()
+  _ = forward.add_all(paste_of(earlier))
+  for at in 0..forward.trips.size {
+    if accepts[at] { forward.decide(at, :accept) }
+  }
+
+  var backward = copy forward
+  rides = paste_of(later)
+  outcomes = forward.add_all(rides)
+  expect backward.add_all(rides.reversed()) == outcomes.reversed()
+  expect forward == backward
 }
 
 test "a recount is answered by the same departure on another day, and by no other trip" {
