@@ -114,18 +114,62 @@ pub data Ride { id: TripId, starting: Riders? = none, stops: List<Stop> }
 // A ride is `held` back if it would overwrite counts that have been accepted or pinned.
 pub type Outcome = added | replaced | unchanged | held
 
+// The supervisor has vouched for these counts, and hasn't asked for new ones.
+spec fn is_trusted(trip: Trip) -> Bool {
+  is_pinned = any stop in trip.sheet.stops { stop.boardings.is_pinned or stop.exits.is_pinned }
+  trip.status is :accepted(_) or (trip.status is :waiting and is_pinned)
+}
+
+// The same counts, pins and certainties. It's not accepted now unless it was, with the same repair.
+spec fn is_intact(was: Trip, now: Trip) -> Bool {
+  now.id == was.id and now.sheet.stops == was.sheet.stops and match (was.status, now.status) {
+    (:accepted(_), :waiting) | (:recount, :recounted) => true
+    else => now.status == was.status
+  }
+}
+
+spec fn Survey.has(self, id: TripId) -> Bool {
+  any trip in @trips { trip.id == id }
+}
+
+spec fn Survey.keeps(self, was: Trip) -> Bool {
+  any now in @trips { is_intact(was, now) }
+}
+
+spec fn lists(rides: [Ride], id: TripId) -> Bool {
+  any ride in rides { ride.id == id }
+}
+
 // Adds the rides, and accepts those that balance as they were counted.
 pub fn Survey.add_all(edit self, rides: [Ride]) -> List<Outcome> {
+  // No trip is dropped, left out or made up.
+  claim every id: TripId { @has(id) == ((old self).has(id) or lists(rides, id)) }
+
+  // A trip is never overwritten if it's trusted, or if the paste doesn't list it.
+  claim every trip in old @trips {
+    if is_trusted(trip) or not lists(rides, trip.id) { @keeps(trip) }
+  }
+
   // Each ride is judged before any goes in, since one can send an accepted trip back to the queue.
   outcomes = rides.map(ride => @outcome(ride))
 
   // They go in by the clock, or starting riders could be taken from a trip that isn't the one
   // before.
   taken = rides.filter(ride => @outcome(ride) is :added | :replaced).sorted_by(ride => ride.id)
-  for ride in taken { @put(ride) }
+  for done, ride in taken {
+    invariant every id: TripId { @has(id) == ((old self).has(id) or lists(taken[..done], id)) }
+    invariant every trip in old @trips { lists(taken, trip.id) or @keeps(trip) }
+
+    @put(ride)
+  }
 
   // This waits until they're all in, since one trip's starting riders are another's carried ones.
-  for ride in taken { @accept_if_balanced(ride.id) }
+  for ride in taken {
+    invariant every id: TripId { @has(id) == ((old self).has(id) or lists(taken, id)) }
+    invariant every trip in old @trips { lists(taken, trip.id) or @keeps(trip) }
+
+    @accept_if_balanced(ride.id)
+  }
 
   outcomes
 }
@@ -141,32 +185,47 @@ fn Survey.outcome(self, ride: Ride) -> Outcome {
 }
 
 fn Survey.accept_if_balanced(edit self, id: TripId) {
+  claim @trips.size == old @trips.size
+  claim every place, was in old @trips {
+    @trips[place].id == was.id and (was.id == id or @trips[place] == was)
+  }
+
   at = @find(id) else panic("the ride has just been added")
   sheet = @trips[at].sheet
   if sheet.is_balanced_by(sheet.counted()) { @decide(at, :accept) }
 }
 
 fn Survey.put(edit self, ride: Ride) {
-  at = @find(ride.id) else return @insert(ride)
+  claim every id: TripId { @has(id) == ((old self).has(id) or id == ride.id) }
+  claim every trip in old @trips { trip.id == ride.id or @keeps(trip) }
+
+  at = @find(ride.id) else @insert(ride.id)
   @trips[at] = Trip(ride.id, Sheet { ..@trips[at].sheet, stops: ride.stops })
   if ride.starting is some(riders) { @set_starting(at, riders) }
 }
 
-fn Survey.insert(edit self, ride: Ride) {
-  proved require every trip in @trips { trip.id != ride.id }
+// Makes a place for a new trip, which has no stops yet.
+fn Survey.insert(edit self, id: TripId) -> Size {
+  proved require not @has(id)
+  claim @trips.size == old @trips.size + 1 and result < @trips.size and @trips[result].id == id
+  claim every at, was in old @trips {
+    is_intact(was, @trips[if at < result { at } else { at + 1 }])
+  }
 
-  for at in 0..@trips.size { @trips[at].note_new_survey(ride.id) }
+  claim every trip in @trips { trip.id == id or (old self).has(trip.id) }
 
-  place = @trips.partition_point(trip => trip.id < ride.id)
-  var sheet = Sheet { stops: ride.stops }
-  if place > 0 and @trips[place - 1].id.runs_into(ride.id) {
+  for at in 0..@trips.size { @trips[at].note_new_survey(id) }
+
+  place = @trips.partition_point(trip => trip.id < id)
+  var sheet = Sheet { stops: [] }
+  if place > 0 and @trips[place - 1].id.runs_into(id) {
     sheet.starting = @trips[place - 1].sheet.carried
   }
 
-  if place < @trips.size and ride.id.runs_into(@trips[place].id) {
+  if place < @trips.size and id.runs_into(@trips[place].id) {
     sheet.carried = @trips[place].sheet.starting
   }
 
-  @trips.insert(place, Trip(ride.id, sheet))
-  if ride.starting is some(riders) { @set_starting(place, riders) }
+  @trips.insert(place, Trip(id, sheet))
+  place
 }
