@@ -57,7 +57,17 @@ pub fn Sheet.has_pins(self) -> Bool {
 }
 
 // Pins and certainties are left out, since the supervisor may have changed those since.
+pub spec fn have_same_counts(stops: [Stop], others: [Stop]) -> Bool {
+  stops.size == others.size and every at, stop in stops {
+    stop.name == others[at].name
+      and stop.boardings.riders == others[at].boardings.riders
+      and stop.exits.riders == others[at].exits.riders
+  }
+}
+
 pub fn Sheet.has_counts_of(self, stops: [Stop]) -> Bool {
+  claim result == have_same_counts(@stops, stops)
+
   @stops.map(as_counted) == stops.map(as_counted)
 }
 

@@ -1,7 +1,7 @@
 // All the surveyed trips, and the riders that each hands over to the next.
 import json { Json }
 import ./repair { repair }
-import ./sheet { Riders, Sheet, Stop }
+import ./sheet { Riders, Sheet, Stop, balances, have_same_counts }
 import ./trip { Decision, Trip, TripId, carries_out, respects_counts }
 
 pub type Survey { pub readonly trips: List<Trip> }
@@ -122,10 +122,13 @@ spec fn is_trusted(trip: Trip) -> Bool {
 
 // The same counts, pins and certainties. It's not accepted now unless it was, with the same repair.
 spec fn is_intact(was: Trip, now: Trip) -> Bool {
-  now.id == was.id and now.sheet.stops == was.sheet.stops and match (was.status, now.status) {
-    (:accepted(_), :waiting) | (:recount, :recounted) => true
-    else => now.status == was.status
-  }
+  now.id == was.id
+    and now.sheet.stops == was.sheet.stops
+    and now.sheet.starting == was.sheet.starting
+    and match (was.status, now.status) {
+      (:accepted(_), :waiting) | (:recount, :recounted) => true
+      else => now.status == was.status
+    }
 }
 
 spec fn Survey.has(self, id: TripId) -> Bool {
@@ -140,6 +143,39 @@ spec fn lists(rides: [Ride], id: TripId) -> Bool {
   any ride in rides { ride.id == id }
 }
 
+// No two rides give different counts for one trip.
+pub spec fn are_distinct(rides: [Ride]) -> Bool {
+  every one in rides {
+    every other in rides { one.id != other.id or one == other }
+  }
+}
+
+spec fn is_due(survey: Survey, ride: Ride, outcome: Outcome) -> Bool {
+  (outcome is :added) == (not survey.has(ride.id)) and every trip in survey.trips {
+    if trip.id == ride.id {
+      is_repeat = have_same_counts(trip.sheet.stops, ride.stops)
+      (outcome is :unchanged) == is_repeat
+        and (outcome is :held) == (is_trusted(trip) and not is_repeat)
+    }
+  }
+}
+
+spec fn is_entered(ride: Ride, trip: Trip) -> Bool {
+  trip.id == ride.id
+    and trip.sheet.stops == ride.stops
+    and (ride.starting is none or ride.starting == trip.sheet.starting)
+}
+
+// It's accepted as it was counted if that balances, and is in the queue if not.
+spec fn is_sorted_out(trip: Trip) -> Bool {
+  counted = trip.sheet.counted()
+  if balances(trip.sheet, counted) {
+    trip.status == :accepted(counted)
+  } else {
+    trip.status is :waiting
+  }
+}
+
 // Adds the rides, and accepts those that balance as they were counted.
 pub fn Survey.add_all(edit self, rides: [Ride]) -> List<Outcome> {
   // No trip is dropped, left out or made up.
@@ -148,6 +184,21 @@ pub fn Survey.add_all(edit self, rides: [Ride]) -> List<Outcome> {
   // A trip is never overwritten if it's trusted, or if the paste doesn't list it.
   claim every trip in old @trips {
     if is_trusted(trip) or not lists(rides, trip.id) { @keeps(trip) }
+  }
+
+  // What's reported of each ride is what happened to it.
+  claim result.size == rides.size
+  claim every number, ride in rides { is_due((old self), ride, result[number]) }
+  claim if are_distinct(rides) {
+    every number, ride in rides {
+      if result[number] is :added | :replaced {
+        any trip in @trips { is_entered(ride, trip) and is_sorted_out(trip) }
+      } else {
+        every trip in old @trips {
+          if trip.id == ride.id { @keeps(trip) }
+        }
+      }
+    }
   }
 
   // Each ride is judged before any goes in, since one can send an accepted trip back to the queue.
@@ -159,14 +210,27 @@ pub fn Survey.add_all(edit self, rides: [Ride]) -> List<Outcome> {
   for done, ride in taken {
     invariant every id: TripId { @has(id) == ((old self).has(id) or lists(taken[..done], id)) }
     invariant every trip in old @trips { lists(taken, trip.id) or @keeps(trip) }
+    invariant if are_distinct(rides) {
+      every entered in taken[..done] {
+        any trip in @trips { is_entered(entered, trip) and trip.status is :waiting }
+      }
+    }
 
     @put(ride)
   }
 
   // This waits until they're all in, since one trip's starting riders are another's carried ones.
-  for ride in taken {
+  for done, ride in taken {
     invariant every id: TripId { @has(id) == ((old self).has(id) or lists(taken, id)) }
     invariant every trip in old @trips { lists(taken, trip.id) or @keeps(trip) }
+    invariant if are_distinct(rides) {
+      every number, entered in taken {
+        any trip in @trips {
+          is_entered(entered, trip)
+            and (is_sorted_out(trip) or (number >= done and trip.status is :waiting))
+        }
+      }
+    }
 
     @accept_if_balanced(ride.id)
   }
@@ -175,6 +239,8 @@ pub fn Survey.add_all(edit self, rides: [Ride]) -> List<Outcome> {
 }
 
 fn Survey.outcome(self, ride: Ride) -> Outcome {
+  claim is_due(self, ride, result)
+
   known = @trips[@find(ride.id) else return :added]
   if known.sheet.has_counts_of(ride.stops) { return :unchanged }
   match known.status {
@@ -187,7 +253,15 @@ fn Survey.outcome(self, ride: Ride) -> Outcome {
 fn Survey.accept_if_balanced(edit self, id: TripId) {
   claim @trips.size == old @trips.size
   claim every place, was in old @trips {
-    @trips[place].id == was.id and (was.id == id or @trips[place] == was)
+    @trips[place].id == was.id
+      and @trips[place].sheet == was.sheet
+      and (was.id == id or @trips[place] == was)
+  }
+
+  claim every place, was in old @trips {
+    if was.id == id and (was.status is :waiting or is_sorted_out(was)) {
+      is_sorted_out(@trips[place])
+    }
   }
 
   at = @find(id) else panic("the ride has just been added")
@@ -198,6 +272,7 @@ fn Survey.accept_if_balanced(edit self, id: TripId) {
 fn Survey.put(edit self, ride: Ride) {
   claim every id: TripId { @has(id) == ((old self).has(id) or id == ride.id) }
   claim every trip in old @trips { trip.id == ride.id or @keeps(trip) }
+  claim any trip in @trips { is_entered(ride, trip) and trip.status is :waiting }
 
   at = @find(ride.id) else @insert(ride.id)
   @trips[at] = Trip(ride.id, Sheet { ..@trips[at].sheet, stops: ride.stops })
