@@ -143,6 +143,15 @@ spec fn lists(rides: [Ride], id: TripId) -> Bool {
   any ride in rides { ride.id == id }
 }
 
+// The ride says how many stayed aboard after this trip, or it's the recount that was ordered.
+spec fn bears_on(ride: Ride, trip: Trip) -> Bool {
+  (trip.id.runs_into(ride.id) and ride.starting is not none) or answers_recount(ride.id, trip)
+}
+
+spec fn answers_recount(id: TripId, trip: Trip) -> Bool {
+  trip.status is :recount and TripId { ..id, date: trip.id.date, bus: trip.id.bus } == trip.id
+}
+
 // No two rides give different counts for one trip.
 pub spec fn are_distinct(rides: [Ride]) -> Bool {
   every one in rides {
@@ -186,6 +195,13 @@ pub fn Survey.add_all(edit self, rides: [Ride]) -> List<Outcome> {
     if is_trusted(trip) or not lists(rides, trip.id) { @keeps(trip) }
   }
 
+  // Nor does anything else about it change, unless one of the rides has a bearing on it.
+  claim every trip in old @trips {
+    if is_trusted(trip) or not lists(rides, trip.id) {
+      @trips.has(trip) or any ride in rides { bears_on(ride, trip) }
+    }
+  }
+
   // What's reported of each ride is what happened to it.
   claim result.size == rides.size
   claim every number, ride in rides { is_due((old self), ride, result[number]) }
@@ -210,6 +226,10 @@ pub fn Survey.add_all(edit self, rides: [Ride]) -> List<Outcome> {
   for done, ride in taken {
     invariant every id: TripId { @has(id) == ((old self).has(id) or lists(taken[..done], id)) }
     invariant every trip in old @trips { lists(taken, trip.id) or @keeps(trip) }
+    invariant every trip in old @trips {
+      lists(taken, trip.id) or @trips.has(trip) or any other in rides { bears_on(other, trip) }
+    }
+
     invariant if are_distinct(rides) {
       every entered in taken[..done] {
         any trip in @trips { is_entered(entered, trip) and trip.status is :waiting }
@@ -223,6 +243,10 @@ pub fn Survey.add_all(edit self, rides: [Ride]) -> List<Outcome> {
   for done, ride in taken {
     invariant every id: TripId { @has(id) == ((old self).has(id) or lists(taken, id)) }
     invariant every trip in old @trips { lists(taken, trip.id) or @keeps(trip) }
+    invariant every trip in old @trips {
+      lists(taken, trip.id) or @trips.has(trip) or any other in rides { bears_on(other, trip) }
+    }
+
     invariant if are_distinct(rides) {
       every number, entered in taken {
         any trip in @trips {
@@ -272,6 +296,10 @@ fn Survey.accept_if_balanced(edit self, id: TripId) {
 fn Survey.put(edit self, ride: Ride) {
   claim every id: TripId { @has(id) == ((old self).has(id) or id == ride.id) }
   claim every trip in old @trips { trip.id == ride.id or @keeps(trip) }
+  claim every trip in old @trips {
+    trip.id == ride.id or @trips.has(trip) or bears_on(ride, trip)
+  }
+
   claim any trip in @trips { is_entered(ride, trip) and trip.status is :waiting }
 
   at = @find(ride.id) else @insert(ride.id)
@@ -284,7 +312,9 @@ fn Survey.insert(edit self, id: TripId) -> Size {
   proved require not @has(id)
   claim @trips.size == old @trips.size + 1 and result < @trips.size and @trips[result].id == id
   claim every at, was in old @trips {
-    is_intact(was, @trips[if at < result { at } else { at + 1 }])
+    now = @trips[if at < result { at } else { at + 1 }]
+    is_intact(was, now)
+      and if answers_recount(id, was) { now.status is :recounted } else { now == was }
   }
 
   claim every trip in @trips { trip.id == id or (old self).has(trip.id) }
