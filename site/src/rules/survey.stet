@@ -13,6 +13,10 @@ pub type Survey { pub readonly trips: List<Trip> }
       @trips[at - 1].sheet.carried == @trips[at].sheet.starting
     }
   }
+  // No change drops a trip, even one that's written later.
+  claim every pub method {
+    every trip in old @trips { @has(trip.id) }
+  }
 
 pub Survey is Json
 
@@ -40,17 +44,25 @@ pub proof fn hands_over_to_next_trip(survey: Survey, from: Size, to: Size) {
   lists_each_trip_once(survey)
 }
 
-spec fn is_next_on_bus(survey: Survey, first: TripId, next: TripId) -> Bool {
+spec fn follows_on_bus(first: TripId, next: TripId) -> Bool {
   first.bus != ""
     and (first.date, first.bus) == (next.date, next.bus)
     and first.departs < next.departs <= first.departs + 2 * 60
-    and every trip in survey.trips {
-      id = trip.id
-      if (id.date, id.bus) == (first.date, first.bus)
-          and first.departs <= id.departs <= next.departs {
-        id == first or id == next
-      }
-    }
+}
+
+spec fn is_next_on_bus(survey: Survey, first: TripId, next: TripId) -> Bool {
+  follows_on_bus(first, next) and every trip in survey.trips {
+    id = trip.id
+    is_same_bus = (id.date, id.bus) == (first.date, first.bus)
+    if is_same_bus and first.departs <= id.departs <= next.departs { id == first or id == next }
+  }
+}
+
+// Nobody is handed over to another bus or another day, back in time, or more than two hours on.
+pub proof fn hands_over_on_one_bus(survey: Survey, from: Size, to: Size) {
+  require from < survey.trips.size and to < survey.trips.size
+  require survey.after(from) == to or survey.before(to) == from
+  claim follows_on_bus(survey.trips[from].id, survey.trips[to].id)
 }
 
 pub fn Survey.find(self, id: TripId) -> Size? {
@@ -70,13 +82,6 @@ pub fn Survey.after(self, at: Size) -> Size? {
   if at + 1 < @trips.size and @trips[at].id.runs_into(@trips[at + 1].id) { at + 1 } else { none }
 }
 
-// Every trip is still there, with the same counts and pins.
-spec fn keeps_counts(before: Survey, after: Survey) -> Bool {
-  after.trips.size == before.trips.size and every at in 0..before.trips.size {
-    after.trips[at].sheet.stops == before.trips[at].sheet.stops
-  }
-}
-
 pub fn Survey.decide(edit self, at: Size, decision: Decision) {
   spec before = old @trips[at]
   claim respects_counts(before, decision, @trips[at])
@@ -93,16 +98,30 @@ pub fn Survey.decide(edit self, at: Size, decision: Decision) {
   @trips[at].decide(decision)
 }
 
+// `riders` stay on after the trip at `from`, and start the one at `to`. Nothing else changes,
+// except that an accepted trip goes back to the queue if its number does.
+spec fn hands_over(before: Survey, after: Survey, from: Size?, to: Size?, riders: Riders) -> Bool {
+  after.trips.size == before.trips.size and every at, was in before.trips {
+    now = after.trips[at]
+    is_reopened = was.status is :accepted(_) and now.sheet != was.sheet
+    now.id == was.id
+      and now.sheet.stops == was.sheet.stops
+      and now.sheet.carried == (if from == at { riders } else { was.sheet.carried })
+      and now.sheet.starting == (if to == at { riders } else { was.sheet.starting })
+      and if is_reopened { now.status is :waiting } else { now.status == was.status }
+  }
+}
+
 // Sets how many stay aboard after a trip, which is also how many the bus's next trip starts with.
 pub fn Survey.set_carried(edit self, at: Size, riders: Riders) {
-  claim @trips[at].sheet.carried == riders and keeps_counts(old self, self)
+  claim hands_over(old self, self, at, old @after(at), riders)
 
   if @after(at) is some(next) { @trips[next].set_ends(riders, @trips[next].sheet.carried) }
   @trips[at].set_ends(@trips[at].sheet.starting, riders)
 }
 
 pub fn Survey.set_starting(edit self, at: Size, riders: Riders) {
-  claim @trips[at].sheet.starting == riders and keeps_counts(old self, self)
+  claim hands_over(old self, self, old @before(at), at, riders)
 
   if @before(at) is some(previous) { return @set_carried(previous, riders) }
   @trips[at].set_ends(riders, @trips[at].sheet.carried)
