@@ -77,12 +77,44 @@ fn serve(stop: Stop, load: Int, leaving: Loads) -> Flow {
   Flow { boardings: max(boardings, leaving.least - (load - exits)), exits }
 }
 
+// The fewest riders that the bus can bring to this stop, to have enough for the pins from there on.
+pub spec fn fewest_aboard(sheet: Sheet, at: Int) -> Int {
+  require 0 <= at <= sheet.stops.size
+  claim result >= 0
+  decreases sheet.stops.size - at
+
+  stop = sheet.stops.get(at) else return sheet.carried
+  exits = if stop.exits.is_pinned { stop.exits.riders } else { 0 }
+  if not stop.boardings.is_pinned { return exits }
+  exits + max(fewest_aboard(sheet, at + 1) - stop.boardings.riders, 0)
+}
+
+// The most that it can bring. It's none if there's no limit, and -1 if even an empty bus won't do.
+pub spec fn most_aboard(sheet: Sheet, at: Int) -> Int? {
+  require 0 <= at <= sheet.stops.size
+  decreases sheet.stops.size - at
+
+  stop = sheet.stops.get(at) else return sheet.carried
+  boardings = if stop.boardings.is_pinned { stop.boardings.riders } else { 0 }
+  room = (try most_aboard(sheet, at + 1)) - boardings
+  if room < 0 { return -1 }
+  if stop.exits.is_pinned { room + stop.exits.riders } else { none }
+}
+
+pub spec fn starts_too_empty(sheet: Sheet) -> Bool { sheet.starting < fewest_aboard(sheet, 0) }
+
+pub spec fn starts_too_full(sheet: Sheet) -> Bool {
+  most_aboard(sheet, 0) is some(most) and sheet.starting > most
+}
+
 // A repair that puts off each change for as long as it can, so it's valid but seldom a likely one.
 pub fn any_repair(sheet: Sheet) -> List<Flow>? {
   claim if result is some(flows) { balances(sheet, flows) }
   claim (result is none) == is_beyond_repair(sheet)
+  claim (result is none) == (starts_too_empty(sheet) or starts_too_full(sheet))
 
   loads = workable_loads(sheet)
+  proof has_both_limits(sheet, loads, 0)
   if not loads[0].has(sheet.starting) {
     prove every flows: List<Flow> { not balances(sheet, flows) } by {
       stays_in_range(sheet, loads, flows, 0)
@@ -110,4 +142,17 @@ proof fn stays_in_range(sheet: Sheet, loads: [Loads], flows: [Flow], at: Int) {
   decreases sheet.stops.size - at
 
   if at < sheet.stops.size { stays_in_range(sheet, loads, flows, at + 1) }
+}
+
+// The two ends of a range can be worked out apart, which is how a conflict is looked for.
+proof fn has_both_limits(sheet: Sheet, loads: [Loads], at: Int) {
+  require are_workable(sheet, loads) and 0 <= at <= sheet.stops.size
+  claim loads[at].most == most_aboard(sheet, at)
+  claim if loads[at].most != -1 {
+    loads[at].least == fewest_aboard(sheet, at) and is_among(loads[at].least, loads[at])
+  }
+
+  decreases sheet.stops.size - at
+
+  if at < sheet.stops.size { has_both_limits(sheet, loads, at + 1) }
 }
