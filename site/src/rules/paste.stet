@@ -3,7 +3,7 @@ import csv
 import unicode
 import ./cells { Column, read_certainty, read_departure, read_riders }
 import ./sheet { Count, Riders, Stop, max_riders }
-import ./survey { Ride }
+import ./survey { Ride, are_distinct }
 import ./trip { TripId }
 
 pub data Problem { line: Size, message: Text }
@@ -18,9 +18,16 @@ data Row { line: Size, cells: Map<Column, Text> }
 data Group { id: TripId, rows: List<Row> }
 
 pub fn read_counts(text: Str) -> Reading {
+  claim are_distinct(result.rides)
+
   var reading = Reading {}
   groups = group_by_trip(read_rows(text)) catch problem { return Reading { problems: [problem] } }
-  for group in groups {
+  for done, group in groups {
+    invariant are_distinct(reading.rides)
+    invariant every ride in reading.rides {
+      any above in groups[..done] { above.id == ride.id }
+    }
+
     if group.rows.all(row => row.cell(:on).is_empty() and row.cell(:off).is_empty()) {
       reading.uncounted += 1
       continue
@@ -97,8 +104,16 @@ fn read_headings(line: Size, headings: [Text]) -> List<Column?> {
 
 // A row that leaves its route and its time blank belongs to the trip above it.
 fn group_by_trip(rows: [Row]) -> List<Group> {
+  claim if succeeds {
+    every later in 0..result.size {
+      every earlier in 0..later { result[earlier].id != result[later].id }
+    }
+  }
+
   var groups = List<Group>(), seen = Set<TripId>()
   for row in rows {
+    invariant every group in groups { seen.has(group.id) }
+
     is_unnamed = row.cell(:route).is_empty() and row.cell(:departs).is_empty()
     if groups.last() is some(above) and (is_unnamed or above.id == row.trip_id()) {
       groups[groups.size - 1].rows.push(row)
@@ -118,6 +133,8 @@ fn group_by_trip(rows: [Row]) -> List<Group> {
 }
 
 fn read_ride(group: Group) -> Ride {
+  claim if succeeds { result.id == group.id }
+
   first = group.rows[0]
   if group.rows.size < 2 {
     fail first.problem("This trip has only one stop. Give all its rows the time that it departs.")

@@ -1,5 +1,5 @@
 // The three lists that trips are sorted into, and what's wrong with a trip as it was counted.
-import ./sheet { Flow, Riders, Sheet }
+import ./sheet { Flow, Riders, Sheet, balances }
 import ./survey { Survey }
 import ./trip { Status }
 
@@ -17,6 +17,10 @@ pub table tray_for(status: Status) -> Tray {
 
 // The positions in the survey of this tray's trips.
 pub fn Tray.places(self, survey: Survey) -> List<Size> {
+  claim every at, trip in survey.trips { result.has(at) == (tray_for(trip.status) == self) }
+  claim every at in result { at < survey.trips.size }
+  claim every row in 1..result.size { result[row - 1] < result[row] }
+
   var places = List<Size>()
   for at, trip in survey.trips {
     if tray_for(trip.status) == self { places.push(at) }
@@ -30,6 +34,12 @@ pub fn Tray.places(self, survey: Survey) -> List<Size> {
 pub data Load { through: Int, leaving: Int }
 
 pub fn loads(starting: Int, flows: [Flow]) -> List<Load> {
+  claim result.size == flows.size and every at, load in result {
+    exits = flows[..at + 1].sum(flow => flow.exits)
+    load.through == starting + flows[..at].sum(flow => flow.boardings) - exits
+      and load.leaving == load.through + flows[at].boardings
+  }
+
   var found = List<Load>(), aboard = starting
   for flow in flows {
     through = aboard - flow.exits
@@ -43,6 +53,8 @@ pub fn loads(starting: Int, flows: [Flow]) -> List<Load> {
 pub type Fault = extra_on(Int) | extra_off(Int) | below_zero(stop: Text)
 
 pub fn find_fault(sheet: Sheet) -> Fault? {
+  claim (result is none) == balances(sheet, sheet.counted())
+
   gap = sheet.gap()
   if gap > 0 { return :extra_on(gap) }
   if gap < 0 { return :extra_off(-gap) }
