@@ -121,7 +121,22 @@ pub data Correction { changed: Int, counted: Int }
 // A trip that needs more repair than this wasn't counted well enough to plan a route by.
 pub const heavy_percent = 10
 
+pub spec fn riders_counted(sheet: Sheet) -> Int {
+  sheet.stops.sum(stop => stop.boardings.riders + stop.exits.riders)
+}
+
+pub spec fn riders_changed(sheet: Sheet, flows: [Flow]) -> Int {
+  range_list(0, sheet.stops.size).sum(at => change_at(sheet, flows, at))
+}
+
+spec fn change_at(sheet: Sheet, flows: [Flow], at: Int) -> Int {
+  (some(stop), some(flow)) = (sheet.stops.get(at), flows.get(at)) else return 0
+  (flow.boardings - stop.boardings.riders).abs() + (flow.exits - stop.exits.riders).abs()
+}
+
 pub fn Correction.of(sheet: Sheet, flows: [Flow]) -> Correction {
+  claim result.changed == riders_changed(sheet, flows) and result.counted == riders_counted(sheet)
+
   var correction = Correction { changed: 0, counted: 0 }
   for at, stop in sheet.stops {
     for side in Side.all {
