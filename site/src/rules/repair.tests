@@ -1,5 +1,5 @@
 import ./examples { flows_of, sheet_of, small_sheet, Few, SmallStop }
-import ./sheet { Riders }
+import ./sheet { Certainty, Riders }
 
 test "counts that balance are left alone" {
   sheet = sheet_of([(5, 0), (2, 3), (0, 4)])
@@ -34,8 +34,34 @@ test "a long trip of the largest counts is repaired evenly" {
   expect flows[..200].all(flow => (flow.boardings - flows[0].boardings).abs() <= 1)
 }
 
+// The weights are written out again, so that a slip in the search's own isn't in the model too.
 fn cost(stop: Stop, flow: Flow) -> Int {
-  Side.all.sum(side => weight(stop, side) * (flow.riders(side) - stop.count(side).riders).pow(2))
+  doubt = match stop.certainty {
+    :sure => 1
+    :fair => 5
+    :guess => 30
+  }
+
+  counts = [(stop.boardings.riders, flow.boardings), (stop.exits.riders, flow.exits)]
+  counts.sum(
+    ((counted, repaired)) => 1_000_000 / (doubt * (counted + 4)) * (repaired - counted).pow(2)
+  )
+}
+
+fn total_cost(sheet: Sheet, flows: [Flow]) -> Int {
+  List.filled_by(flows.size, at => cost(sheet.stops[at], flows[at])).sum()
+}
+
+test "a change costs 5 times less at a fair stop, 30 at a guess, and less for a large count" {
+  var stop = copy sheet_of([(6, 96)]).stops[0]
+  for (certainty, small, large) in [
+    (Certainty.sure, 100_000, 10_000),
+    (:fair, 20_000, 2000),
+    (:guess, 3333, 333),
+  ] {
+    stop.certainty = certainty
+    expect (weight(stop, :boardings), weight(stop, :exits)) == (small, large)
+  }
 }
 
 // A slow model, which tries every pair of counts at each stop for every load that can get there.
@@ -69,7 +95,40 @@ test "no repair is cheaper than the one proposed" (
   carried: Few,
 ) {
   sheet = small_sheet(stops, starting, carried)
-  found =
-    repair(sheet).map(flows => List.filled_by(5, at => cost(sheet.stops[at], flows[at])).sum())
-  expect found == least_cost(sheet)
+  expect repair(sheet).map(flows => total_cost(sheet, flows)) == least_cost(sheet)
+}
+
+// Every way to change one count by one rider.
+fn nudged(flows: [Flow]) -> List<List<Flow>> {
+  var found = List<List<Flow>>()
+  for at, flow in flows {
+    for (on, off) in [(1, 0), (-1, 0), (0, 1), (0, -1)] {
+      var other: List<Flow> = copy flows
+      other[at] = Flow { boardings: flow.boardings + on, exits: flow.exits + off }
+      found.push(other)
+    }
+  }
+
+  found
+}
+
+// The model is too slow for counts that need the search's large moves. If one of those went wrong,
+// the cruder repair would stand in without a word.
+test "with large counts, no repair that's a rider away is cheaper" (
+  stops: [SmallStop; 5],
+  starting: Few,
+  carried: Few,
+) {
+  scale = each(7, 40, 249)
+  var sheet = small_sheet(stops, starting, carried)
+  (sheet.starting, sheet.carried) = (starting * scale, carried * scale)
+  for edit stop in sheet.stops {
+    stop.boardings.riders *= scale
+    stop.exits.riders *= scale
+  }
+
+  flows = repair(sheet) else return
+  for other in nudged(flows).flat_map(once => nudged(once)) {
+    if sheet.is_balanced_by(other) { expect total_cost(sheet, other) >= total_cost(sheet, flows) }
+  }
 }
