@@ -82,3 +82,23 @@ test "awkward names can't run as formulas, and read back as they were" {
   expect balanced_csv(survey).contains("'=1+1")
   expect read_counts(balanced_csv(survey)).rides == [odd]
 }
+
+test "the file says which trip each row is from, and which of its counts were pinned" {
+  id = TripId { date: "Mon", bus: "B1", departs: 425, route: "7", direction: "North" }
+  var survey = Survey()
+  _ = survey.add_all([
+    Ride { id, starting: 2, stops: sheet_of([(9, 1), (4, 0), (0, 6), (0, 6)]).stops },
+  ])
+  survey.set_carried(0, 1)
+  for (stop, side) in [(0, Side.boardings), (0, :exits), (1, :boardings), (2, :exits)] {
+    survey.decide(0, :toggle_pin(stop, side))
+  }
+
+  survey.decide(0, :accept)
+  expect balanced_csv(survey).lines()[1..] == [
+    "Mon,B1,7,North,07:05,Stop 1,2,9,1,,10,9,1,both",
+    "Mon,B1,7,North,07:05,Stop 2,,4,0,,14,4,0,on",
+    "Mon,B1,7,North,07:05,Stop 3,,0,6,,8,0,6,off",
+    "Mon,B1,7,North,07:05,Stop 4,,0,7,1,1,0,6,",
+  ]
+}

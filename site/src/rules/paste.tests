@@ -1,3 +1,6 @@
+import ./sheet { Certainty }
+import ./trip { Departure }
+
 const headings = "route,departs,stop,on,off,certainty\n"
 
 test "cells from a spreadsheet are read by their headings, in any order" {
@@ -27,6 +30,45 @@ test "a trip with no counts is left out, and one counted as empty is not" {
   expect reading.uncounted == 1 and reading.rides.map(ride => ride.id.time()) == ["08:00"]
 }
 
+test "a trip is counted even if one of its columns is blank" {
+  reading = read_counts(headings + "7,7:00,A,,\n7,7:00,B,,3\n7,8:00,A,3,\n7,8:00,B,,")
+  expect reading.uncounted == 0 and reading.rides.size == 2
+}
+
+test "blank starting riders aren't taken as 0, which would undo those marked as staying on" {
+  reading = read_counts(
+    "route,departs,stop,on,off,starting\n7,7:00,A,1,0,\n,,B,0,1\n7,8:00,A,1,0,0\n,,B,0,1"
+  )
+  expect reading.rides[0].starting is none and reading.rides[1].starting == 0
+}
+
+data Tally { on: Riders, off: Riders, certainty: Certainty }
+
+test "any trips that are written in a table are read back as they were" (
+  trips: [(Departure, Riders?, [Tally; 3]); 3],
+) {
+  var text = "date,bus,route,direction,departs,starting,stop,on,off,certainty", rides = List<Ride>()
+  for number, (departs, starting, tallies) in trips {
+    id = TripId { date: "Mon", bus: "B1", departs, route: "7", direction: "Loop {number}" }
+    var ride = Ride { id, starting, stops: [] }
+    for at, tally in tallies {
+      aboard = if at == 0 and starting is some(riders) { "{riders}" } else { "" }
+      text.add("\nMon,B1,7,{id.direction},{id.time()},{aboard},")
+      text.add("Stop {at},{tally.on},{tally.off},{tally.certainty.name}")
+      ride.stops.push(Stop {
+        name: "Stop {at}",
+        boardings: Count { riders: tally.on },
+        exits: Count { riders: tally.off },
+        certainty: tally.certainty,
+      })
+    }
+
+    rides.push(ride)
+  }
+
+  expect read_counts(text.replace(",", each(",", ";", "\t"))) == Reading { rides }
+}
+
 fn complaints(text: Str) -> List<Text> {
   read_counts(text).problems.map(problem => "{problem.line}: {problem.message}")
 }
@@ -54,6 +96,11 @@ test "a table of the wrong shape is refused" {
   expect complaints(headings + "7,7:00,A,1,0\n,,,0,1") == ["3: The stop has no name."]
   expect complaints(headings + "7,7:00,\"A,1,0")
     == ["2: This can't be split into cells, because a quote isn't closed."]
+}
+
+test "a row with only a route, or only a time, doesn't continue the trip above" {
+  expect complaints(headings + "7,7:00,A,1,0\n,8:00,B,0,1") == ["3: The route is missing."]
+  expect complaints(headings + "7,7:00,A,1,0\n9,,B,0,1") == ["3: “” isn't a time such as 07:40."]
 }
 
 test "a trip that's pasted twice isn't read as one long trip" {

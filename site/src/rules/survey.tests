@@ -90,6 +90,15 @@ test "a trip that's pasted later takes over the riders who were marked as stayin
   expect ends(survey) == [(0, 0), (0, 2), (2, 0), (0, 0)]
 }
 
+test "a new trip has nobody aboard at an end that no other trip meets" {
+  var survey = morning()
+  survey.set_starting(0, 4)
+  survey.set_carried(1, 2)
+  survey.set_starting(2, 1)
+  _ = survey.add_all([ride(380, [(5, 0), (0, 4)]), ride(700, [(5, 0), (0, 4)])])
+  expect ends(survey) == [(0, 4), (4, 0), (0, 2), (0, 0), (1, 0)]
+}
+
 test "pasting the same counts again undoes no decision" {
   var survey = morning()
   survey.set_carried(0, 3)
