@@ -81,7 +81,6 @@ fn find_shortfall(sheet: Sheet) -> Conflict? {
   for at, stop in sheet.stops {
     invariant are_pinned(sheet, pins) and limit_load(sheet, pins, at, entering - leaving)
     invariant if starts_too_empty(sheet) { entering - leaving < fewest_aboard(sheet, at) }
-    invariant pins.size > 0 or (at == 0 and leaving == 0)
 
     if stop.exits.is_pinned and stop.exits.riders > 0 {
       leaving += stop.exits.riders

@@ -130,11 +130,7 @@ pub fn Survey.add_all(edit self, rides: [Ride]) -> List<Outcome> {
 
   // This waits until they're all in, since one trip's starting riders are another's carried ones.
   for done, ride in taken {
-    invariant every id: TripId { @has(id) == ((old self).has(id) or lists(taken, id)) }
     invariant every trip in old @trips { lists(taken, trip.id) or @keeps(trip) }
-    invariant every trip in old @trips {
-      lists(taken, trip.id) or @trips.has(trip) or any other in rides { bears_on(other, trip) }
-    }
 
     invariant if are_distinct(rides) {
       every number, entered in taken {

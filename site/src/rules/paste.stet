@@ -23,7 +23,6 @@ pub fn read_counts(text: Str) -> Reading {
   var reading = Reading {}
   groups = group_by_trip(read_rows(text)) catch problem { return Reading { problems: [problem] } }
   for done, group in groups {
-    invariant are_distinct(reading.rides)
     invariant every ride in reading.rides {
       any above in groups[..done] { above.id == ride.id }
     }

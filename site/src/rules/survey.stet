@@ -15,7 +15,7 @@ pub type Survey { pub readonly trips: List<Trip> }
       @trips[at - 1].sheet.carried == @trips[at].sheet.starting
     }
   }
-  // No change drops a trip, even one that's written later.
+  // No method drops a trip, and nor can one that's added later.
   claim every pub method {
     every trip in old @trips { @has(trip.id) }
   }
@@ -74,7 +74,7 @@ spec fn Survey.has(self, id: TripId) -> Bool {
 pub fn Survey.find(self, id: TripId) -> Size? {
   claim every at, trip in @trips { (trip.id == id) == (result == at) }
 
-  proof lists_each_trip_once(self)
+  proof lists_each_trip_once(self)  // So the first match is the only one.
   @trips.find_where(trip => trip.id == id)
 }
 
