@@ -62,6 +62,14 @@ test "the preview says what will happen to trips that are already here" {
   expect tab.texts(css(".trip-row .badge")) == ["2 extra off", "1 extra off"]
 }
 
+test "an accepted trip keeps its counts, even if a trip above it in the paste reopens it" {
+  tab = open_tab("/")
+  add_counts(tab, headings + sound)
+  add_counts(tab, headings + "B1,5,7:45,Quay,1,0,2\n,,,Depot,0,3\n" + sound.replace("6", "4"))
+  expect tray_sizes(tab) == "1 0 1"
+  expect tab.is_visible("Pin 6 boardings at Depot") and tab.is_visible("Pin 6 exits at Quay")
+}
+
 test "a dropped file is read, unless it isn't text" {
   tab = open_tab("/")
   tab.add_file("counts.xlsx", "application/zip", [0x50, 0x4b, 0xff, 0xfe])

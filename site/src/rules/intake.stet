@@ -41,6 +41,10 @@ spec fn answers_recount(id: TripId, trip: Trip) -> Bool {
   trip.status is :recount and TripId { ..id, date: trip.id.date, bus: trip.id.bus } == trip.id
 }
 
+spec fn Survey.leaves_alone(self, was: Trip, rides: [Ride]) -> Bool {
+  @trips.has(was) or any ride in rides { bears_on(ride, was) }
+}
+
 // No two rides give different counts for one trip.
 pub spec fn are_distinct(rides: [Ride]) -> Bool {
   every one in rides {
@@ -86,24 +90,24 @@ pub fn Survey.add_all(edit self, rides: [Ride]) -> List<Outcome> {
 
   // Nor does anything else about it change, unless one of the rides has a bearing on it.
   claim every trip in old @trips {
-    if is_trusted(trip) or not lists(rides, trip.id) {
-      @trips.has(trip) or any ride in rides { bears_on(ride, trip) }
-    }
+    if is_trusted(trip) or not lists(rides, trip.id) { @leaves_alone(trip, rides) }
   }
 
   // What's reported of each ride is what happened to it.
   claim result.size == rides.size
-  claim every number, ride in rides { is_due((old self), ride, result[number]) }
-  claim if are_distinct(rides) {
-    every number, ride in rides {
-      if result[number] is :added | :replaced {
-        any trip in @trips { is_entered(ride, trip) and is_sorted_out(trip) }
-      } else {
-        every trip in old @trips {
-          if trip.id == ride.id { @keeps(trip) }
-        }
-      }
+  claim every number, ride in rides { is_due(old self, ride, result[number]) }
+  claim every number, ride in rides {
+    if are_distinct(rides) and result[number] is :added | :replaced {
+      any trip in @trips { is_entered(ride, trip) and is_sorted_out(trip) }
     }
+  }
+
+  claim every trip in old @trips {
+    is_skipped = every number, ride in rides {
+      ride.id != trip.id or result[number] is :unchanged | :held
+    }
+
+    if is_skipped { @keeps(trip) and @leaves_alone(trip, rides) }
   }
 
   // Each ride is judged before any goes in, since one can send an accepted trip back to the queue.
@@ -112,12 +116,15 @@ pub fn Survey.add_all(edit self, rides: [Ride]) -> List<Outcome> {
   // They go in by the clock, or starting riders could be taken from a trip that isn't the one
   // before.
   taken = rides.filter(ride => @outcome(ride) is :added | :replaced).sorted_by(ride => ride.id)
+
+  // These are just the rides that are reported as going in.
+  prove every number, ride in rides { taken.has(ride) == (outcomes[number] is :added | :replaced) }
+  prove every ride in taken { rides.has(ride) }
+
   for done, ride in taken {
     invariant every id: TripId { @has(id) == ((old self).has(id) or lists(taken[..done], id)) }
     invariant every trip in old @trips { lists(taken, trip.id) or @keeps(trip) }
-    invariant every trip in old @trips {
-      lists(taken, trip.id) or @trips.has(trip) or any other in rides { bears_on(other, trip) }
-    }
+    invariant every trip in old @trips { lists(taken, trip.id) or @leaves_alone(trip, rides) }
 
     invariant if are_distinct(rides) {
       every entered in taken[..done] {

@@ -99,6 +99,22 @@ test "a new trip has nobody aboard at an end that no other trip meets" {
   expect ends(survey) == [(0, 4), (4, 0), (0, 2), (0, 0), (1, 0)]
 }
 
+test "a trip that's pasted between two linked ones carries their riders through" {
+  var survey = morning()
+  survey.set_carried(0, 3)
+  _ = survey.add_all([ride(440, [(5, 0), (0, 4)])])
+  expect ends(survey) == [(0, 3), (3, 3), (3, 0), (0, 0)]
+}
+
+test "two trips that a bus makes at one time go in their routes' order, and aren't linked" {
+  var survey = morning(), twin = ride(460, [(5, 0), (0, 4)])
+  twin.id.route = "9"
+  _ = survey.add_all([twin, ride(500, [(5, 0), (0, 4)], starting: 2)])
+  survey.set_carried(0, 3)
+  expect survey.find(twin.id) == 2
+  expect ends(survey) == [(0, 3), (3, 0), (0, 2), (2, 0), (0, 0)]
+}
+
 test "pasting the same counts again undoes no decision" {
   var survey = morning()
   survey.set_carried(0, 3)
