@@ -34,34 +34,86 @@ Undo takes back the last 50 steps, and `?` lists the keys. The counts have a row
 
 ## The rules
 
-These are proved, for every call that returns. The claims are in site/src/rules.
+### Proved
 
-- In an accepted trip, the counts are whole numbers, none is negative, and the load never falls below
-  zero, even between a stop's exits and its boardings.
+The claims are in site/src/rules, on the functions that the page calls. They cover every call that
+returns, and don't say that a call will.
+
+**An accepted trip** (sheet.stet, trip.stet)
+
+- Its counts are whole numbers, none is negative, and the load never falls below zero, even between a
+  stop's exits and its boardings.
 - Its starting riders plus its boardings equal its exits plus the riders carried over.
-- Its pinned counts are as they were counted. No decision overwrites what the surveyor wrote down, and
-  only unpinning a count lifts its pin.
-- A repair is found whenever one exists. So a trip in the queue is refused only if no counts at all
-  could keep its pins and balance.
-- Where two neighboring trips in the survey are linked, the riders carried over from the first are
-  the starting riders of the second. Putting the trips in order and linking them is only tested.
+- Its pinned counts are as they were counted.
 
-These are only tested.
+**Repairs** (repair.stet, conflict.stet)
+
+- A repair is found whenever one exists, and it leaves counts that already balance alone.
+- A conflict is found just when there's no repair. The counts that it marks are pinned, and there's
+  no repair until one of those is unpinned or the riders at the trip's ends change. It may mark more
+  pins than it needs to.
+
+**Decisions** (survey.stet, trip.stet)
+
+- In the queue, pinning, unpinning, setting a certainty and ordering a recount each do that. Accepting
+  takes the repair that's proposed, and is refused only if no counts could keep the pins and balance.
+- A trip that has left the queue can be reopened, and takes no other decision.
+- No decision overwrites what the surveyor wrote down or touches another trip, and none but unpinning
+  a count lifts its pin.
+
+**Riders who stay on** (survey.stet)
+
+- The survey is in order and has each trip once. No decision, handover or paste drops one.
+- The riders carried over from a trip start its bus's next one, if that leaves within two hours. This
+  leaves out a bus that has two trips at either time. Nobody is handed to another bus or day.
+- Setting how many stay on changes just that number, on both trips, and reopens either if it was
+  accepted with another number.
+
+**Adding a paste** (intake.stet)
+
+- It adds each trip that's new, and no other. It skips one whose counts the survey already has.
+- It never changes the counts or pins of a trip that's accepted, that's in the queue with a pin, or
+  that it doesn't list. It replaces those of any other.
+- A trip that goes in has the pasted counts, and the pasted starting riders if there are any. It's
+  accepted as counted if those balance, and joins the queue if not.
+- Any other trip stays just as it was, unless the paste gives the starting riders of a trip that
+  follows it, or answers the order for its recount.
+
+**The figures** (queue.stet, coverage.stet)
+
+- A trip has a fault just when its counts don't balance. The loads that go into the chart and the
+  export are the running totals of its counts.
+- A route's numbers of good, heavily repaired, waiting and recount trips are those in the survey, and
+  no route that has one is left out. It needs no more surveying just when it owes no recount, and its
+  good and waiting trips reach the target.
+
+### Checked as the page runs
+
+- The search for the cheapest repair isn't proved. Its answer is checked on every call, and a proved
+  but cruder repair stands in if that doesn't balance.
+- A saved survey is refused as it's read if an accepted trip doesn't balance, if its trips are out of
+  order or repeated, or if linked trips disagree. The page says so, and shows the sample.
+
+### Only tested
 
 - The repair is the cheapest one. A change costs its square, and 5 times less at a fair stop than at
   a sure one, 30 times less at a guess, and less for a large count. The search is compared with a
-  slow model on small trips. Its answer is checked on every call, and a proved but cruder repair
-  stands in if the check fails.
-- The page says when pins make a repair impossible, and marks pins that are enough to cause that.
-- A paste doesn't overwrite an accepted trip's counts, or those of a trip in the queue that has pins.
-  That's proved only of the step that replaces one trip.
-- Reading a paste, writing the files, the routes' figures, saving, Undo, and all that's drawn.
+  slow model on small counts, and with the nearest other repairs on large ones.
+- The order of a paste's trips makes no difference. Where a paste doesn't say how many are aboard at
+  a trip's ends, a new trip takes that from its neighbors, and a replaced one keeps what it had.
+- The stops and numbers that explain a conflict or a fault, which list each status goes in, how many
+  more trips a route needs, and the order of the routes.
+- Reading a paste's cells, its preview, writing the files, saving, and all that's drawn.
+- Each control calls its rule on the trip that's open. Undo, Redo, Remove all trips, and loading or
+  dropping the sample swap the whole survey for another, so they can take away trips and pins.
 
 ## What the brief left open
 
 - **Which is the next trip?** It's the next one surveyed with the same bus and date, if that leaves
   within two hours. Dates, buses and routes are compared as they're spelled. Changing how many stay
-  on sends an accepted neighbor back to the queue, and a repair never changes that number.
+  on sends an accepted neighbor back to the queue, and a repair never changes that number. A trip
+  that's pasted later, between two linked ones, carries their riders through. If a bus has two trips
+  at one time, they go in the order of their routes, and aren't linked to each other.
 - **When is a route surveyed enough?** When it has four good trips, which you can change, and no
   recount is owed. A good trip is accepted, with a repair of at most 10% of its boardings and exits.
   The page knows only the routes that have been pasted.
@@ -75,7 +127,8 @@ page says so if it can't save.
 ## The code
 
 site/src/rules has the rules, with no vars or views. Start at sheet.stet, and go on to reach.stet,
-repair.stet, trip.stet and survey.stet. site/src/desk.stet has the state, and site/src/views draws it.
+repair.stet, trip.stet, survey.stet and intake.stet. site/src/desk.stet has the state, and
+site/src/views draws it.
 
 The page uses Stet's look, data table, code field, uploads, icons, dialogs, toasts, tabs, tooltips,
 shortcuts and undo. It leaves these parts:

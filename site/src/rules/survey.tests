@@ -115,6 +115,15 @@ test "two trips that a bus makes at one time go in their routes' order, and aren
   expect ends(survey) == [(0, 3), (3, 0), (0, 2), (2, 0), (0, 0)]
 }
 
+test "a trip whose counts are replaced keeps the riders at its ends" {
+  var survey = morning()
+  survey.set_starting(0, 4)
+  survey.set_carried(1, 2)
+  expect survey.add_all([ride(420, [(1, 0), (0, 4)]), ride(460, [(1, 0), (0, 4)])])
+    == [:replaced, :replaced]
+  expect ends(survey) == [(4, 0), (0, 2), (0, 0)]
+}
+
 test "pasting the same counts again undoes no decision" {
   var survey = morning()
   survey.set_carried(0, 3)
