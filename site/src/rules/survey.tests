@@ -168,6 +168,14 @@ test "starting riders come from the trip before, even if that's further down the
   expect survey.trips.all(trip => trip.status is :accepted(_))
 }
 
+test "a later trip's starting riders come from the last new trip before it, and no other" {
+  var survey = Survey()
+  _ = survey.add_all([ride(540, [(1, 0), (0, 4)], starting: 3)])
+  _ = survey.add_all([ride(450, [(5, 0), (0, 5)]), ride(495, [(5, 0), (0, 2)])])
+  expect ends(survey) == [(0, 0), (0, 3), (3, 0)]
+  expect survey.trips.all(trip => trip.status is :accepted(_))
+}
+
 // One trip of a paste. With five times to choose from, two pastes often have the same trip.
 type Hour = Int where 0 <= it <= 4
 data Listing { hour: Hour, starting: Few?, boardings: Few, exits: Few }
