@@ -212,6 +212,37 @@ test "the order of the trips in a paste makes no difference" (
   expect forward == backward
 }
 
+// What's known of a bus's trips, which leave 40 minutes apart.
+type Slot = unsurveyed | known(starting: Few, carried: Few) | pasted
+
+test "new trips have only the riders that known trips hand to them or take from them" (
+  slots: [Slot; 6],
+) {
+  var before = Survey(), rides = List<Ride>()
+  for number, slot in slots {
+    trip = ride(40 * number, [(1, 0), (0, 1)])
+    if slot is :pasted { rides.push(trip) }
+    if slot is :known(starting, carried) {
+      _ = before.add_all([Ride { ..trip, starting }])
+      before.set_carried(before.trips.size - 1, carried)
+    }
+  }
+
+  var after = copy before
+  _ = after.add_all(rides)
+  for trip in rides {
+    at = after.find(trip.id) else panic("it was pasted")
+    earlier = before.trips.last_where(known => known.id < trip.id)
+    later = before.trips.first_where(known => known.id > trip.id)
+    is_between = earlier is some(first) and later is some(next) and first.id.runs_into(next.id)
+    meets_earlier = after.before(at) is some(previous) and earlier == after.trips[previous]
+    meets_later = after.after(at) is some(following) and later == after.trips[following]
+    starting = if is_between or meets_earlier { earlier?.sheet.carried } else { some(Riders(0)) }
+    carried = if is_between or meets_later { later?.sheet.starting } else { some(Riders(0)) }
+    expect starting == after.trips[at].sheet.starting and carried == after.trips[at].sheet.carried
+  }
+}
+
 test "a recount is answered by the same departure on another day, and by no other trip" {
   var survey = morning()
   survey.decide(0, :order_recount)
