@@ -121,6 +121,7 @@ pub fn Survey.add_all(edit self, rides: [Ride]) -> List<Outcome> {
   prove every number, ride in rides { taken.has(ride) == (outcomes[number] is :added | :replaced) }
   prove every ride in taken { rides.has(ride) }
 
+  known = copy self
   for done, ride in taken {
     invariant every id: TripId { @has(id) == ((old self).has(id) or lists(taken[..done], id)) }
     invariant every trip in old @trips { lists(taken, trip.id) or @keeps(trip) }
@@ -132,7 +133,7 @@ pub fn Survey.add_all(edit self, rides: [Ride]) -> List<Outcome> {
       }
     }
 
-    @put(ride)
+    @put(ride, known)
   }
 
   // This waits until they're all in, since one trip's starting riders are another's carried ones.
@@ -185,18 +186,34 @@ fn Survey.accept_if_balanced(edit self, id: TripId) {
   if sheet.is_balanced_by(sheet.counted()) { @decide(at, :accept) }
 }
 
-fn Survey.put(edit self, ride: Ride) {
+// `known` is the survey as it was before the paste.
+fn Survey.put(edit self, ride: Ride, known: Survey) {
   claim every id: TripId { @has(id) == ((old self).has(id) or id == ride.id) }
   claim every trip in old @trips { trip.id == ride.id or @keeps(trip) }
   claim every trip in old @trips {
-    trip.id == ride.id or @trips.has(trip) or bears_on(ride, trip)
+    if known.has(trip.id) {
+      trip.id == ride.id or @trips.has(trip) or bears_on(ride, trip)
+    }
   }
 
   claim any trip in @trips { is_entered(ride, trip) and trip.status is :waiting }
 
   at = @find(ride.id) else @insert(ride.id)
   @trips[at] = Trip(ride.id, Sheet { ..@trips[at].sheet, stops: ride.stops })
-  if ride.starting is some(riders) { @set_starting(at, riders) }
+  if ride.starting is some(riders) { return @set_starting(at, riders) }
+
+  // A new trip before this one was given the starting riders of a later trip, which it no longer
+  // runs into.
+  previous = @trips[@before(at) else return].id
+  if known.find(previous) is none and known.find(ride.id) is none {
+    @set_starting(at, known.riding_through(ride.id))
+  }
+}
+
+// How many are handed over from the trip before this new one to the trip after it.
+fn Survey.riding_through(self, id: TripId) -> Riders {
+  at = @trips.find_last_where(trip => trip.id < id) else return 0
+  if @after(at) is none { 0 } else { @trips[at].sheet.carried }
 }
 
 // Makes a place for a new trip, which has no stops yet.
