@@ -110,6 +110,24 @@ test "a trip that's pasted twice isn't read as one long trip" {
     == ["5: This trip is also listed above. Keep its stops together."]
 }
 
+test "two counts of one trip aren't read as one long trip, in which their errors cancel" {
+  text = headings + "7,7:00,A,7,0\n,,B,0,5\n7,7:00,A,5,0\n,,B,0,7"
+  expect complaints(text) == ["2: This trip's stops are listed twice."]
+}
+
+test "a row with another date, bus or direction doesn't continue the trip above" {
+  column = each("date", "bus", "direction")
+  text = "route,departs,stop,on,off,{column}\n7,7:00,A,7,0,1\n,,B,0,5,1\n,,C,3,0,2\n,,D,0,5"
+  expect complaints(text)
+    == ["4: This row's {column} isn't that of the trip above, so it needs a route and a time."]
+}
+
+test "a stop named Total isn't dropped from the middle of a trip without a word" {
+  trip = each("7,7:00", ",")
+  expect complaints(headings + "7,7:00,A,7,0\n{trip},Total,3,3\n{trip},B,0,7")
+    == ["3: This trip goes on after its totals. Remove this row, or rename it if it's a stop."]
+}
+
 test "no text makes the reader panic" (text: Text) {
   _ = read_counts(text)
   _ = read_counts(headings + text)
