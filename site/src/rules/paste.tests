@@ -128,6 +128,37 @@ test "a stop named Total isn't dropped from the middle of a trip without a word"
     == ["3: This trip goes on after its totals. Remove this row, or rename it if it's a stop."]
 }
 
+// One trip of a sheet. Its first row has its date and bus, but may lack its route and time.
+data Listing { is_later: Bool, is_other_bus: Bool, is_named: Bool, has_total: Bool, on: Riders }
+
+test "a sheet is read as the trips that it lists, or else refused" (listings: [Listing; 3]) {
+  has_same_stops = each(true, false)
+  var text = "date,bus,route,departs,stop,on,off", listed = List<(TripId, Int, Riders)>()
+  var is_clear = true
+  for number, listing in listings {
+    date = if listing.is_later { "Tue" } else { "Mon" }
+    bus = if listing.is_other_bus { "B2" } else { "B1" }
+    id = TripId { date, bus, departs: 420, route: "7" }
+    is_clear = is_clear and listing.is_named and listed.all(above => above.0 != id)
+
+    // With other stops, no totals and the same date and bus, nothing would show where one began.
+    is_set_apart = number > 0 and (listings[number - 1].has_total or listed[number - 1].0 != id)
+    first = if number == 2 and is_set_apart and not has_same_stops { "C" } else { "A" }
+    trip = if listing.is_named { "7,7:00" } else { "," }
+    text.add("\n{date},{bus},{trip},{first},{listing.on},0\n,,,,B,0,1")
+    if listing.has_total { text.add("\n,,,,Total,{listing.on},1") }
+    listed.push((id, 2, listing.on))
+  }
+
+  reading = read_counts(text)
+  expect reading.problems.is_empty() == is_clear
+  for ride in reading.rides {
+    expect listed.has((ride.id, ride.stops.size, ride.stops[0].boardings.riders))
+  }
+
+  if is_clear { expect reading.rides.size == listed.size }
+}
+
 test "no text makes the reader panic" (text: Text) {
   _ = read_counts(text)
   _ = read_counts(headings + text)
