@@ -65,8 +65,7 @@ fn read_rows(text: Str) -> List<Row> {
       if at < columns.size and columns[at] is some(column) { row.cells[column] = cell }
     }
 
-    // A row of totals isn't a stop, and would count every rider twice.
-    if row.cell(:stop).lower_ascii() is not "total" | "totals" { rows.push(row) }
+    rows.push(row)
   }
 
   rows
@@ -101,7 +100,6 @@ fn read_headings(line: Size, headings: [Text]) -> List<Column?> {
   columns
 }
 
-// A row that leaves its route and its time blank belongs to the trip above it.
 fn group_by_trip(rows: [Row]) -> List<Group> {
   claim if succeeds {
     every later in 0..result.size {
@@ -110,11 +108,17 @@ fn group_by_trip(rows: [Row]) -> List<Group> {
   }
 
   var groups = List<Group>(), seen = Set<TripId>()
-  for row in rows {
+  for at, row in rows {
     invariant every group in groups { seen.has(group.id) }
 
-    is_unnamed = row.cell(:route).is_empty() and row.cell(:departs).is_empty()
-    if groups.last() is some(above) and (is_unnamed or above.id == row.trip_id()) {
+    if row.is_total() { continue }
+    if groups.last() is some(above) and row.continues(above.id) {
+      if rows[at - 1].is_total() {
+        fail rows[at - 1].problem(
+          "This trip goes on after its totals. Remove this row, or rename it if it's a stop."
+        )
+      }
+
       groups[groups.size - 1].rows.push(row)
       continue
     }
@@ -142,16 +146,47 @@ fn read_ride(group: Group) -> Ride {
   starting = if first.cell(:starting).is_empty() { none } else { some(first.riders(:starting)) }
   var stops = List<Stop>()
   for row in group.rows { stops.push(row.stop()) }
-  if stops[..stops.size / 2] == stops[stops.size / 2..] {
-    fail first.problem("This trip's stops are listed twice.")
+  if is_listed_again(stops) { fail first.problem("This trip's stops are listed twice.") }
+  Ride { id: group.id, starting, stops }
+}
+
+// Whether these are the same stops two or more times over, whatever was counted at them.
+fn is_listed_again(stops: [Stop]) -> Bool {
+  // A loop may list nothing but its two ends.
+  if stops.size == 2 { return stops[0] == stops[1] }
+
+  names = stops.map(stop => stop.name)
+  for length in 2..=names.size / 2 {
+    if names.chunks(length).all(listing => listing == names[..length]) { return true }
   }
 
-  Ride { id: group.id, starting, stops }
+  false
 }
 
 fn Row.cell(self, column: Column) -> Str { @cells.get(column) else "" }
 
 fn Row.problem(self, message: Str) -> Problem { Problem { line: @line, message } }
+
+// A row of totals isn't a stop, and would count every rider twice.
+fn Row.is_total(self) -> Bool { @cell(:stop).lower_ascii() is "total" | "totals" }
+
+// A row that leaves its route and its time blank has to belong to the trip above it.
+fn Row.continues(self, above: TripId) -> Bool {
+  if not @cell(:route).is_empty() or not @cell(:departs).is_empty() { return @trip_id() == above }
+  for (column, expected) in [
+    (Column.date, above.date),
+    (Column.bus, above.bus),
+    (Column.direction, above.direction),
+  ] {
+    if not @cell(column).is_empty() and @cell(column) != expected {
+      fail @problem(
+        "This row's {column.name} isn't that of the trip above, so it needs a route and a time."
+      )
+    }
+  }
+
+  true
+}
 
 fn Row.trip_id(self) -> TripId {
   if @cell(:route).is_empty() { fail @problem("The route is missing.") }

@@ -115,6 +115,12 @@ test "two counts of one trip aren't read as one long trip, in which their errors
   expect complaints(text) == ["2: This trip's stops are listed twice."]
 }
 
+test "a trip may come back to a stop" {
+  stops = each("AA", "ABA", "ABCBA", "ABCAB", "ABCABCA").chars.list()
+  rows = List.filled_by(stops.size, at => "7,7:00,{stops[at]},{at},0")
+  expect read_counts(headings + rows.join("\n")).rides.map(ride => ride.stops.size) == [stops.size]
+}
+
 test "a row with another date, bus or direction doesn't continue the trip above" {
   column = each("date", "bus", "direction")
   text = "route,departs,stop,on,off,{column}\n7,7:00,A,7,0,1\n,,B,0,5,1\n,,C,3,0,2\n,,D,0,5"
