@@ -1,0 +1,20 @@
+// The ways that work could be lost, with two tabs or a full storage.
+import test_tabs { css, open_tab }
+import ./steps { add_counts, tray_sizes }
+
+with test_tabs
+
+const counts = "route,departs,stop,on,off\n5,7:00,Depot,9,0\n,,Quay,0,8"
+
+test "a tab that couldn't save doesn't go on to erase what another has saved since" {
+  (first, second) = (open_tab("/"), open_tab("/"))
+  first.set_storage_full(true)
+  first.click("Accept")
+  first.set_storage_full(false)
+  add_counts(second, counts)
+
+  first.click("Accept")
+  second.reload()
+  expect tray_sizes(second) == "1 0 0"
+  expect tray_sizes(first) == "6 0 9" and first.has_text(css(".alert"), "couldn't save")
+}
