@@ -18,3 +18,29 @@ test "a tab that couldn't save doesn't go on to erase what another has saved sin
   expect tray_sizes(second) == "1 0 0"
   expect tray_sizes(first) == "6 0 9" and first.has_text(css(".alert"), "couldn't save")
 }
+
+test "no control erases a save that this tab missed" {
+  tab = open_tab("/")
+  add_counts(tab, counts)
+  missed = tab.stored(:local, "survey")
+  for control in ["Undo", "Accept", "Accept", "Undo"] { tab.click(control) }
+
+  tab.store(:local, "survey", missed, is_heard: false)
+  for control in each(
+    "Accept",
+    "Order a recount",
+    "Pin 22 boardings at University",
+    "Starting riders: one more",
+    "Mark 7 as staying on",
+    "Undo",
+    "Redo",
+    "Remove all trips/Remove",
+    "Paste counts/Show an example/Add to the survey",
+  ).split('/') {
+    tab.click(control)
+  }
+
+  expect tab.stored(:local, "survey") == missed and tray_sizes(tab) == "1 0 0"
+  expect tab.is_visible("Another tab has changed the survey. Check it, and try again.")
+  expect tab.count(css("[aria-label=Undo]:disabled, [aria-label=Redo]:disabled")) == 2
+}
