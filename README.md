@@ -122,6 +122,9 @@ returns, and don't say that a call will.
   and all. A new trip with the same route, direction and time also answers the order. If a recount
   confirms every number, reopen the trip, since pasting the same counts again changes nothing.
 
+Tabs share one survey. If a tab has missed another's save, its next change is refused, and it shows
+the newer survey.
+
 The page has been tried with 300 trips of 40 stops. A browser's storage holds about 5 MB, and the
 page says so if it can't save.
 

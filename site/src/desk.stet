@@ -52,7 +52,7 @@ pub fn move_by(steps: Int) {
 
 pub fn decide(decision: Decision) {
   at = @current else return
-  change_trip(at, it => it.decide(at, decision))
+  if not change_trip(at, it => it.decide(at, decision)) { return }
   decided = @survey.trips[at]
   if tray_for(decided.status) == @tray { return }
   match decided.status {
@@ -64,44 +64,66 @@ pub fn decide(decision: Decision) {
 
 pub fn set_starting(riders: Riders) {
   at = @current else return
-  if riders != @survey.trips[at].sheet.starting { warn_if_accepted(@survey.before(at)) }
-  change_trip(at, it => it.set_starting(at, riders))
+  hand_over(at, @survey.before(at), it => it.set_starting(at, riders))
 }
 
 pub fn set_carried(riders: Riders) {
   at = @current else return
-  if riders != @survey.trips[at].sheet.carried { warn_if_accepted(@survey.after(at)) }
-  change_trip(at, it => it.set_carried(at, riders))
+  hand_over(at, @survey.after(at), it => it.set_carried(at, riders))
 }
 
-fn warn_if_accepted(neighbor: Size?) {
+fn hand_over(at: Size, neighbor: Size?, change: fn(edit Survey)) {
+  was_accepted = neighbor is some(other) and @survey.trips[other].status is :accepted(_)
+  if not change_trip(at, change) { return }
   trip = @survey.trips[neighbor else return]
-  if trip.status is :accepted(_) {
+  if was_accepted and trip.status is :waiting {
     toasts.show("That also changes {trip.id.name()}, so it's back in the queue.", kind: :warning)
   }
 }
 
-pub fn replace_survey(take next: Survey) { start_on(Work { survey: next }) }
+pub fn replace_survey(take next: Survey) -> Bool { start_on(Work { survey: next }) }
 
-pub fn load_sample() { start_on(sample_work()) }
+pub fn load_sample() { _ = start_on(sample_work()) }
 
-fn start_on(take work: Work) {
-  save(work)
+fn start_on(take work: Work) -> Bool {
+  if not take_step(work) { return false }
   @place = Place {}
+  true
 }
 
 // The trip is bookmarked first, so that it stays open if the change puts another ahead of it.
-fn change_trip(at: Size, change: fn(edit Survey)) {
+fn change_trip(at: Size, change: fn(edit Survey)) -> Bool {
   open(at)
   var work = copy @saved.value
   change(edit work.survey)
-  save(work)
+  take_step(work)
 }
 
-fn save(take work: Work) {
-  if work == @saved.value { return }
-  @history.record((@saved.value, @place))
-  @saved.set(work)
+// A save that Undo can take back.
+fn take_step(work: Work) -> Bool {
+  if work == @saved.value { return true }
+  before = (copy @saved.value, copy @place)
+  if not save(work) { return false }
+  @history.record(before)
+  true
+}
+
+// Returns false if another tab has saved a survey that this one hadn't heard of. That's shown in
+// place of `work`, which was decided without seeing it.
+fn save(work: Work) -> Bool {
+  shown = copy @saved.value
+  is_current = @saved.change(newest => {
+    if newest != shown { return false }
+    newest = copy work
+    true
+  })
+
+  if not is_current {
+    @history.clear()
+    toasts.show("Another tab has changed the survey. Check it, and try again.", kind: :warning)
+  }
+
+  is_current
 }
 
 pub fn step_back() {
@@ -115,6 +137,5 @@ pub fn step_forward() {
 }
 
 fn restore(state: (Work, Place)) {
-  @saved.set(state.0)
-  @place = state.1
+  if save(state.0) { @place = state.1 }
 }

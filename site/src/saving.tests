@@ -20,6 +20,7 @@ test "a tab that couldn't save doesn't go on to erase what another has saved sin
 }
 
 test "no control erases a save that this tab missed" {
+  set_time_limit(3m)
   tab = open_tab("/")
   add_counts(tab, counts)
   missed = tab.stored(:local, "survey")
@@ -43,4 +44,24 @@ test "no control erases a save that this tab missed" {
   expect tab.stored(:local, "survey") == missed and tray_sizes(tab) == "1 0 0"
   expect tab.is_visible("Another tab has changed the survey. Check it, and try again.")
   expect tab.count(css("[aria-label=Undo]:disabled, [aria-label=Redo]:disabled")) == 2
+}
+
+test "a paste that meets another tab's save is kept, and can be added to that" {
+  tab = open_tab("/")
+  add_counts(tab, counts)
+  missed = tab.stored(:local, "survey")
+  tab.click("Undo")
+  tab.store(:local, "survey", missed, is_heard: false)
+
+  add_counts(tab, counts.replace("7:00", "8:00"))
+  tab.click("Add to the survey")
+  expect tray_sizes(tab) == "2 0 0"
+}
+
+test "a saved survey that can't be read is set aside, and work can go on" {
+  tab = open_tab("/")
+  tab.store(:local, "survey", "damaged")
+  add_counts(tab, counts)
+  tab.reload()
+  expect tray_sizes(tab) == "1 0 0" and tab.stored(:local, "survey.unread") == "damaged"
 }

@@ -65,7 +65,7 @@ view PasteForm(on.add) {
   })
 
   fn add() {
-    desk.replace_survey(@summary.survey)
+    if not desk.replace_survey(@summary.survey) { return }
     on.add()
     @text = ""
     @is_open = false

@@ -43,5 +43,5 @@ action ask_to_clear() {
     accept: "Remove",
     is_destructive: true,
   )
-  if is_sure { desk.replace_survey(Survey()) }
+  if is_sure { _ = desk.replace_survey(Survey()) }
 }
