@@ -65,3 +65,15 @@ test "a saved survey that can't be read is set aside, and work can go on" {
   tab.reload()
   expect tray_sizes(tab) == "1 0 0" and tab.stored(:local, "survey.unread") == "damaged"
 }
+
+test "the browser asks before the page is left, just while there's work that isn't saved" {
+  tab = open_tab("/")
+  failures = each([false, false], [false, true], [true, false], [true, true])
+  for is_full in failures {
+    tab.set_storage_full(is_full)
+    tab.click("Accept")
+  }
+
+  tab.reload()
+  expect tab.browser_messages().has("Leave site?") == failures[1]
+}
