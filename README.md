@@ -126,7 +126,7 @@ Tabs share one survey. If a tab has missed another's save, its next change is re
 the newer survey.
 
 The page has been tried with 300 trips of 40 stops. A browser's storage holds about 5 MB, and the
-page says so if it can't save.
+page says so if it can't save, and asks before it's closed.
 
 ## The code
 

@@ -1,4 +1,5 @@
 import icons { Icon }
+import router
 import widgets/dialog
 import widgets/tabs
 import widgets/toasts
@@ -54,6 +55,12 @@ view Page() {
 }
 
 view StorageWarning() {
+  task guard_unsaved_work {
+    run while desk.is_unsaved
+
+    await router.ask_before_leaving("Your latest changes aren't saved. Leave anyway?")
+  }
+
   if desk.is_unsaved {
     <p class="alert danger" role="alert">
       "This browser couldn't save your latest changes. Export your trips before you close the page."
