@@ -1,4 +1,4 @@
-import ../rules/examples { sheet_of }
+import ../rules/examples { Few, sheet_of }
 import ../rules/sheet { Riders }
 import ../rules/survey { Ride }
 
@@ -52,4 +52,47 @@ test "the preview says if a new trip would have its bus making two at once" {
   ]
   (others[2].id.bus, others[3].id.bus, others[4].id.bus) = ("B2", "", "")
   expect preview(survey, others) == ["5 trips will join the queue."]
+}
+
+type Step = accept | recount | pin | carry(Few) | start(Few)
+type Relation = same_trip | trip_before | trip_after | another_day
+
+test "a known trip changes just when the preview warns of it" (
+  steps: [Step; 3],
+  pasted: Map<Relation, (Few?, Few)>,
+) {
+  var survey = survey_of([ride(420)]), rides = List<Ride>()
+  for step in steps {
+    match step {
+      :accept => survey.decide(0, :accept)
+      :recount => survey.decide(0, :order_recount)
+      :pin => survey.decide(0, :toggle_pin(0, :boardings))
+      :carry(riders) => survey.set_carried(0, riders)
+      :start(riders) => survey.set_starting(0, riders)
+    }
+  }
+
+  for relation, (starting, exits) in pasted {
+    var other = match relation {
+      :same_trip => ride(420)
+      :trip_before => ride(380)
+      :trip_after => ride(460)
+      :another_day => ride(420, date: "Wed")
+    }
+
+    other.starting = starting.map(riders => riders)
+    other.stops[1].exits.riders = exits
+    rides.push(other)
+  }
+
+  was = survey.trips[0]
+  summary = summarize(survey, Reading { rides })
+  now = summary.survey.trips.first_where(trip => trip.id == was.id) else panic("none is dropped")
+  harmless = ["will join the queue", "will be accepted", "will be skipped", "no rows"]
+  warnings =
+    summary.sentences.filter(said => not harmless.any(words => said.contains(words))).join(" ")
+  expect warnings.is_empty() == (now == was)
+  expect warnings.contains("pins") == (was.sheet.has_pins() and not now.sheet.has_pins())
+  expect warnings.contains("staying on")
+    == (now.sheet.starting != was.sheet.starting or now.sheet.carried != was.sheet.carried)
 }
