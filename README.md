@@ -102,9 +102,11 @@ returns, and don't say that a call will.
   slow model on small counts, and with the nearest other repairs on large ones.
 - The order of a paste's trips makes no difference. Where a paste doesn't say how many are aboard at
   a trip's ends, a new trip takes that from its neighbors, and a replaced one keeps what it had.
+- A paste's preview says when it will change a trip that you already have: its counts, its pins, the
+  riders at its ends or the order for its recount.
 - The stops and numbers that explain a conflict or a fault, which list each status goes in, how many
   more trips a route needs, and the order of the routes.
-- Reading a paste's cells, its preview, writing the files, saving, and all that's drawn.
+- Reading a paste's cells, writing the files, saving, and all that's drawn.
 - Each control calls its rule on the trip that's open. Undo, Redo, Remove all trips, and loading or
   dropping the sample swap the whole survey for another, so they can take away trips and pins.
 
@@ -114,7 +116,8 @@ returns, and don't say that a call will.
   within two hours. Dates, buses and routes are compared as they're spelled. Changing how many stay
   on sends an accepted neighbor back to the queue, and a repair never changes that number. A trip
   that's pasted later, between two linked ones, carries their riders through. If a bus has two trips
-  at one time, they go in the order of their routes, and aren't linked to each other.
+  at one time, they go in the order of their routes, and aren't linked to each other. Both may then
+  have the same riders at an end, so the preview warns of such a trip.
 - **When is a route surveyed enough?** When it has four good trips, which you can change, and no
   recount is owed. A good trip is accepted, with a repair of at most 10% of its boardings and exits.
   The page knows only the routes that have been pasted.

@@ -1,22 +1,30 @@
 // The survey that a paste would make, and what to tell the supervisor before she adds it.
 import ../rules/paste { Reading }
 import ../rules/survey { Survey }
-import ../rules/trip { TripId }
+import ../rules/trip { Trip, TripId }
 
 pub data Summary { survey: Survey, sentences: List<Text> }
+
+// What a paste can do to a trip that's already here, besides replacing its counts.
+table SideEffect | fate: Str {
+  unpinned       | "will lose the pins from before the recount."
+  reopened       | "that had been accepted will go back to the queue, as the riders staying on have changed."
+  new_ends       | "that you already have will get a different number starting or staying on."
+  recounted      | "will no longer be owed a recount, as the paste has the same departure."
+}
 
 pub fn summarize(before: Survey, reading: Reading) -> Summary {
   var survey = copy before
   outcomes = survey.add_all(reading.rides)
 
-  var to_review = 0, balanced = 0
+  var to_review = 0, balanced = 0, doubled = 0
   for at, ride in reading.rides {
     if outcomes[at] is :unchanged | :held { continue }
-    if is_accepted(survey, ride.id) { balanced += 1 } else { to_review += 1 }
+    if trip_in(survey, ride.id).status is :accepted(_) { balanced += 1 } else { to_review += 1 }
+    if outcomes[at] is :added and has_double(survey, ride.id) { doubled += 1 }
   }
 
-  reopened =
-    before.trips.count(trip => trip.status is :accepted(_) and not is_accepted(survey, trip.id))
+  effects = before.trips.flat_map(was => side_effects(was, trip_in(survey, was.id)))
   findings = [
     (to_review, "will join the queue."),
     (balanced, "will be accepted as counted."),
@@ -28,10 +36,10 @@ pub fn summarize(before: Survey, reading: Reading) -> Summary {
     ),
     (reading.uncounted, "with no counts will be skipped."),
     (
-      reopened,
-      "that had been accepted will go back to the queue, as the riders staying on have changed.",
+      doubled,
+      "will leave at the same time as another on that bus, so riders may be counted twice. Check the route and direction.",
     ),
-  ]
+  ] + SideEffect.all.map(kind => (effects.count(effect => effect == kind), kind.fate))
 
   var sentences = List<Text>()
   for (trips, fate) in findings {
@@ -42,6 +50,27 @@ pub fn summarize(before: Survey, reading: Reading) -> Summary {
   Summary { survey, sentences }
 }
 
-fn is_accepted(survey: Survey, id: TripId) -> Bool {
-  survey.find(id) is some(at) and survey.trips[at].status is :accepted(_)
+fn trip_in(survey: Survey, id: TripId) -> read Trip {
+  survey.trips[survey.find(id) else panic("a paste drops no trip, and leaves out no new one")]
+}
+
+fn side_effects(was: Trip, now: Trip) -> List<SideEffect> {
+  var effects = List<SideEffect>()
+  if was.sheet.has_pins() and not now.sheet.has_pins() { effects.push(:unpinned) }
+  if was.status is :recount and now.status is :recounted { effects.push(:recounted) }
+  if (was.sheet.starting, was.sheet.carried) != (now.sheet.starting, now.sheet.carried) {
+    effects.push(if was.status is :accepted(_) { :reopened } else { :new_ends })
+  }
+
+  effects
+}
+
+// A bus can't make two trips at once, so they're likely to be one trip that's spelled in two ways.
+fn has_double(survey: Survey, id: TripId) -> Bool {
+  not id.bus.is_empty() and survey.trips.any(trip => {
+    trip.id.departs == id.departs
+      and trip.id.bus == id.bus
+      and trip.id.date == id.date
+      and trip.id != id
+  })
 }
