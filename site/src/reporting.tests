@@ -104,3 +104,17 @@ test "a recount that's made on another day is no longer owed" {
   expect tab.downloads()[0].text().lines()[1..]
     == ["Mon,B1,5,,07:45,Quay,,,", "Mon,B1,5,,07:45,Depot,,,"]
 }
+
+test "a long route's name can be read in full on every screen, even on a phone" {
+  tab = open_tab("/")
+  add_counts(tab, counts.replace(",5,", ",Airport Express Northern Circular,"))
+  tab.click("Accept")
+  for width in [1280, 360] {
+    tab.resize(width, 800)
+    for screen in ["Routes", "Export", "Queue"] {
+      tab.click(screen)
+      expect not tab.overflows_horizontally(css(".panel .route-sign"))
+      expect not tab.overflows_horizontally(css("html"))
+    }
+  }
+}
