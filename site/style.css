@@ -71,6 +71,9 @@ html, body { background: var(--paper); font-variant-numeric: tabular-nums }
   vertical-align: middle;
 }
 
+/* Only the queue's rows, which have a fixed height, cut a long name short. */
+.panel .route-sign { width: max-content; max-width: 12em; overflow-wrap: anywhere; white-space: normal }
+
 .route-0 { background: #7a3fb0 }
 .route-1 { background: #1d5fbf }
 .route-2 { background: #a8480f }
