@@ -10,6 +10,31 @@ pages are experimental.
     stet test           # runs the tests, and needs Chromium
     stet release        # writes the site to site/dist
 
+## Questions for the owner
+
+The brief doesn't settle these. Each says what the page does today.
+
+1. **What answers a recount?** Any new trip with that route, direction and time does, even one from
+   an earlier day, and it ends every such order. Pasting the very same numbers doesn't. The page
+   could ask her, or require real dates and take only a later one.
+2. **May a recount's counts replace pinned ones?** They do, with a warning, though the brief says that
+   pinned counts never change. She could be made to unpin them first.
+3. **Should a sure stop ever be repaired before a doubtful one?** It is if its count is large. With 30
+   on (sure), then 2 off (fair) and 27 off (sure), the 30 becomes 29. Certainty could always come first.
+4. **Should she be able to remove one trip?** She can't, so a bus with two trips at once gets only a
+   warning. A trip pasted as 2027-01-05 and again as 1/5/2027 gets none, and is exported twice.
+5. **Whose starting riders win?** Those of a new or replaced trip override her mark, with a warning.
+   If that reopens an accepted trip, a later paste can replace its counts. But a paste that corrects
+   only `starting` or `certainty` is skipped. Her marks could be kept as pins are.
+6. **Who stays on where the survey has gaps?** A trip pasted between two linked ones carries their
+   riders through, though they may have boarded on it. A 23:40 is linked to a 24:10, but not to the
+   next day's 00:10.
+7. **Should the export be a backup?** It has only accepted trips. Pasted back, it loses pins and the
+   `carried` column, and its repairs pass as counted. Nothing else copies the survey out of the
+   browser, and a browser that's killed can lose the last minute of it.
+8. **May a trip call at a stop twice?** It may, for the sake of loops. So a second listing of a trip,
+   just below the first and with a stop left out, is read as more of the same trip.
+
 ## Using it
 
 The page opens on a made-up sample, which your first paste replaces.
@@ -102,6 +127,7 @@ returns, and don't say that a call will.
   slow model on small counts, and with the nearest other repairs on large ones.
 - The order of a paste's trips makes no difference. Where a paste doesn't say how many are aboard at
   a trip's ends, a new trip takes that from its neighbors, and a replaced one keeps what it had.
+  Nobody is handed from one new trip to another, unless both lie between two linked trips.
 - A paste's preview says when it will change a trip that you already have: its counts, its pins, the
   riders at its ends or the order for its recount.
 - The stops and numbers that explain a conflict or a fault, which list each status goes in, how many

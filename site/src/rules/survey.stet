@@ -9,7 +9,7 @@ part intake
 pub type Survey { pub readonly trips: List<Trip> }
   // The trips are in order. Comparing only neighbors keeps a saved survey quick to read.
   claim every at in 1..@trips.size { @trips[at - 1].id < @trips[at].id }
-  // No rider appears or vanishes between one trip and the next on the same bus.
+  // No rider appears or vanishes between a trip and the one that it runs into.
   claim every at in 1..@trips.size {
     if @trips[at - 1].id.runs_into(@trips[at].id) {
       @trips[at - 1].sheet.carried == @trips[at].sheet.starting
