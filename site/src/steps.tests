@@ -30,3 +30,23 @@ pub fn add_counts(tab: BrowserTab, text: Str) {
 pub fn table_rows(tab: BrowserTab, columns: Size) -> List<Text> {
   tab.texts(css("tbody tr:has(.route-sign) > *")).chunks(columns).map(cells => cells.join(" | "))
 }
+
+// The rows of a trip of bus B1 on route 5, where `on` board at stop A and `off` exit at stop B.
+pub fn trip(departs: Str, on: Int, off: Int, starting: Str = "", date: Str = "2027-01-05") -> Text {
+  "{date},B1,5,{departs},A,{on},0,{starting}\n,,,,B,0,{off},\n"
+}
+
+pub fn headed(rows: Str) -> Text { "date,bus,route,departs,stop,on,off,starting\n{rows}" }
+
+// Each of a list's trips, with its starting riders, those staying on, and its badge.
+pub fn standings(tab: BrowserTab, tray: Str) -> List<Text> {
+  tab.click(css(".trays button", showing: tray))
+  var found = List<Text>()
+  for time in tab.texts(css(".trip-row strong")) {
+    open_trip(tab, time)
+    badge = tab.texts(css(".trip-row[aria-current=true] .badge")).join("")
+    found.push("{time} {tab.value("Starting riders")} {tab.value("Staying on")} {badge}")
+  }
+
+  found
+}
