@@ -26,9 +26,8 @@ The brief doesn't settle these. Each says what the page does today.
 5. **Whose starting riders win?** Those of a new or replaced trip override her mark, with a warning.
    If that reopens an accepted trip, a later paste can replace its counts. But a paste that corrects
    only `starting` or `certainty` is skipped. Her marks could be kept as pins are.
-6. **Who stays on where the survey has gaps?** A trip pasted between two linked ones carries their
-   riders through, though they may have boarded on it. A 23:40 is linked to a 24:10, but not to the
-   next day's 00:10.
+6. **Who stays on where the survey has gaps?** A 23:40 is linked to a 24:10, but not to the next
+   day's 00:10.
 7. **Should the export be a backup?** It has only accepted trips. Pasted back, it loses pins and the
    `carried` column, and its repairs pass as counted. Nothing else copies the survey out of the
    browser, and a browser that's killed can lose the last minute of it.
@@ -92,8 +91,10 @@ returns, and don't say that a call will.
 - The survey is in order and has each trip once. No decision, handover or paste drops one.
 - The riders carried over from a trip start its bus's next one, if that leaves within two hours. This
   leaves out a bus that has two trips at either time. Nobody is handed to another bus or day.
+- Riders are aboard at a trip's end only if that number was given for that end, or for the end that
+  it's linked to. This too leaves out a bus that has two trips at either time.
 - Setting how many stay on changes just that number, on both trips, and reopens either if it was
-  accepted with another number.
+  accepted with another number. It counts as given only for the trip that it was set on.
 
 **Adding a paste** (intake.stet)
 
@@ -102,8 +103,13 @@ returns, and don't say that a call will.
   that it doesn't list. It replaces those of any other.
 - A trip that goes in has the pasted counts, and the pasted starting riders if there are any. It's
   accepted as counted if those balance, and joins the queue if not.
-- Any other trip stays just as it was, unless the paste gives the starting riders of a trip that
-  follows it, or answers the order for its recount.
+- A new trip carries the number that was given for the start of the next one. Unless its own is
+  pasted, it starts with the number that was given for the end of the one before. It has nobody else
+  aboard at its ends. This leaves out a bus that has two trips at either time.
+- It changes no number that was given for a trip, except by that trip's own `starting`.
+- A trip that doesn't go in stays just as it was, unless the paste gives the starting riders of a trip
+  that follows it, answers the order for its recount, or adds a trip to its bus within two hours of an
+  end at which it has another trip's number.
 
 **The figures** (queue.stet, coverage.stet)
 
@@ -118,16 +124,17 @@ returns, and don't say that a call will.
 - The search for the cheapest repair isn't proved. Its answer is checked on every call, and a proved
   but cruder repair stands in if that doesn't balance.
 - A saved survey is refused as it's read if an accepted trip doesn't balance, if its trips are out of
-  order or repeated, or if linked trips disagree. The page says so, and shows the sample.
+  order or repeated, if linked trips disagree, or if an end has riders that weren't given. The page
+  says so, and shows the sample.
 
 ### Only tested
 
 - The repair is the cheapest one. A change costs its square, and 5 times less at a fair stop than at
   a sure one, 30 times less at a guess, and less for a large count. The search is compared with a
   slow model on small counts, and with the nearest other repairs on large ones.
-- The order of a paste's trips makes no difference. Where a paste doesn't say how many are aboard at
-  a trip's ends, a new trip takes that from its neighbors, and a replaced one keeps what it had.
-  Nobody is handed from one new trip to another, unless both lie between two linked trips.
+- The order of a paste's trips makes no difference. A trip that you already have, even one that's
+  replaced, keeps the riders at an end unless the paste gives that number or parts it from the trip
+  that it was linked to. An accepted one is reopened only if its riders end up different.
 - A paste's preview says when it will change a trip that you already have: its counts, its pins, the
   riders at its ends or the order for its recount.
 - The stops and numbers that explain a conflict or a fault, which list each status goes in, how many
@@ -140,10 +147,15 @@ returns, and don't say that a call will.
 
 - **Which is the next trip?** It's the next one surveyed with the same bus and date, if that leaves
   within two hours. Dates, buses and routes are compared as they're spelled. Changing how many stay
-  on sends an accepted neighbor back to the queue, and a repair never changes that number. A trip
-  that's pasted later, between two linked ones, carries their riders through. If a bus has two trips
-  at one time, they go in the order of their routes, and aren't linked to each other. Both may then
-  have the same riders at an end, so the preview warns of such a trip.
+  on sends an accepted neighbor back to the queue, and a repair never changes that number. If a bus
+  has two trips at one time, they go in the order of their routes, and aren't linked to each other.
+  Both may then have the same riders at an end, so the preview warns of such a trip.
+- **What if new trips depart between two linked ones?** The earlier one's "Staying on" and the later
+  one's starting riders each go back to the number last given for that trip itself, pasted or typed,
+  or to 0 if none was. The new trips take their ends from those, and hand nobody to each other, but
+  a new trip's pasted `starting` wins. The preview warns of a change to a known trip. An accepted one
+  that changes is reopened, and a queued one stays queued. In a survey that was saved before the page
+  kept track of this, each number counts as given for both trips.
 - **When is a route surveyed enough?** When it has four good trips, which you can change, and no
   recount is owed. A good trip is accepted, with a repair of at most 10% of its boardings and exits.
   The page knows only the routes that have been pasted.

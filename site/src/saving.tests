@@ -1,6 +1,6 @@
 // The ways that work could be lost, with two tabs or a full storage.
 import test_tabs { css, open_tab }
-import ./steps { add_counts, tray_sizes }
+import ./steps { add_counts, headed, standings, tray_sizes, trip }
 
 with test_tabs
 
@@ -76,4 +76,33 @@ test "the browser asks before the page is left, just while there's work that isn
 
   tab.reload()
   expect tab.browser_messages().has("Leave site?") == failures[1]
+}
+
+// As the page saved it before it kept track of which trip a number was given for.
+const older_survey = `{"survey":{"trips":[`
+  + `{"id":{"date":"2027-01-05","bus":"B1","departs":420,"route":"5","direction":""},`
+  + `"sheet":{"starting":0,"stops":[`
+  + `{"name":"A","boardings":{"riders":10,"is_pinned":false},`
+  + `"exits":{"riders":0,"is_pinned":false},"certainty":"fair"},`
+  + `{"name":"B","boardings":{"riders":0,"is_pinned":false},`
+  + `"exits":{"riders":7,"is_pinned":false},"certainty":"fair"}],"carried":3},`
+  + `"status":{"accepted":[{"boardings":10,"exits":0},{"boardings":0,"exits":7}]}},`
+  + `{"id":{"date":"2027-01-05","bus":"B1","departs":510,"route":"5","direction":""},`
+  + `"sheet":{"starting":3,"stops":[`
+  + `{"name":"A","boardings":{"riders":4,"is_pinned":false},`
+  + `"exits":{"riders":0,"is_pinned":false},"certainty":"fair"},`
+  + `{"name":"B","boardings":{"riders":0,"is_pinned":false},`
+  + `"exits":{"riders":7,"is_pinned":false},"certainty":"fair"}],"carried":0},`
+  + `"status":{"accepted":[{"boardings":4,"exits":0},{"boardings":0,"exits":7}]}}`
+  + `]},"is_sample":false}`
+
+test "an older survey opens as it was, and its numbers count as given for both linked trips" {
+  tab = open_tab("/")
+  tab.store(:local, "survey", older_survey)
+  tab.reload()
+  expect standings(tab, "Accepted") == ["07:00 0 3 As counted", "08:30 3 0 As counted"]
+
+  add_counts(tab, headed(trip("07:45", 5, 5)))
+  expect standings(tab, "Accepted")
+    == ["07:00 0 3 As counted", "07:45 3 3 As counted", "08:30 3 0 As counted"]
 }

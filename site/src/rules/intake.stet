@@ -13,11 +13,13 @@ spec fn is_trusted(trip: Trip) -> Bool {
   trip.status is :accepted(_) or (trip.status is :waiting and is_pinned)
 }
 
-// The same counts, pins and certainties. It's not accepted now unless it was, with the same repair.
+// The same counts, pins, certainties and given numbers. It's not accepted now unless it was, with
+// the same repair.
 spec fn is_intact(was: Trip, now: Trip) -> Bool {
   now.id == was.id
     and now.sheet.stops == was.sheet.stops
-    and now.sheet.starting == was.sheet.starting
+    and now.given() == was.given()
+    and (now.sheet.starting == was.sheet.starting or now.sheet.starting == was.given().starting)
     and match (was.status, now.status) {
       (:accepted(_), :waiting) | (:recount, :recounted) => true
       else => now.status == was.status
@@ -41,8 +43,62 @@ spec fn answers_recount(id: TripId, trip: Trip) -> Bool {
   trip.status is :recount and TripId { ..id, date: trip.id.date, bus: trip.id.bus } == trip.id
 }
 
-spec fn Survey.leaves_alone(self, was: Trip, rides: [Ride]) -> Bool {
-  @trips.has(was) or any ride in rides { bears_on(ride, was) }
+// The trip has another's number at an end that this new one may come to meet.
+spec fn displaces(id: TripId, trip: Trip) -> Bool {
+  (trip.id.runs_into(id) and trip.sheet.carried != trip.given().carried)
+    or (id.runs_into(trip.id) and trip.sheet.starting != trip.given().starting)
+}
+
+spec fn Survey.leaves_alone(self, before: Survey, was: Trip, rides: [Ride]) -> Bool {
+  @trips.has(was) or any ride in rides {
+    bears_on(ride, was) or (not before.has(ride.id) and displaces(ride.id, was))
+  }
+}
+
+// Nothing new counts as given for this trip, except for a pasted `starting`.
+spec fn is_given_only(trip: Trip, earlier: Ends, rides: [Ride]) -> Bool {
+  trip.given().carried == earlier.carried
+    and (trip.given().starting == earlier.starting or has_pasted_start(trip, rides))
+}
+
+spec fn has_pasted_start(trip: Trip, rides: [Ride]) -> Bool {
+  any ride in rides {
+    ride.id == trip.id and ride.starting == trip.given().starting
+  }
+}
+
+spec fn Survey.remembers(self, was: Trip, rides: [Ride]) -> Bool {
+  any now in @trips { now.id == was.id and is_given_only(now, was.given(), rides) }
+}
+
+// A new trip carries the number that was given for the next one. It starts with the number that was
+// given for the one before, unless its own is pasted.
+spec fn meet_rightly(first: Trip, next: Trip, added: [Ride]) -> Bool {
+  if lists(added, first.id) {
+    next.sheet.starting == next.given().starting
+  } else if lists(added, next.id) {
+    next.sheet.starting == first.given().carried
+      or (next.sheet.starting == next.given().starting and has_pasted_start(next, added))
+  } else {
+    true
+  }
+}
+
+// Like Survey's own claim, this leaves out a bus that has two trips at either time.
+spec fn is_right_link(trips: [Trip], at: Int, added: [Ride]) -> Bool {
+  not (0 < at < trips.size)
+    or not trips[at - 1].id.runs_into(trips[at].id)
+    or is_doubled(trips, at - 2)
+    or is_doubled(trips, at)
+    or meet_rightly(trips[at - 1], trips[at], added)
+}
+
+// Survey's own claim settles the ends that aren't linked.
+spec fn Survey.fits_in(self, added: [Ride]) -> Bool {
+  every at, trip in @trips {
+    is_right_link(@trips, at, added)
+      and if lists(added, trip.id) { is_given_only(trip, Ends { starting: 0, carried: 0 }, added) }
+  }
 }
 
 // No two rides give different counts for one trip.
@@ -65,7 +121,9 @@ spec fn is_due(survey: Survey, ride: Ride, outcome: Outcome) -> Bool {
 spec fn is_entered(ride: Ride, trip: Trip) -> Bool {
   trip.id == ride.id
     and trip.sheet.stops == ride.stops
-    and (ride.starting is none or ride.starting == trip.sheet.starting)
+    and if ride.starting is some(riders) {
+      trip.sheet.starting == riders and trip.given().starting == riders
+    }
 }
 
 // It's accepted as it was counted if that balances, and is in the queue if not.
@@ -90,8 +148,12 @@ pub fn Survey.add_all(edit self, rides: [Ride]) -> List<Outcome> {
 
   // Nor does anything else about it change, unless one of the rides has a bearing on it.
   claim every trip in old @trips {
-    if is_trusted(trip) or not lists(rides, trip.id) { @leaves_alone(trip, rides) }
+    if is_trusted(trip) or not lists(rides, trip.id) { @leaves_alone(old self, trip, rides) }
   }
+
+  // No number is made up or forgotten, and each new trip has the right riders at its ends.
+  claim every trip in old @trips { @remembers(trip, rides) }
+  claim @fits_in(rides.filter(ride => (old self).find(ride.id) is none))
 
   // What's reported of each ride is what happened to it.
   claim result.size == rides.size
@@ -107,7 +169,7 @@ pub fn Survey.add_all(edit self, rides: [Ride]) -> List<Outcome> {
       ride.id != trip.id or result[number] is :unchanged | :held
     }
 
-    if is_skipped { @keeps(trip) and @leaves_alone(trip, rides) }
+    if is_skipped { @keeps(trip) and @leaves_alone(old self, trip, rides) }
   }
 
   // Each ride is judged before any goes in, since one can send an accepted trip back to the queue.
@@ -121,11 +183,16 @@ pub fn Survey.add_all(edit self, rides: [Ride]) -> List<Outcome> {
   prove every number, ride in rides { taken.has(ride) == (outcomes[number] is :added | :replaced) }
   prove every ride in taken { rides.has(ride) }
 
-  known = copy self
+  added = rides.filter(ride => @find(ride.id) is none)
   for done, ride in taken {
     invariant every id: TripId { @has(id) == ((old self).has(id) or lists(taken[..done], id)) }
     invariant every trip in old @trips { lists(taken, trip.id) or @keeps(trip) }
-    invariant every trip in old @trips { lists(taken, trip.id) or @leaves_alone(trip, rides) }
+    invariant every trip in old @trips {
+      lists(taken, trip.id) or @leaves_alone(old self, trip, rides)
+    }
+
+    invariant every trip in old @trips { @remembers(trip, rides) }
+    invariant @fits_in(added)
 
     invariant if are_distinct(rides) {
       every entered in taken[..done] {
@@ -133,12 +200,14 @@ pub fn Survey.add_all(edit self, rides: [Ride]) -> List<Outcome> {
       }
     }
 
-    @put(ride, known)
+    @put(ride, added)
   }
 
   // This waits until they're all in, since one trip's starting riders are another's carried ones.
   for done, ride in taken {
     invariant every trip in old @trips { lists(taken, trip.id) or @keeps(trip) }
+    invariant every trip in old @trips { @remembers(trip, rides) }
+    invariant @fits_in(added)
 
     invariant if are_distinct(rides) {
       every number, entered in taken {
@@ -172,6 +241,7 @@ fn Survey.accept_if_balanced(edit self, id: TripId) {
   claim every place, was in old @trips {
     @trips[place].id == was.id
       and @trips[place].sheet == was.sheet
+      and @trips[place].given() == was.given()
       and (was.id == id or @trips[place] == was)
   }
 
@@ -186,60 +256,96 @@ fn Survey.accept_if_balanced(edit self, id: TripId) {
   if sheet.is_balanced_by(sheet.counted()) { @decide(at, :accept) }
 }
 
-// `known` is the survey as it was before the paste.
-fn Survey.put(edit self, ride: Ride, known: Survey) {
+// `added` has all of the paste's new trips.
+fn Survey.put(edit self, ride: Ride, added: [Ride]) {
+  proved require added.has(ride) or (@has(ride.id) and not lists(added, ride.id))
   claim every id: TripId { @has(id) == ((old self).has(id) or id == ride.id) }
   claim every trip in old @trips { trip.id == ride.id or @keeps(trip) }
+  claim every trip in old @trips { @remembers(trip, [ride]) }
   claim every trip in old @trips {
-    if known.has(trip.id) {
-      trip.id == ride.id or @trips.has(trip) or bears_on(ride, trip)
-    }
+    trip.id == ride.id
+      or @trips.has(trip)
+      or bears_on(ride, trip)
+      or any other in added { displaces(other.id, trip) }
   }
 
   claim any trip in @trips { is_entered(ride, trip) and trip.status is :waiting }
+  claim if (old self).fits_in(added) { @fits_in(added) }
 
-  at = @find(ride.id) else @insert(ride.id)
-  @trips[at] = Trip(ride.id, Sheet { ..@trips[at].sheet, stops: ride.stops })
-  if ride.starting is some(riders) { return @set_starting(at, riders) }
-
-  // A new trip before this one was given the starting riders of a later trip, which it no longer
-  // runs into.
-  previous = @trips[@before(at) else return].id
-  if known.find(previous) is none and known.find(ride.id) is none {
-    @set_starting(at, known.riding_through(ride.id))
-  }
+  if @find(ride.id) is some(at) { return @replace(at, ride) }
+  @note_new_survey(ride.id)
+  _ = @insert(ride, added)
 }
 
-// How many are handed over from the trip before this new one to the trip after it.
-fn Survey.riding_through(self, id: TripId) -> Riders {
-  at = @trips.find_last_where(trip => trip.id < id) else return 0
-  if @after(at) is none { 0 } else { @trips[at].sheet.carried }
+fn Survey.replace(edit self, at: Size, ride: Ride) {
+  @trips[at].replace_stops(ride.stops)
+  if ride.starting is some(riders) { @set_starting(at, riders) }
 }
 
-// Makes a place for a new trip, which has no stops yet.
-fn Survey.insert(edit self, id: TripId) -> Size {
-  proved require not @has(id)
-  claim @trips.size == old @trips.size + 1 and result < @trips.size and @trips[result].id == id
+fn Survey.note_new_survey(edit self, id: TripId) {
+  claim @trips.size == old @trips.size
   claim every at, was in old @trips {
-    now = @trips[if at < result { at } else { at + 1 }]
+    now = @trips[at]
     is_intact(was, now)
+      and now.sheet == was.sheet
       and if answers_recount(id, was) { now.status is :recounted } else { now == was }
   }
 
-  claim every trip in @trips { trip.id == id or (old self).has(trip.id) }
-
   for at in 0..@trips.size { @trips[at].note_new_survey(id) }
+}
 
-  place = @trips.partition_point(trip => trip.id < id)
-  var sheet = Sheet { stops: [] }
-  if place > 0 and @trips[place - 1].id.runs_into(id) {
-    sheet.starting = @trips[place - 1].sheet.carried
+// Each neighbor's end is set just once, since an accepted trip is reopened by any change.
+fn Survey.insert(edit self, ride: Ride, added: [Ride]) -> Size {
+  proved require not @has(ride.id) and added.has(ride)
+  claim @trips.size == old @trips.size + 1 and result < @trips.size
+  claim is_entered(ride, @trips[result]) and @trips[result].status is :waiting
+  claim every at, was in old @trips {
+    now = @trips[if at < result { at } else { at + 1 }]
+    is_intact(was, now)
+      and (now == was or bears_on(ride, was) or any other in added { displaces(other.id, was) })
   }
 
-  if place < @trips.size and id.runs_into(@trips[place].id) {
-    sheet.carried = @trips[place].sheet.starting
+  claim every trip in @trips { trip.id == ride.id or (old self).has(trip.id) }
+  claim if (old self).fits_in(added) { @fits_in(added) }
+
+  place = @trips.partition_point(trip => trip.id < ride.id)
+  is_parting = 0 < place < @trips.size
+    and added.any(other => is_between(@trips[place - 1].id, other.id, @trips[place].id))
+  var trip = Trip(ride.id, Sheet { starting: ride.starting else 0, stops: ride.stops })
+  if place > 0 {
+    edit previous = @trips[place - 1]
+    is_linked = previous.id.runs_into(ride.id)
+    goes_back = is_parting or (is_linked and added.any(other => other.id == previous.id))
+    var riders = if goes_back { previous.given().carried } else { previous.sheet.carried }
+    if is_linked {
+      riders = ride.starting else riders
+      trip.set_ends(riders, 0)
+    }
+
+    previous.set_ends(previous.sheet.starting, riders)
   }
 
-  @trips.insert(place, Trip(id, sheet))
+  if place < @trips.size {
+    edit next = @trips[place]
+    if is_parting { next.set_ends(next.given().starting, next.sheet.carried) }
+    if ride.id.runs_into(next.id) { trip.set_ends(trip.sheet.starting, next.sheet.starting) }
+  }
+
+  @trips.insert(place, trip)
+  prove if (old self).fits_in(added) { is_right_link(@trips, place, added) }
+  prove is_right_link(@trips, place + 1, added)
+  prove every at in 0..place {
+    if is_right_link(old @trips, at, added) { is_right_link(@trips, at, added) }
+  }
+
+  prove every at in place + 2..@trips.size {
+    if is_right_link(old @trips, at - 1, added) { is_right_link(@trips, at, added) }
+  }
+
   place
+}
+
+// The trip departs between two linked ones, and not at the same time as either.
+fn is_between(first: TripId, id: TripId, next: TripId) -> Bool {
+  first.runs_into(next) and first.runs_into(id) and id.runs_into(next)
 }

@@ -2,7 +2,7 @@
 import json { Json }
 import ./repair { repair }
 import ./sheet { Riders, Sheet, Stop, balances, have_same_counts }
-import ./trip { Decision, Trip, TripId, carries_out, respects_counts }
+import ./trip { Decision, Ends, Trip, TripId, carries_out, respects_counts }
 
 part intake
 
@@ -15,10 +15,41 @@ pub type Survey { pub readonly trips: List<Trip> }
       @trips[at - 1].sheet.carried == @trips[at].sheet.starting
     }
   }
+  // Riders are aboard at an end only if that number was given for it, or for the end that it's
+  // linked to.
+  claim every at in 0..@trips.size { is_start_given(@trips, at) and is_carry_given(@trips, at) }
   // No method drops a trip, and nor can one that's added later.
   claim every pub method {
     every trip in old @trips { @has(trip.id) }
   }
+
+// A linked start is the carried riders of the trip before, so `is_carry_given` covers it. Both
+// leave out a bus's two trips at one time, which may have the same riders at an end.
+spec fn is_start_given(trips: [Trip], at: Int) -> Bool {
+  require 0 <= at < trips.size
+
+  trips[at].sheet.starting == trips[at].given().starting
+    or is_doubled(trips, at - 1)
+    or (at > 0 and trips[at - 1].id.runs_into(trips[at].id))
+}
+
+spec fn is_carry_given(trips: [Trip], at: Int) -> Bool {
+  require 0 <= at < trips.size
+
+  carried = trips[at].sheet.carried
+  is_linked = at + 1 < trips.size and trips[at].id.runs_into(trips[at + 1].id)
+  carried == trips[at].given().carried
+    or is_doubled(trips, at)
+    or (is_linked and carried == trips[at + 1].given().starting)
+    or (is_linked and (is_doubled(trips, at - 1) or is_doubled(trips, at + 1)))
+}
+
+// The bus makes this trip and the next in the list at the same time.
+spec fn is_doubled(trips: [Trip], at: Int) -> Bool {
+  if not (0 <= at < trips.size - 1) { return false }
+  (one, other) = (trips[at].id, trips[at + 1].id)
+  one.bus != "" and one.bus == other.bus and one.date == other.date and one.departs == other.departs
+}
 
 pub Survey is Json
 
@@ -121,14 +152,27 @@ spec fn hands_over(before: Survey, after: Survey, from: Size?, to: Size?, riders
 // Sets how many stay aboard after a trip, which is also how many the bus's next trip starts with.
 pub fn Survey.set_carried(edit self, at: Size, riders: Riders) {
   claim hands_over(old self, self, at, old @after(at), riders)
+  claim every place, was in old @trips {
+    given = was.given()
+    @trips[place].given() == if place == at { Ends { ..given, carried: riders } } else { given }
+  }
 
   if @after(at) is some(next) { @trips[next].set_ends(riders, @trips[next].sheet.carried) }
   @trips[at].set_ends(@trips[at].sheet.starting, riders)
+  @trips[at].note_given(Ends { ..@trips[at].given(), carried: riders })
 }
 
 pub fn Survey.set_starting(edit self, at: Size, riders: Riders) {
   claim hands_over(old self, self, old @before(at), at, riders)
+  claim every place, was in old @trips {
+    given = was.given()
+    @trips[place].given() == if place == at { Ends { ..given, starting: riders } } else { given }
+  }
 
-  if @before(at) is some(previous) { return @set_carried(previous, riders) }
+  if @before(at) is some(previous) {
+    @trips[previous].set_ends(@trips[previous].sheet.starting, riders)
+  }
+
   @trips[at].set_ends(riders, @trips[at].sheet.carried)
+  @trips[at].note_given(Ends { ..@trips[at].given(), starting: riders })
 }

@@ -99,11 +99,40 @@ test "a new trip has nobody aboard at an end that no other trip meets" {
   expect ends(survey) == [(0, 4), (4, 0), (0, 2), (0, 0), (1, 0)]
 }
 
-test "a trip that's pasted between two linked ones carries their riders through" {
+test "two linked trips go back to their own numbers when a trip is pasted between them" {
   var survey = morning()
+  survey.set_starting(1, 4)
+  survey.set_carried(0, 1)
   survey.set_carried(0, 3)
   _ = survey.add_all([ride(440, [(5, 0), (0, 4)])])
+  expect ends(survey) == [(0, 3), (3, 4), (4, 0), (0, 0)]
+}
+
+test "a new trip's starting riders win, and don't reopen a trip that already carries as many" {
+  var survey = morning()
+  survey.set_starting(1, 3)
+  survey.decide(0, :accept)
+  _ = survey.add_all([ride(440, [(5, 0), (0, 5)], starting: 3)])
   expect ends(survey) == [(0, 3), (3, 3), (3, 0), (0, 0)]
+  expect survey.trips[0].status is :accepted(_)
+}
+
+test "trips between two linked ones get the same riders, pasted together or in either order" {
+  var survey = morning()
+  survey.set_carried(0, 3)
+  survey.set_starting(1, 3)
+  (first, second) = (ride(430, [(5, 0), (0, 8)]), ride(450, [(9, 0), (0, 6)]))
+  pastes: List<List<Ride>> = each([[first, second]], [[first], [second]], [[second], [first]])
+  for rides in pastes { _ = survey.add_all(rides) }
+  expect ends(survey) == [(0, 3), (3, 0), (0, 3), (3, 0), (0, 0)]
+}
+
+test "a second trip at one time parts nothing, so both may have the same riders at an end" {
+  var survey = morning(), twin = ride(420, [(5, 0), (0, 4)])
+  twin.id.route = "9"
+  survey.set_starting(1, 3)
+  _ = survey.add_all([twin])
+  expect ends(survey) == [(0, 3), (0, 3), (3, 0), (0, 0)]
 }
 
 test "two trips that a bus makes at one time go in their routes' order, and aren't linked" {
@@ -232,13 +261,10 @@ test "new trips have only the riders that known trips hand to them or take from 
   _ = after.add_all(rides)
   for trip in rides {
     at = after.find(trip.id) else panic("it was pasted")
-    earlier = before.trips.last_where(known => known.id < trip.id)
-    later = before.trips.first_where(known => known.id > trip.id)
-    is_between = earlier is some(first) and later is some(next) and first.id.runs_into(next.id)
-    meets_earlier = after.before(at) is some(previous) and earlier == after.trips[previous]
-    meets_later = after.after(at) is some(following) and later == after.trips[following]
-    starting = if is_between or meets_earlier { earlier?.sheet.carried } else { some(Riders(0)) }
-    carried = if is_between or meets_later { later?.sheet.starting } else { some(Riders(0)) }
+    earlier = after.before(at).map(previous => slots[after.trips[previous].id.departs / 40])
+    later = after.after(at).map(next => slots[after.trips[next].id.departs / 40])
+    starting = if earlier is some(:known(_, riders)) { riders } else { 0 }
+    carried = if later is some(:known(riders, _)) { riders } else { 0 }
     expect starting == after.trips[at].sheet.starting and carried == after.trips[at].sheet.carried
   }
 }
@@ -259,4 +285,17 @@ test "a saved survey isn't read if its trips are out of order, or if it has one 
   expect json.try_decode<Survey>(saved.replace("460", "421")) is not none
   expect json.try_decode<Survey>(saved.replace("460", "420")) is none
   expect json.try_decode<Survey>(saved.replace("460", "419")) is none
+}
+
+test "a saved survey isn't read if it has riders that were given for neither end of a link" {
+  var survey = morning()
+  survey.set_carried(0, 3)
+  saved = json.encode(survey)
+  expect json.try_decode<Survey>(saved) == survey
+
+  // The 3 was given only for the first trip.
+  own = `"carried":3},"set_aside":{"starting":0,"carried":RIDERS}`
+  expect json.try_decode<Survey>(saved.replace(`"carried":3}`, own.replace("RIDERS", "3")))
+    is not none
+  expect json.try_decode<Survey>(saved.replace(`"carried":3}`, own.replace("RIDERS", "2"))) is none
 }

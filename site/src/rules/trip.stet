@@ -1,7 +1,7 @@
 // A surveyed trip, and what the supervisor has decided about it.
 import json { Json }
 import ./repair { repair }
-import ./sheet { Certainty, Flow, Riders, Sheet, Side, balances, is_beyond_repair }
+import ./sheet { Certainty, Flow, Riders, Sheet, Side, Stop, balances, is_beyond_repair }
 
 // Minutes after midnight. A timetable's day runs past midnight, to times such as 25:10.
 pub type Departure = Int where 0 <= it < 48 * 60
@@ -37,12 +37,31 @@ pub fn TripId.name(self) -> Text { "the {@time()} on route {@route}" }
 // A trip is `recounted` once it has been surveyed again on another day or another bus.
 pub type Status = waiting | accepted(List<Flow>) | recount | recounted
 
-pub type Trip { pub readonly id: TripId, pub readonly sheet: Sheet, pub readonly status: Status }
+// How many are aboard before a trip's first stop, and after its last.
+pub data Ends { starting: Riders, carried: Riders }
+
+pub type Trip {
+  pub readonly id: TripId,
+  pub readonly sheet: Sheet,
+  pub readonly status: Status,
+  // The numbers that were given for this trip, kept while its sheet has another trip's instead.
+  set_aside: Ends? = none,
+}
   claim if @status is :accepted(flows) { balances(@sheet, flows) }
 
 pub Trip is Json
 
 pub fn Trip.new(take id: TripId, take sheet: Sheet) -> Trip { Trip { id, sheet, status: :waiting } }
+
+// The numbers that were last pasted or typed for this trip itself, with 0 where none was.
+pub fn Trip.given(self) -> Ends {
+  @set_aside else Ends { starting: @sheet.starting, carried: @sheet.carried }
+}
+
+pub fn Trip.note_given(edit self, given: Ends) {
+  is_shown = given.starting == @sheet.starting and given.carried == @sheet.carried
+  @set_aside = if is_shown { none } else { given }
+}
 
 pub type Decision =
   | accept
@@ -56,6 +75,7 @@ pub spec fn respects_counts(before: Trip, decision: Decision, after: Trip) -> Bo
   after.id == before.id
     and after.sheet.starting == before.sheet.starting
     and after.sheet.carried == before.sheet.carried
+    and after.given() == before.given()
     and after.sheet.stops.size == before.sheet.stops.size
     and every at, was in before.sheet.stops {
       now = after.sheet.stops[at]
@@ -107,12 +127,20 @@ pub fn Trip.note_new_survey(edit self, other: TripId) {
   if @status is :recount and is_same_departure { @status = :recounted }
 }
 
-// An accepted trip goes back to the queue if these change, since it no longer balances.
+pub fn Trip.replace_stops(edit self, stops: [Stop]) {
+  @status = :waiting
+  @sheet.stops = stops
+}
+
+// An accepted trip goes back to the queue if these change, since it no longer balances. They don't
+// count as given, since they may be a neighbor's.
 pub fn Trip.set_ends(edit self, starting: Riders, carried: Riders) {
   if starting == @sheet.starting and carried == @sheet.carried { return }
   if @status is :accepted(_) { @status = :waiting }
+  given = @given()
   @sheet.starting = starting
   @sheet.carried = carried
+  @note_given(given)
 }
 
 // A repair adds or removes `changed` of the `counted` boardings and exits.
