@@ -1,5 +1,5 @@
 import test_tabs { css, open_tab }
-import ./steps { add_counts, open_trip, table_rows }
+import ./steps { add_counts, headed, open_trip, standings, table_rows, trip }
 
 with test_tabs
 
@@ -103,6 +103,25 @@ test "a recount that's made on another day is no longer owed" {
   tab.click("Download recount sheet")
   expect tab.downloads()[0].text().lines()[1..]
     == ["Mon,B1,5,,07:45,Quay,,,", "Mon,B1,5,,07:45,Depot,,,"]
+}
+
+test "last month's survey doesn't answer the order for a recount, and a later one does" {
+  tab = open_tab("/")
+  add_counts(tab, headed(trip("07:00", 10, 7)))
+  tab.click("Order a recount")
+  add_counts(tab, headed(trip("07:00", 8, 8, date: "2026-12-06")))
+  expect standings(tab, "Accepted") == ["07:00 0 0 As counted"]
+  tab.click("Routes")
+  expect table_rows(tab, 7) == ["Route 5 | 3 more trips |  | 1 | 0 | 0 | 1"]
+  tab.click("Export")
+  tab.click("Download recount sheet")
+  expect tab.downloads()[0].text().lines()[1..]
+    == ["2027-01-05,B1,5,,07:00,A,,,", "2027-01-05,B1,5,,07:00,B,,,"]
+
+  add_counts(tab, headed(trip("07:00", 9, 9, date: each("2027-01-06", "Wed"))))
+  expect standings(tab, "Recount") == ["07:00 0 0 Recounted"]
+  tab.click("Routes")
+  expect table_rows(tab, 7) == ["Route 5 | 2 more trips |  | 2 | 0 | 0 | 0"]
 }
 
 test "a long route's name can be read in full on every screen, even on a phone" {
