@@ -40,7 +40,16 @@ spec fn bears_on(ride: Ride, trip: Trip) -> Bool {
 }
 
 spec fn answers_recount(id: TripId, trip: Trip) -> Bool {
-  trip.status is :recount and TripId { ..id, date: trip.id.date, bus: trip.id.bus } == trip.id
+  trip.status is :recount
+    and TripId { ..id, date: trip.id.date, bus: trip.id.bus } == trip.id
+    and match (time.Date.parse(id.date), time.Date.parse(trip.id.date)) {
+      (some(surveyed), some(ordered)) => surveyed >= ordered
+      else => true
+    }
+}
+
+spec fn Survey.owes_recount(self, id: TripId) -> Bool {
+  any trip in @trips { trip.id == id and trip.status is :recount }
 }
 
 // The trip has another's number at an end that this new one may come to meet.
@@ -151,6 +160,13 @@ pub fn Survey.add_all(edit self, rides: [Ride]) -> List<Outcome> {
     if is_trusted(trip) or not lists(rides, trip.id) { @leaves_alone(old self, trip, rides) }
   }
 
+  // A recount is still owed, unless the paste has the trip itself or one that answers the order.
+  claim every trip in old @trips {
+    if trip.status is :recount and not lists(rides, trip.id) {
+      @owes_recount(trip.id) or any ride in rides { answers_recount(ride.id, trip) }
+    }
+  }
+
   // No number is made up or forgotten, and each new trip has the right riders at its ends.
   claim every trip in old @trips { @remembers(trip, rides) }
   claim @fits_in(rides.filter(ride => (old self).find(ride.id) is none))
@@ -189,6 +205,12 @@ pub fn Survey.add_all(edit self, rides: [Ride]) -> List<Outcome> {
     invariant every trip in old @trips { lists(taken, trip.id) or @keeps(trip) }
     invariant every trip in old @trips {
       lists(taken, trip.id) or @leaves_alone(old self, trip, rides)
+    }
+
+    invariant every trip in old @trips {
+      if trip.status is :recount and not lists(rides, trip.id) {
+        @owes_recount(trip.id) or any other in rides { answers_recount(other.id, trip) }
+      }
     }
 
     invariant every trip in old @trips { @remembers(trip, rides) }
@@ -269,6 +291,12 @@ fn Survey.put(edit self, ride: Ride, added: [Ride]) {
       or any other in added { displaces(other.id, trip) }
   }
 
+  claim every trip in old @trips {
+    if trip.status is :recount and trip.id != ride.id {
+      @owes_recount(trip.id) or answers_recount(ride.id, trip)
+    }
+  }
+
   claim any trip in @trips { is_entered(ride, trip) and trip.status is :waiting }
   claim if (old self).fits_in(added) { @fits_in(added) }
 
@@ -302,6 +330,7 @@ fn Survey.insert(edit self, ride: Ride, added: [Ride]) -> Size {
   claim every at, was in old @trips {
     now = @trips[if at < result { at } else { at + 1 }]
     is_intact(was, now)
+      and (if was.status is :recount { now.status is :recount })
       and (now == was or bears_on(ride, was) or any other in added { displaces(other.id, was) })
   }
 

@@ -1,5 +1,6 @@
 // All the surveyed trips, and the riders that each hands over to the next.
 import json { Json }
+import time
 import ./repair { repair }
 import ./sheet { Riders, Sheet, Stop, balances, have_same_counts }
 import ./trip { Decision, Ends, Trip, TripId, carries_out, respects_counts }
