@@ -14,9 +14,8 @@ pages are experimental.
 
 The brief doesn't settle these. Each says what the page does today.
 
-1. **What answers a recount?** Any new trip with that route, direction and time does, even one from
-   an earlier day, and it ends every such order. Pasting the very same numbers doesn't. The page
-   could ask her, or require real dates and take only a later one.
+1. **What answers a recount?** One new trip ends every order that it may. Pasting the very same
+   numbers ends none.
 2. **May a recount's counts replace pinned ones?** They do, with a warning, though the brief says that
    pinned counts never change. She could be made to unpin them first.
 3. **Should a sure stop ever be repaired before a doubtful one?** It is if its count is large. With 30
@@ -106,6 +105,8 @@ returns, and don't say that a call will.
 - A new trip carries the number that was given for the start of the next one. Unless its own is
   pasted, it starts with the number that was given for the end of the one before. It has nobody else
   aboard at its ends. This leaves out a bus that has two trips at either time.
+- It leaves a recount owed, unless it lists that trip, or one with the same route, direction and time
+  that isn't known to be from an earlier day.
 - It changes no number that was given for a trip, except by that trip's own `starting`.
 - A trip that doesn't go in stays just as it was, unless the paste gives the starting riders of a trip
   that follows it, answers the order for its recount, or adds a trip to its bus within two hours of an
@@ -160,8 +161,10 @@ returns, and don't say that a call will.
   recount is owed. A good trip is accepted, with a repair of at most 10% of its boardings and exits.
   The page knows only the routes that have been pasted.
 - **What does a recount do?** The trip isn't exported. New counts for it replace the old ones, pins
-  and all. A new trip with the same route, direction and time also answers the order. If a recount
-  confirms every number, reopen the trip, since pasting the same counts again changes nothing.
+  and all. A new trip with the same route, direction and time also answers the order, unless its date
+  is earlier. The page can tell that only if both are real dates written as YYYY-MM-DD. With any other
+  spelling, or no date, even an old trip answers it. If a recount confirms every number, reopen the
+  trip, since pasting the same counts again changes nothing.
 
 Tabs share one survey. If a tab has missed another's save, its next change is refused, and it shows
 the newer survey.

@@ -279,6 +279,29 @@ test "a recount is answered by the same departure on another day, and by no othe
   expect survey.trips[0].status is :recounted and survey.trips[1].status is :recount
 }
 
+test "a recount isn't answered by an earlier day's trip, if both dates are YYYY-MM-DD" {
+  (ordered, pasted, answers) = each(
+    ("2027-01-05", "2027-01-04", false),
+    ("2027-01-05", "2026-12-06", false),
+    ("2027-01-05", "2027-01-05", true),
+    ("2027-01-31", "2027-02-01", true),
+    ("2027-01-05", "9999-12-31", true),
+    ("2027-01-05", "12/6/2026", true),
+    ("2027-01-05", "2026-1-5", true),
+    ("2027-01-05", "2026-31-12", true),
+    ("2027-01-05", "", true),
+    ("Tue", "2026-12-06", true),
+    ("", "2026-12-06", true),
+  )
+  var survey = Survey(), first = ride(420, [(9, 0), (0, 7)]), again = ride(420, [(9, 0), (0, 9)])
+  (first.id.date, again.id.date, again.id.bus) = (ordered, pasted, "B2")
+  _ = survey.add_all([first])
+  survey.decide(0, :order_recount)
+  _ = survey.add_all([again])
+  expect survey.trips.count(trip => trip.status is :recounted) == if answers { 1 } else { 0 }
+  expect survey.trips.count(trip => trip.status is :recount) == if answers { 0 } else { 1 }
+}
+
 test "a saved survey isn't read if its trips are out of order, or if it has one twice" {
   saved = json.encode(morning())
   expect json.try_decode<Survey>(saved) == morning()

@@ -1,5 +1,6 @@
 // A surveyed trip, and what the supervisor has decided about it.
 import json { Json }
+import time
 import ./repair { repair }
 import ./sheet { Certainty, Flow, Riders, Sheet, Side, Stop, balances, is_beyond_repair }
 
@@ -26,6 +27,11 @@ pub fn TripId.runs_into(self, next: TripId) -> Bool {
     and @bus == next.bus
     and @date == next.date
     and 0 < next.departs - @departs <= longest_trip
+}
+
+// Only dates written as YYYY-MM-DD are compared, since 1/5/2027 could be in January or in May.
+fn TripId.is_dated_before(self, other: TripId) -> Bool {
+  time.Date.parse(@date) is some(own) and time.Date.parse(other.date) is some(theirs) and own < theirs
 }
 
 pub fn TripId.time(self) -> Text {
@@ -120,11 +126,12 @@ pub fn Trip.decide(edit self, decision: Decision) {
   }
 }
 
-// Surveying the same departure on another day, or on another bus, answers an order for a recount.
+// Surveying the same departure on another day, or on another bus, answers an order for a recount,
+// unless that day is known to be earlier.
 pub fn Trip.note_new_survey(edit self, other: TripId) {
   is_same_departure =
     @id.route == other.route and @id.direction == other.direction and @id.departs == other.departs
-  if @status is :recount and is_same_departure { @status = :recounted }
+  if @status is :recount and is_same_departure and not other.is_dated_before(@id) { @status = :recounted }
 }
 
 pub fn Trip.replace_stops(edit self, stops: [Stop]) {
