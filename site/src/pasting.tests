@@ -1,5 +1,5 @@
 import test_tabs { css, open_tab, role }
-import ./steps { add_counts, boardings, exits, tray_sizes, try_pasting }
+import ./steps { add_counts, boardings, exits, headed, standings, tray_sizes, trip, try_pasting }
 
 with test_tabs
 
@@ -68,6 +68,21 @@ test "an accepted trip keeps its counts, even if a trip above it in the paste re
   add_counts(tab, headings + "B1,5,7:45,Quay,1,0,2\n,,,Depot,0,3\n" + sound.replace("6", "4"))
   expect tray_sizes(tab) == "1 0 1"
   expect tab.is_visible("Pin 6 boardings at Depot") and tab.is_visible("Pin 6 exits at Quay")
+}
+
+test "the preview warns of a trip that's here under another date, and it can still be added" {
+  tab = open_tab("/")
+  add_counts(tab, headed(trip("07:00", 10, 10)))
+  expect try_pasting(tab, headed(trip("07:00", 11, 11, date: "1/5/2027")))
+    == ["1 trip will be accepted as counted."]
+  tab.click("Cancel")
+
+  expect try_pasting(tab, headed(trip("07:00", 10, 10, date: "1/5/2027"))) == [
+    "1 trip will be accepted as counted.",
+    "Route 5's 07:00 may be there twice. The stops and counts are the same for 2027-01-05 (bus B1) and 1/5/2027 (bus B1).",
+  ]
+  tab.click("Add to the survey")
+  expect tray_sizes(tab) == "0 0 2"
 }
 
 test "a dropped file is read, unless it isn't text" {
