@@ -96,3 +96,59 @@ test "a known trip changes just when the preview warns of it" (
   expect warnings.contains("staying on")
     == (now.sheet.starting != was.sheet.starting or now.sheet.carried != was.sheet.carried)
 }
+
+// Each of these tells one trip from another, so a trip that has any isn't a copy of one that
+// hasn't.
+type Difference = route | direction | time | stop | boardings | exits
+type Day = Int where 0 <= it <= 2
+data Listing { day: Day, is_other_bus: Bool, difference: Difference? }
+
+fn rides_of(listings: [Listing]) -> List<Ride> {
+  var rides = Map<TripId, Ride>()
+  for listing in listings {
+    var listed = ride(420, date: ["Mon", "Tue", "Wed"][listing.day])
+    if listing.is_other_bus { listed.id.bus = "B2" }
+    match listing.difference {
+      some(:route) => listed.id.route = "9"
+      some(:direction) => listed.id.direction = "north"
+      some(:time) => listed.id.departs = 421
+      some(:stop) => listed.stops[1].name = "Quay"
+      some(:boardings) => listed.stops[0].boardings.riders = 8
+      some(:exits) => listed.stops[1].exits.riders = 7
+      none => {}
+    }
+
+    rides[listed.id] = copy listed
+  }
+
+  rides.values()
+}
+
+fn is_copy(one: Ride, other: Ride) -> Bool {
+  one.id != other.id
+    and TripId { ..one.id, date: other.id.date, bus: other.id.bus } == other.id
+    and one.stops == other.stops
+}
+
+test "the preview names each new trip that's a copy of another, and warns of no others" (
+  earlier: [Listing; 2],
+  later: [Listing; 3],
+) {
+  (known, pasted) = (rides_of(earlier), rides_of(later))
+  warnings = preview(survey_of(known), pasted).filter(said => said.contains("may be there"))
+  var has_copy = false
+  for new in pasted {
+    if known.any(other => other.id == new.id) { continue }
+    for other in known + pasted {
+      if not is_copy(new, other) { continue }
+      has_copy = true
+      expect warnings.any(said => {
+        said.starts_with("Route {new.id.route}'s {new.id.time()} {new.id.direction}")
+          and said.contains("{new.id.date} (bus {new.id.bus})")
+          and said.contains("{other.id.date} (bus {other.id.bus})")
+      })
+    }
+  }
+
+  expect warnings.is_empty() == not has_copy
+}
