@@ -21,7 +21,7 @@ The brief doesn't settle these. Each says what the page does today.
 3. **Should a sure stop ever be repaired before a doubtful one?** It is if its count is large. With 30
    on (sure), then 2 off (fair) and 27 off (sure), the 30 becomes 29. Certainty could always come first.
 4. **Should she be able to remove one trip?** She can't, so a bus with two trips at once gets only a
-   warning. A trip pasted as 2027-01-05 and again as 1/5/2027 gets none, and is exported twice.
+   warning, and so does a trip that's pasted under two dates.
 5. **Whose starting riders win?** Those of a new or replaced trip override her mark, with a warning.
    If that reopens an accepted trip, a later paste can replace its counts. But a paste that corrects
    only `starting` or `certainty` is skipped. Her marks could be kept as pins are.
@@ -137,7 +137,7 @@ returns, and don't say that a call will.
   replaced, keeps the riders at an end unless the paste gives that number or parts it from the trip
   that it was linked to. An accepted one is reopened only if its riders end up different.
 - A paste's preview says when it will change a trip that you already have: its counts, its pins, the
-  riders at its ends or the order for its recount.
+  riders at its ends or the order for its recount. It names a new trip that may be there twice.
 - The stops and numbers that explain a conflict or a fault, which list each status goes in, how many
   more trips a route needs, and the order of the routes.
 - Reading a paste's cells, writing the files, saving, and all that's drawn.
@@ -157,6 +157,10 @@ returns, and don't say that a call will.
   a new trip's pasted `starting` wins. The preview warns of a change to a known trip. An accepted one
   that changes is reopened, and a queued one stays queued. In a survey that was saved before the page
   kept track of this, each number counts as given for both trips.
+- **What if a trip is pasted under two dates?** A spreadsheet may turn 2027-01-05 into 1/5/2027. The
+  preview warns of a new trip that has the same route, direction, time, stops and counts as another,
+  in the survey or in the paste, under a different date or bus. It names the trip, with each date and
+  bus, and you can still add it. It compares the counts as they were counted, and not as repaired.
 - **When is a route surveyed enough?** When it has four good trips, which you can change, and no
   recount is owed. A good trip is accepted, with a repair of at most 10% of its boardings and exits.
   The page knows only the routes that have been pasted.

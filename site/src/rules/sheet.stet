@@ -71,7 +71,7 @@ pub fn Sheet.has_counts_of(self, stops: [Stop]) -> Bool {
   @stops.map(as_counted) == stops.map(as_counted)
 }
 
-fn as_counted(stop: Stop) -> (Text, Riders, Riders) {
+pub fn as_counted(stop: Stop) -> (Text, Riders, Riders) {
   (stop.name, stop.boardings.riders, stop.exits.riders)
 }
 

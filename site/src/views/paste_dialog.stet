@@ -90,7 +90,7 @@ view PasteForm(on.add) {
       if not @reading.problems.is_empty() {
         <Problems problems={@reading.problems}/>
       } else if not @text.is_blank() {
-        for sentence in @summary.sentences { <p>{sentence}</p> }
+        for at, sentence in @summary.sentences key at { <p>{sentence}</p> }
       }
     </div>
     if desk.is_sample {

@@ -1,7 +1,9 @@
 // The survey that a paste would make, and what to tell the supervisor before she adds it.
 import ../rules/paste { Reading }
-import ../rules/survey { Survey }
+import ../rules/sheet { Riders, Stop, as_counted }
+import ../rules/survey { Ride, Survey }
 import ../rules/trip { Trip, TripId }
+import ./labels { title }
 
 pub data Summary { survey: Survey, sentences: List<Text> }
 
@@ -46,6 +48,7 @@ pub fn summarize(before: Survey, reading: Reading) -> Summary {
     if trips > 0 { sentences.push("{trips.with_noun("trip", "trips")} {fate}") }
   }
 
+  for copies in find_copies(before, reading.rides) { sentences.push(warn_of_copies(copies)) }
   if sentences.is_empty() { sentences.push("There are no rows under the headings.") }
   Summary { survey, sentences }
 }
@@ -74,3 +77,38 @@ fn has_double(survey: Survey, id: TripId) -> Bool {
       and trip.id != id
   })
 }
+
+// All that two listings of one trip would share, however their dates and buses were spelled.
+data Likeness { id: TripId, counts: List<(Text, Riders, Riders)> }
+
+fn likeness(id: TripId, stops: [Stop]) -> Likeness {
+  Likeness { id: TripId { ..id, date: "", bus: "" }, counts: stops.map(as_counted) }
+}
+
+// Each group of trips that are alike, in the survey or in the paste, if one of them is new.
+fn find_copies(before: Survey, rides: [Ride]) -> List<List<TripId>> {
+  var alike = Map<Likeness, List<TripId>>()
+  for trip in before.trips {
+    alike.get_or_insert(likeness(trip.id, trip.sheet.stops), []).push(trip.id)
+  }
+
+  for ride in rides {
+    edit ids = alike.get_or_insert(likeness(ride.id, ride.stops), [])
+    if not ids.has(ride.id) { ids.push(ride.id) }
+  }
+
+  alike.values().filter(ids => ids.size > 1 and ids.any(id => before.find(id) is none))
+}
+
+fn warn_of_copies(copies: [TripId]) -> Text {
+  times = if copies.size == 2 { "twice" } else { "{copies.size} times" }
+  listings = copies.map(id => {
+    date = if id.date.is_empty() { "no date" } else { id.date }
+    if id.bus.is_empty() { "{date} (no bus)" } else { "{date} (bus {id.bus})" }
+  })
+
+  "{full_title(copies[0])} may be there {times}. "
+    + "The stops and counts are the same for {listings.join(" and ")}."
+}
+
+fn full_title(id: TripId) -> Text { "Route {id.route}'s {title(id)}" }

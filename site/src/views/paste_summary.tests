@@ -24,8 +24,10 @@ test "the preview says if a paste overrides the riders who were marked as stayin
 test "the preview says if a paste ends the orders for recounts" {
   var survey = survey_of([ride(420), ride(420, date: "Wed"), ride(460)])
   for at in 0..3 { survey.decide(at, :order_recount) }
-  expect preview(survey, [ride(420, date: "Mon")])[1..]
-    == ["2 trips will no longer be owed a recount, as the paste has the same departure."]
+  expect preview(survey, [ride(420, date: "Mon")])[1..] == [
+    "2 trips will no longer be owed a recount, as the paste has the same departure.",
+    "Route 7's 07:00 may be there 3 times. The stops and counts are the same for Tue (bus B1) and Wed (bus B1) and Mon (bus B1).",
+  ]
 }
 
 test "the preview says if a recount's new counts take away pins" {
@@ -51,7 +53,19 @@ test "the preview says if a new trip would have its bus making two at once" {
     ride(420, route: "9"),
   ]
   (others[2].id.bus, others[3].id.bus, others[4].id.bus) = ("B2", "", "")
-  expect preview(survey, others) == ["5 trips will join the queue."]
+  expect preview(survey, others) == [
+    "5 trips will join the queue.",
+    "Route 7's 07:00 may be there 4 times. The stops and counts are the same for Tue (bus B1) and Wed (bus B1) and Tue (bus B2) and Tue (no bus).",
+  ]
+}
+
+test "a trip is known as a copy whatever its pins, certainties and starting riders" {
+  var survey = survey_of([ride(420, date: "")])
+  survey.decide(0, :toggle_pin(0, :boardings))
+  survey.decide(0, :set_certainty(1, :guess))
+  expect preview(survey, [ride(420, starting: 2)])[1..] == [
+    "Route 7's 07:00 may be there twice. The stops and counts are the same for no date (bus B1) and Tue (bus B1).",
+  ]
 }
 
 type Step = accept | recount | pin | carry(Few) | start(Few)
@@ -88,7 +102,13 @@ test "a known trip changes just when the preview warns of it" (
   was = survey.trips[0]
   summary = summarize(survey, Reading { rides })
   now = summary.survey.trips.first_where(trip => trip.id == was.id) else panic("none is dropped")
-  harmless = ["will join the queue", "will be accepted", "will be skipped", "no rows"]
+  harmless = [
+    "will join the queue",
+    "will be accepted",
+    "will be skipped",
+    "may be there",
+    "no rows",
+  ]
   warnings =
     summary.sentences.filter(said => not harmless.any(words => said.contains(words))).join(" ")
   expect warnings.is_empty() == (now == was)
