@@ -85,6 +85,21 @@ test "the preview warns of a trip that's here under another date, and it can sti
   expect tray_sizes(tab) == "0 0 2"
 }
 
+test "rows of totals may follow a trip, but can't be in the middle of one" {
+  tab = open_tab("/")
+  counts = headed(trip("07:00", 10, 10))
+  add_counts(tab, counts + ",,,,Total:,10,10\n,,,,GRAND TOTAL,10,10")
+  expect standings(tab, "Accepted") == ["07:00 0 0 As counted"] and boardings(tab) == "10, 0"
+
+  expect try_pasting(tab, counts.replace(",,,,B", ",,,,Subtotal,10,0\n,,,,B"))
+    == ["Line 3: This trip goes on after its totals. Remove this row, or rename it if it's a stop."]
+  expect tab.is_disabled("Add to the survey")
+  tab.click("Cancel")
+
+  add_counts(tab, headed(trip("12:00", 10, 8) + ",,,,Total Fitness,0,2"))
+  expect standings(tab, "Accepted")[1] == "12:00 0 0 As counted" and exits(tab) == "0, 8, 2"
+}
+
 test "a dropped file is read, unless it isn't text" {
   tab = open_tab("/")
   tab.add_file("counts.xlsx", "application/zip", [0x50, 0x4b, 0xff, 0xfe])
