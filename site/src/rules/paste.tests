@@ -134,6 +134,38 @@ test "a stop named Total isn't dropped from the middle of a trip without a word"
     == ["3: This trip goes on after its totals. Remove this row, or rename it if it's a stop."]
 }
 
+type Sum = total | subtotal | grand_total
+data Spelling { sum: Sum, is_plural: Bool, capitals: [Bool; 12], has_colon: Bool }
+
+fn spell(spelling: Spelling) -> Text {
+  words = spelling.sum.name.replace("_", " ") + if spelling.is_plural { "s" } else { "" }
+  letters = words.chars.list()
+  cased = List.filled_by(letters.size, at => {
+    if spelling.capitals[at] { "{letters[at]}".upper_ascii() } else { "{letters[at]}" }
+  })
+
+  cased.join("") + if spelling.has_colon { ":" } else { "" }
+}
+
+test "rows of totals change no trip that they follow, and are refused within one" (
+  spellings: [Spelling; 3],
+) {
+  trip = each("7,7:00", ",")
+  totals = spellings[..each(1..=3)].map(spelling => "{trip},{spell(spelling)},7,7\n").join("")
+  (first, last, next) = (headings + "7,7:00,A,7,0\n", "{trip},B,0,7\n", "7,8:00,A,1,0\n,,B,0,1\n")
+  plain = read_counts(first + last + next)
+  expect plain.rides.size == 2 and read_counts(first + last + totals + next + totals) == plain
+
+  refused = read_counts(first + totals + last + next)
+  expect refused.rides.is_empty() and refused.problems.size == 1
+}
+
+test "a name that's only like a total's is a stop" {
+  name = each("Total Fitness", "Grand", "Sub-total", "Grandtotal", "Total::", "Total :", "Totalss")
+  reading = read_counts(headings + "7,7:00,{name},7,0\n,,B,0,5\n,,{name},0,2")
+  expect reading.rides[0].stops.map(stop => stop.name) == [name, "B", name]
+}
+
 // One trip of a sheet. Its first row has its date and bus, but may lack its route and time.
 data Listing { is_later: Bool, is_other_bus: Bool, is_named: Bool, has_total: Bool, on: Riders }
 
