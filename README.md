@@ -53,8 +53,12 @@ Undo takes back the last 50 steps, and `?` lists the keys. The counts have a row
 `route`, `departs`, `stop`, `on` and `off` are required. `certainty`, `bus`, `date`, `direction` and
 `starting` (on a trip's first row) are optional, and other columns are ignored. A count is from 0 to
 999, and a blank one is 0. A row with no route and no time continues the trip above, so it can't have
-another date, bus or direction. A stop named "Total" is skipped, and can't be in the middle of a trip.
-A trip can't be just the same stops two or more times over. A paste with a mistake in it adds nothing.
+another date, bus or direction. A trip can't be just the same stops two or more times over. A paste
+with a mistake in it adds nothing.
+
+A row whose stop is Total, Subtotal or Grand Total is skipped, whether it's singular or plural, in any
+letter case, and with or without a final colon. Several may follow a trip, but none can be in the
+middle of one. Any other name is a stop.
 
 ## The rules
 

@@ -168,7 +168,11 @@ fn Row.cell(self, column: Column) -> Str { @cells.get(column) else "" }
 fn Row.problem(self, message: Str) -> Problem { Problem { line: @line, message } }
 
 // A row of totals isn't a stop, and would count every rider twice.
-fn Row.is_total(self) -> Bool { @cell(:stop).lower_ascii() is "total" | "totals" }
+fn Row.is_total(self) -> Bool {
+  cell = @cell(:stop).lower_ascii()
+  name = cell.strip_suffix(":") else cell
+  (name.strip_suffix("s") else name) is "total" | "subtotal" | "grand total"
+}
 
 // A row that leaves its route and its time blank has to belong to the trip above it.
 fn Row.continues(self, above: TripId) -> Bool {
