@@ -100,6 +100,18 @@ test "rows of totals may follow a trip, but can't be in the middle of one" {
   expect standings(tab, "Accepted")[1] == "12:00 0 0 As counted" and exits(tab) == "0, 8, 2"
 }
 
+test "starting riders below a trip's first row are refused, unless they add nothing to it" {
+  tab = open_tab("/")
+  expect try_pasting(tab, headed(trip("07:00", 4, 7).replace("B,0,7,", "B,0,7,3")))
+    == ["Line 3: Starting riders go on a trip's first row. Move “3” there, or clear it."]
+  expect tab.is_disabled("Add to the survey")
+  tab.click("Cancel")
+
+  below = each(3, 0)
+  add_counts(tab, headed(trip("07:00", 4, 7, starting: "3").replace("B,0,7,", "B,0,7,{below}")))
+  expect standings(tab, "Accepted") == ["07:00 3 0 As counted"]
+}
+
 test "a dropped file is read, unless it isn't text" {
   tab = open_tab("/")
   tab.add_file("counts.xlsx", "application/zip", [0x50, 0x4b, 0xff, 0xfe])
