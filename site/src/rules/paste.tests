@@ -1,3 +1,4 @@
+import ./examples { Few }
 import ./sheet { Certainty }
 import ./trip { Departure }
 
@@ -132,6 +133,30 @@ test "a stop named Total isn't dropped from the middle of a trip without a word"
   trip = each("7,7:00", ",")
   expect complaints(headings + "7,7:00,A,7,0\n{trip},Total,3,3\n{trip},B,0,7")
     == ["3: This trip goes on after its totals. Remove this row, or rename it if it's a stop."]
+}
+
+test "a trip starts with the riders that each of its rows gives, or a row that differs is named" (
+  cells: [Few?; 4],
+) {
+  var text = "route,departs,stop,on,off,starting"
+  for at, cell in cells {
+    text.add("\n7,7:00,Stop {at},1,1,{if cell is some(riders) { "{riders}" } else { "" }}")
+  }
+
+  reading = read_counts(text)
+  if cells.find_where(cell => cell is not none and cell != 0 and cell != cells[0]) is some(at) {
+    expect reading.rides.is_empty() and reading.problems.map(problem => problem.line) == [at + 2]
+  } else {
+    expect reading.problems.is_empty()
+      and reading.rides[0].starting == cells[0].map(riders => riders)
+  }
+}
+
+test "a `starting` below the first row is compared as a number, and has to be one" {
+  text = "route,departs,stop,on,off,starting\n7,7:00,A,1,0,3\n,,B,0,4,"
+  expect complaints(text + each("03", "00")).is_empty()
+  expect read_counts(text + each("three", "-3", "1000")).problems.map(problem => problem.line)
+    == [3]
 }
 
 type Sum = total | subtotal | grand_total
