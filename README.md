@@ -54,7 +54,8 @@ Undo takes back the last 50 steps, and `?` lists the keys. The counts have a row
 `starting` (on a trip's first row) are optional, and other columns are ignored. A count is from 0 to
 999, and a blank one is 0. A row with no route and no time continues the trip above, so it can't have
 another date, bus or direction. A trip can't be just the same stops two or more times over. A paste
-with a mistake in it adds nothing.
+with a mistake in it adds nothing. Below a trip's first row, a `starting` is a mistake unless it's
+blank, 0 or the first row's number. A trip with no counts at all is skipped, and isn't read further.
 
 A row whose stop is Total, Subtotal or Grand Total is skipped, whether it's singular or plural, in any
 letter case, and with or without a final colon. Several may follow a trip, but none can be in the

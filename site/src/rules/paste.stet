@@ -145,7 +145,16 @@ fn read_ride(group: Group) -> Ride {
 
   starting = if first.cell(:starting).is_empty() { none } else { some(first.riders(:starting)) }
   var stops = List<Stop>()
-  for row in group.rows { stops.push(row.stop()) }
+  for row in group.rows {
+    stops.push(row.stop())
+    riders = row.riders(:starting)
+    if riders != 0 and riders != starting {
+      fail row.problem(
+        "Starting riders go on a trip's first row. Move “{riders}” there, or clear it."
+      )
+    }
+  }
+
   if is_listed_again(stops) { fail first.problem("This trip's stops are listed twice.") }
   Ride { id: group.id, starting, stops }
 }
