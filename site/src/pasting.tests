@@ -112,6 +112,22 @@ test "starting riders below a trip's first row are refused, unless they add noth
   expect standings(tab, "Accepted") == ["07:00 3 0 As counted"]
 }
 
+test "a trip that's pasted again with other starting riders is skipped, and the preview says so" {
+  tab = open_tab("/")
+  add_counts(tab, headed(trip("07:00", 4, 7, starting: "0")))
+  skipped = "1 trip that you already have will be skipped."
+  expect try_pasting(tab, headed(trip("07:00", 4, 7, starting: "3"))) == [
+    skipped,
+    "Route 5's 07:00 starts with 0 here and 3 in the paste (2027-01-05 · Bus B1). You can change it on the trip.",
+  ]
+  expect tab.is_disabled("Add to the survey")
+
+  for starting in ["0", ""] {
+    tab.click("Cancel")
+    expect try_pasting(tab, headed(trip("07:00", 4, 7, starting: starting))) == [skipped]
+  }
+}
+
 test "a dropped file is read, unless it isn't text" {
   tab = open_tab("/")
   tab.add_file("counts.xlsx", "application/zip", [0x50, 0x4b, 0xff, 0xfe])
