@@ -172,3 +172,30 @@ test "the preview names each new trip that's a copy of another, and warns of no 
 
   expect warnings.is_empty() == not has_copy
 }
+
+test "a repeated trip has its pasted starting riders afterward, or the preview gives both numbers" (
+  carried: Few,
+  pasted: Few?,
+  is_accepted: Bool,
+) {
+  var survey = survey_of([ride(420), ride(500)])
+  survey.set_carried(0, carried)
+  if is_accepted { survey.decide(1, :accept) }
+
+  // A new trip before the repeated one takes away the riders that it had been handed.
+  again = ride(500, starting: pasted.map(riders => riders))
+  rides: List<Ride> = each([again], [again, ride(460)])
+  summary = summarize(survey, Reading { rides })
+  now = trip_in(summary.survey, again.id)
+  expect now.sheet.starting == if rides.size == 1 { carried } else { 0 }
+
+  notes = summary.sentences.filter(said => said.contains("change it on the trip"))
+  if pasted is some(riders) and riders != now.sheet.starting {
+    expect notes.size == 1 and notes[0].starts_with("Route 7's 08:20 ")
+    expect notes[0].contains("with {now.sheet.starting} here and {riders} in the paste")
+    expect notes[0].contains("will start") == (now.sheet.starting != carried)
+    expect notes[0].contains("reopen") == (now.status is :accepted(_))
+  } else {
+    expect notes.is_empty()
+  }
+}
