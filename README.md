@@ -142,7 +142,8 @@ returns, and don't say that a call will.
   replaced, keeps the riders at an end unless the paste gives that number or parts it from the trip
   that it was linked to. An accepted one is reopened only if its riders end up different.
 - A paste's preview says when it will change a trip that you already have: its counts, its pins, the
-  riders at its ends or the order for its recount. It names a new trip that may be there twice.
+  riders at its ends or the order for its recount. It names a new trip that may be there twice,
+  and a repeated one whose `starting` is skipped.
 - The stops and numbers that explain a conflict or a fault, which list each status goes in, how many
   more trips a route needs, and the order of the routes.
 - Reading a paste's cells, writing the files, saving, and all that's drawn.
@@ -162,6 +163,10 @@ returns, and don't say that a call will.
   a new trip's pasted `starting` wins. The preview warns of a change to a known trip. An accepted one
   that changes is reopened, and a queued one stays queued. In a survey that was saved before the page
   kept track of this, each number counts as given for both trips.
+- **What if a trip is pasted again with the same counts?** It's skipped, so that an old sheet can't
+  undo your work, even if its `starting` or `certainty` differs. If its `starting` isn't what the trip
+  will start with once the paste is in, the preview gives both numbers, and you can change it on the
+  trip.
 - **What if a trip is pasted under two dates?** A spreadsheet may turn 2027-01-05 into 1/5/2027. The
   preview warns of a new trip that has the same route, direction, time, stops and counts as another,
   in the survey or in the paste, under a different date or bus. It names the trip, with each date and

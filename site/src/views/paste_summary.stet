@@ -3,7 +3,7 @@ import ../rules/paste { Reading }
 import ../rules/sheet { Riders, Stop, as_counted }
 import ../rules/survey { Ride, Survey }
 import ../rules/trip { Trip, TripId }
-import ./labels { title }
+import ./labels { date_and_bus, title }
 
 pub data Summary { survey: Survey, sentences: List<Text> }
 
@@ -49,6 +49,15 @@ pub fn summarize(before: Survey, reading: Reading) -> Summary {
   }
 
   for copies in find_copies(before, reading.rides) { sentences.push(warn_of_copies(copies)) }
+  for at, ride in reading.rides {
+    if outcomes[at] is not :unchanged { continue }
+    pasted = ride.starting else continue
+    now = trip_in(survey, ride.id)
+    if pasted != now.sheet.starting {
+      sentences.push(warn_of_starting(trip_in(before, ride.id), now, pasted))
+    }
+  }
+
   if sentences.is_empty() { sentences.push("There are no rows under the headings.") }
   Summary { survey, sentences }
 }
@@ -109,6 +118,16 @@ fn warn_of_copies(copies: [TripId]) -> Text {
 
   "{full_title(copies[0])} may be there {times}. "
     + "The stops and counts are the same for {listings.join(" and ")}."
+}
+
+// The trip is skipped, but a new one before it in the same paste may change its starting riders.
+fn warn_of_starting(was: Trip, now: Trip, pasted: Riders) -> Text {
+  starts = if now.sheet.starting == was.sheet.starting { "starts" } else { "will start" }
+  details = date_and_bus(now.id)
+  "{full_title(now.id)} {starts} with {now.sheet.starting} here and {pasted} in the paste"
+    + (if details.is_empty() { "" } else { " ({details})" })
+    + ". You can change it on the trip"
+    + (if now.status is :waiting { "." } else { ", once you reopen it." })
 }
 
 fn full_title(id: TripId) -> Text { "Route {id.route}'s {title(id)}" }

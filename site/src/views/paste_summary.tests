@@ -107,6 +107,7 @@ test "a known trip changes just when the preview warns of it" (
     "will be accepted",
     "will be skipped",
     "may be there",
+    "change it on the trip",
     "no rows",
   ]
   warnings =
