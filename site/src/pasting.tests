@@ -85,6 +85,16 @@ test "the preview warns of a trip that's here under another date, and it can sti
   expect tray_sizes(tab) == "0 0 2"
 }
 
+test "the buttons stay in view when a whole sheet is warned of" {
+  tab = open_tab("/")
+  tab.resize(1280, 800)
+  counts = headed(List.filled_by(20, hour => trip("{hour}:00", 10, 10)).join(""))
+  add_counts(tab, counts)
+  expect try_pasting(tab, counts.replace("2027-01-05", "1/5/2027")).size == 21
+  button = tab.bounding_box("Add to the survey")
+  expect button.y + button.height < 800.0
+}
+
 test "rows of totals may follow a trip, but can't be in the middle of one" {
   tab = open_tab("/")
   counts = headed(trip("07:00", 10, 10))
