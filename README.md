@@ -10,29 +10,6 @@ pages are experimental.
     stet test           # runs the tests, and needs Chromium
     stet release        # writes the site to site/dist
 
-## Questions for the owner
-
-The brief doesn't settle these. Each says what the page does today.
-
-1. **What answers a recount?** One new trip ends every order that it may. Pasting the very same
-   numbers ends none.
-2. **May a recount's counts replace pinned ones?** They do, with a warning, though the brief says that
-   pinned counts never change. She could be made to unpin them first.
-3. **Should a sure stop ever be repaired before a doubtful one?** It is if its count is large. With 30
-   on (sure), then 2 off (fair) and 27 off (sure), the 30 becomes 29. Certainty could always come first.
-4. **Should she be able to remove one trip?** She can't, so a bus with two trips at once gets only a
-   warning, and so does a trip that's pasted under two dates.
-5. **Whose starting riders win?** Those of a new or replaced trip override her mark, with a warning.
-   If that reopens an accepted trip, a later paste can replace its counts. But a paste that corrects
-   only `starting` or `certainty` is skipped. Her marks could be kept as pins are.
-6. **Who stays on where the survey has gaps?** A 23:40 is linked to a 24:10, but not to the next
-   day's 00:10.
-7. **Should the export be a backup?** It has only accepted trips. Pasted back, it loses pins and the
-   `carried` column, and its repairs pass as counted. Nothing else copies the survey out of the
-   browser, and a browser that's killed can lose the last minute of it.
-8. **May a trip call at a stop twice?** It may, for the sake of loops. So a second listing of a trip,
-   just below the first and with a stop left out, is read as more of the same trip.
-
 ## Using it
 
 The page opens on a made-up sample, which your first paste replaces.
@@ -53,9 +30,13 @@ Undo takes back the last 50 steps, and `?` lists the keys. The counts have a row
 `route`, `departs`, `stop`, `on` and `off` are required. `certainty`, `bus`, `date`, `direction` and
 `starting` (on a trip's first row) are optional, and other columns are ignored. A count is from 0 to
 999, and a blank one is 0. A row with no route and no time continues the trip above, so it can't have
-another date, bus or direction. A trip can't be just the same stops two or more times over. A paste
-with a mistake in it adds nothing. Below a trip's first row, a `starting` is a mistake unless it's
-blank, 0 or the first row's number. A trip with no counts at all is skipped, and isn't read further.
+another date, bus or direction. Below a trip's first row, a `starting` has to be blank, 0 or the first
+row's number. A paste with a mistake in it adds nothing. A trip with no counts at all is skipped, and
+its stops aren't read.
+
+A trip may call at a stop twice, for the sake of loops, but can't be just the same stops two or more
+times over. So a second listing of a trip, just below the first and with a stop left out, is read as
+more of the same trip.
 
 A row whose stop is Total, Subtotal or Grand Total is skipped, whether it's singular or plural, in any
 letter case, and with or without a final colon. Several may follow a trip, but none can be in the
@@ -136,11 +117,14 @@ returns, and don't say that a call will.
 ### Only tested
 
 - The repair is the cheapest one. A change costs its square, and 5 times less at a fair stop than at
-  a sure one, 30 times less at a guess, and less for a large count. The search is compared with a
-  slow model on small counts, and with the nearest other repairs on large ones.
+  a sure one, 30 times less at a guess, and less for a large count. So a large sure count may be
+  repaired before a small fair one: with 30 on (sure), then 2 off (fair) and 27 off (sure), the 30
+  becomes 29. The search is compared with a slow model on small counts, and with the nearest other
+  repairs on large ones.
 - The order of a paste's trips makes no difference. A trip that you already have, even one that's
   replaced, keeps the riders at an end unless the paste gives that number or parts it from the trip
   that it was linked to. An accepted one is reopened only if its riders end up different.
+- A new trip answers every order for a recount that it may.
 - A paste's preview says when it will change a trip that you already have: its counts, its pins, the
   riders at its ends or the order for its recount. It names a new trip that may be there twice,
   and a repeated one whose `starting` is skipped.
@@ -153,10 +137,14 @@ returns, and don't say that a call will.
 ## What the brief left open
 
 - **Which is the next trip?** It's the next one surveyed with the same bus and date, if that leaves
-  within two hours. Dates, buses and routes are compared as they're spelled. Changing how many stay
-  on sends an accepted neighbor back to the queue, and a repair never changes that number. If a bus
-  has two trips at one time, they go in the order of their routes, and aren't linked to each other.
-  Both may then have the same riders at an end, so the preview warns of such a trip.
+  within two hours. Dates, buses and routes are compared as they're spelled. Trips aren't linked
+  across dates, so a 23:40 is linked to a 24:10, but not to the next day's 00:10. Changing how many
+  stay on sends an accepted neighbor back to the queue, and a repair never changes that number. If a
+  bus has two trips at one time, they go in the order of their routes, and aren't linked to each
+  other. Both may then have the same riders at an end, so the preview warns of such a trip.
+- **Whose starting riders win?** A new or replaced trip's pasted `starting` overrides your mark, with a
+  warning. A trip that this reopens is like any other in the queue, so a later paste can replace its
+  counts.
 - **What if new trips depart between two linked ones?** The earlier one's "Staying on" and the later
   one's starting riders each go back to the number last given for that trip itself, pasted or typed,
   or to 0 if none was. The new trips take their ends from those, and hand nobody to each other, but
@@ -175,15 +163,21 @@ returns, and don't say that a call will.
   recount is owed. A good trip is accepted, with a repair of at most 10% of its boardings and exits.
   The page knows only the routes that have been pasted.
 - **What does a recount do?** The trip isn't exported. New counts for it replace the old ones, pins
-  and all. A new trip with the same route, direction and time also answers the order, unless its date
-  is earlier. The page can tell that only if both are real dates written as YYYY-MM-DD. With any other
-  spelling, or no date, even an old trip answers it. If a recount confirms every number, reopen the
-  trip, since pasting the same counts again changes nothing.
+  and all, with a warning. A new trip with the same route, direction and time also answers the order,
+  unless its date is earlier. The page can tell that only if both are real dates written as
+  YYYY-MM-DD. With any other spelling, or no date, even an old trip answers it. One new trip answers
+  every order that it may. Pasting a trip's very same counts again answers none, so if a recount
+  confirms every number, reopen the trip.
+- **Can one trip be removed?** Not for now, except by Undo. So a bus with two trips at once, or a trip
+  that may be there twice, gets only a warning.
+- **Is the export a backup?** Not for now. It has only accepted trips. Pasted back, it loses pins and
+  the `carried` column, and its repairs pass as counted. Nothing else copies the survey out of the
+  browser, and a browser that's killed can lose the last minute of it.
 
 Tabs share one survey. If a tab has missed another's save, its next change is refused, and it shows
 the newer survey.
 
-The page has been tried with 300 trips of 40 stops. A browser's storage holds about 5 MB, and the
+The page has been tried with 900 trips of 40 stops. A browser's storage holds about 5 MB, and the
 page says so if it can't save, and asks before it's closed.
 
 ## The code
