@@ -338,12 +338,17 @@ fn Survey.insert(edit self, ride: Ride, added: [Ride]) -> Size {
   claim if (old self).fits_in(added) { @fits_in(added) }
 
   place = @trips.partition_point(trip => trip.id < ride.id)
+
+  // A trip that leaves with one of its neighbors parts nothing, but a later one in the paste may.
   is_parting = 0 < place < @trips.size
     and added.any(other => is_between(@trips[place - 1].id, other.id, @trips[place].id))
   var trip = Trip(ride.id, Sheet { starting: ride.starting else 0, stops: ride.stops })
   if place > 0 {
     edit previous = @trips[place - 1]
     is_linked = previous.id.runs_into(ride.id)
+
+    // A new trip before this one has taken the next one's starting riders, and doesn't hand them
+    // on.
     goes_back = is_parting or (is_linked and added.any(other => other.id == previous.id))
     var riders = if goes_back { previous.given().carried } else { previous.sheet.carried }
     if is_linked {

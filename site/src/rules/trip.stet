@@ -31,7 +31,9 @@ pub fn TripId.runs_into(self, next: TripId) -> Bool {
 
 // Only dates written as YYYY-MM-DD are compared, since 1/5/2027 could be in January or in May.
 fn TripId.is_dated_before(self, other: TripId) -> Bool {
-  time.Date.parse(@date) is some(own) and time.Date.parse(other.date) is some(theirs) and own < theirs
+  time.Date.parse(@date) is some(own)
+    and time.Date.parse(other.date) is some(theirs)
+    and own < theirs
 }
 
 pub fn TripId.time(self) -> Text {
@@ -131,7 +133,9 @@ pub fn Trip.decide(edit self, decision: Decision) {
 pub fn Trip.note_new_survey(edit self, other: TripId) {
   is_same_departure =
     @id.route == other.route and @id.direction == other.direction and @id.departs == other.departs
-  if @status is :recount and is_same_departure and not other.is_dated_before(@id) { @status = :recounted }
+  if @status is :recount and is_same_departure and not other.is_dated_before(@id) {
+    @status = :recounted
+  }
 }
 
 pub fn Trip.replace_stops(edit self, stops: [Stop]) {
