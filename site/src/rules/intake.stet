@@ -48,8 +48,11 @@ spec fn answers_recount(id: TripId, trip: Trip) -> Bool {
     }
 }
 
-spec fn Survey.owes_recount(self, id: TripId) -> Bool {
-  any trip in @trips { trip.id == id and trip.status is :recount }
+spec fn Survey.keeps_order(self, was: Trip, rides: [Ride]) -> Bool {
+  if was.status is :recount and not lists(rides, was.id) {
+    (any now in @trips { now.id == was.id and now.status is :recount })
+      or any ride in rides { answers_recount(ride.id, was) }
+  }
 }
 
 // The trip has another's number at an end that this new one may come to meet.
@@ -161,11 +164,7 @@ pub fn Survey.add_all(edit self, rides: [Ride]) -> List<Outcome> {
   }
 
   // A recount is still owed, unless the paste has the trip itself or one that answers the order.
-  claim every trip in old @trips {
-    if trip.status is :recount and not lists(rides, trip.id) {
-      @owes_recount(trip.id) or any ride in rides { answers_recount(ride.id, trip) }
-    }
-  }
+  claim every trip in old @trips { @keeps_order(trip, rides) }
 
   // No number is made up or forgotten, and each new trip has the right riders at its ends.
   claim every trip in old @trips { @remembers(trip, rides) }
@@ -207,12 +206,7 @@ pub fn Survey.add_all(edit self, rides: [Ride]) -> List<Outcome> {
       lists(taken, trip.id) or @leaves_alone(old self, trip, rides)
     }
 
-    invariant every trip in old @trips {
-      if trip.status is :recount and not lists(rides, trip.id) {
-        @owes_recount(trip.id) or any other in rides { answers_recount(other.id, trip) }
-      }
-    }
-
+    invariant every trip in old @trips { @keeps_order(trip, rides) }
     invariant every trip in old @trips { @remembers(trip, rides) }
     invariant @fits_in(added)
 
@@ -228,6 +222,7 @@ pub fn Survey.add_all(edit self, rides: [Ride]) -> List<Outcome> {
   // This waits until they're all in, since one trip's starting riders are another's carried ones.
   for done, ride in taken {
     invariant every trip in old @trips { lists(taken, trip.id) or @keeps(trip) }
+    invariant every trip in old @trips { @keeps_order(trip, rides) }
     invariant every trip in old @trips { @remembers(trip, rides) }
     invariant @fits_in(added)
 
@@ -291,12 +286,7 @@ fn Survey.put(edit self, ride: Ride, added: [Ride]) {
       or any other in added { displaces(other.id, trip) }
   }
 
-  claim every trip in old @trips {
-    if trip.status is :recount and trip.id != ride.id {
-      @owes_recount(trip.id) or answers_recount(ride.id, trip)
-    }
-  }
-
+  claim every trip in old @trips { @keeps_order(trip, [ride]) }
   claim any trip in @trips { is_entered(ride, trip) and trip.status is :waiting }
   claim if (old self).fits_in(added) { @fits_in(added) }
 
@@ -370,10 +360,6 @@ fn Survey.insert(edit self, ride: Ride, added: [Ride]) -> Size {
   prove is_right_link(@trips, place + 1, added)
   prove every at in 0..place {
     if is_right_link(old @trips, at, added) { is_right_link(@trips, at, added) }
-  }
-
-  prove every at in place + 2..@trips.size {
-    if is_right_link(old @trips, at - 1, added) { is_right_link(@trips, at, added) }
   }
 
   place
