@@ -17,8 +17,8 @@ The page opens on a made-up sample, which your first paste replaces.
 1. **Paste counts** from a spreadsheet, or open a CSV file. Trips that balance are accepted at once.
 2. In the **Queue**, accept each repair or order a recount. To redirect a repair, click a count to pin
    it, change a stop's certainty, or mark riders as staying on for the next trip.
-3. **Routes** shows which routes need more surveying.
-4. **Export** has the balanced trips, and a blank sheet for the recounts.
+3. **Routes** shows which routes need more surveying. Add a plan there, and it says where and when.
+4. **Export** has the balanced trips, a blank sheet for the recounts, and the plan's progress.
 
 Undo takes back the last 50 steps, and `?` lists the keys. The counts have a row for each stop:
 
@@ -41,6 +41,39 @@ more of the same trip.
 A row whose stop is Total, Subtotal or Grand Total is skipped, whether it's singular or plural, in any
 letter case, and with or without a final colon. Several may follow a trip, but none can be in the
 middle of one. Any other name is a stop.
+
+### The plan
+
+A plan has a row for each quota:
+
+    route,direction,days,from,to,trips
+    5,Out,Weekday,06:00,09:00,2
+    5,In,,,,1
+    9,,Saturday,,,3
+
+- `route` and `trips` are required, and `trips` is how many good trips are wanted, from 1 to 99. The
+  rest are optional, and a blank one fits every trip. Other columns are ignored.
+- Routes and directions are compared as they're spelled.
+- `days` is Weekday, Saturday or Sunday, in any letter case. A trip's day is that of its date, even at
+  24:10. **A trip without a real YYYY-MM-DD date fits only a quota whose `days` is blank.**
+- `from` and `to` are written like `departs`. A trip fits if it departs at or after `from`, and before
+  `to`, which has to be later than `from`, or than 00:00 if that's blank.
+- A plan with no quotas, with a mistake, or with two quotas that one trip could fit is refused, and the
+  preview names the lines.
+
+A new plan replaces the old one whole, and removes the sample trips unless you keep them. It never
+changes your own. It's saved, shared between tabs and undone with the survey. Pasting counts, removing
+all trips and loading the sample leave it in place.
+
+Each trip counts once, in the quota that it fits or under "Outside the plan", and a recounted one
+counts nowhere. A quota needs what a route would, with `trips` as its target, so its spare trips help
+no other. The routes whose quotas need most come first, and ties keep the plan's order. The heading
+adds up all that the quotas need and the recounts that are owed outside the plan. It says that
+surveying is done only when every quota has its good trips and no recount is owed. With or without a
+plan, it says so if the rest depends on the queue.
+
+The preview of counts warns of new trips that fall outside the plan, and the preview of a plan says how
+many of your trips would. The plan's progress, from Export, can be pasted back as the same plan.
 
 ## The rules
 
