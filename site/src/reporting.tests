@@ -41,6 +41,18 @@ test "a heavy repair doesn't count as good, and a recount is owed even on a full
   expect tab.count(css("td .missing")) == 4 and tab.count(css("td .recount")) == 1
 }
 
+test "the heading says so when only the queue stands between her and being done" {
+  tab = open_tab("/")
+  sound = ["06:00", "09:00", "12:00"].map(time => trip(time, 10, 10)).join("")
+  (exits, accepted) = each((9, "No route needs"), (7, "1 route needs"))
+  add_counts(tab, headed(sound + trip("15:00", 10, exits)))
+  tab.click("Routes")
+  expect tab.texts(css("h2")) == ["Whether to survey more depends on the queue"]
+
+  for control in ["Queue", "Accept", "Routes"] { tab.click(control) }
+  expect tab.texts(css("h2")) == ["{accepted} more surveying"]
+}
+
 const counts = """
   date,bus,route,departs,stop,on,off
   Mon,B1,5,7:00,Depot,10,0

@@ -48,6 +48,29 @@ pub fn Coverage.to_survey(self, target: Target) -> Int {
   max(target - @count(:good) - @count(:waiting), @count(:recount))
 }
 
+// What stands between her and being done: more trips, only the review of those in the queue, or
+// nothing.
+pub type Need = trips(Int) | queue | nothing
+
+pub fn Coverage.need(self, target: Target) -> Need {
+  claim (result is :nothing) == (@count(:recount) == 0 and @count(:good) >= target)
+  claim result.to_survey() == @to_survey(target) and if result is :trips(trips) { trips > 0 }
+
+  lacking = @to_survey(target)
+  if lacking > 0 { :trips(lacking) } else if @count(:good) < target { :queue } else { :nothing }
+}
+
+pub fn Need.to_survey(self) -> Int {
+  if self is :trips(trips) { trips } else { 0 }
+}
+
+// What several routes or quotas need between them. One's spare trips don't help another.
+pub fn total_need(needs: [Need]) -> Need {
+  lacking = needs.sum(need => need.to_survey())
+  if lacking > 0 { return :trips(lacking) }
+  if needs.all(need => need is :nothing) { :nothing } else { :queue }
+}
+
 spec fn trips_graded(trips: [Trip], route: Str, wanted: Grade) -> Int {
   trips.count(trip => trip.id.route == route and deserves(trip, wanted))
 }

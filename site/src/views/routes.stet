@@ -3,13 +3,14 @@ import fields
 import storage
 import extra/data_table
 import ../desk
-import ../rules/coverage { Coverage, Grade, Target, route_coverage }
+import ../rules/coverage { Coverage, Grade, Need, Target, route_coverage, total_need }
 import ../rules/trip { heavy_percent }
 import ./labels { RouteSign }
 
 live target = storage.slot("target", Target(4))
 live routes = route_coverage(desk.survey, @target.value)
-live short_routes = @routes.count(route => route.to_survey(@target.value) > 0)
+live needs = @routes.map(route => route.need(@target.value))
+live short_routes = @needs.count(need => need is :trips(_))
 
 pub data RouteRow {
   route: Text,
@@ -18,6 +19,7 @@ pub data RouteRow {
   heavy: Int,
   recount: Int,
   to_survey: Int,
+  need: Need,
   grades: List<Grade>,
 }
 
@@ -31,6 +33,7 @@ fn row_for(coverage: Coverage, wanted: Target) -> RouteRow {
     heavy: coverage.count(:heavy),
     recount: coverage.count(:recount),
     to_survey: coverage.to_survey(wanted),
+    need: coverage.need(wanted),
     grades: coverage.grades,
   }
 }
@@ -52,12 +55,11 @@ pub view Routes() {
     <header class="panel-heading">
       <hgroup>
         <h2>
-          if @short_routes == 0 {
-            "No route needs"
-          } else {
-            {@short_routes.with_noun("route needs", "routes need")}
+          match total_need(@needs) {
+            :trips(_) => "{@short_routes.with_noun("route needs", "routes need")} more surveying"
+            :queue => "Whether to survey more depends on the queue"
+            :nothing => "No route needs more surveying"
           }
-          " more surveying"
         </h2>
         <p>"A trip is good if it's accepted, with a repair of {heavy_percent}% or less."</p>
       </hgroup>
@@ -70,7 +72,7 @@ pub view Routes() {
       view cell(row, field) {
         match field {
           "route" => <RouteSign route={row.route}/>
-          "to_survey" => <Need row={row}/>
+          "to_survey" => <NeedBadge need={row.need}/>
           "squares" => <Squares grades={row.grades} missing={row.to_survey - row.recount}/>
           else => "{@table.cell_text(row, field)}"
         }
@@ -86,13 +88,11 @@ pub view Routes() {
   </div>
 }
 
-view Need(row: RouteRow) {
-  if row.to_survey > 0 {
-    <span class="badge danger">{row.to_survey.with_noun("more trip", "more trips")}</span>
-  } else if row.good < @target.value {
-    <span class="badge warning">"Depends on the queue"</span>
-  } else {
-    <span class="badge success">"None"</span>
+view NeedBadge(need: Need) {
+  match need {
+    :trips(trips) => <span class="badge danger">{trips.with_noun("more trip", "more trips")}</span>
+    :queue => <span class="badge warning">"Depends on the queue"</span>
+    :nothing => <span class="badge success">"None"</span>
   }
 }
 
