@@ -1,5 +1,7 @@
 import test_tabs { css, open_tab, role }
-import ./steps { add_counts, boardings, exits, headed, standings, tray_sizes, trip, try_pasting }
+import ./steps {
+  add_counts, boardings, exits, headed, standings, tray_sizes, trip, try_pasting, warnings,
+}
 
 with test_tabs
 
@@ -60,6 +62,28 @@ test "the preview says what will happen to trips that are already here" {
     ]
   tab.click("Add to the survey")
   expect tab.texts(css(".trip-row .badge")) == ["2 extra off", "1 extra off"]
+}
+
+test "the preview's warnings stand out from its other sentences" {
+  tab = open_tab("/")
+  known = trip("06:00", 10, 10) + trip("09:00", 10, 7) + trip("12:00", 10, 10)
+  add_counts(tab, headed(known))
+  routine = trip("15:00", 9, 9) + trip("18:00", 9, 8) + "2027-01-05,B1,5,21:00,A,,,"
+  expect try_pasting(tab, headed(known + routine)).size == 4 and warnings(tab).is_empty()
+  tab.click("Cancel")
+
+  held = trip("06:00", 8, 8)
+  replacing = trip("09:00", 10, 8)
+  restarted = trip("12:00", 10, 10, starting: "2")
+  copied = trip("12:00", 10, 10, date: "1/5/2027")
+  doubled = trip("06:00", 3, 3).replace(",5,", ",05,")
+  said = try_pasting(tab, headed(held + replacing + restarted + copied + doubled))
+  expect said.size == 8
+    and said.filter(sentence => not warnings(tab).has(sentence)) == [
+      "1 trip will join the queue.",
+      "2 trips will be accepted as counted.",
+      "1 trip that you already have will be skipped.",
+    ]
 }
 
 test "an accepted trip keeps its counts, even if a trip above it in the paste reopens it" {

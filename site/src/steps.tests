@@ -22,6 +22,9 @@ pub fn try_pasting(tab: BrowserTab, text: Str) -> List<Text> {
   tab.texts(css(".findings p"))
 }
 
+// Those of the preview's sentences that stand out.
+pub fn warnings(tab: BrowserTab) -> List<Text> { tab.texts(css(".findings .caution:has(svg)")) }
+
 pub fn add_counts(tab: BrowserTab, text: Str) {
   _ = try_pasting(tab, text)
   tab.click("Add to the survey")

@@ -90,7 +90,14 @@ view PasteForm(on.add) {
       if not @reading.problems.is_empty() {
         <Problems problems={@reading.problems}/>
       } else if not @text.is_blank() {
-        for at, sentence in @summary.sentences key at { <p>{sentence}</p> }
+        for at, sentence in @summary.sentences key at {
+          match sentence.tone {
+            :plain => <p>{sentence.text}</p>
+            :warning => <p class="caution">
+              <Icon name={icons.triangle_alert}/><span>{sentence.text}</span>
+            </p>
+          }
+        }
       }
     </div>
     if desk.is_sample {

@@ -5,7 +5,11 @@ import ../rules/survey { Ride, Survey }
 import ../rules/trip { Trip, TripId }
 import ./labels { date_and_bus, title }
 
-pub data Summary { survey: Survey, sentences: List<Text> }
+// A warning is of something that she may not have meant.
+pub type Tone = plain | warning
+
+pub data Sentence { text: Text, tone: Tone = :plain }
+pub data Summary { survey: Survey, sentences: List<Sentence> }
 
 // What a paste can do to a trip that's already here, besides replacing its counts.
 table SideEffect | fate: Str {
@@ -28,39 +32,55 @@ pub fn summarize(before: Survey, reading: Reading) -> Summary {
 
   effects = before.trips.flat_map(was => side_effects(was, trip_in(survey, was.id)))
   findings = [
-    (to_review, "will join the queue."),
-    (balanced, "will be accepted as counted."),
-    (outcomes.count(outcome => outcome is :replaced), "will replace earlier counts."),
-    (outcomes.count(outcome => outcome is :unchanged), "that you already have will be skipped."),
+    (to_review, Tone.plain, "will join the queue."),
+    (balanced, :plain, "will be accepted as counted."),
+    (outcomes.count(outcome => outcome is :replaced), :warning, "will replace earlier counts."),
+    (
+      outcomes.count(outcome => outcome is :unchanged),
+      :plain,
+      "that you already have will be skipped.",
+    ),
     (
       outcomes.count(outcome => outcome is :held),
+      :warning,
       "will be skipped, to keep counts that are accepted or pinned. Reopen and unpin those to replace them.",
     ),
-    (reading.uncounted, "with no counts will be skipped."),
+    (reading.uncounted, :plain, "with no counts will be skipped."),
     (
       doubled,
+      :warning,
       "will leave at the same time as another on that bus, so riders may be counted twice. Check the route and direction.",
     ),
-  ] + SideEffect.all.map(kind => (effects.count(effect => effect == kind), kind.fate))
+  ] + SideEffect.all.map(kind => (effects.count(effect => effect == kind), Tone.warning, kind.fate))
 
-  var sentences = List<Text>()
-  for (trips, fate) in findings {
-    if trips > 0 { sentences.push("{trips.with_noun("trip", "trips")} {fate}") }
+  var sentences = List<Sentence>()
+  for (trips, tone, fate) in findings {
+    if trips > 0 {
+      sentences.push(Sentence { text: "{trips.with_noun("trip", "trips")} {fate}", tone })
+    }
   }
 
-  for copies in find_copies(before, reading.rides) { sentences.push(warn_of_copies(copies)) }
+  for copies in find_copies(before, reading.rides) {
+    sentences.push(warning(warn_of_copies(copies)))
+  }
+
   for at, ride in reading.rides {
     if outcomes[at] is not :unchanged { continue }
     pasted = ride.starting else continue
     now = trip_in(survey, ride.id)
     if pasted != now.sheet.starting {
-      sentences.push(warn_of_starting(trip_in(before, ride.id), now, pasted))
+      sentences.push(warning(warn_of_starting(trip_in(before, ride.id), now, pasted)))
     }
   }
 
-  if sentences.is_empty() { sentences.push("There are no rows under the headings.") }
+  if sentences.is_empty() {
+    sentences.push(Sentence { text: "There are no rows under the headings." })
+  }
+
   Summary { survey, sentences }
 }
+
+fn warning(text: Str) -> Sentence { Sentence { text, tone: :warning } }
 
 fn trip_in(survey: Survey, id: TripId) -> read Trip {
   survey.trips[survey.find(id) else panic("a paste drops no trip, and leaves out no new one")]

@@ -10,7 +10,7 @@ fn ride(departs: Int, date: Str = "Tue", route: Str = "7", starting: Riders? = n
 fn survey_of(rides: List<Ride>) -> Survey { summarize(Survey(), Reading { rides }).survey }
 
 fn preview(survey: Survey, rides: List<Ride>) -> List<Text> {
-  summarize(survey, Reading { rides }).sentences
+  summarize(survey, Reading { rides }).sentences.map(said => said.text)
 }
 
 test "the preview says if a paste overrides the riders who were marked as staying on" {
@@ -110,8 +110,9 @@ test "a known trip changes just when the preview warns of it" (
     "change it on the trip",
     "no rows",
   ]
-  warnings =
-    summary.sentences.filter(said => not harmless.any(words => said.contains(words))).join(" ")
+  changes = summary.sentences.filter(said => not harmless.any(words => said.text.contains(words)))
+  expect changes.all(said => said.tone is :warning)
+  warnings = changes.map(said => said.text).join(" ")
   expect warnings.is_empty() == (now == was)
   expect warnings.contains("pins") == (was.sheet.has_pins() and not now.sheet.has_pins())
   expect warnings.contains("staying on")
@@ -190,7 +191,7 @@ test "a repeated trip has its pasted starting riders afterward, or the preview g
   now = trip_in(summary.survey, again.id)
   expect now.sheet.starting == if rides.size == 1 { carried } else { 0 }
 
-  notes = summary.sentences.filter(said => said.contains("change it on the trip"))
+  notes = preview(survey, rides).filter(said => said.contains("change it on the trip"))
   if pasted is some(riders) and riders != now.sheet.starting {
     expect notes.size == 1 and notes[0].starts_with("Route 7's 08:20 ")
     expect notes[0].contains("with {now.sheet.starting} here and {riders} in the paste")
