@@ -1,5 +1,5 @@
 import test_tabs { css, open_tab }
-import ./steps { boardings, exits, open_title, open_trip, tray_sizes, verdict }
+import ./steps { add_counts, boardings, exits, open_title, open_trip, tray_sizes, verdict }
 
 with test_tabs
 
@@ -28,6 +28,33 @@ test "the chart follows the riders aboard, through each stop's exits and then it
     == "0,0 3,0 5,0 7,-10 13,-10 15,-8 17,-9 23,-9 25,-5 27,-7 33,-7 35,0 37,0 43,0 45,0 47,-3 "
       + "53,-3 55,-2 57,-16 63,-16 65,-12 67,-17 73,-17 75,-8 77,-8 83,-8 85,0 87,0 90,0"
   expect tab.texts(css(".axis span")) == ["0", "5", "10", "15"]
+}
+
+test "neither line runs through a load's figure, however near the other it is" {
+  tab = open_tab("/")
+  (riders, extra) = each((3, 1), (10, 1), (10, -1), (10, 6), (40, 1), (40, 3))
+  rows = "5,7:00,A,{riders + extra},0\n,,B,0,0\n,,C,0,{riders}"
+  add_counts(tab, "route,departs,stop,on,off\n{rows}")
+  for count in ["0 exits at A", "0 boardings at B", "0 exits at B", "{riders} exits at C"] {
+    tab.click("Pin {count}")
+  }
+
+  expect tab.texts(css(".load")) == ["{riders}", "{riders}", "0"]
+  for (width, height) in [(1280, 1000), (390, 700)] {
+    tab.resize(width, height)
+    plot = tab.bounding_box(css(".plot"))
+    view_box = (tab.attribute(css(".plot svg"), "viewBox") else "").words().list()
+    [_, some(top), _, some(span)] = view_box.map(word => word.to_float()) else panic("it has four")
+    for at, balanced in [riders, riders, 0] {
+      figure = tab.bounding_box(css(".load:nth-of-type({at + 1})"))
+      (solid, dashed) = (F64(balanced), F64(balanced + extra))
+      lines = [solid, dashed].map(load => plot.y + plot.height * (-load - top) / span)
+      expect not lines.any(y => figure.y < y < figure.y + figure.height)
+
+      // It stays near the line that it measures.
+      expect 0.0 < lines[0] - (figure.y + figure.height) < 30.0
+    }
+  }
 }
 
 test "a pin keeps its count, and sends the repair to another stop" {

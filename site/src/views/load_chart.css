@@ -33,5 +33,14 @@ polyline.counted { stroke: var(--faulty); stroke-width: 1.75; stroke-dasharray: 
 :global(.overview) .rule:not(.zero) { display: none }
 
 .load { position: absolute; translate: -50% -0.15rem; font-size: 0.8rem; font-weight: 700; text-shadow: 0 0 3px var(--card), 0 0 3px var(--card), 0 0 3px var(--card) }
+
+/* A figure sits on its own line, but is lifted over the dashed one if there's no room between them. */
+.load {
+  --apart: calc(var(--dashed-line) - var(--own-line));
+  bottom: calc(var(--own-line) + clamp(0px, (1lh + 0.3rem - var(--apart)) * 1000, var(--apart)));
+}
+
+/* The color says which line it measures. */
+.plot:has(.repaired) .load { color: var(--balanced) }
 .load.negative { color: var(--faulty) }
 .below-note { position: absolute; bottom: 0.1rem; left: 0.5rem; color: var(--faulty); font-size: 0.75rem }

@@ -31,7 +31,7 @@ pub view LoadChart(sheet: Sheet, repaired: List<Flow>?, children: view()) {
         </div>
         <div class="plot">
           <Lines scale={@scale} stops={@stops} counted={@counted_line} repaired={@repaired_line}/>
-          <LoadLabels scale={@scale} starting={sheet.starting} flows={@shown}/>
+          <LoadLabels scale={@scale} sheet={sheet} flows={@shown}/>
           if @scale.low < 0 { <span class="below-note">"Below zero"</span> }
         </div>
         children()
@@ -67,13 +67,16 @@ view Lines(scale: Scale, stops: Int, counted: List<Point>, repaired: List<Point>
 }
 
 // The load as the bus leaves each stop.
-view LoadLabels(scale: Scale, starting: Int, flows: List<Flow>) {
-  for at, load in loads(starting, flows) key at {
+view LoadLabels(scale: Scale, sheet: Sheet, flows: List<Flow>) {
+  live counted = loads(sheet.starting, sheet.counted())
+
+  for at, load in loads(sheet.starting, flows) key at {
     <span
       class="load"
       class.negative={load.leaving < 0}
       style.left="{100.0 * F64(at + 1) / F64(flows.size)}%"
-      style.bottom="{scale.percent(load.leaving)}%"
+      style.--own-line="{scale.percent(load.leaving)}%"
+      style.--dashed-line="{scale.percent(@counted[at].leaving)}%"
     >
       {number(load.leaving)}
     </span>
