@@ -1,5 +1,6 @@
 // The columns of a pasted table, and how to read one cell of each.
 import unicode
+import ./rows { Heading }
 import ./sheet { Certainty, Riders }
 import ./trip { Departure }
 
@@ -16,9 +17,15 @@ pub table Column | is_required: Bool | headings: Str {
   certainty      | false             | "certainty,confidence"
 }
 
-pub fn Column.headed(heading: Str) -> Column? {
-  name = heading.lower_ascii().replace("_", " ")
-  Column.all.first_where(column => column.headings.split(',').list().has(name))
+pub Column is Heading {
+  fn headed(heading: Str) -> Column? {
+    name = heading.lower_ascii().replace("_", " ")
+    Column.all.first_where(column => column.headings.split(',').list().has(name))
+  }
+
+  fn columns() -> List<Column> { Column.all }
+  fn is_needed(self) -> Bool { @is_required }
+  fn label(self) -> Text { @name }
 }
 
 // Surveyors leave a cell blank where nobody got on or off.

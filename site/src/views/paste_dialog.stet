@@ -5,7 +5,8 @@ import extra/code_view
 import widgets/dialog
 import widgets/toasts
 import ../desk
-import ../rules/paste { Problem, read_counts }
+import ../rules/paste { read_counts }
+import ../rules/rows { Problem }
 import ../rules/survey { Survey }
 import ./paste_summary { summarize }
 

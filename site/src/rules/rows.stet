@@ -1,0 +1,78 @@
+// Splits a pasted table into rows, and finds each cell's column by the headings in the first.
+import csv
+import unicode
+
+pub data Problem { line: Size, message: Text }
+
+// The columns of one kind of table.
+pub trait Heading: Key + Plain {
+  headed(heading: Str) -> Self?
+  columns() -> List<Self>
+  is_needed(self) -> Bool
+  label(self) -> Text
+}
+
+// One line's cells, by their columns.
+pub data Row<C: Heading> { line: Size, cells: Map<C, Text> }
+
+pub fn Row.cell(self, column: C) -> Str { @cells.get(column) else "" }
+
+pub fn Row.problem(self, message: Str) -> Problem { Problem { line: @line, message } }
+
+pub fn read_rows<C: Heading>(text: Str) -> List<Row<C>> {
+  lines = read_lines(text) catch error {
+    fail Problem {
+      line: error.line,
+      message: "This can't be split into cells, because {error.kind.message()}.",
+    }
+  }
+
+  (first_line, headings) = lines.first() else return []
+  columns = read_headings<C>(first_line, headings)
+  var rows = List<Row<C>>()
+  for (line, cells) in lines {
+    if cells == headings { continue }
+    var row: Row<C> = Row { line, cells: Map() }
+    for at, cell in cells {
+      if at >= columns.size and not cell.is_empty() {
+        fail row.problem("There are more cells than headings. A name with a comma needs quotes.")
+      }
+
+      if at < columns.size and columns[at] is some(column) { row.cells[column] = cell }
+    }
+
+    rows.push(row)
+  }
+
+  rows
+}
+
+// Each line that isn't blank, with its number.
+fn read_lines(text: Str) -> List<(Size, List<Text>)> {
+  separator = csv.guess_separator(text)
+  strict =
+    csv.repair(text, separator, csv.Leniency { quotes: :allow_bare, trim_around_quotes: true })
+  var reader = csv.reader(strict, separator), lines = List<(Size, List<Text>)>()
+  while reader.next() {
+    cells = reader.row.map(cell => csv.unescape_formula(unicode.trim(cell)))
+    if cells.any(cell => not cell.is_empty()) { lines.push((reader.line, cells)) }
+  }
+
+  lines
+}
+
+fn read_headings<C: Heading>(line: Size, headings: [Text]) -> List<C?> {
+  columns = headings.map(heading => C.headed(heading))
+  missing = C.columns().filter(column => column.is_needed() and not columns.has(column))
+  if not missing.is_empty() {
+    names = missing.map(column => column.label()).join(", ")
+    fail Problem { line, message: "The first row has to name the columns. It lacks {names}." }
+  }
+
+  repeated = C.columns().first_where(column => columns.count(other => other == column) > 1)
+  if repeated is some(twice) {
+    fail Problem { line, message: "Two headings both mean “{twice.label()}”. Rename one of them." }
+  }
+
+  columns
+}
