@@ -35,3 +35,12 @@ pub fn small_sheet(stops: [SmallStop], starting: Few, carried: Few) -> Sheet {
 
   sheet
 }
+
+// A plan of four quotas, which need 7 trips between them.
+pub const four_quotas = """
+  route,direction,days,from,to,trips
+  5,Out,Weekday,06:00,09:00,2
+  5,Out,Weekday,09:00,,1
+  5,In,,,,1
+  9,,Saturday,,,3
+  """
