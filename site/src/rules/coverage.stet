@@ -26,7 +26,7 @@ spec fn deserves(trip: Trip, wanted: Grade) -> Bool {
 }
 
 // A trip that has been recounted has no grade, since the recount stands in for it.
-fn grade(trip: Trip) -> Grade? {
+pub fn grade(trip: Trip) -> Grade? {
   claim every wanted: Grade { (result == wanted) == deserves(trip, wanted) }
 
   match trip.status {
@@ -109,7 +109,7 @@ pub fn route_coverage(survey: Survey, target: Target) -> List<Coverage> {
   routes.sorted_by(coverage => (-coverage.to_survey(target), coverage.count(:good)))
 }
 
-fn Coverage.of(route: Str, grades: [Grade]) -> Coverage {
+pub fn Coverage.of(route: Str, grades: [Grade]) -> Coverage {
   claim result.route == route
   claim every wanted: Grade {
     result.count(wanted) == grades.count(found => found == wanted)
