@@ -1,6 +1,6 @@
 .paste { width: 46rem; max-width: calc(100vw - 1.5rem); --code-min-height: 13rem; --code-max-height: 36vh }
 h2, p { margin: 0 }
-b { color: var(--foreground) }
+.muted :global(b) { color: var(--foreground) }
 .findings { min-height: 1.5rem; max-height: 26vh; overflow-y: auto; font-weight: 500; overflow-wrap: anywhere }
 .findings p + p { margin-top: 0.25rem }
 
