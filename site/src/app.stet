@@ -8,6 +8,8 @@ import ./desk
 import ./views/downloads { Downloads }
 import ./views/keys { ShortcutHelp }
 import ./views/paste_dialog { PasteDialog, catch_paste, start_pasting }
+import ./views/plan_dialog { PlanButton, PlanDialog }
+import ./views/plan_progress { PlanProgress }
 import ./views/review { Review }
 import ./views/routes { Routes }
 import ./views/toolbar { Toolbar }
@@ -39,6 +41,7 @@ view Page() {
     <main>
       <tabs.Panel id="screens">
         match @screen {
+          :routes if desk.plan is some(plan) => <PlanProgress plan={plan}/>
           _ if desk.survey.trips.is_empty() => <Welcome/>
           :queue => <Review/>
           :routes => <Routes/>
@@ -47,6 +50,7 @@ view Page() {
       </tabs.Panel>
     </main>
     <PasteDialog on.add={@screen = :queue}/>
+    <PlanDialog/>
     <ShortcutHelp/>
     <dialog.ConfirmDialog/>
     <toasts.ToastList/>
@@ -82,6 +86,7 @@ view Welcome() {
     <div class="row">
       <button class="primary" on.click={start_pasting()}>"Paste your counts"</button>
       <button on.click={desk.load_sample()}>"Try the sample"</button>
+      if @screen == :routes { <PlanButton/> }
     </div>
   </div>
 }

@@ -1,16 +1,26 @@
-// The page's state: the survey, which of its trips is open, and what can be undone.
+// The page's state: the survey and its plan, which trip is open, and what can be undone.
 import json { Json }
 import storage
 import extra/undo
 import widgets/toasts
+import ./rules/plan { Plan }
 import ./rules/queue { Tray, tray_for }
 import ./rules/sheet { Riders }
 import ./rules/survey { Survey }
 import ./rules/trip { Decision, TripId }
 import ./sample { sample_survey }
 
-data Work { survey: Survey, is_sample: Bool = false }
+data Work { survey: Survey, is_sample: Bool = false, plan: Plan? = none }
 Work is Json
+
+fn Work.with_survey(self, take survey: Survey, is_sample: Bool = false) -> Work {
+  Work { survey, is_sample, plan: @plan }
+}
+
+// A sample that's kept is still the sample, so the next paste of counts offers to remove it.
+fn Work.with_plan(self, take plan: Plan?, drops_sample: Bool = false) -> Work {
+  if @is_sample and drops_sample { Work { survey: Survey(), plan } } else { Work { ..self, plan } }
+}
 
 // Once the bookmarked trip has left the tray, the one that followed it is open.
 data Place { tray: Tray = :waiting, bookmark: TripId? = none }
@@ -24,6 +34,7 @@ live saved =
   storage.slot("survey", sample_work(), shows_notice: false, on.outside_change: @history.clear())
 
 pub live survey = @saved.value.survey
+pub live plan = @saved.value.plan
 pub live is_sample = @saved.value.is_sample
 pub live is_unreadable = @saved.is_unreadable
 pub live is_unsaved = @saved.has_failed
@@ -81,9 +92,15 @@ fn hand_over(at: Size, neighbor: Size?, change: fn(edit Survey)) {
   }
 }
 
-pub fn replace_survey(take next: Survey) -> Bool { start_on(Work { survey: next }) }
+pub fn replace_survey(take next: Survey) -> Bool { start_on(@saved.value.with_survey(next)) }
 
-pub fn load_sample() { _ = start_on(sample_work()) }
+pub fn load_sample() { _ = start_on(@saved.value.with_survey(sample_survey(), is_sample: true)) }
+
+pub fn replace_plan(take next: Plan, drops_sample: Bool) -> Bool {
+  take_step(@saved.value.with_plan(next, drops_sample: drops_sample))
+}
+
+pub fn remove_plan() { _ = take_step(@saved.value.with_plan(none)) }
 
 fn start_on(take work: Work) -> Bool {
   if not take_step(work) { return false }

@@ -1,6 +1,9 @@
 // The ways that work could be lost, with two tabs or a full storage.
 import test_tabs { css, open_tab }
-import ./steps { add_counts, headed, standings, tray_sizes, trip }
+import ./rules/examples { four_quotas }
+import ./steps {
+  add_counts, add_plan, headed, routes_heading, standings, tray_sizes, trip, try_plan,
+}
 
 with test_tabs
 
@@ -58,6 +61,33 @@ test "a paste that meets another tab's save is kept, and can be added to that" {
   expect tray_sizes(tab) == "2 0 0"
 }
 
+test "two tabs share a plan, and one's plan doesn't erase the counts that the other adds" {
+  (first, second) = (open_tab("/"), open_tab("/"))
+  _ = try_plan(first, "route,trips\n5,3")
+  add_counts(second, counts)
+  first.click("Use this plan")
+  expect routes_heading(second) == "2 trips still to survey" and second.is_disabled("Undo")
+
+  for control in ["Remove the plan", "Remove"] { second.click(control) }
+  expect routes_heading(first) == "1 route needs more surveying"
+}
+
+test "changing the plan doesn't erase a save that this tab missed" {
+  tab = open_tab("/")
+  add_counts(tab, counts)
+  add_plan(tab, "route,trips\n5,3")
+  missed = tab.stored(:local, "survey")
+  add_plan(tab, four_quotas)
+  tab.store(:local, "survey", missed, is_heard: false)
+  for control in each("Remove the plan/Remove", "Replace the plan/Show an example/Use this plan")
+      .split('/') {
+    tab.click(control)
+  }
+
+  expect tab.stored(:local, "survey") == missed
+  expect tab.is_visible("Another tab has changed the survey. Check it, and try again.")
+}
+
 test "a saved survey that can't be read is set aside, and work can go on" {
   tab = open_tab("/")
   tab.store(:local, "survey", "damaged")
@@ -101,6 +131,7 @@ test "an older survey opens as it was, and its numbers count as given for both l
   tab.store(:local, "survey", older_survey)
   tab.reload()
   expect standings(tab, "Accepted") == ["07:00 0 3 As counted", "08:30 3 0 As counted"]
+  expect routes_heading(tab) == "1 route needs more surveying" and tab.is_visible("Add a plan")
 
   add_counts(tab, headed(trip("07:45", 5, 5)))
   expect standings(tab, "Accepted")

@@ -53,3 +53,35 @@ pub fn standings(tab: BrowserTab, tray: Str) -> List<Text> {
 
   found
 }
+
+// Leaves the dialog open, and returns what it says about the plan.
+pub fn try_plan(tab: BrowserTab, text: Str) -> List<Text> {
+  tab.click("Routes")
+  tab.click(if tab.is_visible("Add a plan") { "Add a plan" } else { "Replace the plan" })
+  tab.type("Plan", "")
+  tab.paste("Plan", text)
+  tab.texts(css(".findings p"))
+}
+
+pub fn add_plan(tab: BrowserTab, text: Str) {
+  _ = try_plan(tab, text)
+  tab.click("Use this plan")
+}
+
+pub fn routes_heading(tab: BrowserTab) -> Text {
+  tab.click("Routes")
+  tab.texts(css("h2"))[0]
+}
+
+// The rows of a trip on route 5, where `on` board at stop A and `off` exit at stop B.
+pub fn run(
+  departs: Str,
+  on: Int = 10,
+  off: Int = 10,
+  direction: Str = "Out",
+  date: Str = "2027-01-05",
+) -> Text {
+  "{date},5,{direction},{departs},A,{on},0\n,,,,B,0,{off}\n"
+}
+
+pub fn runs(rows: List<Text>) -> Text { "date,route,direction,departs,stop,on,off\n{rows.join("")}" }

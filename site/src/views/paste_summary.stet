@@ -1,5 +1,7 @@
-// The survey that a paste would make, and what to tell the supervisor before she adds it.
+// The survey that a paste would make, and what to tell the supervisor before she adds it or a plan.
 import ../rules/paste { Reading }
+import ../rules/plan { Plan }
+import ../rules/progress { Progress }
 import ../rules/sheet { Riders, Stop, as_counted }
 import ../rules/survey { Ride, Survey }
 import ../rules/trip { Trip, TripId }
@@ -78,6 +80,28 @@ pub fn summarize(before: Survey, reading: Reading) -> Summary {
   }
 
   Summary { survey, sentences }
+}
+
+pub fn summarize_plan(plan: Plan, earlier: Plan?, survey: Survey) -> List<Sentence> {
+  progress = Progress.of(plan, survey)
+  size = "The plan has {plan.quotas.size.with_noun("quota", "quotas")}"
+    + " on {progress.routes().size.with_noun("route", "routes")},"
+    + " and asks for {plan.quotas.sum(quota => Int(quota.trips)).with_noun("good trip", "good trips")}."
+  var sentences: List<Sentence> = [Sentence { text: size }]
+  if earlier == plan {
+    sentences.push(Sentence { text: "It's the same as the plan that you have." })
+  } else if earlier is not none {
+    sentences.push(warning("It will replace the whole of the plan that you have."))
+  }
+
+  outside = progress.outside.sum(row => row.coverage.grades.size)
+  if outside > 0 {
+    sentences.push(warning("{outside.with_commas()} of your trips will fall outside the plan."))
+  } else {
+    sentences.push(Sentence { text: "None of your trips will fall outside the plan." })
+  }
+
+  sentences
 }
 
 fn warning(text: Str) -> Sentence { Sentence { text, tone: :warning } }

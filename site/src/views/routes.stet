@@ -6,6 +6,7 @@ import ../desk
 import ../rules/coverage { Coverage, Grade, Need, Target, route_coverage, total_need }
 import ../rules/trip { heavy_percent }
 import ./labels { RouteSign }
+import ./plan_dialog { PlanButton }
 
 live target = storage.slot("target", Target(4))
 live routes = route_coverage(desk.survey, @target.value)
@@ -67,6 +68,7 @@ pub view Routes() {
         "Good trips wanted on each route"
         <input type="number" min="1" max="99" value={@target.value} on.change={@target.set(value)}/>
       </label>
+      <PlanButton/>
     </header>
     <data_table.Table table={@table} label="Routes">
       view cell(row, field) {

@@ -1,0 +1,107 @@
+// Adding, replacing and removing a plan.
+import test_tabs { css, open_tab }
+import ./rules/examples { four_quotas }
+import ./steps {
+  add_counts, add_plan, routes_heading, run, runs, table_rows, tray_sizes, try_plan, warnings,
+}
+
+with test_tabs
+
+test "the example replaces the sample, and Undo brings that back" {
+  tab = open_tab("/")
+  for control in ["Routes", "Add a plan"] { tab.click(control) }
+  expect tab.is_disabled("Use this plan") and tab.texts(css(".findings p")).is_empty()
+  for control in ["Show an example", "Use this plan"] { tab.click(control) }
+  expect routes_heading(tab) == "7 trips still to survey"
+  tab.click("Queue")
+  expect tab.is_visible("No trips yet")
+
+  tab.click("Undo")
+  expect tray_sizes(tab) == "8 0 7" and routes_heading(tab) == "2 routes need more surveying"
+}
+
+test "the sample can be kept or loaded beside a plan, and counts still replace it" {
+  tab = open_tab("/")
+  expect try_plan(tab, four_quotas)[1] == "None of your trips will fall outside the plan."
+  if each(true, false) {
+    tab.click("Remove the sample trips")
+    expect warnings(tab) == ["15 of your trips will fall outside the plan."]
+    tab.click("Use this plan")
+  } else {
+    for control in ["Use this plan", "Queue", "Try the sample"] { tab.click(control) }
+  }
+
+  expect routes_heading(tab) == "7 trips still to survey"
+  expect tab.has_text(css("main"), "These figures count the sample trips.")
+  add_counts(tab, runs([run("07:00")]))
+  expect tray_sizes(tab) == "0 0 1" and routes_heading(tab) == "6 trips still to survey"
+}
+
+test "a plan's preview says what it replaces, and how many trips would fall outside it" {
+  tab = open_tab("/")
+  add_counts(tab, runs([run("05:00", off: 7), run("05:30"), run("07:00")]))
+  tab.click("Order a recount")
+  add_counts(tab, runs([run("05:00", date: "2027-01-06")]))
+
+  // The trip that was recounted counts nowhere.
+  expect try_plan(tab, four_quotas) == [
+    "The plan has 4 quotas on 2 routes, and asks for 7 good trips.",
+    "2 of your trips will fall outside the plan.",
+  ]
+  tab.click("Use this plan")
+  expect try_plan(tab, "route,trips\n5,4").size == 3
+  expect warnings(tab) == ["It will replace the whole of the plan that you have."]
+  tab.click("Use this plan")
+  expect routes_heading(tab) == "1 trip still to survey"
+  tab.click("Queue")
+  expect tray_sizes(tab) == "0 1 3"
+}
+
+test "a plan that's refused names its lines, and leaves the old one in place" {
+  tab = open_tab("/")
+  add_plan(tab, four_quotas)
+  for (row, said) in [
+    ("5,Out,,08:00,08:30,1", "Line 6: A trip could fit both this quota and the one on line 2."),
+    ("9,North,Saturday,,,1", "Line 6: A trip could fit both this quota and the one on line 5."),
+    ("9,,Sunday,22:00,02:00,1", "Line 6: “02:00” has to be later than 22:00."),
+    ("9,,Monday,,,1", "Line 6: “Monday” should be"),
+    ("9,,Sunday,,,0", "Line 6: “0” isn't a number of trips"),
+  ] {
+    findings = try_plan(tab, "{four_quotas}\n{row}")
+    expect findings.size == 1 and findings[0].starts_with(said) and tab.is_disabled("Use this plan")
+    tab.click("Cancel")
+    expect routes_heading(tab) == "7 trips still to survey"
+  }
+
+  for row in ["9,,sunday,10:00 PM,26:00,1", "5,Out,Weekday,,06:00,1"] {
+    add_plan(tab, "{four_quotas}\n{row}")
+    expect routes_heading(tab) == "8 trips still to survey"
+  }
+}
+
+test "the plan and the trips are removed apart, and each comes back with Undo" {
+  tab = open_tab("/")
+  add_counts(tab, runs([run("07:00")]))
+  add_plan(tab, four_quotas)
+  expect routes_heading(tab) == "6 trips still to survey"
+  for control in ["Remove all trips", "Remove"] { tab.click(control) }
+  expect routes_heading(tab) == "7 trips still to survey"
+  tab.click("Undo")
+  expect routes_heading(tab) == "6 trips still to survey"
+
+  for control in ["Remove the plan", "Cancel"] { tab.click(control) }
+  expect routes_heading(tab) == "6 trips still to survey"
+  for control in ["Remove the plan", "Remove"] { tab.click(control) }
+  expect table_rows(tab, 7) == ["Route 5 | 3 more trips |  | 1 | 0 | 0 | 0"]
+  tab.press("ctrl+z")
+  expect routes_heading(tab) == "6 trips still to survey"
+}
+
+test "a plan's file can be opened before there are any trips" {
+  tab = open_tab("/")
+  tab.add_file("plan.csv", "text/csv", "\u{feff}{four_quotas}".replace(",", ";").bytes)
+  for control in ["Remove all trips", "Remove", "Routes", "Add a plan"] { tab.click(control) }
+  tab.drop_files(css(".drop-zone"), ["plan.csv"])
+  tab.click("Use this plan")
+  expect routes_heading(tab) == "7 trips still to survey"
+}
