@@ -74,6 +74,12 @@ html, body { background: var(--paper); font-variant-numeric: tabular-nums }
 /* Only the queue's rows, which have a fixed height, cut a long name short. */
 .panel .route-sign { width: max-content; max-width: 12em; overflow-wrap: anywhere; white-space: normal }
 
+/* The data table draws these rows, so a view's own style sheet can't reach them. */
+.plan-table td { overflow-wrap: anywhere }
+.plan-table th, .plan-table th * { white-space: normal }
+.quotas { max-height: 70dvh }
+.quotas tr:has(.route-sign) { --row-background: var(--wash); font-weight: 600 }
+
 .route-0 { background: #7a3fb0 }
 .route-1 { background: #1d5fbf }
 .route-2 { background: #a8480f }
@@ -90,4 +96,16 @@ html, body { background: var(--paper); font-variant-numeric: tabular-nums }
   .masthead { column-gap: 0.5rem }
   .masthead h1 { width: 100% }
   .paste-button span { position: absolute; width: 1px; overflow: hidden; clip-path: inset(50%) }
+}
+
+/* Here the data table's rows are cards. Their figures share one line, so that several fit on a phone. */
+@media (width <= 48rem) {
+  .plan-table tr:has(.figure) { display: grid; grid-template-columns: repeat(5, minmax(0, 1fr)); gap: 0.2rem 0.4rem; padding: 0.5rem 0.4rem }
+  .plan-table tr:has(.figure)::before, .plan-table tr:has(.figure)::after { display: none }
+  .plan-table td.wrap { grid-area: 1 / 1 / 2 / 4 }
+  .plan-table td.card-top { grid-area: 1 / 4 / 2 / 6; justify-self: end }
+  .plan-table .badge { height: auto; line-height: 1.3; white-space: normal }
+  .plan-table td.figure { display: grid; grid-area: auto; grid-template-columns: minmax(0, 1fr); gap: 0; align-self: end; margin: 0; padding: 0 }
+  .plan-table td.figure::before { width: auto; margin: 0; padding: 0; font-size: 0.7rem; line-height: 1.1; white-space: normal }
+  .quotas tr:has(.route-sign) td.figure { display: none }
 }

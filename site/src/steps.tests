@@ -85,3 +85,14 @@ pub fn run(
 }
 
 pub fn runs(rows: List<Text>) -> Text { "date,route,direction,departs,stop,on,off\n{rows.join("")}" }
+
+// Each route's total and then its quotas: what's still to survey, the trips wanted, and the figures.
+pub fn quota_rows(tab: BrowserTab) -> List<Text> {
+  tab.click("Routes")
+  tab.texts(css(".quotas td.wrap, .quotas td.numeric")).chunks(7).map(cells => cells.join(" | "))
+}
+
+pub fn outside_rows(tab: BrowserTab) -> List<Text> {
+  tab.click("Routes")
+  tab.texts(css(".outside td")).chunks(6).map(cells => cells.join(" | "))
+}

@@ -36,9 +36,11 @@ fn TripId.is_dated_before(self, other: TripId) -> Bool {
     and own < theirs
 }
 
-pub fn TripId.time(self) -> Text {
-  "{(@departs / 60).zero_pad(2)}:{(@departs % 60).zero_pad(2)}"
+pub fn clock_time(minutes: Departure) -> Text {
+  "{(minutes / 60).zero_pad(2)}:{(minutes % 60).zero_pad(2)}"
 }
+
+pub fn TripId.time(self) -> Text { clock_time(@departs) }
 
 pub fn TripId.name(self) -> Text { "the {@time()} on route {@route}" }
 

@@ -5,9 +5,11 @@ import ../rules/plan { Plan }
 import ../rules/progress { Progress }
 import ../rules/trip { heavy_percent }
 import ./plan_dialog { PlanButton }
+import ./plan_tables { OutsideTable, QuotaTable }
 
 pub view PlanProgress(plan: Plan) {
   live progress = Progress.of(plan, desk.survey)
+  live owed_outside = @progress.outside.sum(row => row.need().to_survey())
 
   <div class="panel">
     <header class="panel-heading">
@@ -20,6 +22,9 @@ pub view PlanProgress(plan: Plan) {
           }
         </h2>
         <p>
+          if @owed_outside > 0 {
+            "That includes {@owed_outside.with_noun("recount", "recounts")} outside the plan. "
+          }
           "A trip is good if it's accepted, with a repair of {heavy_percent}% or less."
           if desk.is_sample { " These figures count the sample trips." }
         </p>
@@ -29,7 +34,19 @@ pub view PlanProgress(plan: Plan) {
         <button class="ghost" on.click={ask_to_remove()}>"Remove the plan"</button>
       </div>
     </header>
+    <QuotaTable routes={@progress.routes()}/>
   </div>
+  if not @progress.outside.is_empty() {
+    <div class="panel">
+      <header class="panel-heading">
+        <hgroup>
+          <h2>"Outside the plan"</h2>
+          <p>"These trips fit no quota. They're exported as usual, and their recounts are still owed."</p>
+        </hgroup>
+      </header>
+      <OutsideTable outside={@progress.outside}/>
+    </div>
+  }
 }
 
 action ask_to_remove() {

@@ -90,7 +90,7 @@ pub view Routes() {
   </div>
 }
 
-view NeedBadge(need: Need) {
+pub view NeedBadge(need: Need) {
   match need {
     :trips(trips) => <span class="badge danger">{trips.with_noun("more trip", "more trips")}</span>
     :queue => <span class="badge warning">"Depends on the queue"</span>
