@@ -1,7 +1,9 @@
 // What Routes shows when there's a plan.
 import test_tabs { css, open_tab }
 import ./rules/examples { four_quotas }
-import ./steps { add_counts, add_plan, outside_rows, quota_rows, routes_heading, run, runs }
+import ./steps {
+  add_counts, add_plan, outside_rows, quota_rows, routes_heading, run, runs, try_pasting, warnings,
+}
 
 with test_tabs
 
@@ -50,7 +52,9 @@ test "routes that need the same keep the plan's order, and gather their quotas" 
 test "a trip that's too early is outside the plan, and one after midnight keeps its day" {
   tab = open_tab("/")
   add_plan(tab, four_quotas)
-  add_counts(tab, runs([run("05:59"), run("09:00"), run("24:10", date: "2027-01-08")]))
+  _ = try_pasting(tab, runs([run("05:59"), run("09:00"), run("24:10", date: "2027-01-08")]))
+  expect warnings(tab) == ["1 new trip will fall outside the plan, on route 5 Out."]
+  tab.click("Add to the survey")
   expect quota_rows(tab)[1..3] == [
     "5 Out · Weekday · 06:00–09:00 | 2 more trips | 2 | 0 | 0 | 0 | 0",
     "5 Out · Weekday · From 09:00 | None | 1 | 2 | 0 | 0 | 0",

@@ -39,7 +39,7 @@ view CountsForm(on.add) {
   var drops_sample = true
   live base = if desk.is_sample and @drops_sample { Survey() } else { desk.survey }
   live reading = read_counts(@text)
-  live summary = summarize(@base, @reading)
+  live summary = summarize(@base, @reading, plan: desk.plan)
 
   fn add() {
     if not desk.replace_survey(@summary.survey) { return }

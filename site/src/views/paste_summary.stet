@@ -21,15 +21,18 @@ table SideEffect | fate: Str {
   recounted      | "will no longer be owed a recount, as the paste has the same departure."
 }
 
-pub fn summarize(before: Survey, reading: Reading) -> Summary {
+pub fn summarize(before: Survey, reading: Reading, plan: Plan? = none) -> Summary {
   var survey = copy before
   outcomes = survey.add_all(reading.rides)
 
-  var to_review = 0, balanced = 0, doubled = 0
+  var to_review = 0, balanced = 0, doubled = 0, outside = List<TripId>()
   for at, ride in reading.rides {
     if outcomes[at] is :unchanged | :held { continue }
     if trip_in(survey, ride.id).status is :accepted(_) { balanced += 1 } else { to_review += 1 }
     if outcomes[at] is :added and has_double(survey, ride.id) { doubled += 1 }
+    if outcomes[at] is :added and plan is some(quotas) and quotas.place(ride.id) is none {
+      outside.push(ride.id)
+    }
   }
 
   effects = before.trips.flat_map(was => side_effects(was, trip_in(survey, was.id)))
@@ -62,6 +65,7 @@ pub fn summarize(before: Survey, reading: Reading) -> Summary {
     }
   }
 
+  if not outside.is_empty() { sentences.push(warning(warn_of_outside(outside))) }
   for copies in find_copies(before, reading.rides) {
     sentences.push(warning(warn_of_copies(copies)))
   }
@@ -151,6 +155,15 @@ fn find_copies(before: Survey, rides: [Ride]) -> List<List<TripId>> {
   }
 
   alike.values().filter(ids => ids.size > 1 and ids.any(id => before.find(id) is none))
+}
+
+fn warn_of_outside(trips: [TripId]) -> Text {
+  var ways = List<Text>()
+  for (route, direction) in Set.of(trips.map(id => (id.route, id.direction))) {
+    ways.push("route {route} {if direction.is_empty() { "(no direction)" } else { direction }}")
+  }
+
+  "{trips.size.with_noun("new trip", "new trips")} will fall outside the plan, on {ways.join(", ")}."
 }
 
 fn warn_of_copies(copies: [TripId]) -> Text {

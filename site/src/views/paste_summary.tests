@@ -1,4 +1,5 @@
 import ../rules/examples { Few, sheet_of }
+import ../rules/plan { Quota }
 import ../rules/sheet { Riders }
 import ../rules/survey { Ride }
 
@@ -200,4 +201,22 @@ test "a repeated trip has its pasted starting riders afterward, or the preview g
   } else {
     expect notes.is_empty()
   }
+}
+
+test "the preview counts the new trips that are outside the plan, and names each direction once" {
+  plan = Plan.of([Quota { route: "7", from: 360, trips: 1 }])
+  known: List<Ride> = [ride(60), ride(120)]
+  var replacing = ride(120), northward = ride(300, route: "9")
+  replacing.stops[0].boardings.riders = 5
+  northward.id.direction = "North"
+  inside: List<Ride> = [ride(60), replacing, ride(360)]
+  expect mentions(survey_of(known), inside, plan).is_empty()
+  expect mentions(survey_of(known), inside + [ride(180), northward, ride(359)], plan) == [
+    warning("3 new trips will fall outside the plan, on route 7 (no direction), route 9 North."),
+  ]
+}
+
+fn mentions(survey: Survey, rides: List<Ride>, plan: Plan?) -> List<Sentence> {
+  sentences = summarize(survey, Reading { rides }, plan: plan).sentences
+  sentences.filter(said => said.text.contains("plan"))
 }
