@@ -42,6 +42,7 @@ view Page() {
       <tabs.Panel id="screens">
         match @screen {
           :routes if desk.plan is some(plan) => <PlanProgress plan={plan}/>
+          :downloads if desk.plan is not none => <Downloads/>
           _ if desk.survey.trips.is_empty() => <Welcome/>
           :queue => <Review/>
           :routes => <Routes/>

@@ -105,3 +105,31 @@ test "a plan's file can be opened before there are any trips" {
   tab.click("Use this plan")
   expect routes_heading(tab) == "7 trips still to survey"
 }
+
+test "the plan's progress is exported in the plan's order, and added back it changes nothing" {
+  tab = open_tab("/")
+  add_counts(tab, runs([run("06:00"), run("07:00"), run("08:00"), run("08:59")]))
+  tab.click("Export")
+  expect not tab.is_visible("Download plan progress")
+  add_plan(tab, four_quotas)
+  for control in ["Export", "Download plan progress"] { tab.click(control) }
+  file = tab.downloads()[0].text()
+  expect file.lines()[1..] == [
+    "5,Out,Weekday,06:00,09:00,2,4,0,0,0,0",
+    "5,Out,Weekday,09:00,,1,0,0,0,0,1",
+    "5,In,,,,1,0,0,0,0,1",
+    "9,,Saturday,,,3,0,0,0,0,3",
+  ]
+
+  saved = tab.stored(:local, "survey")
+  expect try_plan(tab, file)[1] == "It's the same as the plan that you have."
+  tab.click("Use this plan")
+  expect tab.stored(:local, "survey") == saved
+}
+
+test "a plan can be exported before it has any trips" {
+  tab = open_tab("/")
+  add_plan(tab, "route,trips\n5,2")
+  for control in ["Export", "Download plan progress"] { tab.click(control) }
+  expect tab.downloads()[0].text().lines()[1..] == ["5,,,,,2,0,0,0,0,2"]
+}

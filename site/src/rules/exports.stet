@@ -1,11 +1,17 @@
-// The two files that the page gives out. Both have the headings that a paste needs.
+// The files that the page gives out. Each has the headings that a paste needs.
 import csv
+import ./progress { Progress }
 import ./queue { loads }
 import ./sheet { Stop }
 import ./survey { Survey }
-import ./trip { TripId }
+import ./trip { TripId, clock_time }
 
 const stop_headings: List<Text> = ["date", "bus", "route", "direction", "departs", "stop"]
+
+const progress_headings: List<Text> = [
+  "route", "direction", "days", "from", "to", "trips", "good", "to_review", "heavy", "recount",
+  "needed",
+]
 
 // Names are marked as words, so that a spreadsheet neither runs one nor turns route 3-4 into a
 // date.
@@ -59,6 +65,30 @@ pub fn recount_csv(survey: Survey) -> Text {
   for trip in survey.trips {
     if trip.status is not :recount { continue }
     for stop in trip.sheet.stops { writer.write_row(stop_cells(trip.id, stop) + ["", "", ""]) }
+  }
+
+  writer.take_text()
+}
+
+pub fn progress_csv(progress: Progress) -> Text {
+  var writer = csv.Writer.for_people(',', columns: [:words, :words])
+  writer.write_row(progress_headings)
+  for row in progress.quotas {
+    (quota, coverage) = (row.quota, row.coverage)
+    cells: List<Text> = [
+      quota.route,
+      quota.direction,
+      quota.days?.label else "",
+      quota.from.map(from => clock_time(from)) else "",
+      quota.to.map(to => clock_time(to)) else "",
+      "{quota.trips}",
+      "{coverage.count(:good)}",
+      "{coverage.count(:waiting)}",
+      "{coverage.count(:heavy)}",
+      "{coverage.count(:recount)}",
+      "{row.need().to_survey()}",
+    ]
+    writer.write_row(cells)
   }
 
   writer.take_text()

@@ -1,5 +1,7 @@
 import ./examples { Few, SmallStop, sheet_of, small_sheet }
 import ./paste { read_counts }
+import ./plan { Plan, Quota }
+import ./plan_paste { read_plan }
 import ./sheet { Side }
 import ./survey { Ride }
 
@@ -100,5 +102,62 @@ test "the file says which trip each row is from, and which of its counts were pi
     "Mon,B1,7,North,07:05,Stop 2,,4,0,,14,4,0,on",
     "Mon,B1,7,North,07:05,Stop 3,,0,6,,8,0,6,off",
     "Mon,B1,7,North,07:05,Stop 4,,0,7,1,1,0,6,",
+  ]
+}
+
+const awkward_names: List<Text> = [
+  "5",
+  "007",
+  "3-4",
+  "=1+1",
+  "'=x",
+  "-X",
+  "@a",
+  "'",
+  "a,b",
+  "a;b;c",
+  "a\tb",
+  "a\nb",
+  `"Ost"`,
+  "route",
+  "Café",
+  "true",
+]
+
+type Awkward = Int where 0 <= it < 16
+
+test "a plan's progress reads back as the same plan, whatever its names" (
+  rows: List<(Awkward, Awkward?, Quota)>,
+) {
+  var quotas = List<Quota>()
+  for (route, direction, drawn) in rows {
+    quota = Quota {
+      ..drawn,
+      route: awkward_names[route],
+      direction: direction.map(at => awkward_names[at]) else "",
+    }
+
+    if not quotas.any(other => other.overlaps(quota)) { quotas.push(quota) }
+  }
+
+  plan = Plan.of(quotas) else return
+  expect read_plan("\u{feff}" + progress_csv(Progress.of(plan, Survey()))).plan == plan
+}
+
+test "the progress file has each of a quota's figures under its own heading" {
+  var survey = Survey()
+  exits: List<Few> = [4, 4, 4, 4, 1, 1, 1, 1, 1, 1]
+  for at, off in exits {
+    id = TripId { departs: at, route: "=7" }
+    _ = survey.add_all([Ride { id, stops: sheet_of([(4, 0), (0, off)]).stops }])
+  }
+
+  for at in 7..9 { survey.decide(at, :accept) }
+  survey.decide(9, :order_recount)
+  plan =
+    Plan.of([Quota { route: "=7", from: 0, to: 1560, trips: 12 }]) else panic("it has one quota")
+  expect progress_csv(Progress.of(plan, survey)).replace(`"`, "").lines() == [
+    "route,direction,days,from,to,trips,good,to_review,heavy,recount,needed",
+    "'=7,,,00:00,26:00,12,4,3,2,1,5",
   ]
 }

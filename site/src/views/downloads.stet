@@ -1,10 +1,12 @@
-// The screen that exports the balanced trips, and the sheet for recounts.
+// The screen that exports the balanced trips, the sheet for recounts and the plan's progress.
 import browser
 import fields
 import icons { Icon }
 import extra/data_table
 import ../desk
-import ../rules/exports { balanced_csv, recount_csv }
+import ../rules/exports { balanced_csv, progress_csv, recount_csv }
+import ../rules/plan { Plan }
+import ../rules/progress { Progress }
 import ../rules/sheet { total }
 import ../rules/trip { Correction, Trip }
 import ./labels { RouteSign, date_and_bus, title }
@@ -49,6 +51,7 @@ fn download(name: Str, text: Str) { Files.download(File(["\u{feff}{text}"], name
 pub view Downloads() {
   <BalancedTrips/>
   <RecountSheet/>
+  if desk.plan is some(plan) { <ProgressSheet plan={plan}/> }
 }
 
 view BalancedTrips() {
@@ -124,6 +127,21 @@ view RecountSheet() {
       >
         <Icon name={icons.clipboard_list}/>
         "Download recount sheet"
+      </button>
+    </header>
+  </div>
+}
+
+view ProgressSheet(plan: Plan) {
+  <div class="panel">
+    <header class="panel-heading">
+      <hgroup>
+        <h2>"{plan.quotas.size.with_noun("quota", "quotas")} in the plan"</h2>
+        <p>"The file has each quota's figures and what it still needs. You can paste it back as a plan."</p>
+      </hgroup>
+      <button on.click={download("plan-progress.csv", progress_csv(Progress.of(plan, desk.survey)))}>
+        <Icon name={icons.calendar_check}/>
+        "Download plan progress"
       </button>
     </header>
   </div>
