@@ -44,7 +44,7 @@ middle of one. Any other name is a stop.
 
 ### The plan
 
-A plan has a row for each quota:
+Paste a plan anywhere in Routes, or open its file there. It has a row for each quota:
 
     route,direction,days,from,to,trips
     5,Out,Weekday,06:00,09:00,2

@@ -133,3 +133,18 @@ test "a plan can be exported before it has any trips" {
   for control in ["Export", "Download plan progress"] { tab.click(control) }
   expect tab.downloads()[0].text().lines()[1..] == ["5,,,,,2,0,0,0,0,2"]
 }
+
+test "a plan that's pasted anywhere in Routes opens its own dialog, and counts open theirs" {
+  tab = open_tab("/")
+  tab.click("Routes")
+  tab.paste("Routes", runs([run("07:00")]))
+  expect tab.texts(css("dialog h2")) == ["Paste counts"]
+  tab.click("Cancel")
+
+  tab.paste("Routes", four_quotas)
+  expect tab.texts(css("dialog h2")) == ["Paste a plan"] and tab.value("Plan") == four_quotas
+
+  // One dialog never opens over the other.
+  tab.paste("Cancel", runs([run("07:00")]))
+  expect tab.texts(css("dialog h2")) == ["Paste a plan"] and tab.value("Plan") == four_quotas
+}

@@ -2,7 +2,7 @@
 import ./cells { read_departure }
 import ./coverage { Target }
 import ./plan { Days, Plan, Quota }
-import ./rows { Heading, Problem, Row, read_rows }
+import ./rows { Heading, Problem, Row, has_headings, read_rows }
 import ./trip { Departure }
 
 type Column = route | direction | days | from | to | trips
@@ -15,6 +15,11 @@ Column is Heading {
 }
 
 pub data PlanReading { plan: Plan? = none, problems: List<Problem> = [] }
+
+// Counts may have a column named `trips` too, and are still counts.
+pub fn is_plan(text: Str) -> Bool {
+  has_headings<Column>(text) and not has_headings<cells.Column>(text)
+}
 
 pub fn read_plan(text: Str) -> PlanReading {
   claim (result.plan is none) == (not result.problems.is_empty())

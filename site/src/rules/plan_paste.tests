@@ -57,3 +57,6 @@ test "every mistaken line is named, counting the blank ones" {
 expect refusals("route,trips\n,\n") == ["1: There are no quotas under the headings."]
 expect refusals("route,days\n5,") == ["1: The first row has to name the columns. It lacks trips."]
 expect refusals("route,trips,to,To\n5,1") == ["1: Two headings both mean “to”. Rename one of them."]
+
+expect is_plan("\n{four_quotas}") and is_plan("Trips\tRoute\r\nx\t5")
+expect not is_plan("route,departs,stop,on,off,trips\n5,7:00,A,1,0,1") and not is_plan("route\n5")

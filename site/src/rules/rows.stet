@@ -47,6 +47,13 @@ pub fn read_rows<C: Heading>(text: Str) -> List<Row<C>> {
   rows
 }
 
+// Whether the first line has the headings that this kind of table needs.
+pub fn has_headings<C: Heading>(text: Str) -> Bool {
+  (first_line, _) = text.trim().cut('\n')
+  _ = read_rows<C>(first_line) catch _ { return false }
+  true
+}
+
 // Each line that isn't blank, with its number.
 fn read_lines(text: Str) -> List<(Size, List<Text>)> {
   separator = csv.guess_separator(text)

@@ -1,9 +1,11 @@
 // Where counts are pasted or opened from a file, with a preview of what adding them will do.
 import ../desk
 import ../rules/paste { read_counts }
+import ../rules/plan_paste { is_plan }
 import ../rules/survey { Survey }
 import ./paste_form { PasteForm, Wording }
 import ./paste_summary { summarize }
+import ./plan_dialog
 
 const example = """
   route,departs,bus,stop,on,off,certainty
@@ -23,10 +25,11 @@ var text = ""
 
 pub fn start_pasting() { @is_open = true }
 
-// Pasting anywhere on the page opens the dialog, with that text in it.
-pub fn catch_paste(paste: TextEvent) {
+// Pasting anywhere on the page opens the dialog, with that text in it. In Routes, a plan opens its own.
+pub fn catch_paste(paste: TextEvent, shows_routes: Bool) {
   if paste.in_text_field or paste.text.is_blank() { return }
   paste.prevent_default()
+  if shows_routes and is_plan(paste.text) { return plan_dialog.open_with(paste.text) }
   @text = paste.text
   @is_open = true
 }

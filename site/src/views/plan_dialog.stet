@@ -21,6 +21,11 @@ var is_open = false
 // This outlasts the dialog, so that a stray Escape doesn't lose a plan that's half corrected.
 var text = ""
 
+pub fn open_with(pasted: Str) {
+  @text = pasted
+  @is_open = true
+}
+
 pub view PlanButton() {
   <button on.click={@is_open = true}>
     <Icon name={icons.calendar_check}/>
