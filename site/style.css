@@ -77,7 +77,7 @@ html, body { background: var(--paper); font-variant-numeric: tabular-nums }
 /* The data table draws these rows, so a view's own style sheet can't reach them. */
 .plan-table td { overflow-wrap: anywhere }
 .plan-table th, .plan-table th * { white-space: normal }
-.quotas { max-height: 70dvh }
+@media screen { .quotas { max-height: 70dvh } }
 .quotas tr:has(.route-sign) { --row-background: var(--wash); font-weight: 600 }
 
 .route-0 { background: #7a3fb0 }

@@ -1,5 +1,5 @@
 // What Routes shows when there's a plan.
-import test_tabs { css, open_tab }
+import test_tabs { becomes_true, css, open_tab }
 import ./rules/examples { four_quotas }
 import ./steps {
   add_counts, add_plan, outside_rows, quota_rows, routes_heading, run, runs, try_pasting, warnings,
@@ -141,4 +141,28 @@ test "long names and every figure fit on a phone" {
 
     expect tab.texts(css(".quotas tr:has(.quota) .figure")) == ["99", "0", "0", "0", "0"]
   }
+}
+
+test "with 600 quotas and 900 trips, a route can be found, and so can the trips outside the plan" {
+  set_time_limit(2m)
+  tab = open_tab("/")
+  quotas = List.filled_by(600, at => "R{100 + at / 20},{at % 20}:00,{at % 20 + 1}:00,2")
+  add_plan(tab, "route,from,to,trips\n" + quotas.join("\n"))
+
+  // Each route has a trip an hour, of which the last ten are too late for the plan.
+  trips = List.filled_by(900, at => run("{at % 30}:30").replace(",5,", ",R{100 + at / 30},"))
+  add_counts(tab, runs(trips))
+  expect routes_heading(tab) == "600 trips still to survey" and quota_rows(tab).size < 100
+
+  tab.type("Find a route", "R129")
+  expect becomes_true(2s, () => quota_rows(tab).size == 21)
+  expect quota_rows(tab)[..2] == [
+    "Route R129 20 quotas | 20 more trips | 40 | 20 | 0 | 0 | 0",
+    "R129 Any direction · Any day · 00:00–01:00 | 1 more trip | 2 | 1 | 0 | 0 | 0",
+  ]
+
+  tab.resize(390, 800)
+  tab.click("300 trips are outside the plan.")
+  expect becomes_true(2s, () => tab.bounding_box(css("#outside")).y < 400.0)
+  expect outside_rows(tab)[0] == "Route R100 Out | None | 10 | 0 | 0 | 0"
 }

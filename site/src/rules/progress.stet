@@ -43,6 +43,8 @@ pub fn Progress.of(plan: Plan, survey: Survey) -> Progress {
   }
 }
 
+pub fn Progress.trips_outside(self) -> Int { @outside.sum(row => row.coverage.grades.size) }
+
 pub fn Progress.need(self) -> Need {
   total_need(@quotas.map(row => row.need()) + @outside.map(row => row.need()))
 }

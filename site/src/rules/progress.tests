@@ -119,7 +119,7 @@ test "the figures, the needs and the order of the routes agree with a plain mode
 
   strays =
     trips.filter(trip => trip.fate is not :recounted and not rows.any(row => suits(trip, row)))
-  expect progress.outside.sum(row => row.coverage.grades.size) == strays.size
+  expect progress.trips_outside() == strays.size
   for stray in strays {
     listed = progress.outside.filter(row => {
       row.coverage.route == "{stray.route}" and row.direction == direction(stray.way)

@@ -98,7 +98,7 @@ pub fn summarize_plan(plan: Plan, earlier: Plan?, survey: Survey) -> List<Senten
     sentences.push(warning("It will replace the whole of the plan that you have."))
   }
 
-  outside = progress.outside.sum(row => row.coverage.grades.size)
+  outside = progress.trips_outside()
   if outside > 0 {
     sentences.push(warning("{outside.with_commas()} of your trips will fall outside the plan."))
   } else {
@@ -158,11 +158,14 @@ fn find_copies(before: Survey, rides: [Ride]) -> List<List<TripId>> {
 }
 
 fn warn_of_outside(trips: [TripId]) -> Text {
-  var ways = List<Text>()
-  for (route, direction) in Set.of(trips.map(id => (id.route, id.direction))) {
-    ways.push("route {route} {if direction.is_empty() { "(no direction)" } else { direction }}")
+  var by_route = Map<Text, List<Text>>()
+  for id in trips {
+    direction = if id.direction.is_empty() { "(no direction)" } else { id.direction }
+    edit directions = by_route.get_or_insert(id.route, [])
+    if not directions.has(direction) { directions.push(direction) }
   }
 
+  ways = by_route.map((route, directions) => "route {route} {directions.join(" and ")}")
   "{trips.size.with_noun("new trip", "new trips")} will fall outside the plan, on {ways.join(", ")}."
 }
 

@@ -211,9 +211,16 @@ test "the preview counts the new trips that are outside the plan, and names each
   northward.id.direction = "North"
   inside: List<Ride> = [ride(60), replacing, ride(360)]
   expect mentions(survey_of(known), inside, plan).is_empty()
-  expect mentions(survey_of(known), inside + [ride(180), northward, ride(359)], plan) == [
-    warning("3 new trips will fall outside the plan, on route 7 (no direction), route 9 North."),
-  ]
+  expect mentions(
+    survey_of(known),
+    inside + [ride(180), northward, ride(359), ride(200, route: "9")],
+    plan,
+  )
+    == [
+      warning(
+        "4 new trips will fall outside the plan, on route 7 (no direction), route 9 North and (no direction)."
+      ),
+    ]
 }
 
 fn mentions(survey: Survey, rides: List<Ride>, plan: Plan?) -> List<Sentence> {

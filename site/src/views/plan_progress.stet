@@ -9,6 +9,7 @@ import ./plan_tables { OutsideTable, QuotaTable }
 
 pub view PlanProgress(plan: Plan) {
   live progress = Progress.of(plan, desk.survey)
+  live trips_outside = @progress.trips_outside()
   live owed_outside = @progress.outside.sum(row => row.need().to_survey())
 
   <div class="panel">
@@ -27,6 +28,13 @@ pub view PlanProgress(plan: Plan) {
           }
           "A trip is good if it's accepted, with a repair of {heavy_percent}% or less."
           if desk.is_sample { " These figures count the sample trips." }
+          // A long plan pushes their table out of view.
+          if @trips_outside > 0 {
+            " "
+            <button class="link" on.click={Window.scroll_into_view("outside")}>
+              "{@trips_outside.with_noun("trip is", "trips are")} outside the plan."
+            </button>
+          }
         </p>
       </hgroup>
       <div class="row">
@@ -37,7 +45,7 @@ pub view PlanProgress(plan: Plan) {
     <QuotaTable routes={@progress.routes()}/>
   </div>
   if not @progress.outside.is_empty() {
-    <div class="panel">
+    <div class="panel" id="outside">
       <header class="panel-heading">
         <hgroup>
           <h2>"Outside the plan"</h2>
