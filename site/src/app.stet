@@ -23,7 +23,11 @@ table Screen | label: Str {
 var screen = Screen.queue
 
 view Page() {
-  <div class="app" on.keydown={keys.press(event, @screen == :queue)} on.paste={catch_paste(event, @screen == :routes)}>
+  <div
+    class="app"
+    on.keydown={keys.press(event, @screen == :queue)}
+    on.paste={catch_paste(event, @screen == :routes)}
+  >
     <header class="masthead">
       <h1><Icon name={icons.bus_front}/>"Bus Counts " <span>"That Don't Balance"</span></h1>
       <tabs.Tabs

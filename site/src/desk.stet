@@ -14,11 +14,16 @@ data Work { survey: Survey, is_sample: Bool = false, plan: Plan? = none }
 Work is Json
 
 fn Work.with_survey(self, take survey: Survey, is_sample: Bool = false) -> Work {
+  claim result.plan == @plan and result.survey == old survey
+
   Work { survey, is_sample, plan: @plan }
 }
 
 // A sample that's kept is still the sample, so the next paste of counts offers to remove it.
 fn Work.with_plan(self, take plan: Plan?, drops_sample: Bool = false) -> Work {
+  claim result.plan == old plan
+  claim if not @is_sample { result.survey == @survey }
+
   if @is_sample and drops_sample { Work { survey: Survey(), plan } } else { Work { ..self, plan } }
 }
 
@@ -94,7 +99,9 @@ fn hand_over(at: Size, neighbor: Size?, change: fn(edit Survey)) {
 
 pub fn replace_survey(take next: Survey) -> Bool { start_on(@saved.value.with_survey(next)) }
 
-pub fn load_sample() { _ = start_on(@saved.value.with_survey(sample_survey(), is_sample: true)) }
+pub fn load_sample() {
+  _ = start_on(@saved.value.with_survey(sample_survey(), is_sample: true))
+}
 
 pub fn replace_plan(take next: Plan, drops_sample: Bool) -> Bool {
   take_step(@saved.value.with_plan(next, drops_sample: drops_sample))

@@ -84,9 +84,12 @@ pub fn run(
   "{date},5,{direction},{departs},A,{on},0\n,,,,B,0,{off}\n"
 }
 
-pub fn runs(rows: List<Text>) -> Text { "date,route,direction,departs,stop,on,off\n{rows.join("")}" }
+pub fn runs(rows: List<Text>) -> Text {
+  "date,route,direction,departs,stop,on,off\n{rows.join("")}"
+}
 
-// Each route's total and then its quotas: what's still to survey, the trips wanted, and the figures.
+// Each route's total and then its quotas: what's still to survey, the trips wanted, and the
+// figures.
 pub fn quota_rows(tab: BrowserTab) -> List<Text> {
   tab.click("Routes")
   tab.texts(css(".quotas td.wrap, .quotas td.numeric")).chunks(7).map(cells => cells.join(" | "))

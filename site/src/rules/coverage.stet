@@ -14,7 +14,7 @@ pub table Grade | label: Str {
 }
 
 // A good trip is accepted, with a repair of at most a tenth of its boardings and exits.
-spec fn deserves(trip: Trip, wanted: Grade) -> Bool {
+pub spec fn deserves(trip: Trip, wanted: Grade) -> Bool {
   match (wanted, trip.status) {
     (:good, :accepted(flows)) =>
       10 * riders_changed(trip.sheet, flows) <= riders_counted(trip.sheet)
@@ -44,17 +44,21 @@ pub fn Coverage.count(self, wanted: Grade) -> Int { @grades.count(found => found
 // How many trips the route lacks even if all those in the queue turn out to be good.
 pub fn Coverage.to_survey(self, target: Target) -> Int {
   claim (result == 0) == (@count(:recount) == 0 and @count(:good) + @count(:waiting) >= target)
+  claim result >= @count(:recount) and result + @count(:good) + @count(:waiting) >= target
+  claim result == @count(:recount) or result + @count(:good) + @count(:waiting) == target
 
   max(target - @count(:good) - @count(:waiting), @count(:recount))
 }
 
+pub type Lacking = Int where it > 0
+
 // What stands between her and being done: more trips, only the review of those in the queue, or
 // nothing.
-pub type Need = trips(Int) | queue | nothing
+pub type Need = trips(Lacking) | queue | nothing
 
 pub fn Coverage.need(self, target: Target) -> Need {
   claim (result is :nothing) == (@count(:recount) == 0 and @count(:good) >= target)
-  claim result.to_survey() == @to_survey(target) and if result is :trips(trips) { trips > 0 }
+  claim result.to_survey() == @to_survey(target)
 
   lacking = @to_survey(target)
   if lacking > 0 { :trips(lacking) } else if @count(:good) < target { :queue } else { :nothing }
@@ -66,6 +70,9 @@ pub fn Need.to_survey(self) -> Int {
 
 // What several routes or quotas need between them. One's spare trips don't help another.
 pub fn total_need(needs: [Need]) -> Need {
+  claim (result is :nothing) == every need in needs { need is :nothing }
+  claim result.to_survey() == needs.sum(need => need.to_survey())
+
   lacking = needs.sum(need => need.to_survey())
   if lacking > 0 { return :trips(lacking) }
   if needs.all(need => need is :nothing) { :nothing } else { :queue }

@@ -137,9 +137,13 @@ view ProgressSheet(plan: Plan) {
     <header class="panel-heading">
       <hgroup>
         <h2>"{plan.quotas.size.with_noun("quota", "quotas")} in the plan"</h2>
-        <p>"The file has each quota's figures and what it still needs. You can paste it back as a plan."</p>
+        <p>
+          "The file has each quota's figures and what it still needs. You can paste it back as a plan."
+        </p>
       </hgroup>
-      <button on.click={download("plan-progress.csv", progress_csv(Progress.of(plan, desk.survey)))}>
+      <button
+        on.click={download("plan-progress.csv", progress_csv(Progress.of(plan, desk.survey)))}
+      >
         <Icon name={icons.calendar_check}/>
         "Download plan progress"
       </button>

@@ -15,8 +15,12 @@ const example = """
   5,07:30,B9,Terminus,0,12,sure
   """
 
-const wording =
-  Wording { title: "Paste counts", field: "Counts", action: "Add to the survey", example }
+const wording = Wording {
+  title: "Paste counts",
+  field: "Counts",
+  action: "Add to the survey",
+  example,
+}
 
 var is_open = false
 
@@ -25,7 +29,8 @@ var text = ""
 
 pub fn start_pasting() { @is_open = true }
 
-// Pasting anywhere on the page opens the dialog, with that text in it. In Routes, a plan opens its own.
+// Pasting anywhere on the page opens the dialog, with that text in it. In Routes, a plan opens its
+// own.
 pub fn catch_paste(paste: TextEvent, shows_routes: Bool) {
   if paste.in_text_field or paste.text.is_blank() { return }
   paste.prevent_default()

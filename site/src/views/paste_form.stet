@@ -1,4 +1,5 @@
-// A dialog in which a table is pasted or opened from a file, with a preview of what adding it will do.
+// A dialog in which a table is pasted or opened from a file, with a preview of what adding it will
+// do.
 import icons { Icon }
 import uploads
 import extra/code_view
@@ -73,7 +74,9 @@ pub view PasteForm(
         }
       </div>
       if desk.is_sample {
-        <label><input type="checkbox" checked={edit @drops_sample}/>"Remove the sample trips"</label>
+        <label>
+          <input type="checkbox" checked={edit @drops_sample}/>"Remove the sample trips"
+        </label>
       }
       <div class="row">
         <uploads.FileButton

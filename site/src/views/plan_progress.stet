@@ -49,7 +49,9 @@ pub view PlanProgress(plan: Plan) {
       <header class="panel-heading">
         <hgroup>
           <h2>"Outside the plan"</h2>
-          <p>"These trips fit no quota. They're exported as usual, and their recounts are still owed."</p>
+          <p>
+            "These trips fit no quota. They're exported as usual, and their recounts are still owed."
+          </p>
         </hgroup>
       </header>
       <OutsideTable outside={@progress.outside}/>

@@ -81,8 +81,17 @@ fn outside_rows(outside: [Outside]) -> List<PlanRow> {
 fn columns_under(heading: Str, figures: List<data_table.Column>) -> List<data_table.Column> {
   [
     data_table.column("route", heading, sortable: false, cell_class: "wrap"),
-    data_table.column("need", "Still to survey", width: 176, numeric: true, cell_class: "card-top", has_data: false),
-  ] + figures + Grade.all.map(grade => figure(grade.name, grade.label))
+    data_table.column(
+      "need",
+      "Still to survey",
+      width: 176,
+      numeric: true,
+      cell_class: "card-top",
+      has_data: false,
+    ),
+  ]
+    + figures
+    + Grade.all.map(grade => figure(grade.name, grade.label))
 }
 
 fn figure(field: Str, label: Str) -> data_table.Column {
