@@ -136,16 +136,28 @@ returns, and don't say that a call will.
 - A trip has a fault just when its counts don't balance. The loads that go into the chart and the
   export are the running totals of its counts.
 - A route's numbers of good, heavily repaired, waiting and recount trips are those in the survey, and
-  no route that has one is left out. It needs no more surveying just when it owes no recount, and its
-  good and waiting trips reach the target.
+  no route that has one is left out. It needs no more trips just when it owes no recount, and its
+  good and waiting trips reach the target. If its good ones alone don't, it depends on the queue.
+
+**The plan** (plan.stet, progress.stet, and `Work` in desk.stet)
+
+- A trip is placed in a quota just when it fits that one, and no trip fits two. Quotas that have been
+  read make a plan unless there are none, or one trip could fit two of them.
+- Each quota's four figures are those of the trips that fit it, and every other trip is under its route
+  and direction, outside the plan. Together they count each trip once, and a recounted one not at all.
+- A quota needs its target less its good and waiting trips, or its recounts if those are more. The
+  total is what the quotas need, plus the recounts outside the plan.
+- Surveying is done just when every quota has its good trips and no recount is owed.
+- Each route has just its own quotas, in the plan's order, and the routes that need most come first.
+- Setting or removing a plan changes no trip but the sample's. Replacing the survey keeps the plan.
 
 ### Checked as the page runs
 
 - The search for the cheapest repair isn't proved. Its answer is checked on every call, and a proved
   but cruder repair stands in if that doesn't balance.
 - A saved survey is refused as it's read if an accepted trip doesn't balance, if its trips are out of
-  order or repeated, if linked trips disagree, or if an end has riders that weren't given. The page
-  says so, and shows the sample.
+  order or repeated, if linked trips disagree, or if an end has riders that weren't given. So is one
+  whose plan is empty or has quotas that overlap. The page says so, and shows the sample.
 
 ### Only tested
 
@@ -161,9 +173,13 @@ returns, and don't say that a call will.
 - A paste's preview says when it will change a trip that you already have: its counts, its pins, the
   riders at its ends or the order for its recount. It names a new trip that may be there twice,
   and a repeated one whose `starting` is skipped.
-- The stops and numbers that explain a conflict or a fault, which list each status goes in, how many
-  more trips a route needs, and the order of the routes.
-- Reading a paste's cells, writing the files, saving, and all that's drawn.
+- The stops and numbers that explain a conflict or a fault, which list each status goes in, and the
+  order of the routes without a plan.
+- With a plan, each route's totals, and that routes which tie keep the plan's order. These and the
+  quotas' figures are compared with a plain model.
+- What a preview says of trips outside the plan, the lines that a refused plan names, and that the
+  plan's progress reads back as the same plan.
+- Reading a paste's cells, writing the files, saving, and all that's drawn, such as Routes' heading.
 - Each control calls its rule on the trip that's open. Undo, Redo, Remove all trips, and loading or
   dropping the sample swap the whole survey for another, so they can take away trips and pins.
 
@@ -192,9 +208,18 @@ returns, and don't say that a call will.
   preview warns of a new trip that has the same route, direction, time, stops and counts as another,
   in the survey or in the paste, under a different date or bus. It names the trip, with each date and
   bus, and you can still add it. It compares the counts as they were counted, and not as repaired.
-- **When is a route surveyed enough?** When it has four good trips, which you can change, and no
-  recount is owed. A good trip is accepted, with a repair of at most 10% of its boardings and exits.
-  The page knows only the routes that have been pasted.
+- **When is a route surveyed enough?** Without a plan, when it has four good trips, which you can
+  change, and no recount is owed. The page then knows only the routes that have been pasted. A good
+  trip is accepted, with a repair of at most 10% of its boardings and exits.
+- **Does every trip in the queue hold up the heading?** No, only one that a route or a quota is
+  relying on. Surveying can be done while spare trips, or those outside the plan, are still to review.
+- **What's in a route's total?** Just its quotas. A recount outside the plan is in the heading, and
+  not in its route's total.
+- **Do sample trips count toward a plan?** Yes, if you keep or load them, and Routes says so. They're
+  still the sample, which the next paste of counts or of a plan offers to remove.
+- **Which sentences of a preview are warnings?** Those that say it will change a trip or a plan that
+  you have, that new counts or a `starting` will be skipped, that a trip may be there twice, or that
+  trips fall outside the plan.
 - **What does a recount do?** The trip isn't exported. New counts for it replace the old ones, pins
   and all, with a warning. A new trip with the same route, direction and time also answers the order,
   unless its date is earlier. The page can tell that only if both are real dates written as
@@ -203,27 +228,29 @@ returns, and don't say that a call will.
   confirms every number, reopen the trip.
 - **Can one trip be removed?** Not for now, except by Undo. So a bus with two trips at once, or a trip
   that may be there twice, gets only a warning.
-- **Is the export a backup?** Not for now. It has only accepted trips. Pasted back, it loses pins and
-  the `carried` column, and its repairs pass as counted. Nothing else copies the survey out of the
-  browser, and a browser that's killed can lose the last minute of it.
+- **Is the export a backup?** Of the plan, yes. The trips' file has only accepted ones. Pasted back, it
+  loses pins and the `carried` column, and its repairs pass as counted. Nothing else copies the survey
+  out of the browser, and a browser that's killed can lose the last minute of it.
 
 Tabs share one survey. If a tab has missed another's save, its next change is refused, and it shows
 the newer survey.
 
-The page has been tried with 900 trips of 40 stops. A browser's storage holds about 5 MB, and the
-page says so if it can't save, and asks before it's closed.
+The page has been tried with 600 quotas and 900 trips of 40 stops. A browser's storage holds about
+5 MB, and the page says so if it can't save, and asks before it's closed.
 
 ## The code
 
 site/src/rules has the rules, with no vars or views. Start at sheet.stet, and go on to reach.stet,
-repair.stet, trip.stet, survey.stet and intake.stet. site/src/desk.stet has the state, and
-site/src/views draws it.
+repair.stet, trip.stet, survey.stet and intake.stet. The plan is in plan.stet and progress.stet.
+site/src/desk.stet has the state, and site/src/views draws it.
 
 The page uses Stet's look, data table, code field, uploads, icons, dialogs, toasts, tabs, tooltips,
 shortcuts and undo. It leaves these parts:
 
 - **data_table, for the counts under the chart.** They're the chart's axis, with a column for each
   stop that has to line up with the drawing, where a table has a row for each.
+- **data_table's groups, for a plan's routes.** Their heading is plain text and a count of rows, so
+  route 5 with three quotas read as "5 3". A route's total is an ordinary row of the table instead.
 - **zoomable.** It would shrink the counts with the picture. A long trip scrolls, under an overview.
 - **panes.** The queue's rows are short, so there's nothing to gain by resizing it.
 - **menus and combobox.** The only choice is among three certainties, which a plain select does.

@@ -137,3 +137,12 @@ test "an older survey opens as it was, and its numbers count as given for both l
   expect standings(tab, "Accepted")
     == ["07:00 0 3 As counted", "07:45 3 3 As counted", "08:30 3 0 As counted"]
 }
+
+test "a saved plan is refused if a trip could fit two of its quotas" {
+  tab = open_tab("/")
+  add_plan(tab, "route,trips\nRed,1\nBlue,2")
+  saved = tab.stored(:local, "survey") else panic("the plan was saved")
+  tab.store(:local, "survey", saved.replace("Blue", "Red"))
+  tab.reload()
+  expect tab.has_text(css(".alert"), "can't be read") and tray_sizes(tab) == "8 0 7"
+}

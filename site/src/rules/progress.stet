@@ -191,6 +191,8 @@ pub proof fn is_done_just_when_met(plan: Plan, survey: Survey) {
   if Progress.of(plan, survey) returns progress {
     inside = progress.quotas.sum(row => row.coverage.count(:recount))
     outside = progress.outside.sum(row => row.coverage.count(:recount))
+
+    // Every recount is in some row, so none is owed just when each row has none.
     prove inside + outside == survey.trips.count(trip => deserves(trip, :recount))
     prove owes_recount == (inside + outside > 0)
     prove inside >= 0
