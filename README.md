@@ -42,6 +42,25 @@ A row whose stop is Total, Subtotal or Grand Total is skipped, whether it's sing
 letter case, and with or without a final colon. Several may follow a trip, but none can be in the
 middle of one. Any other name is a stop.
 
+### Removing a trip
+
+"Remove this trip" is on the open trip, in each of the three lists. It asks first, and gives the trip's
+route, direction, time, date and bus. The trip goes with its pins, its decisions and any order for its
+recount, and if you paste it again it's a new one. The list opens the trip that it would after Accept.
+A removal is saved, shared between tabs, and one step for Undo. The plan stays, and what's left of the
+sample is still the sample.
+
+Every other trip keeps its counts and its pins. Two things about it can change, and the question names
+each trip that's affected:
+
+- **The riders at its ends.** An end that met the removed trip goes back to the number last given for
+  that end itself, or to 0. If the trips on either side are now linked, they take the later one's
+  starting riders if you pasted or typed those, even as 0, and otherwise the earlier one's "Staying
+  on". An accepted trip that changes goes back to the queue. Removing one of a bus's two trips at one
+  time leaves the numbers around the other as they are, if they agree and were given for those trips.
+- **Its recount.** If the removed trip could have been that recount, it's owed again, unless another
+  trip that's left could be, and hasn't itself been recounted.
+
 ### The plan
 
 Paste a plan anywhere in Routes, or open its file there. It has a row for each quota:
@@ -226,8 +245,9 @@ returns, and don't say that a call will.
   YYYY-MM-DD. With any other spelling, or no date, even an old trip answers it. One new trip answers
   every order that it may. Pasting a trip's very same counts again answers none, so if a recount
   confirms every number, reopen the trip.
-- **Can one trip be removed?** Not for now, except by Undo. So a bus with two trips at once, or a trip
-  that may be there twice, gets only a warning.
+- **Which trip was a recount?** The page doesn't record that. So if you remove a recount, and an
+  earlier paste has the same departure on a day that would do, the order still counts as answered.
+  Reopen the trip to order it again.
 - **Is the export a backup?** Of the plan, yes. The trips' file has only accepted ones. Pasted back, it
   loses pins and the `carried` column, and its repairs pass as counted. Nothing else copies the survey
   out of the browser, and a browser that's killed can lose the last minute of it.
