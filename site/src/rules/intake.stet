@@ -333,6 +333,7 @@ fn Survey.insert(edit self, ride: Ride, added: [Ride]) -> Size {
   is_parting = 0 < place < @trips.size
     and added.any(other => is_between(@trips[place - 1].id, other.id, @trips[place].id))
   var trip = Trip(ride.id, Sheet { starting: ride.starting else 0, stops: ride.stops })
+  if ride.starting is some(riders) { trip.note_own_start(riders) }
   if place > 0 {
     edit previous = @trips[place - 1]
     is_linked = previous.id.runs_into(ride.id)

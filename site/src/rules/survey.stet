@@ -175,5 +175,5 @@ pub fn Survey.set_starting(edit self, at: Size, riders: Riders) {
   }
 
   @trips[at].set_ends(riders, @trips[at].sheet.carried)
-  @trips[at].note_given(Ends { ..@trips[at].given(), starting: riders })
+  @trips[at].note_own_start(riders)
 }

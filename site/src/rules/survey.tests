@@ -144,6 +144,20 @@ test "two trips that a bus makes at one time go in their routes' order, and aren
   expect ends(survey) == [(0, 3), (3, 0), (0, 2), (2, 0), (0, 0)]
 }
 
+test "a start that's pasted or typed as 0 is the trip's own, and a blank one isn't" {
+  var survey = morning()
+  _ = survey.add_all([
+    ride(460, [(1, 0), (0, 4)], starting: 0),
+    ride(500, [(5, 0), (0, 4)], starting: 0),
+    ride(540, [(5, 0), (0, 4)], starting: 2),
+    ride(580, [(5, 0), (0, 4)]),
+  ])
+  survey.set_starting(5, 0)
+  for at in 0..5 { survey.set_carried(at, 3) }
+  expect survey.trips.map(trip => trip.own_start()) == [none, 0, 0, 2, none, 0]
+  expect json.try_decode<Survey>(json.encode(survey)) == survey
+}
+
 test "a trip whose counts are replaced keeps the riders at its ends" {
   var survey = morning()
   survey.set_starting(0, 4)

@@ -56,6 +56,8 @@ pub type Trip {
   pub readonly status: Status,
   // The numbers that were given for this trip, kept while its sheet has another trip's instead.
   set_aside: Ends? = none,
+  // Its starting riders were given as 0, and not just left blank.
+  is_start_zero: Bool = false,
 }
   claim if @status is :accepted(flows) { balances(@sheet, flows) }
 
@@ -73,6 +75,17 @@ pub fn Trip.note_given(edit self, given: Ends) {
   @set_aside = if is_shown { none } else { given }
 }
 
+// The starting riders that were last pasted or typed for this trip itself, if any were.
+pub fn Trip.own_start(self) -> Riders? {
+  riders = @given().starting
+  if riders > 0 or @is_start_zero { riders } else { none }
+}
+
+pub fn Trip.note_own_start(edit self, riders: Riders) {
+  @note_given(Ends { ..@given(), starting: riders })
+  @is_start_zero = riders == 0
+}
+
 pub type Decision =
   | accept
   | order_recount
@@ -86,6 +99,7 @@ pub spec fn respects_counts(before: Trip, decision: Decision, after: Trip) -> Bo
     and after.sheet.starting == before.sheet.starting
     and after.sheet.carried == before.sheet.carried
     and after.given() == before.given()
+    and after.own_start() == before.own_start()
     and after.sheet.stops.size == before.sheet.stops.size
     and every at, was in before.sheet.stops {
       now = after.sheet.stops[at]
