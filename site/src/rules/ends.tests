@@ -135,3 +135,46 @@ test "a paste leaves the right riders at every end, and reopens just the trips t
     for step in steps { take_step(edit survey, edit given, step) }
   }
 }
+
+test "a removal leaves only riders that were given for the trips that are left" (
+  rounds: [([Listing; 4], [Step; 3], Turn); 3],
+) {
+  var survey = Survey(), given = Given {}
+  for (listings, steps, turn) in rounds {
+    _ = paste(edit survey, edit given, rides_of(listings))
+    for step in steps { take_step(edit survey, edit given, step) }
+    before = copy survey
+    removed = before.trips[turn % before.trips.size].id
+    survey.remove(turn % before.trips.size)
+    _ = given.starting.swap_remove(removed)
+    _ = given.carried.swap_remove(removed)
+
+    expect json.try_decode<Survey>(json.encode(survey)) == survey
+    others = before.trips.filter(trip => trip.id != removed)
+    expect survey.trips.map(trip => trip.id) == others.map(trip => trip.id)
+    for at, trip in survey.trips {
+      was = others[at]
+      expect trip.sheet.stops == was.sheet.stops
+      expect trip.status == (if trip.sheet == was.sheet { was.status } else { :waiting })
+      expect trip.own_start() == given.starting.get(trip.id)
+      if given.starting.get(trip.id) == was.sheet.starting {
+        expect trip.sheet.starting == was.sheet.starting
+      }
+
+      if is_doubled(survey, at) { continue }
+      (starting, carried) = (given.starting.get(trip.id), given.carried.get(trip.id) else 0)
+      if survey.after(at) is none { expect trip.sheet.carried == carried }
+      if survey.before(at) is some(previous) {
+        first = survey.trips[previous].id
+        marked = given.carried.get(first) else 0
+        if first.departs < removed.departs < trip.id.departs {
+          expect trip.sheet.starting == (starting else marked)
+        } else if not is_doubled(survey, previous) {
+          expect trip.sheet.starting == marked or trip.sheet.starting == (starting else 0)
+        }
+      } else {
+        expect trip.sheet.starting == (starting else 0)
+      }
+    }
+  }
+}

@@ -6,6 +6,7 @@ import ./sheet { Riders, Sheet, Stop, balances, have_same_counts }
 import ./trip { Decision, Ends, Trip, TripId, carries_out, respects_counts }
 
 part intake
+part removal
 
 pub type Survey { pub readonly trips: List<Trip> }
   // The trips are in order. Comparing only neighbors keeps a saved survey quick to read.
@@ -19,8 +20,8 @@ pub type Survey { pub readonly trips: List<Trip> }
   // Riders are aboard at an end only if that number was given for it, or for the end that it's
   // linked to.
   claim every at in 0..@trips.size { is_start_given(@trips, at) and is_carry_given(@trips, at) }
-  // No method drops a trip, and nor can one that's added later.
-  claim every pub method {
+  // No other method drops a trip, and nor can one that's added later.
+  claim every pub method except [remove] {
     every trip in old @trips { @has(trip.id) }
   }
 

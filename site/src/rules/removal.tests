@@ -1,0 +1,80 @@
+import ./examples { sheet_of }
+
+fn listing(departs: Int, starting: Riders? = none, route: Str = "7") -> Ride {
+  Ride {
+    id: TripId { bus: "B1", departs, route },
+    starting,
+    stops: sheet_of([(9, 0), (0, 9)]).stops,
+  }
+}
+
+fn survey_of(rides: [Ride]) -> Survey {
+  var survey = Survey()
+  _ = survey.add_all(rides)
+  survey
+}
+
+fn accept_all(edit survey: Survey) {
+  for at in 0..survey.trips.size { survey.decide(at, :accept) }
+}
+
+// Each trip's starting riders and those staying on, and whether it's in the queue.
+fn standings(survey: Survey) -> List<(Int, Int, Bool)> {
+  survey.trips.map(trip => {
+    (Int(trip.sheet.starting), Int(trip.sheet.carried), trip.status is :waiting)
+  })
+}
+
+test "a removed trip's riders go with it, and a trip that has lost them is reopened" {
+  var survey = survey_of([listing(400), listing(500, starting: 2), listing(600)])
+  survey.set_carried(1, 3)
+  accept_all(edit survey)
+  survey.remove(1)
+  expect standings(survey) == [(0, 0, true), (0, 0, true)]
+}
+
+test "the trips beside a removed one keep the numbers that were given for them" {
+  var survey = survey_of([listing(400), listing(500), listing(600, starting: 3)])
+  survey.set_carried(0, 2)
+  accept_all(edit survey)
+  survey.remove(1)
+  expect standings(survey) == [(0, 2, false), (3, 0, false)]
+}
+
+test "two trips that a removal links take the later one's own start, or else the earlier's mark" {
+  (starting, riders): (Riders?, Int) = each((none, 3), (0, 0), (2, 2), (3, 3))
+  var survey = survey_of([listing(400), listing(450), listing(500, starting: starting)])
+  survey.set_carried(0, 3)
+  accept_all(edit survey)
+  survey.remove(1)
+  expect standings(survey) == [(0, riders, riders != 3), (riders, 0, starting is none)]
+}
+
+test "a mark that a stray trip's 0 overrode comes back when that's removed" {
+  var survey = survey_of([listing(400), listing(500)])
+  survey.set_carried(0, 3)
+  before = copy survey
+  _ = survey.add_all([listing(450, starting: 0)])
+  survey.remove(1)
+  expect survey == before
+}
+
+test "removing a second listing at one time leaves the first and its neighbors as they were" {
+  var survey = survey_of([listing(400), listing(450, starting: 1), listing(500, starting: 1)])
+  survey.set_carried(0, each(0, 2))
+  survey.set_carried(1, each(0, 3))
+  accept_all(edit survey)
+  before = copy survey
+  twin = listing(450, route: each("5", "9"))
+  _ = survey.add_all([twin])
+  survey.remove(survey.find(twin.id) else panic("it was pasted"))
+  expect survey == before
+}
+
+test "removing the first listing takes its riders from the second, and from the trip beyond" {
+  var survey = survey_of([listing(400), listing(450, starting: 2), listing(500)])
+  survey.set_carried(1, 3)
+  _ = survey.add_all([listing(450, route: each("5", "9"))])
+  survey.remove(survey.find(listing(450).id) else panic("it was pasted"))
+  expect standings(survey).map(((starting, carried, _)) => starting + carried) == [0, 0, 0]
+}
