@@ -40,9 +40,12 @@ spec fn bears_on(ride: Ride, trip: Trip) -> Bool {
 }
 
 spec fn answers_recount(id: TripId, trip: Trip) -> Bool {
-  trip.status is :recount
-    and TripId { ..id, date: trip.id.date, bus: trip.id.bus } == trip.id
-    and match (time.Date.parse(id.date), time.Date.parse(trip.id.date)) {
+  trip.status is :recount and may_stand_in(id, trip.id)
+}
+
+spec fn may_stand_in(id: TripId, original: TripId) -> Bool {
+  TripId { ..id, date: original.date, bus: original.bus } == original
+    and match (time.Date.parse(id.date), time.Date.parse(original.date)) {
       (some(surveyed), some(ordered)) => surveyed >= ordered
       else => true
     }

@@ -1,4 +1,5 @@
-// Takes one trip out of a survey, and settles the riders that it handed over.
+// Takes one trip out of a survey, and settles the riders that it handed over and the recounts that
+// it answered.
 part of survey
 
 // The same counts, pins, certainties and given numbers.
@@ -20,9 +21,23 @@ spec fn keeps_far_ends(was: Trip, now: Trip, removed: TripId) -> Bool {
       and (now.sheet.carried == was.sheet.carried or follows_on_bus(was.id, removed)))
 }
 
-spec fn has_due_status(was: Trip, now: Trip) -> Bool {
-  is_reopened = was.status is :accepted(_) and now.sheet != was.sheet
-  if is_reopened { now.status is :waiting } else { now.status == was.status }
+spec fn Survey.has_recount_of(self, id: TripId) -> Bool {
+  any trip in @trips { trip.status is not :recounted and may_stand_in(trip.id, id) }
+}
+
+// The removed trip may have been this one's recount, and no other may.
+spec fn Survey.loses_recount(self, id: TripId, removed: TripId) -> Bool {
+  may_stand_in(removed, id) and every trip in @trips {
+    trip.id == removed or trip.status is :recounted or not may_stand_in(trip.id, id)
+  }
+}
+
+spec fn has_due_status(before: Survey, was: Trip, now: Trip, removed: TripId) -> Bool {
+  match was.status {
+    :accepted(_) if now.sheet != was.sheet => now.status is :waiting
+    :recounted if before.loses_recount(was.id, removed) => now.status is :recount
+    else => now.status == was.status
+  }
 }
 
 pub fn Survey.remove(edit self, at: Size) {
@@ -33,7 +48,14 @@ pub fn Survey.remove(edit self, at: Size) {
   claim @trips.size == old @trips.size - 1
   claim every place, now in @trips {
     was = (old @trips)[if place < at { place } else { place + 1 }]
-    keeps_counts(was, now) and keeps_far_ends(was, now, removed) and has_due_status(was, now)
+    keeps_counts(was, now)
+      and keeps_far_ends(was, now, removed)
+      and has_due_status(old self, was, now, removed)
+  }
+
+  // No trip is left counting as recounted once the last trip that could be its recount has gone.
+  claim every trip in @trips {
+    if trip.status is :recounted and (old self).has_recount_of(trip.id) { @has_recount_of(trip.id) }
   }
 
   // A trip that showed its own starting riders still does, whatever it's linked to now.
@@ -51,12 +73,23 @@ pub fn Survey.remove(edit self, at: Size) {
   }
 
   id = @trips.remove(at).id
+  owe_recounts(edit @trips, id)
+
   is_joining = 0 < at < @trips.size and is_between(@trips[at - 1].id, id, @trips[at].id)
   if is_joining or not is_settled(@trips, at) { settle(edit @trips, at) }
 
   // A trip that left at the same time may have had this one's riders at its far end too.
   if at > 0 and not is_settled(@trips, at - 1) { settle(edit @trips, at - 1) }
   if at < @trips.size and not is_settled(@trips, at + 1) { settle(edit @trips, at + 1) }
+}
+
+// Recounted trips don't stand in for each other, or two that shared a recount would owe none.
+fn owe_recounts(edit trips: List<Trip>, removed: TripId) {
+  standing = trips.filter(trip => trip.status is not :recounted).map(trip => trip.id)
+  for edit trip in trips {
+    if trip.status is not :recounted or not removed.could_recount(trip.id) { continue }
+    if not standing.any(other => other.could_recount(trip.id)) { trip.owe_recount() }
+  }
 }
 
 // Whether the ends on either side of the gap before `at` have numbers that they may keep.

@@ -78,3 +78,45 @@ test "removing the first listing takes its riders from the second, and from the 
   survey.remove(survey.find(listing(450).id) else panic("it was pasted"))
   expect standings(survey).map(((starting, carried, _)) => starting + carried) == [0, 0, 0]
 }
+
+fn dated(date: Str, bus: Str = "B1") -> Ride {
+  var ride = listing(400)
+  (ride.id.date, ride.id.bus) = (date, bus)
+  ride
+}
+
+fn order_recount(edit survey: Survey, at: Size) {
+  survey.decide(at, :reopen)
+  survey.decide(at, :order_recount)
+}
+
+test "a recount is owed again once the last trip that could have been it is removed" {
+  var survey = survey_of([dated("2027-01-04"), dated("2027-01-05")])
+  order_recount(edit survey, 1)
+  ordered = copy survey
+  _ = survey.add_all([dated("2027-01-06"), dated("2027-06-01")])
+  survey.remove(each(2, 3))
+  expect survey.trips[1].status is :recounted
+  survey.remove(2)
+  expect survey == ordered
+}
+
+test "two trips that shared a recount are both owed one again" {
+  var survey = survey_of([dated("2027-01-05"), dated("2027-01-05", bus: "B2")])
+  for at in 0..2 { order_recount(edit survey, at) }
+  ordered = copy survey
+  _ = survey.add_all([dated("2027-01-06")])
+  survey.remove(2)
+  expect survey == ordered
+}
+
+test "removing a trip that was recounted, or one that wasn't its recount, orders nothing" {
+  var survey = survey_of([dated("2027-01-04"), dated("2027-01-05")])
+  order_recount(edit survey, 1)
+  _ = survey.add_all([dated("2027-01-06")])
+  var others = copy survey.trips
+  at = each(0, 1)
+  _ = others.remove(at)
+  survey.remove(at)
+  expect survey.trips == others
+}

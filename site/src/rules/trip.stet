@@ -146,13 +146,17 @@ pub fn Trip.decide(edit self, decision: Decision) {
 
 // Surveying the same departure on another day, or on another bus, answers an order for a recount,
 // unless that day is known to be earlier.
-pub fn Trip.note_new_survey(edit self, other: TripId) {
+pub fn TripId.could_recount(self, ordered: TripId) -> Bool {
   is_same_departure =
-    @id.route == other.route and @id.direction == other.direction and @id.departs == other.departs
-  if @status is :recount and is_same_departure and not other.is_dated_before(@id) {
-    @status = :recounted
-  }
+    @route == ordered.route and @direction == ordered.direction and @departs == ordered.departs
+  is_same_departure and not @is_dated_before(ordered)
 }
+
+pub fn Trip.note_new_survey(edit self, other: TripId) {
+  if @status is :recount and other.could_recount(@id) { @status = :recounted }
+}
+
+pub fn Trip.owe_recount(edit self) { @status = :recount }
 
 pub fn Trip.replace_stops(edit self, stops: [Stop]) {
   @status = :waiting
