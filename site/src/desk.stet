@@ -27,6 +27,16 @@ fn Work.with_plan(self, take plan: Plan?, drops_sample: Bool = false) -> Work {
   if @is_sample and drops_sample { Work { survey: Survey(), plan } } else { Work { ..self, plan } }
 }
 
+// What's left of the sample is still the sample, until nothing is.
+fn Work.without_trip(take self, at: Size) -> Work {
+  claim result.plan == old @plan
+  claim result.is_sample == (old @is_sample and old @survey.trips.size > 1)
+
+  @survey.remove(at)
+  if @survey.trips.is_empty() { @is_sample = false }
+  self
+}
+
 // Once the bookmarked trip has left the tray, the one that followed it is open.
 data Place { tray: Tray = :waiting, bookmark: TripId? = none }
 
@@ -95,6 +105,18 @@ fn hand_over(at: Size, neighbor: Size?, change: fn(edit Survey)) {
   if was_accepted and trip.status is :waiting {
     toasts.show("That also changes {trip.id.name()}, so it's back in the queue.", kind: :warning)
   }
+}
+
+// It goes by the trip's id, since another tab may have changed the list while she was being asked.
+pub fn remove_trip(id: TripId) {
+  at = @survey.find(id) else {
+    return toasts.show("Another tab has already removed {id.name()}.", kind: :warning)
+  }
+
+  open(at)
+  work = @saved.value.without_trip(at)
+  is_saved = if work.survey.trips.is_empty() { start_on(work) } else { take_step(work) }
+  if is_saved { toasts.show("Removed {id.name()}.", duration: 3s) }
 }
 
 pub fn replace_survey(take next: Survey) -> Bool { start_on(@saved.value.with_survey(next)) }

@@ -38,6 +38,7 @@ test "no control erases a save that this tab missed" {
     "Mark 7 as staying on",
     "Undo",
     "Redo",
+    "Remove this trip/Remove",
     "Remove all trips/Remove",
     "Paste counts/Show an example/Add to the survey",
   ).split('/') {

@@ -30,6 +30,16 @@ pub fn add_counts(tab: BrowserTab, text: Str) {
   tab.click("Add to the survey")
 }
 
+// Leaves the question open, and returns its words.
+pub fn try_removing(tab: BrowserTab) -> List<Text> {
+  tab.click("Remove this trip")
+  tab.texts(css("dialog h2, dialog p"))
+}
+
+pub fn remove_trip(tab: BrowserTab) {
+  for control in ["Remove this trip", "Remove"] { tab.click(control) }
+}
+
 pub fn table_rows(tab: BrowserTab, columns: Size) -> List<Text> {
   tab.texts(css("tbody tr:has(.route-sign) > *")).chunks(columns).map(cells => cells.join(" | "))
 }

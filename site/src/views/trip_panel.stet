@@ -4,10 +4,11 @@ import ../desk
 import ../rules/conflict { find_conflict }
 import ../rules/repair { repair }
 import ../rules/sheet { Flow }
-import ../rules/trip { Trip }
+import ../rules/trip { Trip, TripId }
 import ./labels { RouteSign, date_and_bus, title }
 import ./ledger { CarryHint, Ledger, Preview }
 import ./load_chart { LoadChart }
+import ./removal_question
 import ./stop_columns { StopColumns }
 import ./verdict { Verdict }
 
@@ -31,7 +32,7 @@ pub view TripPanel(at: Size, saved: Trip) {
         <h2 id="trip-title">{title(@trip.id)}</h2>
         <p>{date_and_bus(@trip.id)}</p>
       </hgroup>
-      <Decisions is_waiting={@is_waiting} can_accept={@repaired is not none}/>
+      <Decisions id={@trip.id} is_waiting={@is_waiting} can_accept={@repaired is not none}/>
     </header>
     <Verdict trip={@trip} repaired={@repaired} conflict={@conflict}>
       if @is_waiting { <CarryHint at={at}/> }
@@ -64,8 +65,9 @@ fn previewed(take trip: Trip, preview: Preview) -> Trip {
   trip
 }
 
-view Decisions(is_waiting: Bool, can_accept: Bool) {
+view Decisions(id: TripId, is_waiting: Bool, can_accept: Bool) {
   <div class="row">
+    <button class="ghost" on.click={removal_question.ask_to_remove(id)}>"Remove this trip"</button>
     if is_waiting {
       <button on.click={desk.decide(:order_recount)}>
         <Icon name={icons.clipboard_list}/>"Order a recount"
