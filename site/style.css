@@ -53,6 +53,9 @@ html, body { background: var(--paper); font-variant-numeric: tabular-nums }
 /* On the right, toasts would cover the counts of the trip that has just come up. */
 .toasts { --toasts-inset: auto auto 1rem 1rem }
 
+/* A question may quote a long name that was pasted. */
+dialog h2, dialog p { overflow-wrap: anywhere }
+
 .review { display: grid; grid-template-columns: 20.5rem minmax(0, 1fr); gap: 1rem; align-items: start }
 
 .route-sign {

@@ -1,8 +1,8 @@
 // Removing one trip.
-import test_tabs { BrowserTab, css, open_tab }
+import test_tabs { BrowserTab, css, open_tab, wait }
 import ./steps {
-  add_counts, add_plan, open_title, open_trip, outside_rows, remove_trip, routes_heading, run, runs,
-  table_rows, tray_sizes, try_pasting, try_removing,
+  add_counts, add_plan, headed, open_title, open_trip, outside_rows, remove_trip, routes_heading,
+  run, runs, standings, table_rows, tray_sizes, trip, try_pasting, try_removing,
 }
 
 with test_tabs
@@ -135,6 +135,7 @@ test "what's left of the sample is still the sample" {
 }
 
 test "removing the sample a trip at a time ends as Remove all trips does" {
+  set_time_limit(2m)
   (tab, cleared) = (open_tab("/"), open_tab("/", browser: "other"))
   for control in ["Remove all trips", "Remove"] { cleared.click(control) }
   for _ in 0..15 {
@@ -144,4 +145,70 @@ test "removing the sample a trip at a time ends as Remove all trips does" {
 
   expect tab.is_visible("No trips yet")
   expect tab.stored(:local, "survey") == cleared.stored(:local, "survey")
+}
+
+const preamble = "It's dated 2027-01-05, and is on bus B1. Its counts, pins and decisions go too. "
+
+test "the question names the trips that lose a removed one's riders, and Undo gives them back" {
+  tab = open_tab("/")
+  add_counts(
+    tab,
+    headed(trip("07:00", 10, 8) + trip("08:30", 10, 9, starting: "2") + trip("10:00", 4, 7)),
+  )
+  tab.click("Mark 3 as staying on")
+  for _ in 0..2 { tab.click("Accept") }
+  tab.click("3 Accepted")
+  open_trip(tab, "08:30")
+  before = tab.stored(:local, "survey")
+  expect try_removing(tab)[1]
+    == preamble
+      + "The 07:00 on route 5 will have 0 staying on instead of 2, and go back to the queue. "
+      + "The 10:00 on route 5 will start with 0 aboard instead of 3, and go back to the queue."
+  for control in ["Remove", "Undo"] { tab.click(control) }
+  expect tab.stored(:local, "survey") == before
+
+  tab.click("Redo")
+  tab.reload()
+  expect standings(tab, "To review") == ["07:00 0 0 2 extra on", "10:00 0 0 3 extra off"]
+}
+
+test "the question says when a recount will be owed again" {
+  tab = open_tab("/")
+  add_counts(tab, faulty(["07:00"]))
+  tab.click("Order a recount")
+  add_counts(tab, runs([run("07:00", off: 9, date: "2027-01-06")]))
+  expect try_removing(tab)[1]
+    == "It's dated 2027-01-06, and has no bus. Its counts, pins and decisions go too. "
+      + "The 07:00 Out on route 5 (2027-01-05) will be owed a recount again."
+  for control in ["Remove", "Export"] { tab.click(control) }
+  expect tab.is_visible("1 trip to recount")
+}
+
+test "she's asked again if another tab gives the removal a new effect" {
+  first = open_tab("/")
+  add_counts(first, headed(trip("07:00", 10, 7) + trip("08:00", 4, 7)))
+  second = open_tab("/")
+  expect try_removing(first)[1] == preamble.trim()
+  second.click("Mark 3 as staying on")
+  first.click("Remove")
+  expect tray_sizes(second) == "2 0 0"
+    and first.texts(css("dialog p"))
+      == [preamble + "The 08:00 on route 5 will start with 0 aboard instead of 3."]
+  wait(1s)
+  first.click("Remove")
+  expect standings(second, "To review") == ["08:00 0 0 3 extra off"]
+}
+
+test "a trip can be removed on a phone, however long its names are" {
+  tab = open_tab("/")
+  tab.resize(320, 640)
+  name = "Interchange".repeat(5)
+  add_counts(tab, "route,departs,bus,stop,on,off\n{name},7:00,{name},A,10,0\n,,,B,0,7")
+  button = tab.bounding_box("Remove this trip")
+  expect 0.0 <= button.x and button.x + button.width <= 320.0
+  expect tab.bounding_box("Order a recount").y == tab.bounding_box("Accept").y < button.y
+  tab.click("Remove this trip")
+  expect not tab.overflows_horizontally(css("dialog"))
+  tab.click("Remove")
+  expect tab.is_visible("No trips yet")
 }

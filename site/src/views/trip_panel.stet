@@ -66,17 +66,21 @@ fn previewed(take trip: Trip, preview: Preview) -> Trip {
 }
 
 view Decisions(id: TripId, is_waiting: Bool, can_accept: Bool) {
-  <div class="row">
-    <button class="ghost" on.click={removal_question.ask_to_remove(id)}>"Remove this trip"</button>
-    if is_waiting {
-      <button on.click={desk.decide(:order_recount)}>
-        <Icon name={icons.clipboard_list}/>"Order a recount"
-      </button>
-      <button class="primary" disabled={not can_accept} on.click={desk.decide(:accept)}>
-        <Icon name={icons.check}/>"Accept"
-      </button>
-    } else {
-      <button on.click={desk.decide(:reopen)}><Icon name={icons.rotate_ccw}/>"Reopen"</button>
-    }
+  <div class="row decisions">
+    <button class="ghost" on.click={removal_question.ask_to_remove(id)}>
+      <Icon name={icons.trash}/>"Remove this trip"
+    </button>
+    <div class="row">
+      if is_waiting {
+        <button on.click={desk.decide(:order_recount)}>
+          <Icon name={icons.clipboard_list}/>"Order a recount"
+        </button>
+        <button class="primary" disabled={not can_accept} on.click={desk.decide(:accept)}>
+          <Icon name={icons.check}/>"Accept"
+        </button>
+      } else {
+        <button on.click={desk.decide(:reopen)}><Icon name={icons.rotate_ccw}/>"Reopen"</button>
+      }
+    </div>
   </div>
 }
