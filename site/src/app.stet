@@ -14,6 +14,8 @@ import ./views/review { Review }
 import ./views/routes { Routes }
 import ./views/toolbar { Toolbar }
 
+claim before desk.remove_trip(_) { dialog.confirm returned true }
+
 table Screen | label: Str {
   queue      | "Queue"
   routes     | "Routes"

@@ -30,6 +30,8 @@ fn Work.with_plan(self, take plan: Plan?, drops_sample: Bool = false) -> Work {
 // What's left of the sample is still the sample, until nothing is.
 fn Work.without_trip(take self, at: Size) -> Work {
   claim result.plan == old @plan
+  claim result.survey.trips.size == old @survey.trips.size - 1
+  claim result.survey.find(old @survey.trips[at].id) is none
   claim result.is_sample == (old @is_sample and old @survey.trips.size > 1)
 
   @survey.remove(at)
@@ -109,9 +111,8 @@ fn hand_over(at: Size, neighbor: Size?, change: fn(edit Survey)) {
 
 // It goes by the trip's id, since another tab may have changed the list while she was being asked.
 pub fn remove_trip(id: TripId) {
-  at = @survey.find(id) else {
-    return toasts.show("Another tab has already removed {id.name()}.", kind: :warning)
-  }
+  at = @survey.find(id)
+    else return toasts.show("Another tab has already removed {id.name()}.", kind: :warning)
 
   open(at)
   work = @saved.value.without_trip(at)

@@ -21,6 +21,15 @@ spec fn keeps_far_ends(was: Trip, now: Trip, removed: TripId) -> Bool {
       and (now.sheet.carried == was.sheet.carried or follows_on_bus(was.id, removed)))
 }
 
+// Two trips that the removed one came between take the later one's own start, if it has one.
+spec fn Survey.joins_rightly(self, at: Int, removed: TripId) -> Bool {
+  if not (0 < at < @trips.size) { return true }
+  (first, next) = (@trips[at - 1], @trips[at])
+  if follows_on_bus(first.id, next.id) and first.id.departs < removed.departs < next.id.departs {
+    next.sheet.starting == (next.own_start() else first.given().carried)
+  }
+}
+
 spec fn Survey.has_recount_of(self, id: TripId) -> Bool {
   any trip in @trips { trip.status is not :recounted and may_stand_in(trip.id, id) }
 }
@@ -65,28 +74,67 @@ pub fn Survey.remove(edit self, at: Size) {
   }
 
   // The type's own claims settle the ends that aren't linked.
-  claim if 0 < at < @trips.size {
-    (first, next) = (@trips[at - 1], @trips[at])
-    if follows_on_bus(first.id, next.id) and first.id.departs < removed.departs < next.id.departs {
-      next.sheet.starting == (next.own_start() else first.given().carried)
+  claim @joins_rightly(at, removed)
+
+  id = @take_out(at)
+  spec rest = self
+  prove every place, trip in old @trips {
+    place == at
+      or (trip.status is :recounted)
+        == (rest.trips[if place < at { place } else { place - 1 }].status is :recounted)
+  }
+
+  prove every trip in rest.trips {
+    if (old self).has_recount_of(trip.id) {
+      rest.has_recount_of(trip.id) or may_stand_in(id, trip.id)
     }
   }
 
-  id = @trips.remove(at).id
-  owe_recounts(edit @trips, id)
+  @owe_recounts(id)
+  prove every trip in rest.trips {
+    if rest.has_recount_of(trip.id) { @has_recount_of(trip.id) }
+  }
+}
 
+fn Survey.take_out(edit self, at: Size) -> TripId {
+  claim result == old @trips[at].id and @trips.size == old @trips.size - 1
+  claim every place, now in @trips {
+    was = (old @trips)[if place < at { place } else { place + 1 }]
+    is_reopened = was.status is :accepted(_) and now.sheet != was.sheet
+    keeps_counts(was, now)
+      and keeps_far_ends(was, now, result)
+      and (if was.own_start() == was.sheet.starting { now.sheet.starting == was.sheet.starting })
+      and if is_reopened { now.status is :waiting } else { now.status == was.status }
+  }
+
+  claim @joins_rightly(at, result)
+
+  id = @trips.remove(at).id
   is_joining = 0 < at < @trips.size and is_between(@trips[at - 1].id, id, @trips[at].id)
   if is_joining or not is_settled(@trips, at) { settle(edit @trips, at) }
 
   // A trip that left at the same time may have had this one's riders at its far end too.
   if at > 0 and not is_settled(@trips, at - 1) { settle(edit @trips, at - 1) }
   if at < @trips.size and not is_settled(@trips, at + 1) { settle(edit @trips, at + 1) }
+  id
 }
 
 // Recounted trips don't stand in for each other, or two that shared a recount would owe none.
-fn owe_recounts(edit trips: List<Trip>, removed: TripId) {
-  standing = trips.filter(trip => trip.status is not :recounted).map(trip => trip.id)
-  for edit trip in trips {
+fn Survey.owe_recounts(edit self, removed: TripId) {
+  claim @trips.size == old @trips.size
+  claim every at, was in old @trips {
+    now = @trips[at]
+    is_owed = was.status is :recounted
+      and may_stand_in(removed, was.id)
+      and not (old self).has_recount_of(was.id)
+    keeps_counts(was, now)
+      and now.sheet == was.sheet
+      and if is_owed { now.status is :recount } else { now.status == was.status }
+  }
+
+  standing = @trips.filter(trip => trip.status is not :recounted).map(trip => trip.id)
+  for at in 0..@trips.size {
+    edit trip = @trips[at]
     if trip.status is not :recounted or not removed.could_recount(trip.id) { continue }
     if not standing.any(other => other.could_recount(trip.id)) { trip.owe_recount() }
   }

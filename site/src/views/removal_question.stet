@@ -42,7 +42,12 @@ fn side_effects(before: Survey, id: TripId) -> List<Text> {
   for place, now in after.trips {
     fates = changes(before.trips[if place < at { place } else { place + 1 }], now)
     if fates.is_empty() { continue }
-    details = if now.id.date == id.date and now.id.bus == id.bus { "" } else { date_and_bus(now.id) }
+    details = if now.id.date == id.date and now.id.bus == id.bus {
+      ""
+    } else {
+      date_and_bus(now.id)
+    }
+
     name = if details.is_empty() { full_name(now.id) } else { "{full_name(now.id)} ({details})" }
     sentences.push("The {name} will {fates.join(", and ")}.")
   }
