@@ -58,6 +58,7 @@ each trip that's affected:
   starting riders if you pasted or typed those, even as 0, and otherwise the earlier one's "Staying
   on". An accepted trip that changes goes back to the queue. Removing one of a bus's two trips at one
   time leaves the numbers around the other as they are, if they agree and were given for those trips.
+  While a bus still has two trips at one time, they may keep a number that came from the removed one.
 - **Its recount.** If the removed trip could have been that recount, it's owed again, unless another
   trip that's left could be, and hasn't itself been recounted.
 
@@ -150,6 +151,18 @@ returns, and don't say that a call will.
   that follows it, answers the order for its recount, or adds a trip to its bus within two hours of an
   end at which it has another trip's number.
 
+**Removing a trip** (removal.stet, `Work` in desk.stet, and app.stet)
+
+- It's done only after a yes, and takes out just that trip. The plan stays, and the sample is the sample
+  until none of it is left.
+- Every other trip keeps its counts, pins and certainties, and the numbers that were given for it. One
+  that showed its own starting riders still does.
+- A trip's riders change only at an end that faces the removed trip, on its bus and within two hours, or
+  if the two left at the same time. Two trips that it came between, if they're now linked, take the later
+  one's own start, or else the earlier one's mark. The rules for riders who stay on still hold.
+- An accepted trip is reopened just when its riders change. A recount is owed again just when the removed
+  trip could have been it, and no other could that hasn't itself been recounted. No other status changes.
+
 **The figures** (queue.stet, coverage.stet)
 
 - A trip has a fault just when its counts don't balance. The loads that go into the chart and the
@@ -192,6 +205,10 @@ returns, and don't say that a call will.
 - A paste's preview says when it will change a trip that you already have: its counts, its pins, the
   riders at its ends or the order for its recount. It names a new trip that may be there twice,
   and a repeated one whose `starting` is skipped.
+- A removal's question names the trip that goes and each one that it changes, and the right trip opens
+  next. Undo brings back the very same survey.
+- A start that's pasted or typed as 0 is remembered as the trip's own. Removing a second listing at one
+  time leaves the first and its neighbors as they were.
 - The stops and numbers that explain a conflict or a fault, which list each status goes in, and the
   order of the routes without a plan.
 - With a plan, each route's totals, and that routes which tie keep the plan's order. These and the
@@ -248,12 +265,15 @@ returns, and don't say that a call will.
 - **Which trip was a recount?** The page doesn't record that. So if you remove a recount, and an
   earlier paste has the same departure on a day that would do, the order still counts as answered.
   Reopen the trip to order it again.
+- **Is a starting 0 the same as a blank?** Not when a removal links two trips. The 0 stays, and a blank
+  takes the earlier trip's mark. A 0 that was saved before trips could be removed counts as a blank.
 - **Is the export a backup?** Of the plan, yes. The trips' file has only accepted ones. Pasted back, it
   loses pins and the `carried` column, and its repairs pass as counted. Nothing else copies the survey
   out of the browser, and a browser that's killed can lose the last minute of it.
 
 Tabs share one survey. If a tab has missed another's save, its next change is refused, and it shows
-the newer survey.
+the newer survey. If another tab changes the survey while a removal's question is open, a yes still
+means the trip that was named. You're asked again if it would now do more to other trips.
 
 The page has been tried with 600 quotas and 900 trips of 40 stops. A browser's storage holds about
 5 MB, and the page says so if it can't save, and asks before it's closed.
@@ -261,8 +281,8 @@ The page has been tried with 600 quotas and 900 trips of 40 stops. A browser's s
 ## The code
 
 site/src/rules has the rules, with no vars or views. Start at sheet.stet, and go on to reach.stet,
-repair.stet, trip.stet, survey.stet and intake.stet. The plan is in plan.stet and progress.stet.
-site/src/desk.stet has the state, and site/src/views draws it.
+repair.stet, trip.stet, survey.stet, intake.stet and removal.stet. The plan is in plan.stet and
+progress.stet. site/src/desk.stet has the state, and site/src/views draws it.
 
 The page uses Stet's look, data table, code field, uploads, icons, dialogs, toasts, tabs, tooltips,
 shortcuts and undo. It leaves these parts:

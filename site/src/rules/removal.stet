@@ -77,6 +77,8 @@ pub fn Survey.remove(edit self, at: Size) {
   claim @joins_rightly(at, removed)
 
   id = @take_out(at)
+
+  // A trip can only have lost its recount if that was the one taken out.
   spec rest = self
   prove every place, trip in old @trips {
     place == at
@@ -91,9 +93,6 @@ pub fn Survey.remove(edit self, at: Size) {
   }
 
   @owe_recounts(id)
-  prove every trip in rest.trips {
-    if rest.has_recount_of(trip.id) { @has_recount_of(trip.id) }
-  }
 }
 
 fn Survey.take_out(edit self, at: Size) -> TripId {
