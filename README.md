@@ -100,7 +100,13 @@ many of your trips would. The plan's progress, from Export, can be pasted back a
 ### Proved
 
 The claims are in site/src/rules, on the functions that the page calls. They cover every call that
-returns, and don't say that a call will.
+returns, and don't say that a call will. Reading a paste, saving, drawing the page and writing the
+files are only tested.
+
+Two trips are *linked* if one is the next on the other's bus that day, and leaves within two hours. A
+number is *given* for a trip if you pasted or typed it there. The page remembers it, even while the
+trip shows a linked one's number in its place. **Rules marked † leave out a bus's two trips at one
+time, and the ends that meet those.**
 
 **An accepted trip** (sheet.stet, trip.stet)
 
@@ -118,58 +124,66 @@ returns, and don't say that a call will.
 
 **Decisions** (survey.stet, trip.stet)
 
-- In the queue, pinning, unpinning, setting a certainty and ordering a recount each do that. Accepting
-  takes the repair that's proposed, and is refused only if no counts could keep the pins and balance.
-- A trip that has left the queue can be reopened, and takes no other decision.
-- No decision overwrites what the surveyor wrote down or touches another trip, and none but unpinning
-  a count lifts its pin.
+- A trip in the queue can always have a count pinned or unpinned, a certainty set, or a recount ordered.
+- Accepting takes the repair that's proposed, and is refused only if no counts could keep the pins and
+  balance.
+- A trip that has left the queue can be reopened, and takes none of those decisions until it is.
+- None of them overwrites what the surveyor wrote down or touches another trip, and only unpinning a
+  count lifts its pin.
 
 **Riders who stay on** (survey.stet)
 
-- The survey is in order and has each trip once. No decision, handover or paste drops one.
-- The riders carried over from a trip start its bus's next one, if that leaves within two hours. This
-  leaves out a bus that has two trips at either time. Nobody is handed to another bus or day.
+- The survey is in order, and no two trips have the same date, bus, time, route and direction. Those
+  are compared as they're spelled, so a trip can still be there twice under two spellings.
+- No decision, paste or change to who stays on drops a trip.
+- The riders carried over from a trip start the one that it's linked to.† Nobody is handed to another
+  bus or day.
 - Riders are aboard at a trip's end only if that number was given for that end, or for the end that
-  it's linked to. This too leaves out a bus that has two trips at either time.
+  it's linked to.†
 - Setting how many stay on changes just that number, on both trips, and reopens either if it was
   accepted with another number. It counts as given only for the trip that it was set on.
 
 **Adding a paste** (intake.stet)
 
-- It adds each trip that's new, and no other. It skips one whose counts the survey already has.
-- It never changes the counts or pins of a trip that's accepted, that's in the queue with a pin, or
-  that it doesn't list. It replaces those of any other.
-- A trip that goes in has the pasted counts, and the pasted starting riders if there are any. It's
-  accepted as counted if those balance, and joins the queue if not.
+- It adds each trip that's new, and no other.
+- A trip that you already have is skipped if its counts are the same, if it's accepted, or if it's in
+  the queue with a pin. Otherwise the pasted counts replace its own, pins and all.
+- A trip that's added or replaced has the pasted counts, and the pasted starting riders if there are
+  any. It's accepted as counted if it balances, and joins the queue if not.
 - A new trip carries the number that was given for the start of the next one. Unless its own is
   pasted, it starts with the number that was given for the end of the one before. It has nobody else
-  aboard at its ends. This leaves out a bus that has two trips at either time.
-- It leaves a recount owed, unless it lists that trip, or one with the same route, direction and time
+  aboard at its ends.†
+- A trip that's skipped, or isn't in the paste, keeps its counts and pins. Its riders can change, and
+  so reopen it, only if the paste has a `starting` for a trip after it, or adds a trip beside an end that
+  shows another trip's number. Nothing else about it changes, unless its recount is answered.
+- A recount stays owed, unless the paste has that trip, or one with the same route, direction and time
   that isn't known to be from an earlier day.
-- It changes no number that was given for a trip, except by that trip's own `starting`.
-- A trip that doesn't go in stays just as it was, unless the paste gives the starting riders of a trip
-  that follows it, answers the order for its recount, or adds a trip to its bus within two hours of an
-  end at which it has another trip's number.
+- Each number that was given for a trip is still remembered, unless that trip's own `starting` replaces
+  it. It may no longer be shown, since the next trip's `starting` overrides "Staying on".
 
 **Removing a trip** (removal.stet, `Work` in desk.stet, and app.stet)
 
-- It's done only after a yes, and takes out just that trip. The plan stays, and the sample is the sample
-  until none of it is left.
-- Every other trip keeps its counts, pins and certainties, and the numbers that were given for it. One
-  that showed its own starting riders still does.
-- A trip's riders change only at an end that faces the removed trip, on its bus and within two hours, or
-  if the two left at the same time. Two trips that it came between, if they're now linked, take the later
-  one's own start, or else the earlier one's mark. The rules for riders who stay on still hold.
-- An accepted trip is reopened just when its riders change. A recount is owed again just when the removed
-  trip could have been it, and no other could that hasn't itself been recounted. No other status changes.
+- It's done only after a yes, and takes out just one trip. That this is the one that the question
+  named is only tested.
+- The plan stays, and what's left of the sample is still the sample.
+- Every other trip keeps its counts, pins and certainties, and the numbers that were given for it are
+  still remembered. One that showed its own starting riders still does.
+- Riders change only on the removed trip's bus: at an end that faces it within two hours, or on a trip
+  that left at the same time. The rules for riders who stay on still hold.
+- If it departed between two trips that are now linked, they take the starting riders that were given
+  for the later one, or else the "Staying on" that was given for the earlier.
+- An accepted trip is reopened just when its riders change.
+- A recount is owed again just when the removed trip could have been that recount, and no trip that's
+  left could, apart from recounted ones. So an order can stay answered once its real recount has gone.
+- No other trip is reopened, accepted or ordered for a recount.
 
 **The figures** (queue.stet, coverage.stet)
 
-- A trip has a fault just when its counts don't balance. The loads that go into the chart and the
-  export are the running totals of its counts.
+- A trip has a fault just when its counts don't balance, and its loads are their running totals.
 - A route's numbers of good, heavily repaired, waiting and recount trips are those in the survey, and
-  no route that has one is left out. It needs no more trips just when it owes no recount, and its
-  good and waiting trips reach the target. If its good ones alone don't, it depends on the queue.
+  no route that has one is left out.
+- A route needs no more trips just when it owes no recount, and its good and waiting trips reach the
+  target. If its good ones alone don't, it depends on the queue.
 
 **The plan** (plan.stet, progress.stet, and `Work` in desk.stet)
 
@@ -181,7 +195,10 @@ returns, and don't say that a call will.
   total is what the quotas need, plus the recounts outside the plan.
 - Surveying is done just when every quota has its good trips and no recount is owed.
 - Each route has just its own quotas, in the plan's order, and the routes that need most come first.
-- Setting or removing a plan changes no trip but the sample's. Replacing the survey keeps the plan.
+  Adding up what a route needs is only tested.
+- Setting or removing a plan changes no trip, unless the survey is the sample. That the page never
+  takes your own trips for the sample is only tested.
+- Replacing all the trips, as a paste or "Remove all trips" does, keeps the plan.
 
 ### Checked as the page runs
 
