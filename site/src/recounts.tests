@@ -1,0 +1,48 @@
+// What ends an order for a recount, and what brings one back.
+import test_tabs { css, open_tab }
+import ./steps {
+  add_counts, add_plan, routes_heading, run, runs, tray_sizes, try_pasting, warnings,
+}
+
+with test_tabs
+
+const one_trip = "route,trips\n5,1"
+
+test "correcting a stop's spelling keeps its trip's recount, and new numbers end it" {
+  tab = open_tab("/")
+  add_plan(tab, one_trip)
+  misspelled = runs([run("07:00", off: 3).replace(",A,", ",Mian St,"), run("08:00")])
+  add_counts(tab, misspelled)
+  tab.click("Order a recount")
+
+  said = try_pasting(tab, misspelled.replace("Mian", "Main"))
+  tab.click("Add to the survey")
+  expect routes_heading(tab) == "1 trip still to survey"
+  expect said == [
+    "1 trip's stops will be renamed. The counts are the same, so they aren't a recount.",
+    "1 trip that you already have will be skipped.",
+  ]
+  for control in ["Export", "Download recount sheet"] { tab.click(control) }
+  expect tab.downloads()[0].text().lines()[1..]
+    == ["2027-01-05,,5,Out,07:00,Main St,,,", "2027-01-05,,5,Out,07:00,B,,,"]
+
+  _ = try_pasting(tab, runs([run("07:00", on: 9, off: 9)]))
+  expect warnings(tab) == [
+    "1 trip will replace earlier counts.",
+    "1 trip will no longer be owed a recount, as the paste has new counts for it.",
+  ]
+  tab.click("Add to the survey")
+  expect routes_heading(tab) == "Surveying is done"
+}
+
+test "a trip that has been recounted stays so when its stops are renamed" {
+  tab = open_tab("/")
+  first = runs([run("07:00", off: 3)])
+  add_counts(tab, first)
+  tab.click("Order a recount")
+  add_counts(tab, runs([run("07:00", on: 9, off: 9, date: "2027-01-06")]))
+  add_counts(tab, first.replace(",A,", ",a,"))
+  expect tray_sizes(tab) == "0 1 1"
+  tab.click("1 Recount")
+  expect tab.texts(css(".trip-row .badge")) == ["Recounted"]
+}
