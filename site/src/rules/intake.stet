@@ -58,6 +58,17 @@ spec fn Survey.keeps_order(self, was: Trip, rides: [Ride]) -> Bool {
   }
 }
 
+// Numbers that she rejected are neither back in the queue nor accepted.
+spec fn Survey.keeps_rejected(self, was: Trip) -> Bool {
+  if was.status is :recount | :recounted {
+    any now in @trips {
+      now.id == was.id
+        and (now.status is :recount | :recounted
+          or not have_same_numbers(was.sheet.stops, now.sheet.stops))
+    }
+  }
+}
+
 // The trip has another's number at an end that this new one may come to meet.
 spec fn displaces(id: TripId, trip: Trip) -> Bool {
   (trip.id.runs_into(id) and trip.sheet.carried != trip.given().carried)
@@ -168,6 +179,7 @@ pub fn Survey.add_all(edit self, rides: [Ride]) -> List<Outcome> {
 
   // A recount is still owed, unless the paste has the trip itself or one that answers the order.
   claim every trip in old @trips { @keeps_order(trip, rides) }
+  claim every trip in old @trips { @keeps_rejected(trip) }
 
   // No number is made up or forgotten, and each new trip has the right riders at its ends.
   claim every trip in old @trips { @remembers(trip, rides) }

@@ -56,6 +56,14 @@ pub fn Sheet.has_pins(self) -> Bool {
   @stops.any(stop => stop.boardings.is_pinned or stop.exits.is_pinned)
 }
 
+// The same numbers, stop for stop, whatever the stops are called.
+pub spec fn have_same_numbers(stops: [Stop], others: [Stop]) -> Bool {
+  stops.size == others.size and every at, stop in stops {
+    stop.boardings.riders == others[at].boardings.riders
+      and stop.exits.riders == others[at].exits.riders
+  }
+}
+
 // Pins and certainties are left out, since the supervisor may have changed those since.
 pub spec fn have_same_counts(stops: [Stop], others: [Stop]) -> Bool {
   stops.size == others.size and every at, stop in stops {

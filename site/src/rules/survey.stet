@@ -2,7 +2,7 @@
 import json { Json }
 import time
 import ./repair { repair }
-import ./sheet { Riders, Sheet, Stop, balances, have_same_counts }
+import ./sheet { Riders, Sheet, Stop, balances, have_same_counts, have_same_numbers }
 import ./trip { Decision, Ends, Trip, TripId, carries_out, respects_counts }
 
 part intake

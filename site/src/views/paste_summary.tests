@@ -74,7 +74,7 @@ type Relation = same_trip | trip_before | trip_after | another_day
 
 test "a known trip changes just when the preview warns of it" (
   steps: [Step; 3],
-  pasted: Map<Relation, (Few?, Few)>,
+  pasted: Map<Relation, (Few?, Few?, Bool)>,
 ) {
   var survey = survey_of([ride(420)]), rides = List<Ride>()
   for step in steps {
@@ -87,7 +87,7 @@ test "a known trip changes just when the preview warns of it" (
     }
   }
 
-  for relation, (starting, exits) in pasted {
+  for relation, (starting, exits, is_respelled) in pasted {
     var other = match relation {
       :same_trip => ride(420)
       :trip_before => ride(380)
@@ -96,7 +96,8 @@ test "a known trip changes just when the preview warns of it" (
     }
 
     other.starting = starting.map(riders => riders)
-    other.stops[1].exits.riders = exits
+    if exits is some(riders) { other.stops[1].exits.riders = riders }
+    if is_respelled { other.stops[0].name = "Depot" }
     rides.push(other)
   }
 
@@ -116,6 +117,12 @@ test "a known trip changes just when the preview warns of it" (
   warnings = changes.map(said => said.text).join(" ")
   expect warnings.is_empty() == (now == was)
   expect warnings.contains("pins") == (was.sheet.has_pins() and not now.sheet.has_pins())
+  expect warnings.contains("no longer be owed")
+    == (was.status is :recount and now.status is not :recount)
+  is_recounted = now.sheet.counted() != was.sheet.counted()
+  expect warnings.contains("replace earlier counts") == is_recounted
+  expect warnings.contains("renamed")
+    == (not is_recounted and now.sheet.stops[0].name != was.sheet.stops[0].name)
   expect warnings.contains("staying on")
     == (now.sheet.starting != was.sheet.starting or now.sheet.carried != was.sheet.carried)
 }
