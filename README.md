@@ -146,8 +146,12 @@ time, and the ends that meet those.**
 **Adding a paste** (intake.stet)
 
 - It adds each trip that's new, and no other.
-- A trip that you already have is skipped if its counts are the same, if it's accepted, or if it's in
-  the queue with a pin. Otherwise the pasted counts replace its own, pins and all.
+- A trip that you already have is skipped if its stops and counts are the same, if it's accepted, or
+  if it's in the queue with a pin. Otherwise the pasted counts replace its own, pins and all, unless
+  the numbers are the same, stop for stop. Then it takes the stops' new names, and keeps its pins, its
+  certainties and any order for its recount.
+- No paste puts a trip that was sent for a recount back in the queue, or accepts it, with the numbers
+  that it had.
 - A trip that's added or replaced has the pasted counts, and the pasted starting riders if there are
   any. It's accepted as counted if it balances, and joins the queue if not.
 - A new trip carries the number that was given for the start of the next one. Unless its own is
@@ -219,8 +223,8 @@ time, and the ends that meet those.**
   replaced, keeps the riders at an end unless the paste gives that number or parts it from the trip
   that it was linked to. An accepted one is reopened only if its riders end up different.
 - A new trip answers every order for a recount that it may.
-- A paste's preview says when it will change a trip that you already have: its counts, its pins, the
-  riders at its ends or the order for its recount. It names a new trip that may be there twice,
+- A paste's preview says when it will change a trip that you already have: its counts, its stops' names,
+  its pins, the riders at its ends or the order for its recount. It names a new trip that may be there twice,
   and a repeated one whose `starting` is skipped.
 - A removal's question names the trip that goes and each one that it changes, and the right trip opens
   next. Undo brings back the very same survey.
@@ -256,7 +260,7 @@ time, and the ends that meet those.**
 - **What if a trip is pasted again with the same counts?** It's skipped, so that an old sheet can't
   undo your work, even if its `starting` or `certainty` differs. If its `starting` isn't what the trip
   will start with once the paste is in, the preview gives both numbers, and you can change it on the
-  trip.
+  trip. The same goes if only its stops' names differ, except that it takes those, with a warning.
 - **What if a trip is pasted under two dates?** A spreadsheet may turn 2027-01-05 into 1/5/2027. The
   preview warns of a new trip that has the same route, direction, time, stops and counts as another,
   in the survey or in the paste, under a different date or bus. It names the trip, with each date and
@@ -277,8 +281,8 @@ time, and the ends that meet those.**
   and all, with a warning. A new trip with the same route, direction and time also answers the order,
   unless its date is earlier. The page can tell that only if both are real dates written as
   YYYY-MM-DD. With any other spelling, or no date, even an old trip answers it. One new trip answers
-  every order that it may. Pasting a trip's very same counts again answers none, so if a recount
-  confirms every number, reopen the trip.
+  every order that it may. Pasting a trip's very same numbers again answers none, whatever its stops
+  are called, so if a recount confirms every number, reopen the trip.
 - **Which trip was a recount?** The page doesn't record that. So if you remove a recount, and an
   earlier paste has the same departure on a day that would do, the order still counts as answered.
   Reopen the trip to order it again.

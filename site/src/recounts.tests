@@ -19,7 +19,7 @@ test "correcting a stop's spelling keeps its trip's recount, and new numbers end
   tab.click("Add to the survey")
   expect routes_heading(tab) == "1 trip still to survey"
   expect said == [
-    "1 trip's stops will be renamed. The counts are the same, so they aren't a recount.",
+    "1 trip's stops will be renamed. The numbers are the same, so they aren't new counts.",
     "1 trip that you already have will be skipped.",
   ]
   for control in ["Export", "Download recount sheet"] { tab.click(control) }

@@ -4,8 +4,9 @@ part of survey
 // One trip's counts as they were pasted. `starting` is none if they didn't say.
 pub data Ride { id: TripId, starting: Riders? = none, stops: List<Stop> }
 
-// A ride is `held` back if it would overwrite counts that have been accepted or pinned.
-pub type Outcome = added | replaced | unchanged | held
+// A ride is `held` back if it would overwrite counts that have been accepted or pinned. One that's
+// `renamed` has the trip's own numbers, so only its stops' names are taken.
+pub type Outcome = added | replaced | renamed | unchanged | held
 
 // The supervisor has vouched for these counts, and hasn't asked for new ones.
 spec fn is_trusted(trip: Trip) -> Bool {
@@ -13,11 +14,23 @@ spec fn is_trusted(trip: Trip) -> Bool {
   trip.status is :accepted(_) or (trip.status is :waiting and is_pinned)
 }
 
-// The same counts, pins, certainties and given numbers. It's not accepted now unless it was, with
-// the same repair.
+// The same counts, pins and certainties.
 spec fn is_intact(was: Trip, now: Trip) -> Bool {
+  now.sheet.stops == was.sheet.stops and keeps_standing(was, now)
+}
+
+// The same, but for the names of its stops, which are the ride's.
+spec fn is_renamed(was: Trip, now: Trip, ride: Ride) -> Bool {
+  keeps_standing(was, now)
+    and now.sheet.stops.size == was.sheet.stops.size == ride.stops.size
+    and every at, stop in was.sheet.stops {
+      now.sheet.stops[at] == Stop { ..stop, name: ride.stops[at].name }
+    }
+}
+
+// The same given numbers. It's not accepted now unless it was, with the same repair.
+spec fn keeps_standing(was: Trip, now: Trip) -> Bool {
   now.id == was.id
-    and now.sheet.stops == was.sheet.stops
     and now.given() == was.given()
     and (now.sheet.starting == was.sheet.starting or now.sheet.starting == was.given().starting)
     and match (was.status, now.status) {
@@ -140,6 +153,8 @@ spec fn is_due(survey: Survey, ride: Ride, outcome: Outcome) -> Bool {
       is_repeat = have_same_counts(trip.sheet.stops, ride.stops)
       (outcome is :unchanged) == is_repeat
         and (outcome is :held) == (is_trusted(trip) and not is_repeat)
+        and (outcome is :replaced)
+          == (not is_trusted(trip) and not have_same_numbers(trip.sheet.stops, ride.stops))
     }
   }
 }
@@ -194,6 +209,14 @@ pub fn Survey.add_all(edit self, rides: [Ride]) -> List<Outcome> {
     }
   }
 
+  claim every number, ride in rides {
+    if are_distinct(rides) and result[number] is :renamed {
+      every was in old @trips {
+        was.id != ride.id or any now in @trips { is_renamed(was, now, ride) }
+      }
+    }
+  }
+
   claim every trip in old @trips {
     is_skipped = every number, ride in rides {
       ride.id != trip.id or result[number] is :unchanged | :held
@@ -214,6 +237,10 @@ pub fn Survey.add_all(edit self, rides: [Ride]) -> List<Outcome> {
   prove every ride in taken { rides.has(ride) }
 
   added = rides.filter(ride => @find(ride.id) is none)
+  for number, ride in rides {
+    if outcomes[number] is :renamed { @rename(ride) }
+  }
+
   for done, ride in taken {
     invariant every id: TripId { @has(id) == ((old self).has(id) or lists(taken[..done], id)) }
     invariant every trip in old @trips { lists(taken, trip.id) or @keeps(trip) }
@@ -264,8 +291,14 @@ fn Survey.outcome(self, ride: Ride) -> Outcome {
   match known.status {
     :accepted(_) => :held
     :waiting if known.sheet.has_pins() => :held
+    _ if known.sheet.has_numbers_of(ride.stops) => :renamed
     else => :replaced
   }
+}
+
+fn Survey.rename(edit self, ride: Ride) {
+  at = @find(ride.id) else panic("only a trip that's here is renamed")
+  @trips[at].rename_stops(ride.stops)
 }
 
 fn Survey.accept_if_balanced(edit self, id: TripId) {

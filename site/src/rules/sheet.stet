@@ -79,6 +79,12 @@ pub fn Sheet.has_counts_of(self, stops: [Stop]) -> Bool {
   @stops.map(as_counted) == stops.map(as_counted)
 }
 
+pub fn Sheet.has_numbers_of(self, stops: [Stop]) -> Bool {
+  claim result == have_same_numbers(@stops, stops)
+
+  @counted() == Sheet { stops }.counted()
+}
+
 pub fn as_counted(stop: Stop) -> (Text, Riders, Riders) {
   (stop.name, stop.boardings.riders, stop.exits.riders)
 }

@@ -177,6 +177,23 @@ test "pasting the same counts again undoes no decision" {
   expect survey == decided
 }
 
+test "the same numbers under other names change just the names, unless the trip is trusted" {
+  (decisions, outcome): (List<Decision>, Outcome) = each(
+    ([:set_certainty(0, :guess)], :renamed),
+    ([:toggle_pin(0, :boardings), :order_recount], :renamed),
+    ([:toggle_pin(0, :boardings)], :held),
+    ([:accept], :held),
+  )
+  var survey = morning(), again = ride(420, [(10, 0), (0, 7)], starting: 2)
+  survey.set_carried(0, 3)
+  for decision in decisions { survey.decide(0, decision) }
+  before = json.encode(survey)
+  again.stops[1].name = "Quay"
+  expect survey.add_all([again]) == [outcome]
+  expect survey.trips[0].sheet.stops[1].name == if outcome is :held { "Stop 2" } else { "Quay" }
+  expect json.encode(survey).replace("Quay", "Stop 2") == before
+}
+
 test "new counts don't overwrite accepted or pinned ones, until a recount is ordered" {
   var survey = morning()
   survey.decide(0, :accept)

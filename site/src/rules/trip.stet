@@ -163,6 +163,13 @@ pub fn Trip.replace_stops(edit self, stops: [Stop]) {
   @sheet.stops = stops
 }
 
+// Takes just the names from `stops`.
+pub fn Trip.rename_stops(edit self, stops: [Stop]) {
+  require stops.size == @sheet.stops.size
+
+  for at, stop in stops { @sheet.stops[at].name = stop.name }
+}
+
 // An accepted trip goes back to the queue if these change, since it no longer balances. They don't
 // count as given, since they may be a neighbor's.
 pub fn Trip.set_ends(edit self, starting: Riders, carried: Riders) {

@@ -18,6 +18,7 @@ table SideEffect | fate: Str {
   unpinned       | "will lose the pins from before the recount."
   reopened       | "that had been accepted will go back to the queue, as the riders staying on have changed."
   new_ends       | "that you already have will get a different number starting or staying on."
+  counted_anew   | "will no longer be owed a recount, as the paste has new counts for it."
   recounted      | "will no longer be owed a recount, as the paste has the same departure."
 }
 
@@ -27,7 +28,7 @@ pub fn summarize(before: Survey, reading: Reading, plan: Plan? = none) -> Summar
 
   var to_review = 0, balanced = 0, doubled = 0, outside = List<TripId>()
   for at, ride in reading.rides {
-    if outcomes[at] is :unchanged | :held { continue }
+    if outcomes[at] is not (:added | :replaced) { continue }
     if trip_in(survey, ride.id).status is :accepted(_) { balanced += 1 } else { to_review += 1 }
     if outcomes[at] is :added and has_double(survey, ride.id) { doubled += 1 }
     if outcomes[at] is :added and plan is some(quotas) and quotas.place(ride.id) is none {
@@ -59,6 +60,8 @@ pub fn summarize(before: Survey, reading: Reading, plan: Plan? = none) -> Summar
   ] + SideEffect.all.map(kind => (effects.count(effect => effect == kind), Tone.warning, kind.fate))
 
   var sentences = List<Sentence>()
+  renamed = outcomes.count(outcome => outcome is :renamed)
+  if renamed > 0 { sentences.push(warning(warn_of_renaming(renamed))) }
   for (trips, tone, fate) in findings {
     if trips > 0 {
       sentences.push(Sentence { text: "{trips.with_noun("trip", "trips")} {fate}", tone })
@@ -71,7 +74,7 @@ pub fn summarize(before: Survey, reading: Reading, plan: Plan? = none) -> Summar
   }
 
   for at, ride in reading.rides {
-    if outcomes[at] is not :unchanged { continue }
+    if outcomes[at] is not (:unchanged | :renamed) { continue }
     pasted = ride.starting else continue
     now = trip_in(survey, ride.id)
     if pasted != now.sheet.starting {
@@ -117,7 +120,10 @@ fn trip_in(survey: Survey, id: TripId) -> read Trip {
 fn side_effects(was: Trip, now: Trip) -> List<SideEffect> {
   var effects = List<SideEffect>()
   if was.sheet.has_pins() and not now.sheet.has_pins() { effects.push(:unpinned) }
-  if was.status is :recount and now.status is :recounted { effects.push(:recounted) }
+  if was.status is :recount and now.status is not :recount {
+    effects.push(if now.status is :recounted { :recounted } else { :counted_anew })
+  }
+
   if (was.sheet.starting, was.sheet.carried) != (now.sheet.starting, now.sheet.carried) {
     effects.push(if was.status is :accepted(_) { :reopened } else { :new_ends })
   }
@@ -155,6 +161,11 @@ fn find_copies(before: Survey, rides: [Ride]) -> List<List<TripId>> {
   }
 
   alike.values().filter(ids => ids.size > 1 and ids.any(id => before.find(id) is none))
+}
+
+fn warn_of_renaming(trips: Int) -> Text {
+  "{trips.with_noun("trip's", "trips'")} stops will be renamed. "
+    + "The numbers are the same, so they aren't new counts."
 }
 
 fn warn_of_outside(trips: [TripId]) -> Text {

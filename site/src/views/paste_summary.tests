@@ -36,8 +36,20 @@ test "the preview says if a recount's new counts take away pins" {
   survey.decide(0, :toggle_pin(0, :boardings))
   survey.decide(0, :order_recount)
   again.stops[0].boardings.riders = 5
-  expect preview(survey, [again])[1..]
-    == ["1 trip will replace earlier counts.", "1 trip will lose the pins from before the recount."]
+  expect preview(survey, [again])[1..] == [
+    "1 trip will replace earlier counts.",
+    "1 trip will lose the pins from before the recount.",
+    "1 trip will no longer be owed a recount, as the paste has new counts for it.",
+  ]
+}
+
+test "a renamed trip's starting riders are skipped with a warning, as a repeat's are" {
+  var rides: List<Ride> = [ride(420, starting: 2), ride(600)]
+  for edit again in rides { again.stops[0].name = "Depot" }
+  expect preview(survey_of([ride(420), ride(600)]), rides) == [
+    "2 trips' stops will be renamed. The numbers are the same, so they aren't new counts.",
+    "Route 7's 07:00 starts with 0 here and 2 in the paste (Tue · Bus B1). You can change it on the trip.",
+  ]
 }
 
 test "the preview says if a new trip would have its bus making two at once" {
