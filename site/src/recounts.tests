@@ -1,7 +1,8 @@
 // What ends an order for a recount, and what brings one back.
-import test_tabs { css, open_tab }
+import test_tabs { BrowserTab, css, open_tab }
 import ./steps {
-  add_counts, add_plan, routes_heading, run, runs, tray_sizes, try_pasting, warnings,
+  add_counts, add_plan, open_trip, remove_trip, routes_heading, run, runs, tray_sizes, try_pasting,
+  try_removing, warnings,
 }
 
 with test_tabs
@@ -45,4 +46,46 @@ test "a trip that has been recounted stays so when its stops are renamed" {
   expect tray_sizes(tab) == "0 1 1"
   tab.click("1 Recount")
   expect tab.texts(css(".trip-row .badge")) == ["Recounted"]
+}
+
+// The dates of the trips that are owed a recount.
+fn owed(tab: BrowserTab) -> List<Text> {
+  tab.click(css(".trays button", showing: "Recount"))
+  tab.texts(css(".trip-row:has(.badge.warning) small"))
+}
+
+test "removing a mistaken trip brings back its order, though a later day's was already in" {
+  tab = open_tab("/")
+  add_plan(tab, one_trip)
+  add_counts(tab, runs([run("07:00", off: 3), run("07:00", on: 12, off: 12, date: "2027-01-06")]))
+  tab.click("Order a recount")
+  (on, off, date, tray) = each((10, 3, "1/5/2027", "To review"), (9, 9, "2027-01-07", "Accepted"))
+  add_counts(tab, runs([run("07:00", on: on, off: off, date: date)]))
+  expect owed(tab).is_empty()
+
+  tab.reload()
+  tab.click(css(".trays button", showing: tray))
+  open_trip(tab, date)
+  expect try_removing(tab)[1]
+    == "It's dated {date}, and has no bus. Its counts, pins and decisions go too. "
+      + "The 07:00 Out on route 5 (2027-01-05) will be owed a recount again."
+  tab.click("Remove")
+  expect routes_heading(tab) == "1 trip still to survey"
+}
+
+test "a trip that has been recounted itself still answers the order that it came in after" {
+  tab = open_tab("/")
+  for (off, date) in [(3, "2027-01-05"), (4, "2027-01-06")] {
+    add_counts(tab, runs([run("07:00", off: off, date: date)]))
+    tab.click("Order a recount")
+  }
+
+  add_counts(tab, runs([run("07:00", on: 9, off: 9, date: "2027-01-07")]))
+  tab.click("1 Accepted")
+  remove_trip(tab)
+  expect owed(tab) == ["2027-01-06"]
+
+  open_trip(tab, "2027-01-06")
+  remove_trip(tab)
+  expect owed(tab) == ["2027-01-05"]
 }
