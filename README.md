@@ -59,8 +59,8 @@ each trip that's affected:
   on". An accepted trip that changes goes back to the queue. Removing one of a bus's two trips at one
   time leaves the numbers around the other as they are, if they agree and were given for those trips.
   While a bus still has two trips at one time, they may keep a number that came from the removed one.
-- **Its recount.** If the removed trip could have been that recount, it's owed again, unless another
-  trip that's left could be, and hasn't itself been recounted.
+- **Its recount.** An order stays answered just when a trip that's left was added after the order and
+  could answer it, even one that has since been recounted itself. Otherwise it's owed again.
 
 ### The plan
 
@@ -177,8 +177,7 @@ time, and the ends that meet those.**
 - If it departed between two trips that are now linked, they take the starting riders that were given
   for the later one, or else the "Staying on" that was given for the earlier.
 - An accepted trip is reopened just when its riders change.
-- A recount is owed again just when the removed trip could have been that recount, and no trip that's
-  left could, apart from recounted ones. So an order can stay answered once its real recount has gone.
+- A recount is owed again just when the removed trip was the last of its answers.
 - No other trip is reopened, accepted or ordered for a recount.
 
 **The figures** (queue.stet, coverage.stet)
@@ -283,9 +282,10 @@ time, and the ends that meet those.**
   YYYY-MM-DD. With any other spelling, or no date, even an old trip answers it. One new trip answers
   every order that it may. Pasting a trip's very same numbers again answers none, whatever its stops
   are called, so if a recount confirms every number, reopen the trip.
-- **Which trip was a recount?** The page doesn't record that. So if you remove a recount, and an
-  earlier paste has the same departure on a day that would do, the order still counts as answered.
-  Reopen the trip to order it again.
+- **Which trip was a recount?** Each one that was added after the order, and could answer it. A trip
+  that was already here never is, even if its counts are replaced. An order that was answered before
+  the page kept track of this is owed again when a trip that could have been its recount is removed,
+  and no other that's left could be, apart from recounted ones.
 - **Is a starting 0 the same as a blank?** Not when a removal links two trips. The 0 stays, and a blank
   takes the earlier trip's mark. A 0 that was saved before trips could be removed counts as a blank.
 - **Is the export a backup?** Of the plan, yes. The trips' file has only accepted ones. Pasted back, it

@@ -71,6 +71,24 @@ spec fn Survey.keeps_order(self, was: Trip, rides: [Ride]) -> Bool {
   }
 }
 
+// An order's answers are those that it had, and the new trips that could be its recount. One that
+// was saved without its answers gains none.
+spec fn gains_answers(was: Trip, now: Trip, added: [Ride]) -> Bool {
+  is_tracked = was.status is :recount or not was.answers.is_empty()
+  (if is_tracked { (now.status is :recounted) == not now.answers.is_empty() })
+    and every id: TripId {
+      now.answers.has(id)
+        == (was.answers.has(id) or (is_tracked and lists(added, id) and may_stand_in(id, was.id)))
+    }
+}
+
+// Each trip that answers an order is here, and could be that recount.
+spec fn Survey.has_its_answers(self) -> Bool {
+  every trip in @trips {
+    every id in trip.answers { @has(id) and may_stand_in(id, trip.id) }
+  }
+}
+
 // Numbers that she rejected are neither back in the queue nor accepted.
 spec fn Survey.keeps_rejected(self, was: Trip) -> Bool {
   if was.status is :recount | :recounted {
@@ -195,6 +213,15 @@ pub fn Survey.add_all(edit self, rides: [Ride]) -> List<Outcome> {
   // A recount is still owed, unless the paste has the trip itself or one that answers the order.
   claim every trip in old @trips { @keeps_order(trip, rides) }
   claim every trip in old @trips { @keeps_rejected(trip) }
+
+  // Just the new trips that could be its recount answer an order, unless its own counts are new.
+  claim every was in old @trips {
+    any now in @trips {
+      now.id == was.id
+        and (gains_answers(was, now, rides.filter(ride => (old self).find(ride.id) is none))
+          or not have_same_numbers(was.sheet.stops, now.sheet.stops))
+    }
+  }
 
   // No number is made up or forgotten, and each new trip has the right riders at its ends.
   claim every trip in old @trips { @remembers(trip, rides) }

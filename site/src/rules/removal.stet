@@ -34,17 +34,25 @@ spec fn Survey.has_recount_of(self, id: TripId) -> Bool {
   any trip in @trips { trip.status is not :recounted and may_stand_in(trip.id, id) }
 }
 
-// The removed trip may have been this one's recount, and no other may.
-spec fn Survey.loses_recount(self, id: TripId, removed: TripId) -> Bool {
-  may_stand_in(removed, id) and every trip in @trips {
-    trip.id == removed or trip.status is :recounted or not may_stand_in(trip.id, id)
+// The removed trip was this one's only answer. If those weren't saved, it may have been the
+// recount, and no other may.
+spec fn Survey.loses_recount(self, was: Trip, removed: TripId) -> Bool {
+  if not was.answers.is_empty() { return was.answers.all(id => id == removed) }
+  may_stand_in(removed, was.id) and every trip in @trips {
+    trip.id == removed or trip.status is :recounted or not may_stand_in(trip.id, was.id)
+  }
+}
+
+spec fn keeps_other_answers(was: Trip, now: Trip, removed: TripId) -> Bool {
+  every id: TripId {
+    now.answers.has(id) == (was.answers.has(id) and id != removed)
   }
 }
 
 spec fn has_due_status(before: Survey, was: Trip, now: Trip, removed: TripId) -> Bool {
   match was.status {
     :accepted(_) if now.sheet != was.sheet => now.status is :waiting
-    :recounted if before.loses_recount(was.id, removed) => now.status is :recount
+    :recounted if before.loses_recount(was, removed) => now.status is :recount
     else => now.status == was.status
   }
 }
@@ -60,11 +68,14 @@ pub fn Survey.remove(edit self, at: Size) {
     keeps_counts(was, now)
       and keeps_far_ends(was, now, removed)
       and has_due_status(old self, was, now, removed)
+      and keeps_other_answers(was, now, removed)
   }
 
   // No trip is left counting as recounted once the last trip that could be its recount has gone.
+  claim if (old self).has_its_answers() { @has_its_answers() }
   claim every trip in @trips {
-    if trip.status is :recounted and (old self).has_recount_of(trip.id) { @has_recount_of(trip.id) }
+    is_untracked = trip.status is :recounted and trip.answers.is_empty()
+    if is_untracked and (old self).has_recount_of(trip.id) { @has_recount_of(trip.id) }
   }
 
   // A trip that showed its own starting riders still does, whatever it's linked to now.
@@ -101,6 +112,7 @@ fn Survey.take_out(edit self, at: Size) -> TripId {
     was = (old @trips)[if place < at { place } else { place + 1 }]
     is_reopened = was.status is :accepted(_) and now.sheet != was.sheet
     keeps_counts(was, now)
+      and now.answers == was.answers
       and keeps_far_ends(was, now, result)
       and (if was.own_start() == was.sheet.starting { now.sheet.starting == was.sheet.starting })
       and if is_reopened { now.status is :waiting } else { now.status == was.status }
@@ -118,24 +130,36 @@ fn Survey.take_out(edit self, at: Size) -> TripId {
   id
 }
 
-// Recounted trips don't stand in for each other, or two that shared a recount would owe none.
 fn Survey.owe_recounts(edit self, removed: TripId) {
   claim @trips.size == old @trips.size
   claim every at, was in old @trips {
     now = @trips[at]
     is_owed = was.status is :recounted
-      and may_stand_in(removed, was.id)
-      and not (old self).has_recount_of(was.id)
+      and if was.answers.is_empty() {
+        may_stand_in(removed, was.id) and not (old self).has_recount_of(was.id)
+      } else {
+        was.answers.all(id => id == removed)
+      }
+
     keeps_counts(was, now)
+      and keeps_other_answers(was, now, removed)
       and now.sheet == was.sheet
       and if is_owed { now.status is :recount } else { now.status == was.status }
   }
 
+  // Where the answers weren't saved, any trip that could be one counts. Recounted trips don't, or
+  // two that shared a recount would owe none.
   standing = @trips.filter(trip => trip.status is not :recounted).map(trip => trip.id)
   for at in 0..@trips.size {
     edit trip = @trips[at]
-    if trip.status is not :recounted or not removed.could_recount(trip.id) { continue }
-    if not standing.any(other => other.could_recount(trip.id)) { trip.owe_recount() }
+    if trip.status is not :recounted { continue }
+    is_answer = if trip.answers.is_empty() {
+      removed.could_recount(trip.id) and not standing.any(other => other.could_recount(trip.id))
+    } else {
+      trip.answers.has(removed)
+    }
+
+    if is_answer { trip.lose_answer(removed) }
   }
 }
 

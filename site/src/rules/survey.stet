@@ -145,6 +145,7 @@ spec fn hands_over(before: Survey, after: Survey, from: Size?, to: Size?, riders
     is_reopened = was.status is :accepted(_) and now.sheet != was.sheet
     now.id == was.id
       and now.sheet.stops == was.sheet.stops
+      and now.answers == was.answers
       and now.sheet.carried == (if from == at { riders } else { was.sheet.carried })
       and now.sheet.starting == (if to == at { riders } else { was.sheet.starting })
       and if is_reopened { now.status is :waiting } else { now.status == was.status }

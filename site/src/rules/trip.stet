@@ -58,8 +58,12 @@ pub type Trip {
   set_aside: Ends? = none,
   // Its starting riders were given as 0, and not just left blank.
   is_start_zero: Bool = false,
+  // The trips that came in after its recount was ordered, and answer that. A recounted trip has
+  // none only if it was saved before the page kept track of them.
+  pub readonly answers: List<TripId> = [],
 }
   claim if @status is :accepted(flows) { balances(@sheet, flows) }
+  claim @answers.is_empty() or @status is :recounted
 
 pub Trip is Json
 
@@ -138,10 +142,15 @@ pub fn Trip.decide(edit self, decision: Decision) {
   match decision {
     :accept => if repair(@sheet) is some(flows) { @status = :accepted(flows) }
     :order_recount => @status = :recount
-    :reopen => @status = :waiting
+    :reopen => @reopen()
     :toggle_pin(stop, side) => @sheet.stops[stop].toggle_pin(side)
     :set_certainty(stop, certainty) => @sheet.stops[stop].certainty = certainty
   }
+}
+
+fn Trip.reopen(edit self) {
+  @status = :waiting
+  @answers = []
 }
 
 // Surveying the same departure on another day, or on another bus, answers an order for a recount,
@@ -153,13 +162,20 @@ pub fn TripId.could_recount(self, ordered: TripId) -> Bool {
 }
 
 pub fn Trip.note_new_survey(edit self, other: TripId) {
-  if @status is :recount and other.could_recount(@id) { @status = :recounted }
+  if (@status is :recount or not @answers.is_empty()) and other.could_recount(@id) {
+    @status = :recounted
+    @answers.push(other)
+  }
 }
 
-pub fn Trip.owe_recount(edit self) { @status = :recount }
+// The recount is owed again if no other answer is left.
+pub fn Trip.lose_answer(edit self, removed: TripId) {
+  @answers.retain(id => id != removed)
+  if @answers.is_empty() { @status = :recount }
+}
 
 pub fn Trip.replace_stops(edit self, stops: [Stop]) {
-  @status = :waiting
+  @reopen()
   @sheet.stops = stops
 }
 
