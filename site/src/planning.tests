@@ -2,7 +2,8 @@
 import test_tabs { css, open_tab }
 import ./rules/examples { four_quotas }
 import ./steps {
-  add_counts, add_plan, routes_heading, run, runs, table_rows, tray_sizes, try_plan, warnings,
+  add_counts, add_plan, outside_rows, routes_heading, run, runs, table_rows, tray_sizes, try_plan,
+  warnings,
 }
 
 with test_tabs
@@ -123,8 +124,36 @@ test "the plan's progress is exported in the plan's order, and added back it cha
 
   saved = tab.stored(:local, "survey")
   expect try_plan(tab, file)[1] == "It's the same as the plan that you have."
+  expect warnings(tab).is_empty()
   tab.click("Use this plan")
   expect tab.stored(:local, "survey") == saved
+}
+
+test "a plan may be headed dir and day, as counts may" {
+  tab = open_tab("/")
+  add_plan(tab, "route,dir,day,trips\n5,In,Saturday,1")
+  add_counts(tab, runs([run("07:00")]))
+  expect routes_heading(tab) == "1 trip still to survey" and outside_rows(tab).size == 1
+
+  for control in ["Export", "Download plan progress"] { tab.click(control) }
+  _ = try_plan(tab, tab.downloads()[0].text())
+  expect warnings(tab) == ["1 of your trips will fall outside the plan."]
+}
+
+test "a plan's preview names a column that it ignores, and the plan can still be used" {
+  tab = open_tab("/")
+  _ = try_plan(tab, "route,period,trips\n5,AM,1")
+  expect warnings(tab) == ["The column “period” is ignored."]
+  tab.click("Use this plan")
+  expect routes_heading(tab) == "1 trip still to survey"
+}
+
+test "a plan's row of totals isn't a route" {
+  tab = open_tab("/")
+  expect try_plan(tab, "route,trips\n5,3\n9,4\n{each("Total,7", "Grand total:,120")}")[0]
+    == "The plan has 2 quotas on 2 routes, and asks for 7 good trips."
+  tab.click("Use this plan")
+  expect routes_heading(tab) == "7 trips still to survey"
 }
 
 test "a plan can be exported before it has any trips" {
