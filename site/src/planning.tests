@@ -1,5 +1,6 @@
 // Adding, replacing and removing a plan.
 import test_tabs { css, open_tab }
+import ./rules/cells { Column }
 import ./rules/examples { four_quotas }
 import ./steps {
   add_counts, add_plan, outside_rows, routes_heading, run, runs, table_rows, tray_sizes, try_plan,
@@ -146,6 +147,21 @@ test "a plan's preview names a column that it ignores, and the plan can still be
   expect warnings(tab) == ["The column “period” is ignored."]
   tab.click("Use this plan")
   expect routes_heading(tab) == "1 trip still to survey"
+}
+
+test "each column either narrows a plan's quota or is named in the preview, and not both" {
+  set_time_limit(2m)
+  tab = open_tab("/")
+  add_plan(tab, "route,trips\n5,1")
+  of_counts = Column.all.flat_map(column => column.headings.split(',').list().map(it => "{it}"))
+  for heading in of_counts + ["Days", "DIR", "Day", "Day of week", "trips wanted", "Période"] {
+    if heading == "route" { continue }
+    said = try_plan(tab, "route,trips,{heading}\n5,1,Saturday")
+    is_read = not said.has("It's the same as the plan that you have.")
+    expect is_read == (heading.lower_ascii() is "direction" | "dir" | "days" | "day")
+    expect warnings(tab).any(warning => warning.contains("“{heading}”")) != is_read
+    tab.click("Cancel")
+  }
 }
 
 test "a plan's row of totals isn't a route" {

@@ -44,3 +44,17 @@ pub const four_quotas = """
   5,In,,,,1
   9,,Saturday,,,3
   """
+
+// The ways to write a word for a total.
+pub type Sum = total | subtotal | grand_total
+pub data Spelling { sum: Sum, is_plural: Bool, capitals: [Bool; 12], has_colon: Bool }
+
+pub fn spell(spelling: Spelling) -> Text {
+  words = spelling.sum.name.replace("_", " ") + if spelling.is_plural { "s" } else { "" }
+  letters = words.chars.list()
+  cased = List.filled_by(letters.size, at => {
+    if spelling.capitals[at] { "{letters[at]}".upper_ascii() } else { "{letters[at]}" }
+  })
+
+  cased.join("") + if spelling.has_colon { ":" } else { "" }
+}

@@ -1,4 +1,4 @@
-import ./examples { Few }
+import ./examples { Few, Spelling, spell }
 import ./sheet { Certainty }
 import ./trip { Departure }
 
@@ -157,19 +157,6 @@ test "a `starting` below the first row is compared as a number, and has to be on
   expect complaints(text + each("03", "00")).is_empty()
   expect read_counts(text + each("three", "-3", "1000")).problems.map(problem => problem.line)
     == [3]
-}
-
-type Sum = total | subtotal | grand_total
-data Spelling { sum: Sum, is_plural: Bool, capitals: [Bool; 12], has_colon: Bool }
-
-fn spell(spelling: Spelling) -> Text {
-  words = spelling.sum.name.replace("_", " ") + if spelling.is_plural { "s" } else { "" }
-  letters = words.chars.list()
-  cased = List.filled_by(letters.size, at => {
-    if spelling.capitals[at] { "{letters[at]}".upper_ascii() } else { "{letters[at]}" }
-  })
-
-  cased.join("") + if spelling.has_colon { ":" } else { "" }
 }
 
 test "rows of totals change no trip that they follow, and are refused within one" (

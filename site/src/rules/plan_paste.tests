@@ -1,4 +1,4 @@
-import ./examples { four_quotas }
+import ./examples { Spelling, four_quotas, spell }
 
 fn refusals(text: Str) -> List<Text> {
   read_plan(text).problems.map(problem => "{problem.line}: {problem.message}")
@@ -45,6 +45,12 @@ test "a row with a mistake, or that shares a trip with another, refuses the whol
 test "a quota may run past midnight, or end where another begins" {
   row = each("9,,sunday,10:00 PM,26:00,1", "5,Out,Weekday,,06:00,1", "5,out,,,,1")
   expect read_plan("{four_quotas}\n{row}").plan?.quotas.size == 5
+}
+
+test "a row of totals changes no plan, wherever it is" (spelling: Spelling, trips: u8?) {
+  var lines = four_quotas.lines().map(line => "{line}")
+  lines.insert(each(1..=5), "{spell(spelling)},,,,,{trips.map(n => "{n}") else ""}")
+  expect read_plan(lines.join("\n")) == read_plan(four_quotas)
 }
 
 test "every mistaken line is named, counting the blank ones" {
