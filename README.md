@@ -72,7 +72,9 @@ Paste a plan anywhere in Routes, or open its file there. It has a row for each q
     9,,Saturday,,,3
 
 - `route` and `trips` are required, and `trips` is how many good trips are wanted, from 1 to 99. The
-  rest are optional, and a blank one fits every trip. Other columns are ignored.
+  rest are optional, and a blank one fits every trip. `dir` and `day` are read as `direction` and
+  `days`. Any other column is ignored, and the preview names it, unless it's the progress file's own.
+- A row whose route is a word for a total, as above, is skipped wherever it is.
 - Routes and directions are compared as they're spelled.
 - `days` is Weekday, Saturday or Sunday, in any letter case. A trip's day is that of its date, even at
   24:10. **A trip without a real YYYY-MM-DD date fits only a quota whose `days` is blank.**
@@ -233,8 +235,8 @@ time, and the ends that meet those.**
   order of the routes without a plan.
 - With a plan, each route's totals, and that routes which tie keep the plan's order. These and the
   quotas' figures are compared with a plain model.
-- What a preview says of trips outside the plan, the lines that a refused plan names, and that the
-  plan's progress reads back as the same plan.
+- What a preview says of trips outside the plan and of ignored columns, the lines that a refused plan
+  names, and that the plan's progress reads back as the same plan.
 - Reading a paste's cells, writing the files, saving, and all that's drawn, such as Routes' heading.
 - Each control calls its rule on the trip that's open. Undo, Redo, Remove all trips, and loading or
   dropping the sample swap the whole survey for another, so they can take away trips and pins.
@@ -274,8 +276,8 @@ time, and the ends that meet those.**
 - **Do sample trips count toward a plan?** Yes, if you keep or load them, and Routes says so. They're
   still the sample, which the next paste of counts or of a plan offers to remove.
 - **Which sentences of a preview are warnings?** Those that say it will change a trip or a plan that
-  you have, that new counts or a `starting` will be skipped, that a trip may be there twice, or that
-  trips fall outside the plan.
+  you have, that new counts or a `starting` will be skipped, that a trip may be there twice, that
+  trips fall outside the plan, or that a plan's column is ignored.
 - **What does a recount do?** The trip isn't exported. New counts for it replace the old ones, pins
   and all, with a warning. A new trip with the same route, direction and time also answers the order,
   unless its date is earlier. The page can tell that only if both are real dates written as

@@ -149,6 +149,15 @@ test "a plan's preview names a column that it ignores, and the plan can still be
   expect routes_heading(tab) == "1 trip still to survey"
 }
 
+test "a refused plan's preview names its ignored columns too, since they may be why" {
+  tab = open_tab("/")
+  expect try_plan(tab, "route,period,,trips\n5,AM,Out,1\n5,PM,In,1") == [
+    "Line 3: A trip could fit both this quota and the one on line 2.",
+    "The column “period” is ignored.",
+    "Column 3 has no heading, and is ignored.",
+  ]
+}
+
 test "each column either narrows a plan's quota or is named in the preview, and not both" {
   set_time_limit(2m)
   tab = open_tab("/")

@@ -28,6 +28,12 @@ pub Column is Heading {
   fn label(self) -> Text { @name }
 }
 
+pub fn names_total(cell: Str) -> Bool {
+  text = cell.lower_ascii()
+  name = text.strip_suffix(":") else text
+  (name.strip_suffix("s") else name) is "total" | "subtotal" | "grand total"
+}
+
 // Surveyors leave a cell blank where nobody got on or off.
 pub fn read_riders(cell: Str) -> Riders? {
   if cell.is_empty() { 0 } else { Riders.of(try cell.parse_digits(10)) }

@@ -8,7 +8,7 @@ import ./trip { TripId, clock_time }
 
 const stop_headings: List<Text> = ["date", "bus", "route", "direction", "departs", "stop"]
 
-const progress_headings: List<Text> = [
+pub const progress_headings: List<Text> = [
   "route", "direction", "days", "from", "to", "trips", "good", "to_review", "heavy", "recount",
   "needed",
 ]

@@ -1,6 +1,6 @@
 // Reads pasted counts: a row of headings, and then a row for each stop of each trip.
-import ./cells { Column, read_certainty, read_departure, read_riders }
-import ./rows { Problem, Row, read_rows }
+import ./cells { Column, names_total, read_certainty, read_departure, read_riders }
+import ./rows { Problem, Row, read_table }
 import ./sheet { Count, Riders, Stop, max_riders }
 import ./survey { Ride, are_distinct }
 import ./trip { TripId }
@@ -17,7 +17,7 @@ pub fn read_counts(text: Str) -> Reading {
   claim are_distinct(result.rides)
 
   var reading = Reading {}
-  groups = group_by_trip(read_rows<Column>(text)) catch problem {
+  groups = group_by_trip(read_table<Column>(text).rows) catch problem {
     return Reading { problems: [problem] }
   }
 
@@ -120,11 +120,7 @@ fn is_listed_again(stops: [Stop]) -> Bool {
 }
 
 // A row of totals isn't a stop, and would count every rider twice.
-fn is_total(row: StopRow) -> Bool {
-  cell = row.cell(:stop).lower_ascii()
-  name = cell.strip_suffix(":") else cell
-  (name.strip_suffix("s") else name) is "total" | "subtotal" | "grand total"
-}
+fn is_total(row: StopRow) -> Bool { names_total(row.cell(:stop)) }
 
 // A row that leaves its route and its time blank has to belong to the trip above it.
 fn continues(row: StopRow, above: TripId) -> Bool {

@@ -1,20 +1,33 @@
 // Reads a pasted plan: a row of headings, and then a row for each quota.
-import ./cells { read_departure }
+import ./cells { names_total, read_departure }
 import ./coverage { Target }
+import ./exports { progress_headings }
 import ./plan { Days, Plan, Quota }
-import ./rows { Heading, Problem, Row, has_headings, read_rows }
+import ./rows { Heading, Ignored, Problem, Row, has_headings, read_table }
 import ./trip { Departure }
 
 type Column = route | direction | days | from | to | trips
 
 Column is Heading {
-  fn headed(heading: Str) -> Column? { Column.from_name(heading.lower_ascii()) }
+  fn headed(heading: Str) -> Column? {
+    match heading.lower_ascii() {
+      "dir" => :direction
+      "day" => :days
+      name => Column.from_name(name)
+    }
+  }
+
   fn columns() -> List<Column> { Column.all }
   fn is_needed(self) -> Bool { self is :route | :trips }
   fn label(self) -> Text { @name }
 }
 
-pub data PlanReading { plan: Plan? = none, problems: List<Problem> = [] }
+// `ignored` leaves out the progress file's own columns, since that's meant to be pasted back.
+pub data PlanReading {
+  plan: Plan? = none,
+  problems: List<Problem> = [],
+  ignored: List<Ignored> = [],
+}
 
 // Counts may have a column named `trips` too, and are still counts.
 pub fn is_plan(text: Str) -> Bool {
@@ -24,7 +37,9 @@ pub fn is_plan(text: Str) -> Bool {
 pub fn read_plan(text: Str) -> PlanReading {
   claim (result.plan is none) == (not result.problems.is_empty())
 
-  rows = read_rows<Column>(text) catch problem { return PlanReading { problems: [problem] } }
+  pasted = read_table<Column>(text) catch problem { return PlanReading { problems: [problem] } }
+  rows = pasted.rows.filter(row => not names_total(row.cell(:route)))
+  ignored = pasted.ignored.filter(column => not progress_headings.has(column.heading.lower_ascii()))
   var listed = List<(Size, Quota)>(), problems = List<Problem>()
   for row in rows {
     quota = read_quota(row) catch problem {
@@ -47,9 +62,9 @@ pub fn read_plan(text: Str) -> PlanReading {
     problems.push(Problem { line: 1, message: "There are no quotas under the headings." })
   }
 
-  if not problems.is_empty() { return PlanReading { problems } }
+  if not problems.is_empty() { return PlanReading { problems, ignored } }
   plan = Plan.of(listed.map(((_, quota)) => quota)) else panic("each of its refusals is a problem")
-  PlanReading { plan }
+  PlanReading { plan, ignored }
 }
 
 fn read_quota(row: Row<Column>) -> Quota {

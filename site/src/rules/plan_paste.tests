@@ -14,9 +14,15 @@ test "each row is a quota, and a blank cell is left open" {
 }
 
 test "cells from a spreadsheet are read by their headings, and other columns are ignored" {
-  text = "Trips\tLine\tDAYS\tRoute\tday\tTo\r\n\r\n 99 \tRed\tsUNDAY\t5 X\tx\t1:30:00 PM\r\n"
+  text = "Trips\tLine\tDAYS\tRoute\tdate\tTo\r\n\r\n 99 \tRed\tsUNDAY\t5 X\tx\t1:30:00 PM\r\n"
   expect read_plan(text).plan?.quotas == [Quota { route: "5 X", days: :sunday, to: 810, trips: 99 }]
   expect read_plan("route,trips\n5,1").plan?.quotas == [Quota { route: "5", trips: 1 }]
+}
+
+test "a column is reported as ignored, unless it's the progress file's own or wholly blank" {
+  reading = read_plan("route,Good,,trips,,Notes,needed,\n5,0,,1,AM,,1,")
+  expect reading.ignored
+    == [Ignored { number: 5, heading: "" }, Ignored { number: 6, heading: "Notes" }]
 }
 
 test "a row with a mistake, or that shares a trip with another, refuses the whole plan" {
@@ -61,6 +67,8 @@ test "every mistaken line is named, counting the blank ones" {
 }
 
 expect refusals("route,trips\n,\n") == ["1: There are no quotas under the headings."]
+expect refusals("route,trips\nTotal,7") == ["1: There are no quotas under the headings."]
+expect refusals("route,trips,day,days") == ["1: Two headings both mean “days”. Rename one of them."]
 expect refusals("route,days\n5,") == ["1: The first row has to name the columns. It lacks trips."]
 expect refusals("route,trips,to,To\n5,1") == ["1: Two headings both mean “to”. Rename one of them."]
 

@@ -19,7 +19,12 @@ pub fn Row.cell(self, column: C) -> Str { @cells.get(column) else "" }
 
 pub fn Row.problem(self, message: Str) -> Problem { Problem { line: @line, message } }
 
-pub fn read_rows<C: Heading>(text: Str) -> List<Row<C>> {
+// A column that isn't read. `number` counts from 1, and its heading may be blank.
+pub data Ignored { number: Int, heading: Text }
+
+pub data Table<C: Heading> { rows: List<Row<C>> = [], ignored: List<Ignored> = [] }
+
+pub fn read_table<C: Heading>(text: Str) -> Table<C> {
   lines = read_lines(text) catch error {
     fail Problem {
       line: error.line,
@@ -27,7 +32,7 @@ pub fn read_rows<C: Heading>(text: Str) -> List<Row<C>> {
     }
   }
 
-  (first_line, headings) = lines.first() else return []
+  (first_line, headings) = lines.first() else return Table {}
   columns = read_headings<C>(first_line, headings)
   var rows = List<Row<C>>()
   for (line, cells) in lines {
@@ -44,13 +49,20 @@ pub fn read_rows<C: Heading>(text: Str) -> List<Row<C>> {
     rows.push(row)
   }
 
-  rows
+  var ignored = List<Ignored>()
+  for at, heading in headings {
+    if columns[at] is none and lines.any(((_, cells)) => not (cells.get(at) else "").is_empty()) {
+      ignored.push(Ignored { number: at + 1, heading })
+    }
+  }
+
+  Table { rows, ignored }
 }
 
 // Whether the first line has the headings that this kind of table needs.
 pub fn has_headings<C: Heading>(text: Str) -> Bool {
   (first_line, _) = text.trim().cut('\n')
-  _ = read_rows<C>(first_line) catch _ { return false }
+  _ = read_table<C>(first_line) catch _ { return false }
   true
 }
 

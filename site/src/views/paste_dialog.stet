@@ -61,7 +61,7 @@ view CountsForm(on.add) {
     text={edit @text}
     drops_sample={edit @drops_sample}
     problems={@reading.problems}
-    sentences={@summary.sentences}
+    sentences={if @reading.problems.is_empty() { @summary.sentences } else { [] }}
     can_add={@summary.survey != @base}
     on.add={add()}
     on.close={@is_open = false}

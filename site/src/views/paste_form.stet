@@ -60,9 +60,8 @@ pub view PasteForm(
         />
       </div>
       <div class="findings" role="status">
-        if not problems.is_empty() {
-          <Problems problems={problems}/>
-        } else if not @text.is_blank() {
+        <Problems problems={problems}/>
+        if not @text.is_blank() {
           for at, sentence in sentences key at {
             match sentence.tone {
               :plain => <p>{sentence.text}</p>

@@ -2,6 +2,7 @@
 import ../rules/paste { Reading }
 import ../rules/plan { Plan }
 import ../rules/progress { Progress }
+import ../rules/rows { Ignored }
 import ../rules/sheet { Riders, Stop, as_counted }
 import ../rules/survey { Ride, Survey }
 import ../rules/trip { Trip, TripId }
@@ -109,6 +110,14 @@ pub fn summarize_plan(plan: Plan, earlier: Plan?, survey: Survey) -> List<Senten
   }
 
   sentences
+}
+
+pub fn warn_of_ignored(column: Ignored) -> Sentence {
+  if column.heading.is_empty() {
+    warning("Column {column.number} has no heading, and is ignored.")
+  } else {
+    warning("The column “{column.heading}” is ignored.")
+  }
 }
 
 fn warning(text: Str) -> Sentence { Sentence { text, tone: :warning } }

@@ -4,7 +4,7 @@ import ../desk
 import ../rules/plan_paste { read_plan }
 import ../rules/survey { Survey }
 import ./paste_form { PasteForm, Wording }
-import ./paste_summary { summarize_plan }
+import ./paste_summary { summarize_plan, warn_of_ignored }
 
 const example = """
   route,direction,days,from,to,trips
@@ -55,7 +55,7 @@ view PlanForm() {
     text={edit @text}
     drops_sample={edit @drops_sample}
     problems={if @text.is_blank() { [] } else { @reading.problems }}
-    sentences={@sentences}
+    sentences={@sentences + @reading.ignored.map(warn_of_ignored)}
     can_add={@reading.plan is not none}
     on.add={add()}
     on.close={@is_open = false}
