@@ -1,6 +1,8 @@
 // Sample trips that are kept beside her own.
 import test_tabs { BrowserTab, css, open_tab }
-import ./steps { routes_heading, run, runs, tray_sizes, try_pasting, try_plan }
+import ./steps {
+  add_counts, add_plan, routes_heading, run, runs, tray_sizes, try_pasting, try_plan,
+}
 
 with test_tabs
 
@@ -45,4 +47,43 @@ test "sample trips that are kept beside hers are still the sample, and only they
 
   for control in ["Undo", "Queue"] { tab.click(control) }
   expect tray_sizes(tab) == "8 0 8" and screens_of_sample(tab) == every_screen
+}
+
+// The id of the sample's first trip, which is in the queue, with other counts.
+const over_sample = """
+  date,bus,route,direction,departs,stop,on,off
+  2027-01-05,B14,7,Outbound,07:10,A,9,0
+  ,,,,,B,0,9
+  """
+
+type Step = paste_new | paste_over_sample | plan
+
+fn total_trips(tab: BrowserTab) -> Int {
+  tab.click("Queue")
+  tab.texts(css(".trays b")).sum(size => size.to_int() else panic("it's a number"))
+}
+
+test "whatever is added beside it, the sample is told of until it goes, and goes alone" {
+  set_time_limit(3m)
+  tab = open_tab("/")
+  var hers = 0, made_up = 15
+  first = each(0..3)
+  for turn in 0..3 {
+    expect screens_of_sample(tab) == every_screen and total_trips(tab) == hers + made_up
+    step = Step.all[(first + turn) % 3]
+    match step {
+      :paste_new => add_beside_sample(tab, runs([run("07:00")]))
+      :paste_over_sample => add_beside_sample(tab, over_sample)
+      :plan => plan_beside_sample(tab, "route,trips\n7,4")
+    }
+
+    if step is not :plan { hers += 1 }
+    if step is :paste_over_sample { made_up -= 1 }
+    tab.reload()
+  }
+
+  // Even a paste that has nothing new removes the sample.
+  if each(true, false) { add_counts(tab, over_sample) } else { add_plan(tab, "route,trips\n7,4") }
+
+  expect screens_of_sample(tab).is_empty() and total_trips(tab) == hers
 }
