@@ -12,7 +12,7 @@ pages are experimental.
 
 ## Using it
 
-The page opens on a made-up sample, which your first paste replaces.
+The page opens on a made-up sample, which your first paste removes unless you keep it.
 
 1. **Paste counts** from a spreadsheet, or open a CSV file. Trips that balance are accepted at once.
 2. In the **Queue**, accept each repair or order a recount. To redirect a repair, click a count to pin
@@ -62,6 +62,17 @@ each trip that's affected:
 - **Its recount.** An order stays answered just when a trip that's left was added after the order and
   could answer it, even one that has since been recounted itself. Otherwise it's owed again.
 
+### The sample
+
+A sample trip stays one until it's removed, or a paste replaces its counts. A paste that skips it or
+renames its stops leaves it the sample's. While any is left, the queue, Routes and Export say so, and
+each paste of counts or of a plan offers to remove them, even one that has nothing new.
+
+That removes only them, in the order of their dates, buses and times, and before the paste goes in. It
+does to your own trips what removing them one by one would, and the preview names each that changes.
+So if that reopens a trip, the same paste can replace its counts. A survey that was saved with both
+kinds before the page kept track of this counts them all as yours.
+
 ### The plan
 
 Paste a plan anywhere in Routes, or open its file there. It has a row for each quota:
@@ -83,8 +94,8 @@ Paste a plan anywhere in Routes, or open its file there. It has a row for each q
 - A plan with no quotas, with a mistake, or with two quotas that one trip could fit is refused, and the
   preview names the lines.
 
-A new plan replaces the old one whole, and removes the sample trips unless you keep them. It never
-changes your own. It's saved, shared between tabs and undone with the survey. Pasting counts, removing
+A new plan replaces the old one whole, and removes the sample trips unless you keep them. Nothing
+else about it changes a trip. It's saved, shared between tabs and undone with the survey. Pasting counts, removing
 all trips and loading the sample leave it in place.
 
 Each trip counts once, in the quota that it fits or under "Outside the plan", and a recounted one
@@ -274,7 +285,7 @@ time, and the ends that meet those.**
 - **What's in a route's total?** Just its quotas. A recount outside the plan is in the heading, and
   not in its route's total.
 - **Do sample trips count toward a plan?** Yes, if you keep or load them, and Routes says so. They're
-  still the sample, which the next paste of counts or of a plan offers to remove.
+  exported too.
 - **Which sentences of a preview are warnings?** Those that say it will change a trip or a plan that
   you have, that new counts or a `starting` will be skipped, that a trip may be there twice, that
   trips fall outside the plan, or that a plan's column is ignored.

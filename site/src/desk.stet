@@ -10,32 +10,41 @@ import ./rules/survey { Survey }
 import ./rules/trip { Decision, TripId }
 import ./sample { sample_survey }
 
+// `is_sample` is only true in text that was saved before each trip had its own mark.
 data Work { survey: Survey, is_sample: Bool = false, plan: Plan? = none }
 Work is Json
 
-fn Work.with_survey(self, take survey: Survey, is_sample: Bool = false) -> Work {
+fn read_work(text: Str) -> Work? {
+  var work = try json.try_decode<Work>(text)
+  if work.is_sample { work.survey.mark_as_sample() }
+  work.is_sample = false
+  work
+}
+
+fn Work.with_survey(self, take survey: Survey) -> Work {
   claim result.plan == @plan and result.survey == old survey
 
-  Work { survey, is_sample, plan: @plan }
+  Work { survey, plan: @plan }
 }
 
-// A sample that's kept is still the sample, so the next paste of counts offers to remove it.
-fn Work.with_plan(self, take plan: Plan?, drops_sample: Bool = false) -> Work {
+fn Work.with_plan(take self, take plan: Plan?, drops_sample: Bool = false) -> Work {
   claim result.plan == old plan
-  claim if not @is_sample { result.survey == @survey }
+  claim if not drops_sample or old @survey.sample_size() == 0 { result.survey == old @survey }
+  claim every trip in old @survey.trips {
+    trip.is_sample or result.survey.find(trip.id) is not none
+  }
 
-  if @is_sample and drops_sample { Work { survey: Survey(), plan } } else { Work { ..self, plan } }
+  if drops_sample { @survey.remove_sample() }
+  @plan = plan
+  self
 }
 
-// What's left of the sample is still the sample, until nothing is.
 fn Work.without_trip(take self, at: Size) -> Work {
   claim result.plan == old @plan
   claim result.survey.trips.size == old @survey.trips.size - 1
   claim result.survey.find(old @survey.trips[at].id) is none
-  claim result.is_sample == (old @is_sample and old @survey.trips.size > 1)
 
   @survey.remove(at)
-  if @survey.trips.is_empty() { @is_sample = false }
   self
 }
 
@@ -47,12 +56,17 @@ var place = Place {}
 // Undo brings back the place too, so that what it changed is in view.
 var history = undo.History<(Work, Place)>.new(max_steps: 50)
 
-live saved =
-  storage.slot("survey", sample_work(), shows_notice: false, on.outside_change: @history.clear())
+live saved = storage.slot(
+  "survey",
+  sample_work(),
+  from_text: read_work,
+  shows_notice: false,
+  on.outside_change: @history.clear(),
+)
 
 pub live survey = @saved.value.survey
 pub live plan = @saved.value.plan
-pub live is_sample = @saved.value.is_sample
+pub live has_sample = @survey.sample_size() > 0
 pub live is_unreadable = @saved.is_unreadable
 pub live is_unsaved = @saved.has_failed
 pub live can_undo = @history.can_undo()
@@ -65,7 +79,7 @@ live position =
 
 pub live current: Size? = @listed.get(@position)
 
-fn sample_work() -> Work { Work { survey: sample_survey(), is_sample: true } }
+fn sample_work() -> Work { Work { survey: sample_survey() } }
 
 pub fn show_tray(chosen: Tray) { @place = Place { tray: chosen } }
 
@@ -122,9 +136,7 @@ pub fn remove_trip(id: TripId) {
 
 pub fn replace_survey(take next: Survey) -> Bool { start_on(@saved.value.with_survey(next)) }
 
-pub fn load_sample() {
-  _ = start_on(@saved.value.with_survey(sample_survey(), is_sample: true))
-}
+pub fn load_sample() { _ = replace_survey(sample_survey()) }
 
 pub fn replace_plan(take next: Plan, drops_sample: Bool) -> Bool {
   take_step(@saved.value.with_plan(next, drops_sample: drops_sample))

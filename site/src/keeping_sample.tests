@@ -1,7 +1,8 @@
 // Sample trips that are kept beside her own.
 import test_tabs { BrowserTab, css, open_tab }
 import ./steps {
-  add_counts, add_plan, routes_heading, run, runs, tray_sizes, try_pasting, try_plan,
+  add_counts, add_plan, open_trip, routes_heading, run, runs, standings, tray_sizes, try_pasting,
+  try_plan, warnings,
 }
 
 with test_tabs
@@ -86,4 +87,44 @@ test "whatever is added beside it, the sample is told of until it goes, and goes
   if each(true, false) { add_counts(tab, over_sample) } else { add_plan(tab, "route,trips\n7,4") }
 
   expect screens_of_sample(tab).is_empty() and total_trips(tab) == hers
+}
+
+test "each preview warns of what removing the sample does to her trips, as one by one would" {
+  tab = open_tab("/")
+
+  // Her trip follows the sample's 07:55 on its bus, and takes over three of its riders.
+  add_beside_sample(
+    tab,
+    "date,bus,route,direction,departs,stop,on,off\n2027-01-05,B14,5,Out,08:40,A,4,0\n,,,,,B,0,7",
+  )
+  tab.click("7 Accepted")
+  open_trip(tab, "07:55")
+  tab.click("Reopen")
+  tab.type("Staying on", "3")
+  tab.press("tab")
+  open_trip(tab, "08:40")
+  tab.click("Accept")
+
+  is_plan = each(true, false)
+  _ = if is_plan {
+    try_plan(tab, "route,trips\n5,1")
+  } else {
+    try_pasting(tab, runs([run("12:00")]))
+  }
+
+  tab.click(offer)
+  expect warnings(tab).all(warning => not warning.contains("08:40"))
+  tab.click(offer)
+  expect warnings(tab) == [
+    "Without the sample trips, your 08:40 Out on route 5 (2027-01-05 · Bus B14) will start with 0 aboard instead of 3, and go back to the queue.",
+  ]
+  tab.click(if is_plan { "Use this plan" } else { "Add to the survey" })
+  tab.click("Queue")
+  expect standings(tab, "To review") == ["08:40 Out 0 0 3 extra off"]
+}
+
+test "the sample isn't removed by a paste that has no trips" {
+  tab = open_tab("/")
+  expect try_pasting(tab, runs([])) == ["There are no rows under the headings."]
+  expect tab.is_disabled("Add to the survey")
 }

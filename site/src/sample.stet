@@ -7,6 +7,7 @@ const counts: Str = embed "sample.csv"
 pub fn sample_survey() -> Survey {
   var survey = Survey()
   _ = survey.add_all(read_counts(counts).rides)
+  survey.mark_as_sample()
   survey
 }
 

@@ -139,6 +139,19 @@ test "an older survey opens as it was, and its numbers count as given for both l
     == ["07:00 0 3 As counted", "07:45 3 3 As counted", "08:30 3 0 As counted"]
 }
 
+test "an older survey's trips are all the sample's or all hers, as it was saved" {
+  tab = open_tab("/")
+  is_sample = each(true, false)
+  tab.store(:local, "survey", older_survey.replace(`sample":false`, "sample\":{is_sample}"))
+  tab.reload()
+  expect tray_sizes(tab) == "0 0 2" and (tab.count(css(".sample")) == 1) == is_sample
+
+  add_counts(tab, counts)
+  tab.reload()
+  expect tray_sizes(tab) == if is_sample { "1 0 0" } else { "1 0 2" }
+  expect tab.count(css(".sample")) == 0
+}
+
 test "a saved plan is refused if a trip could fit two of its quotas" {
   tab = open_tab("/")
   add_plan(tab, "route,trips\nRed,1\nBlue,2")

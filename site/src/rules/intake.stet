@@ -31,6 +31,7 @@ spec fn is_renamed(was: Trip, now: Trip, ride: Ride) -> Bool {
 // The same given numbers. It's not accepted now unless it was, with the same repair.
 spec fn keeps_standing(was: Trip, now: Trip) -> Bool {
   now.id == was.id
+    and now.is_sample == was.is_sample
     and now.given() == was.given()
     and (now.sheet.starting == was.sheet.starting or now.sheet.starting == was.given().starting)
     and match (was.status, now.status) {
@@ -180,6 +181,7 @@ spec fn is_due(survey: Survey, ride: Ride, outcome: Outcome) -> Bool {
 spec fn is_entered(ride: Ride, trip: Trip) -> Bool {
   trip.id == ride.id
     and trip.sheet.stops == ride.stops
+    and not trip.is_sample
     and if ride.starting is some(riders) {
       trip.sheet.starting == riders and trip.given().starting == riders
     }

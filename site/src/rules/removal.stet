@@ -1,5 +1,5 @@
-// Takes one trip out of a survey, and settles the riders that it handed over and the recounts that
-// it answered.
+// Takes a trip, or the sample's, out of a survey, and settles the riders that it handed over and
+// the recounts that it answered.
 part of survey
 
 // The same counts, pins, certainties and given numbers.
@@ -8,6 +8,7 @@ spec fn keeps_counts(was: Trip, now: Trip) -> Bool {
     and now.sheet.stops == was.sheet.stops
     and now.given() == was.given()
     and now.own_start() == was.own_start()
+    and now.is_sample == was.is_sample
 }
 
 spec fn is_at_once(one: TripId, other: TripId) -> Bool {
@@ -104,6 +105,22 @@ pub fn Survey.remove(edit self, at: Size) {
   }
 
   @owe_recounts(id)
+}
+
+pub fn Survey.remove_sample(edit self) {
+  // Her own trips stay, with their pins and what the surveyor wrote down, and no others do.
+  claim every was in old @trips {
+    was.is_sample or any now in @trips { keeps_counts(was, now) }
+  }
+
+  claim every now in @trips { not now.is_sample and (old self).has(now.id) }
+
+  while @trips.find_where(trip => trip.is_sample) is some(at) { @remove(at) }
+}
+
+pub fn Survey.without_sample(take self) -> Survey {
+  @remove_sample()
+  self
 }
 
 fn Survey.take_out(edit self, at: Size) -> TripId {

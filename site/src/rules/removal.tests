@@ -1,5 +1,5 @@
 import json
-import ./examples { sheet_of }
+import ./examples { Few, sheet_of }
 
 fn listing(departs: Int, starting: Riders? = none, route: Str = "7") -> Ride {
   Ride {
@@ -139,4 +139,41 @@ test "an order that was saved without its answers is owed once no trip that's le
 
   survey.remove(1)
   expect survey.trips[0].status is :recount
+}
+
+// One bus's trips, 40 minutes apart.
+data Slot { is_sample: Bool, starting: Few?, carried: Few? }
+
+test "removing the sample does what removing its trips one by one would" (slots: [Slot; 5]) {
+  var made_up = List<Ride>(), own = List<Ride>()
+  for number, slot in slots {
+    ride = listing(40 * number, starting: slot.starting.map(riders => riders))
+    if slot.is_sample { made_up.push(ride) } else { own.push(ride) }
+  }
+
+  var survey = survey_of(made_up)
+  survey.mark_as_sample()
+  _ = survey.add_all(own)
+  for at, slot in slots {
+    if slot.carried is some(riders) { survey.set_carried(at, riders) }
+  }
+
+  accept_all(edit survey)
+  var by_hand = copy survey
+  for ride in made_up {
+    by_hand.remove(by_hand.find(ride.id) else panic("it's still there"))
+  }
+
+  expect survey.without_sample() == by_hand
+}
+
+test "a sample trip stays one until a paste replaces its counts" {
+  var survey = survey_of([listing(400)]), again = listing(400)
+  survey.mark_as_sample()
+  is_reopened = each(true, false)
+  if is_reopened { survey.decide(0, :reopen) }
+  (name, riders): (Text, Riders) = each(("Stop 1", 9), ("Depot", 9), ("Stop 1", 8))
+  (again.stops[0].name, again.stops[0].boardings.riders) = (name, riders)
+  _ = survey.add_all([again])
+  expect survey.trips[0].is_sample == not (is_reopened and riders == 8)
 }

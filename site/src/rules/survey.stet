@@ -21,7 +21,7 @@ pub type Survey { pub readonly trips: List<Trip> }
   // linked to.
   claim every at in 0..@trips.size { is_start_given(@trips, at) and is_carry_given(@trips, at) }
   // No other method drops a trip, and nor can one that's added later.
-  claim every pub method except [remove] {
+  claim every pub method except [remove, remove_sample] {
     every trip in old @trips { @has(trip.id) }
   }
 
@@ -111,6 +111,12 @@ pub fn Survey.find(self, id: TripId) -> Size? {
   @trips.find_where(trip => trip.id == id)
 }
 
+pub fn Survey.sample_size(self) -> Int { @trips.count(trip => trip.is_sample) }
+
+pub fn Survey.mark_as_sample(edit self) {
+  for at in 0..@trips.size { @trips[at].mark_as_sample() }
+}
+
 // The trip that hands its riders over to this one.
 pub fn Survey.before(self, at: Size) -> Size? {
   if at > 0 and @trips[at - 1].id.runs_into(@trips[at].id) { at - 1 } else { none }
@@ -146,6 +152,7 @@ spec fn hands_over(before: Survey, after: Survey, from: Size?, to: Size?, riders
     now.id == was.id
       and now.sheet.stops == was.sheet.stops
       and now.answers == was.answers
+      and now.is_sample == was.is_sample
       and now.sheet.carried == (if from == at { riders } else { was.sheet.carried })
       and now.sheet.starting == (if to == at { riders } else { was.sheet.starting })
       and if is_reopened { now.status is :waiting } else { now.status == was.status }

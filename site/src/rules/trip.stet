@@ -61,6 +61,8 @@ pub type Trip {
   // The trips that came in after its recount was ordered, and answer that. A recounted trip has
   // none only if it was saved before the page kept track of them.
   pub readonly answers: List<TripId> = [],
+  // Its counts are made up.
+  pub readonly is_sample: Bool = false,
 }
   claim if @status is :accepted(flows) { balances(@sheet, flows) }
   claim @answers.is_empty() or @status is :recounted
@@ -104,6 +106,7 @@ pub spec fn respects_counts(before: Trip, decision: Decision, after: Trip) -> Bo
     and after.sheet.carried == before.sheet.carried
     and after.given() == before.given()
     and after.own_start() == before.own_start()
+    and after.is_sample == before.is_sample
     and after.sheet.stops.size == before.sheet.stops.size
     and every at, was in before.sheet.stops {
       now = after.sheet.stops[at]
@@ -177,7 +180,10 @@ pub fn Trip.lose_answer(edit self, removed: TripId) {
 pub fn Trip.replace_stops(edit self, stops: [Stop]) {
   @reopen()
   @sheet.stops = stops
+  @is_sample = false
 }
+
+pub fn Trip.mark_as_sample(edit self) { @is_sample = true }
 
 // Takes just the names from `stops`.
 pub fn Trip.rename_stops(edit self, stops: [Stop]) {

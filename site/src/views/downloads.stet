@@ -78,6 +78,7 @@ view BalancedTrips() {
           if @waiting > 0 {
             " It leaves out the {@waiting.with_noun("trip", "trips")} still to review."
           }
+          if desk.has_sample { " These files include the sample trips, which are made up." }
         </p>
       </hgroup>
       <button

@@ -2,7 +2,6 @@
 import ../desk
 import ../rules/paste { read_counts }
 import ../rules/plan_paste { is_plan }
-import ../rules/survey { Survey }
 import ./paste_form { PasteForm, Wording }
 import ./paste_summary { summarize }
 import ./plan_dialog
@@ -45,7 +44,7 @@ pub view PasteDialog(on.add) {
 
 view CountsForm(on.add) {
   var drops_sample = true
-  live base = if desk.is_sample and @drops_sample { Survey() } else { desk.survey }
+  live base = if @drops_sample { desk.survey.without_sample() } else { desk.survey }
   live reading = read_counts(@text)
   live summary = summarize(@base, @reading, plan: desk.plan)
 
@@ -62,7 +61,7 @@ view CountsForm(on.add) {
     drops_sample={edit @drops_sample}
     problems={@reading.problems}
     sentences={if @reading.problems.is_empty() { @summary.sentences } else { [] }}
-    can_add={@summary.survey != @base}
+    can_add={not @reading.rides.is_empty() and @summary.survey != desk.survey}
     on.add={add()}
     on.close={@is_open = false}
   >

@@ -7,7 +7,7 @@ import widgets/dialog
 import widgets/toasts
 import ../desk
 import ../rules/rows { Problem }
-import ./paste_summary { Sentence }
+import ./paste_summary { Sentence, summarize_sample_removal }
 
 const problems_shown = 4
 
@@ -32,6 +32,8 @@ pub view PasteForm(
     start: 0,
     end: @lines.get(problem.line - 1)?.size else 0,
   })
+
+  live removal = if @drops_sample { summarize_sample_removal(desk.survey) } else { [] }
 
   action open_file(file: File) {
     restart if running
@@ -62,17 +64,11 @@ pub view PasteForm(
       <div class="findings" role="status">
         <Problems problems={problems}/>
         if not @text.is_blank() {
-          for at, sentence in sentences key at {
-            match sentence.tone {
-              :plain => <p>{sentence.text}</p>
-              :warning => <p class="caution">
-                <Icon name={icons.triangle_alert}/><span>{sentence.text}</span>
-              </p>
-            }
-          }
+          <Sentences sentences={@removal}/>
+          <Sentences sentences={sentences}/>
         }
       </div>
-      if desk.is_sample {
+      if desk.has_sample {
         <label>
           <input type="checkbox" checked={edit @drops_sample}/>"Remove the sample trips"
         </label>
@@ -101,6 +97,17 @@ pub view PasteForm(
       </div>
     </uploads.DropZone>
   </dialog.AlertDialog>
+}
+
+view Sentences(sentences: List<Sentence>) {
+  for at, sentence in sentences key at {
+    match sentence.tone {
+      :plain => <p>{sentence.text}</p>
+      :warning => <p class="caution">
+        <Icon name={icons.triangle_alert}/><span>{sentence.text}</span>
+      </p>
+    }
+  }
 }
 
 view Problems(problems: List<Problem>) {

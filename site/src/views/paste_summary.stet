@@ -6,7 +6,7 @@ import ../rules/rows { Ignored }
 import ../rules/sheet { Riders, Stop, as_counted }
 import ../rules/survey { Ride, Survey }
 import ../rules/trip { Trip, TripId }
-import ./labels { date_and_bus, title }
+import ./labels { date_and_bus, full_name, removal_fates, title }
 
 // A warning is of something that she may not have meant.
 pub type Tone = plain | warning
@@ -107,6 +107,20 @@ pub fn summarize_plan(plan: Plan, earlier: Plan?, survey: Survey) -> List<Senten
     sentences.push(warning("{outside.with_commas()} of your trips will fall outside the plan."))
   } else {
     sentences.push(Sentence { text: "None of your trips will fall outside the plan." })
+  }
+
+  sentences
+}
+
+// A warning for each of her own trips that would change if the sample's were removed.
+pub fn summarize_sample_removal(before: Survey) -> List<Sentence> {
+  own = before.trips.filter(trip => not trip.is_sample)
+  var sentences = List<Sentence>()
+  for at, now in before.without_sample().trips {
+    fates = removal_fates(own[at], now)
+    if fates.is_empty() { continue }
+    name = "{full_name(now.id)} ({date_and_bus(now.id)})"
+    sentences.push(warning("Without the sample trips, your {name} will {fates.join(", and ")}."))
   }
 
   sentences

@@ -2,7 +2,6 @@
 import icons { Icon }
 import ../desk
 import ../rules/plan_paste { read_plan }
-import ../rules/survey { Survey }
 import ./paste_form { PasteForm, Wording }
 import ./paste_summary { summarize_plan, warn_of_ignored }
 
@@ -39,7 +38,7 @@ pub view PlanDialog() {
 
 view PlanForm() {
   var drops_sample = true
-  live survey = if desk.is_sample and @drops_sample { Survey() } else { desk.survey }
+  live survey = if @drops_sample { desk.survey.without_sample() } else { desk.survey }
   live reading = read_plan(@text)
   live sentences = @reading.plan.map(plan => summarize_plan(plan, desk.plan, @survey)) else []
 

@@ -27,7 +27,7 @@ pub view PlanProgress(plan: Plan) {
             "That includes {@owed_outside.with_noun("recount", "recounts")} outside the plan. "
           }
           "A trip is good if it's accepted, with a repair of {heavy_percent}% or less."
-          if desk.is_sample { " These figures count the sample trips." }
+          if desk.has_sample { " These figures count the sample trips." }
           // A long plan pushes their table out of view.
           if @trips_outside > 0 {
             " "

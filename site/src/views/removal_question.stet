@@ -2,8 +2,8 @@
 import widgets/dialog
 import ../desk
 import ../rules/survey { Survey }
-import ../rules/trip { Trip, TripId }
-import ./labels { date_and_bus, title }
+import ../rules/trip { TripId }
+import ./labels { date_and_bus, full_name, removal_fates }
 
 pub action ask_to_remove(id: TripId) {
   skip if running
@@ -25,8 +25,6 @@ pub action ask_to_remove(id: TripId) {
   }
 }
 
-fn full_name(id: TripId) -> Text { "{title(id)} on route {id.route}" }
-
 // A blank date or bus is spelled out, since it may be all that tells two copies apart.
 fn describe(id: TripId) -> Text {
   date = if id.date.is_empty() { "It has no date" } else { "It's dated {id.date}" }
@@ -40,7 +38,7 @@ fn side_effects(before: Survey, id: TripId) -> List<Text> {
   var after = copy before, sentences = List<Text>()
   after.remove(at)
   for place, now in after.trips {
-    fates = changes(before.trips[if place < at { place } else { place + 1 }], now)
+    fates = removal_fates(before.trips[if place < at { place } else { place + 1 }], now)
     if fates.is_empty() { continue }
     details = if now.id.date == id.date and now.id.bus == id.bus {
       ""
@@ -53,19 +51,4 @@ fn side_effects(before: Survey, id: TripId) -> List<Text> {
   }
 
   sentences
-}
-
-fn changes(was: Trip, now: Trip) -> List<Text> {
-  var fates = List<Text>()
-  if now.sheet.starting != was.sheet.starting {
-    fates.push("start with {now.sheet.starting} aboard instead of {was.sheet.starting}")
-  }
-
-  if now.sheet.carried != was.sheet.carried {
-    fates.push("have {now.sheet.carried} staying on instead of {was.sheet.carried}")
-  }
-
-  if was.status is :accepted(_) and now.status is :waiting { fates.push("go back to the queue") }
-  if was.status is :recounted and now.status is :recount { fates.push("be owed a recount again") }
-  fates
 }

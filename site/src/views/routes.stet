@@ -62,7 +62,10 @@ pub view Routes() {
             :nothing => "No route needs more surveying"
           }
         </h2>
-        <p>"A trip is good if it's accepted, with a repair of {heavy_percent}% or less."</p>
+        <p>
+          "A trip is good if it's accepted, with a repair of {heavy_percent}% or less."
+          if desk.has_sample { " These figures count the sample trips." }
+        </p>
       </hgroup>
       <label class="target">
         "Good trips wanted on each route"

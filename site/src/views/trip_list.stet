@@ -33,8 +33,15 @@ pub view TripList() {
         </li>
       }
     </ul>
-    if desk.is_sample {
-      <p class="sample muted">"These are sample trips, until you paste your own."</p>
+    if desk.has_sample {
+      made_up = desk.survey.sample_size()
+      <p class="sample muted">
+        if made_up == desk.survey.trips.size {
+          "These are sample trips, until you paste your own."
+        } else {
+          "Beside your own are the sample trips ({made_up} left). Any paste can remove them."
+        }
+      </p>
     }
   </nav>
 }
