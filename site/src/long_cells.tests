@@ -1,6 +1,6 @@
 // Cells that run over several lines, as two ditto marks make one.
 import test_tabs { open_tab }
-import ./steps { boardings, try_pasting, warnings }
+import ./steps { boardings, try_pasting, try_plan, warnings }
 
 with test_tabs
 
@@ -31,4 +31,26 @@ test "without the marks there's no warning, and every stop is read" {
   tab.click("Add to the survey")
   tab.click("1 Accepted")
   expect boardings(tab) == "10, 3, 4, 0"
+}
+
+test "both previews give the lines of any two ditto marks, even if the paste is refused" {
+  set_time_limit(2m)
+  tab = open_tab("/")
+  is_plan = each(false, true)
+  lines: List<Text> = if is_plan {
+    ["route,trips,", "5,1,", "7,1,", "9,1,"]
+  } else {
+    ["route,departs,stop,on,off,", "5,7:00,A,3,0,", ",,B,0,1,", ",,C,0,2,"]
+  }
+
+  for last in 1..lines.size {
+    for first in 0..last {
+      var marked = copy lines
+      for at in [first, last] { marked[at].add(`"`) }
+      text = marked.join("\n")
+      _ = if is_plan { try_plan(tab, text) } else { try_pasting(tab, text) }
+      expect warnings(tab).any(said => said.contains("from line {first + 1} to line {last + 1}."))
+      tab.click("Cancel")
+    }
+  }
 }
