@@ -42,6 +42,10 @@ A row whose stop is Total, Subtotal or Grand Total is skipped, whether it's sing
 letter case, and with or without a final colon. Several may follow a trip, but none can be in the
 middle of one. Any other name is a stop.
 
+A cell in quotes may run over several lines, as a note may. So two ditto marks (`"`) in a column are
+read as one cell, and **any rows inside it aren't read.** The preview of counts or of a plan warns of
+every such cell, with its first and last line, and you can still add it.
+
 ### Removing a trip
 
 "Remove this trip" is on the open trip, in each of the three lists. It asks first, and gives the trip's
@@ -288,7 +292,7 @@ time, and the ends that meet those.**
   exported too.
 - **Which sentences of a preview are warnings?** Those that say it will change a trip or a plan that
   you have, that new counts or a `starting` will be skipped, that a trip may be there twice, that
-  trips fall outside the plan, or that a plan's column is ignored.
+  trips fall outside the plan, that a plan's column is ignored, or that a cell runs over several lines.
 - **What does a recount do?** The trip isn't exported. New counts for it replace the old ones, pins
   and all, with a warning. A new trip with the same route, direction and time also answers the order,
   unless its date is earlier. The page can tell that only if both are real dates written as

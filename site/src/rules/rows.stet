@@ -2,6 +2,8 @@
 import csv
 import unicode
 
+const leniency = csv.Leniency { quotes: :allow_bare, trim_around_quotes: true }
+
 pub data Problem { line: Size, message: Text }
 
 // The columns of one kind of table.
@@ -66,11 +68,36 @@ pub fn has_headings<C: Heading>(text: Str) -> Bool {
   true
 }
 
+// The first and last lines of a cell that runs over several.
+pub data LongCell { first: Int, last: Int }
+
+// Two ditto marks in a column are read as quotes around one cell, which hides the rows between.
+pub fn find_long_cells(text: Str) -> List<LongCell> {
+  if not text.has('"') { return [] }
+  separator = csv.guess_separator(text)
+
+  // Inside a cell, the reader wouldn't count the lone CR that ends an old Mac's lines.
+  uniform = text.replace("\r\r\n", "\n").replace("\r\n", "\n").replace("\r", "\n")
+  strict = csv.repair(uniform, separator, leniency)
+  var reader = csv.reader(strict, separator), found = List<LongCell>()
+
+  // `read_table` refuses a text that can't be split, and says where.
+  while (reader.next() catch _ { false }) {
+    var first: Int = reader.line
+    for cell in reader.row {
+      last = first + cell.bytes.count(byte => byte == '\n')
+      if last > first { found.push(LongCell { first, last }) }
+      first = last
+    }
+  }
+
+  found
+}
+
 // Each line that isn't blank, with its number.
 fn read_lines(text: Str) -> List<(Size, List<Text>)> {
   separator = csv.guess_separator(text)
-  strict =
-    csv.repair(text, separator, csv.Leniency { quotes: :allow_bare, trim_around_quotes: true })
+  strict = csv.repair(text, separator, leniency)
   var reader = csv.reader(strict, separator), lines = List<(Size, List<Text>)>()
   while reader.next() {
     cells = reader.row.map(cell => csv.unescape_formula(unicode.trim(cell)))

@@ -6,8 +6,8 @@ import extra/code_view
 import widgets/dialog
 import widgets/toasts
 import ../desk
-import ../rules/rows { Problem }
-import ./paste_summary { Sentence, summarize_sample_removal }
+import ../rules/rows { Problem, find_long_cells }
+import ./paste_summary { Sentence, summarize_long_cells, summarize_sample_removal }
 
 const problems_shown = 4
 
@@ -34,6 +34,7 @@ pub view PasteForm(
   })
 
   live removal = if @drops_sample { summarize_sample_removal(desk.survey) } else { [] }
+  live long_cells = summarize_long_cells(find_long_cells(@text))
 
   action open_file(file: File) {
     restart if running
@@ -66,6 +67,7 @@ pub view PasteForm(
         if not @text.is_blank() {
           <Sentences sentences={@removal}/>
           <Sentences sentences={sentences}/>
+          <Sentences sentences={@long_cells}/>
         }
       </div>
       if desk.has_sample {

@@ -2,7 +2,7 @@
 import ../rules/paste { Reading }
 import ../rules/plan { Plan }
 import ../rules/progress { Progress }
-import ../rules/rows { Ignored }
+import ../rules/rows { Ignored, LongCell }
 import ../rules/sheet { Riders, Stop, as_counted }
 import ../rules/survey { Ride, Survey }
 import ../rules/trip { Trip, TripId }
@@ -132,6 +132,19 @@ pub fn warn_of_ignored(column: Ignored) -> Sentence {
   } else {
     warning("The column “{column.heading}” is ignored.")
   }
+}
+
+// They share a sentence, or a sheet's real notes would push its other warnings out of view.
+pub fn summarize_long_cells(cells: [LongCell]) -> List<Sentence> {
+  if cells.is_empty() { return [] }
+  (subject, them) = if cells.size == 1 { ("A cell runs", "it") } else { ("Cells run", "them") }
+  spans = cells.map(cell => "from line {cell.first} to line {cell.last}").join(", and ")
+  [
+    warning(
+      "{subject} {spans}. Any rows inside {them} aren't read, "
+        + "so check for stray quotes or ditto marks (\")."
+    ),
+  ]
 }
 
 fn warning(text: Str) -> Sentence { Sentence { text, tone: :warning } }
