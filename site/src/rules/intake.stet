@@ -54,8 +54,11 @@ spec fn bears_on(ride: Ride, trip: Trip) -> Bool {
 }
 
 spec fn answers_recount(id: TripId, trip: Trip) -> Bool {
-  trip.status is :recount and may_stand_in(id, trip.id)
+  takes_answers(trip) and may_stand_in(id, trip.id)
 }
+
+// It has an order for a recount, and wasn't saved as recounted without its answers.
+spec fn takes_answers(trip: Trip) -> Bool { trip.status is :recount or not trip.answers.is_empty() }
 
 spec fn may_stand_in(id: TripId, original: TripId) -> Bool {
   TripId { ..id, date: original.date, bus: original.bus } == original
@@ -72,15 +75,14 @@ spec fn Survey.keeps_order(self, was: Trip, rides: [Ride]) -> Bool {
   }
 }
 
-// An order's answers are those that it had, and the new trips that could be its recount. One that
-// was saved without its answers gains none.
-spec fn gains_answers(was: Trip, now: Trip, added: [Ride]) -> Bool {
-  is_tracked = was.status is :recount or not was.answers.is_empty()
-  (if is_tracked { (now.status is :recounted) == not now.answers.is_empty() })
-    and every id: TripId {
-      now.answers.has(id)
-        == (was.answers.has(id) or (is_tracked and lists(added, id) and may_stand_in(id, was.id)))
+// An order's answers are those that it had, and the new trips that could be its recount.
+spec fn Survey.notes_answers(self, before: Survey, was: Trip, rides: [Ride]) -> Bool {
+  any now in @trips {
+    now.id == was.id and takes_answers(now) == takes_answers(was) and every id: TripId {
+      is_new = lists(rides, id) and not before.has(id)
+      now.answers.has(id) == (was.answers.has(id) or (is_new and answers_recount(id, was)))
     }
+  }
 }
 
 // Each trip that answers an order is here, and could be that recount.
@@ -214,15 +216,14 @@ pub fn Survey.add_all(edit self, rides: [Ride]) -> List<Outcome> {
 
   // A recount is still owed, unless the paste has the trip itself or one that answers the order.
   claim every trip in old @trips { @keeps_order(trip, rides) }
-  claim every trip in old @trips { @keeps_rejected(trip) }
+  claim if are_distinct(rides) {
+    every trip in old @trips { @keeps_rejected(trip) }
+  }
 
-  // Just the new trips that could be its recount answer an order, unless its own counts are new.
-  claim every was in old @trips {
-    any now in @trips {
-      now.id == was.id
-        and (gains_answers(was, now, rides.filter(ride => (old self).find(ride.id) is none))
-          or not have_same_numbers(was.sheet.stops, now.sheet.stops))
-    }
+  // Just the new trips that could be its recount answer an order, unless its counts are replaced.
+  claim every trip in old @trips {
+    is_replaced = any number, ride in rides { ride.id == trip.id and result[number] is :replaced }
+    is_replaced or @notes_answers(old self, trip, rides)
   }
 
   // No number is made up or forgotten, and each new trip has the right riders at its ends.
@@ -266,15 +267,115 @@ pub fn Survey.add_all(edit self, rides: [Ride]) -> List<Outcome> {
   prove every ride in taken { rides.has(ride) }
 
   added = rides.filter(ride => @find(ride.id) is none)
-  for number, ride in rides {
-    if outcomes[number] is :renamed { @rename(ride) }
+  renamed = rides.filter(ride => @outcome(ride) is :renamed)
+  prove every number, ride in rides { renamed.has(ride) == (outcomes[number] is :renamed) }
+  prove every ride in added { rides.has(ride) and not (old self).has(ride.id) }
+  prove every ride in rides { (old self).has(ride.id) or taken.has(ride) }
+  prove every trip in old @trips {
+    if is_trusted(trip) or not lists(rides, trip.id) {
+      not lists(taken, trip.id) and not lists(renamed, trip.id)
+    }
   }
 
-  for done, ride in taken {
-    invariant every id: TripId { @has(id) == ((old self).has(id) or lists(taken[..done], id)) }
-    invariant every trip in old @trips { lists(taken, trip.id) or @keeps(trip) }
+  prove every trip in old @trips {
+    is_skipped = every number, ride in rides {
+      ride.id != trip.id or outcomes[number] is :unchanged | :held
+    }
+
+    if is_skipped { not lists(taken, trip.id) and not lists(renamed, trip.id) }
+  }
+
+  prove every trip in old @trips {
+    every ride in taken {
+      ride.id != trip.id or not have_same_numbers(trip.sheet.stops, ride.stops)
+    }
+  }
+
+  prove if are_distinct(rides) { are_distinct(taken) }
+  prove if are_distinct(rides) {
+    every ride in renamed { not lists(taken, ride.id) }
+  }
+
+  prove every id: TripId { (old self).has(id) or lists(rides, id) == lists(taken, id) }
+
+  prove every ride in taken {
+    not (old self).has(ride.id)
+      or any number, other in rides { other.id == ride.id and outcomes[number] is :replaced }
+  }
+
+  @rename_all(renamed)
+  spec named = self
+  prove every id: TripId { named.has(id) == (old self).has(id) }
+  prove every trip in old @trips { lists(renamed, trip.id) or named.trips.has(trip) }
+  prove every ride in renamed {
+    every at, was in old @trips {
+      if are_distinct(rides) and was.id == ride.id { is_renamed(was, named.trips[at], ride) }
+    }
+  }
+
+  @enter_all(taken, added)
+  prove every trip in old @trips {
+    lists(taken, trip.id) or lists(renamed, trip.id) or @keeps(trip)
+  }
+
+  prove every trip in old @trips {
+    lists(taken, trip.id) or lists(renamed, trip.id) or @leaves_alone(old self, trip, rides)
+  }
+
+  prove every at, trip in old @trips { lists(taken, trip.id) or @keeps(named.trips[at]) }
+  prove every at, trip in old @trips {
+    lists(taken, trip.id) or @notes_answers(named, named.trips[at], taken)
+  }
+
+  prove every trip in old @trips {
+    lists(taken, trip.id) or @notes_answers(old self, trip, rides)
+  }
+
+  prove every trip in old @trips { lists(taken, trip.id) or @keeps_rejected(trip) }
+  prove every ride in renamed {
+    every at, was in old @trips {
+      if are_distinct(rides) and was.id == ride.id {
+        @keeps(named.trips[at]) and any now in @trips { is_renamed(was, now, ride) }
+      }
+    }
+  }
+
+  outcomes
+}
+
+// `added` has those of the rides that are new, and the others replace a trip's counts.
+fn Survey.enter_all(edit self, rides: [Ride], added: [Ride]) {
+  proved require every ride in added { not @has(ride.id) }
+  proved require every ride in rides { @has(ride.id) or added.has(ride) }
+  proved require every ride in added { rides.has(ride) }
+  claim every id: TripId { @has(id) == ((old self).has(id) or lists(rides, id)) }
+  claim every trip in old @trips { lists(rides, trip.id) or @keeps(trip) }
+  claim every trip in old @trips {
+    lists(rides, trip.id) or @leaves_alone(old self, trip, rides)
+  }
+
+  claim every trip in old @trips {
+    lists(rides, trip.id) or @notes_answers(old self, trip, rides)
+  }
+
+  claim every trip in old @trips { @keeps_order(trip, rides) }
+  claim every trip in old @trips { @remembers(trip, rides) }
+  claim @fits_in(added)
+  claim if are_distinct(rides) {
+    every ride in rides {
+      any trip in @trips { is_entered(ride, trip) and is_sorted_out(trip) }
+    }
+  }
+
+  for done, ride in rides {
+    invariant every id: TripId { @has(id) == ((old self).has(id) or lists(rides[..done], id)) }
+    invariant every trip in old @trips { lists(rides, trip.id) or @keeps(trip) }
     invariant every trip in old @trips {
-      lists(taken, trip.id) or @leaves_alone(old self, trip, rides)
+      lists(rides, trip.id) or @leaves_alone(old self, trip, rides)
+    }
+
+    invariant every trip in old @trips {
+      lists(rides, trip.id) or @notes_answers(old self, trip, rides[..done])
     }
 
     invariant every trip in old @trips { @keeps_order(trip, rides) }
@@ -282,23 +383,33 @@ pub fn Survey.add_all(edit self, rides: [Ride]) -> List<Outcome> {
     invariant @fits_in(added)
 
     invariant if are_distinct(rides) {
-      every entered in taken[..done] {
+      every entered in rides[..done] {
         any trip in @trips { is_entered(entered, trip) and trip.status is :waiting }
       }
     }
 
+    spec before = self
     @put(ride, added)
+    prove every trip in old @trips {
+      lists(rides, trip.id) or @notes_answers(old self, trip, rides[..done + 1])
+    } by {
+      if not lists(rides, trip.id) { notes_one_more(old self, before, self, trip, rides, done) }
+    }
   }
 
   // This waits until they're all in, since one trip's starting riders are another's carried ones.
-  for done, ride in taken {
-    invariant every trip in old @trips { lists(taken, trip.id) or @keeps(trip) }
+  for done, ride in rides {
+    invariant every trip in old @trips { lists(rides, trip.id) or @keeps(trip) }
+    invariant every trip in old @trips {
+      lists(rides, trip.id) or @notes_answers(old self, trip, rides)
+    }
+
     invariant every trip in old @trips { @keeps_order(trip, rides) }
     invariant every trip in old @trips { @remembers(trip, rides) }
     invariant @fits_in(added)
 
     invariant if are_distinct(rides) {
-      every number, entered in taken {
+      every number, entered in rides {
         any trip in @trips {
           is_entered(entered, trip)
             and (is_sorted_out(trip) or (number >= done and trip.status is :waiting))
@@ -308,8 +419,27 @@ pub fn Survey.add_all(edit self, rides: [Ride]) -> List<Outcome> {
 
     @accept_if_balanced(ride.id)
   }
+}
 
-  outcomes
+proof fn notes_one_more(
+  first: Survey,
+  before: Survey,
+  after: Survey,
+  was: Trip,
+  rides: [Ride],
+  done: Int,
+) {
+  require 0 <= done < rides.size and was.id != rides[done].id
+  require every id: TripId {
+    before.has(id) == (first.has(id) or lists(rides[..done], id))
+  }
+
+  require before.notes_answers(first, was, rides[..done])
+  require every trip in before.trips {
+    trip.id == rides[done].id or after.notes_answers(before, trip, [rides[done]])
+  }
+
+  claim after.notes_answers(first, was, rides[..done + 1])
 }
 
 fn Survey.outcome(self, ride: Ride) -> Outcome {
@@ -325,9 +455,24 @@ fn Survey.outcome(self, ride: Ride) -> Outcome {
   }
 }
 
-fn Survey.rename(edit self, ride: Ride) {
-  at = @find(ride.id) else panic("only a trip that's here is renamed")
-  @trips[at].rename_stops(ride.stops)
+fn Survey.rename_all(edit self, rides: [Ride]) {
+  claim @trips.size == old @trips.size
+  claim every at, was in old @trips {
+    now = @trips[at]
+    now.status == was.status
+      and now.answers == was.answers
+      and (now.sheet.starting, now.sheet.carried) == (was.sheet.starting, was.sheet.carried)
+      and if lists(rides, was.id) {
+        any ride in rides { ride.id == was.id and is_renamed(was, now, ride) }
+      } else {
+        now == was
+      }
+  }
+
+  for at in 0..@trips.size {
+    edit trip = @trips[at]
+    if rides.first_where(ride => ride.id == trip.id) is some(ride) { trip.rename_stops(ride.stops) }
+  }
 }
 
 fn Survey.accept_if_balanced(edit self, id: TripId) {
@@ -336,6 +481,7 @@ fn Survey.accept_if_balanced(edit self, id: TripId) {
     @trips[place].id == was.id
       and @trips[place].sheet == was.sheet
       and @trips[place].given() == was.given()
+      and @trips[place].is_sample == was.is_sample
       and (was.id == id or @trips[place] == was)
   }
 
@@ -364,6 +510,7 @@ fn Survey.put(edit self, ride: Ride, added: [Ride]) {
   }
 
   claim every trip in old @trips { @keeps_order(trip, [ride]) }
+  claim every trip in old @trips { trip.id == ride.id or @notes_answers(old self, trip, [ride]) }
   claim any trip in @trips { is_entered(ride, trip) and trip.status is :waiting }
   claim if (old self).fits_in(added) { @fits_in(added) }
 
@@ -383,7 +530,7 @@ fn Survey.note_new_survey(edit self, id: TripId) {
     now = @trips[at]
     is_intact(was, now)
       and now.sheet == was.sheet
-      and if answers_recount(id, was) { now.status is :recounted } else { now == was }
+      and if answers_recount(id, was) { now.answers == was.answers + [id] } else { now == was }
   }
 
   for at in 0..@trips.size { @trips[at].note_new_survey(id) }
@@ -397,6 +544,7 @@ fn Survey.insert(edit self, ride: Ride, added: [Ride]) -> Size {
   claim every at, was in old @trips {
     now = @trips[if at < result { at } else { at + 1 }]
     is_intact(was, now)
+      and now.answers == was.answers
       and (if was.status is :recount { now.status is :recount })
       and (now == was or bears_on(ride, was) or any other in added { displaces(other.id, was) })
   }

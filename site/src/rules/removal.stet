@@ -147,27 +147,42 @@ fn Survey.take_out(edit self, at: Size) -> TripId {
   id
 }
 
+// `rest` is the survey without the removed trip.
+spec fn owes_rightly(rest: Survey, was: Trip, now: Trip, removed: TripId) -> Bool {
+  is_owed = was.status is :recounted
+    and if was.answers.is_empty() {
+      may_stand_in(removed, was.id) and not rest.has_recount_of(was.id)
+    } else {
+      was.answers.all(id => id == removed)
+    }
+
+  keeps_counts(was, now)
+    and keeps_other_answers(was, now, removed)
+    and now.sheet == was.sheet
+    and if is_owed { now.status is :recount } else { now.status == was.status }
+}
+
 fn Survey.owe_recounts(edit self, removed: TripId) {
   claim @trips.size == old @trips.size
-  claim every at, was in old @trips {
-    now = @trips[at]
-    is_owed = was.status is :recounted
-      and if was.answers.is_empty() {
-        may_stand_in(removed, was.id) and not (old self).has_recount_of(was.id)
-      } else {
-        was.answers.all(id => id == removed)
-      }
-
-    keeps_counts(was, now)
-      and keeps_other_answers(was, now, removed)
-      and now.sheet == was.sheet
-      and if is_owed { now.status is :recount } else { now.status == was.status }
-  }
+  claim every at, was in old @trips { owes_rightly(old self, was, @trips[at], removed) }
 
   // Where the answers weren't saved, any trip that could be one counts. Recounted trips don't, or
   // two that shared a recount would owe none.
   standing = @trips.filter(trip => trip.status is not :recounted).map(trip => trip.id)
+  prove every trip in @trips {
+    standing.any(other => other.could_recount(trip.id)) == @has_recount_of(trip.id)
+  }
+
   for at in 0..@trips.size {
+    invariant @trips.size == old @trips.size
+    invariant every place, was in old @trips {
+      if place < at {
+        owes_rightly(old self, was, @trips[place], removed)
+      } else {
+        @trips[place] == was
+      }
+    }
+
     edit trip = @trips[at]
     if trip.status is not :recounted { continue }
     is_answer = if trip.answers.is_empty() {

@@ -173,6 +173,14 @@ pub fn Trip.note_new_survey(edit self, other: TripId) {
 
 // The recount is owed again if no other answer is left.
 pub fn Trip.lose_answer(edit self, removed: TripId) {
+  claim every id: TripId {
+    @answers.has(id) == ((old @answers).has(id) and id != removed)
+  }
+
+  claim @answers.is_empty() == (old @answers).all(id => id == removed)
+  claim self == Trip { ..old self, answers: @answers, status: @status }
+  claim @status == if @answers.is_empty() { :recount } else { old @status }
+
   @answers.retain(id => id != removed)
   if @answers.is_empty() { @status = :recount }
 }
@@ -188,6 +196,10 @@ pub fn Trip.mark_as_sample(edit self) { @is_sample = true }
 // Takes just the names from `stops`.
 pub fn Trip.rename_stops(edit self, stops: [Stop]) {
   require stops.size == @sheet.stops.size
+  claim self == Trip { ..old self, sheet: Sheet { ..old @sheet, stops: @sheet.stops } }
+  claim @sheet.stops.size == stops.size and every at, stop in old @sheet.stops {
+    @sheet.stops[at] == Stop { ..stop, name: stops[at].name }
+  }
 
   for at, stop in stops { @sheet.stops[at].name = stop.name }
 }
