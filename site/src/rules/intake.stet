@@ -85,13 +85,6 @@ spec fn Survey.notes_answers(self, before: Survey, was: Trip, rides: [Ride]) -> 
   }
 }
 
-// Each trip that answers an order is here, and could be that recount.
-spec fn Survey.has_its_answers(self) -> Bool {
-  every trip in @trips {
-    every id in trip.answers { @has(id) and may_stand_in(id, trip.id) }
-  }
-}
-
 // Numbers that she rejected are neither back in the queue nor accepted.
 spec fn Survey.keeps_rejected(self, was: Trip) -> Bool {
   if was.status is :recount | :recounted {
@@ -350,6 +343,7 @@ fn Survey.enter_all(edit self, rides: [Ride], added: [Ride]) {
   proved require every ride in added { rides.has(ride) }
   claim every id: TripId { @has(id) == ((old self).has(id) or lists(rides, id)) }
   claim every trip in old @trips { lists(rides, trip.id) or @keeps(trip) }
+  claim if (old self).has_its_answers() { @has_its_answers() }
   claim every trip in old @trips {
     lists(rides, trip.id) or @leaves_alone(old self, trip, rides)
   }
@@ -381,6 +375,7 @@ fn Survey.enter_all(edit self, rides: [Ride], added: [Ride]) {
     invariant every trip in old @trips { @keeps_order(trip, rides) }
     invariant every trip in old @trips { @remembers(trip, rides) }
     invariant @fits_in(added)
+    invariant if (old self).has_its_answers() { @has_its_answers() }
 
     invariant if are_distinct(rides) {
       every entered in rides[..done] {
@@ -407,6 +402,7 @@ fn Survey.enter_all(edit self, rides: [Ride], added: [Ride]) {
     invariant every trip in old @trips { @keeps_order(trip, rides) }
     invariant every trip in old @trips { @remembers(trip, rides) }
     invariant @fits_in(added)
+    invariant if (old self).has_its_answers() { @has_its_answers() }
 
     invariant if are_distinct(rides) {
       every number, entered in rides {
@@ -482,6 +478,7 @@ fn Survey.accept_if_balanced(edit self, id: TripId) {
       and @trips[place].sheet == was.sheet
       and @trips[place].given() == was.given()
       and @trips[place].is_sample == was.is_sample
+      and @trips[place].answers == was.answers
       and (was.id == id or @trips[place] == was)
   }
 
@@ -513,10 +510,26 @@ fn Survey.put(edit self, ride: Ride, added: [Ride]) {
   claim every trip in old @trips { trip.id == ride.id or @notes_answers(old self, trip, [ride]) }
   claim any trip in @trips { is_entered(ride, trip) and trip.status is :waiting }
   claim if (old self).fits_in(added) { @fits_in(added) }
+  claim if (old self).has_its_answers() { @has_its_answers() }
 
   if @find(ride.id) is some(at) { return @replace(at, ride) }
   @note_new_survey(ride.id)
-  _ = @insert(ride, added)
+  spec noted = self
+  prove if (old self).has_its_answers() {
+    every trip in @trips {
+      every id in trip.answers { (id == ride.id or @has(id)) and may_stand_in(id, trip.id) }
+    }
+  }
+
+  place = @insert(ride, added)
+  prove every at, trip in @trips {
+    at == place
+      or (trip.id, trip.answers)
+        == (
+          noted.trips[if at < place { at } else { at - 1 }].id,
+          noted.trips[if at < place { at } else { at - 1 }].answers,
+        )
+  }
 }
 
 fn Survey.replace(edit self, at: Size, ride: Ride) {

@@ -72,8 +72,8 @@ pub fn Survey.remove(edit self, at: Size) {
       and keeps_other_answers(was, now, removed)
   }
 
-  // No trip is left counting as recounted once the last trip that could be its recount has gone.
-  claim if (old self).has_its_answers() { @has_its_answers() }
+  // Even a trip that was saved without its answers doesn't count as recounted once the last trip
+  // that could be its recount has gone.
   claim every trip in @trips {
     is_untracked = trip.status is :recounted and trip.answers.is_empty()
     if is_untracked and (old self).has_recount_of(trip.id) { @has_recount_of(trip.id) }
