@@ -261,9 +261,6 @@ pub fn Survey.add_all(edit self, rides: [Ride]) -> List<Outcome> {
 
   added = rides.filter(ride => @find(ride.id) is none)
   renamed = rides.filter(ride => @outcome(ride) is :renamed)
-  prove every number, ride in rides { renamed.has(ride) == (outcomes[number] is :renamed) }
-  prove every ride in added { rides.has(ride) and not (old self).has(ride.id) }
-  prove every ride in rides { (old self).has(ride.id) or taken.has(ride) }
   prove every trip in old @trips {
     if is_trusted(trip) or not lists(rides, trip.id) {
       not lists(taken, trip.id) and not lists(renamed, trip.id)
@@ -278,53 +275,9 @@ pub fn Survey.add_all(edit self, rides: [Ride]) -> List<Outcome> {
     if is_skipped { not lists(taken, trip.id) and not lists(renamed, trip.id) }
   }
 
-  prove every trip in old @trips {
-    every ride in taken {
-      ride.id != trip.id or not have_same_numbers(trip.sheet.stops, ride.stops)
-    }
-  }
-
-  prove if are_distinct(rides) { are_distinct(taken) }
-  prove if are_distinct(rides) {
-    every ride in renamed { not lists(taken, ride.id) }
-  }
-
-  prove every id: TripId { (old self).has(id) or lists(rides, id) == lists(taken, id) }
-
-  prove every ride in taken {
-    not (old self).has(ride.id)
-      or any number, other in rides { other.id == ride.id and outcomes[number] is :replaced }
-  }
-
   @rename_all(renamed)
   spec named = self
-  prove every id: TripId { named.has(id) == (old self).has(id) }
-  prove every trip in old @trips { lists(renamed, trip.id) or named.trips.has(trip) }
-  prove every ride in renamed {
-    every at, was in old @trips {
-      if are_distinct(rides) and was.id == ride.id { is_renamed(was, named.trips[at], ride) }
-    }
-  }
-
   @enter_all(taken, added)
-  prove every trip in old @trips {
-    lists(taken, trip.id) or lists(renamed, trip.id) or @keeps(trip)
-  }
-
-  prove every trip in old @trips {
-    lists(taken, trip.id) or lists(renamed, trip.id) or @leaves_alone(old self, trip, rides)
-  }
-
-  prove every at, trip in old @trips { lists(taken, trip.id) or @keeps(named.trips[at]) }
-  prove every at, trip in old @trips {
-    lists(taken, trip.id) or @notes_answers(named, named.trips[at], taken)
-  }
-
-  prove every trip in old @trips {
-    lists(taken, trip.id) or @notes_answers(old self, trip, rides)
-  }
-
-  prove every trip in old @trips { lists(taken, trip.id) or @keeps_rejected(trip) }
   prove every ride in renamed {
     every at, was in old @trips {
       if are_distinct(rides) and was.id == ride.id {
@@ -417,6 +370,7 @@ fn Survey.enter_all(edit self, rides: [Ride], added: [Ride]) {
   }
 }
 
+// The answers that one more ride gives add to those that the rides before it gave.
 proof fn notes_one_more(
   first: Survey,
   before: Survey,
@@ -523,12 +477,10 @@ fn Survey.put(edit self, ride: Ride, added: [Ride]) {
 
   place = @insert(ride, added)
   prove every at, trip in @trips {
-    at == place
-      or (trip.id, trip.answers)
-        == (
-          noted.trips[if at < place { at } else { at - 1 }].id,
-          noted.trips[if at < place { at } else { at - 1 }].answers,
-        )
+    if at != place {
+      was = noted.trips[if at < place { at } else { at - 1 }]
+      trip.id == was.id and trip.answers == was.answers
+    }
   }
 }
 

@@ -115,7 +115,13 @@ pub fn Survey.remove_sample(edit self) {
 
   claim every now in @trips { not now.is_sample and (old self).has(now.id) }
 
-  while @trips.find_where(trip => trip.is_sample) is some(at) { @remove(at) }
+  while @trips.find_where(trip => trip.is_sample) is some(at) {
+    invariant every was in old @trips {
+      was.is_sample or any now in @trips { keeps_counts(was, now) }
+    }
+
+    @remove(at)
+  }
 }
 
 pub fn Survey.without_sample(take self) -> Survey {
@@ -174,7 +180,6 @@ fn Survey.owe_recounts(edit self, removed: TripId) {
   }
 
   for at in 0..@trips.size {
-    invariant @trips.size == old @trips.size
     invariant every place, was in old @trips {
       if place < at {
         owes_rightly(old self, was, @trips[place], removed)
