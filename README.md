@@ -176,9 +176,11 @@ time, and the ends that meet those.**
   aboard at its ends.†
 - A trip that's skipped, or isn't in the paste, keeps its counts and pins. Its riders can change, and
   so reopen it, only if the paste has a `starting` for a trip after it, or adds a trip beside an end that
-  shows another trip's number. Nothing else about it changes, unless its recount is answered.
-- A recount stays owed, unless the paste has that trip, or one with the same route, direction and time
-  that isn't known to be from an earlier day.
+  shows another trip's number. Nothing else about it changes, unless its order gains an answer.
+- A recount stays owed, unless the paste has other numbers for that trip, or answers the order. Its
+  *answers* are just the trips that are added after it, with the same route, direction and time, that
+  aren't known to be from an earlier day. Nothing leaves an order with an answer that has gone.
+- A trip that's added or replaced isn't the sample's. Every other stays whose it was.
 - Each number that was given for a trip is still remembered, unless that trip's own `starting` replaces
   it. It may no longer be shown, since the next trip's `starting` overrides "Staying on".
 
@@ -186,7 +188,7 @@ time, and the ends that meet those.**
 
 - It's done only after a yes, and takes out just one trip. That this is the one that the question
   named is only tested.
-- The plan stays, and what's left of the sample is still the sample.
+- The plan stays, and every other trip stays yours or the sample's, as it was.
 - Every other trip keeps its counts, pins and certainties, and the numbers that were given for it are
   still remembered. One that showed its own starting riders still does.
 - Riders change only on the removed trip's bus: at an end that faces it within two hours, or on a trip
@@ -194,8 +196,11 @@ time, and the ends that meet those.**
 - If it departed between two trips that are now linked, they take the starting riders that were given
   for the later one, or else the "Staying on" that was given for the earlier.
 - An accepted trip is reopened just when its riders change.
-- A recount is owed again just when the removed trip was the last of its answers.
+- A recount is owed again just when the removed trip was the last of its answers. An order that was
+  saved without those goes by the dates, as below.
 - No other trip is reopened, accepted or ordered for a recount.
+- Removing the sample takes all of its trips and none of yours, which keep their counts and pins. That
+  it does to them what removing those one by one would is only tested.
 
 **The figures** (queue.stet, coverage.stet)
 
@@ -216,8 +221,8 @@ time, and the ends that meet those.**
 - Surveying is done just when every quota has its good trips and no recount is owed.
 - Each route has just its own quotas, in the plan's order, and the routes that need most come first.
   Adding up what a route needs is only tested.
-- Setting or removing a plan changes no trip, unless the survey is the sample. That the page never
-  takes your own trips for the sample is only tested.
+- Setting or removing a plan changes no trip, unless it removes sample trips, and it never takes one
+  of yours.
 - Replacing all the trips, as a paste or "Remove all trips" does, keeps the plan.
 
 ### Checked as the page runs
@@ -238,10 +243,12 @@ time, and the ends that meet those.**
 - The order of a paste's trips makes no difference. A trip that you already have, even one that's
   replaced, keeps the riders at an end unless the paste gives that number or parts it from the trip
   that it was linked to. An accepted one is reopened only if its riders end up different.
-- A new trip answers every order for a recount that it may.
-- A paste's preview says when it will change a trip that you already have: its counts, its stops' names,
-  its pins, the riders at its ends or the order for its recount. It names a new trip that may be there twice,
-  and a repeated one whose `starting` is skipped.
+- Orders and their answers are also compared with a plain model, through drawn histories with reloads.
+- A paste's preview says when it will change a trip that you already have: its counts, its stops'
+  names, its pins, the riders at its ends or the order for its recount. It names a new trip that may be
+  there twice, a repeated one whose `starting` is skipped, and each that removing the sample changes.
+- Each line of a paste is read as a row, or is inside a cell that the preview warns of.
+- The page marks just the sample's trips as that, including those of an older saved survey.
 - A removal's question names the trip that goes and each one that it changes, and the right trip opens
   next. Undo brings back the very same survey.
 - A start that's pasted or typed as 0 is remembered as the trip's own. Removing a second listing at one
@@ -253,8 +260,8 @@ time, and the ends that meet those.**
 - What a preview says of trips outside the plan and of ignored columns, the lines that a refused plan
   names, and that the plan's progress reads back as the same plan.
 - Reading a paste's cells, writing the files, saving, and all that's drawn, such as Routes' heading.
-- Each control calls its rule on the trip that's open. Undo, Redo, Remove all trips, and loading or
-  dropping the sample swap the whole survey for another, so they can take away trips and pins.
+- Each control calls its rule on the trip that's open. Undo, Redo, Remove all trips, and loading the
+  sample swap the whole survey for another, so they can take away trips and pins.
 
 ## What the brief left open
 
@@ -303,6 +310,16 @@ time, and the ends that meet those.**
   that was already here never is, even if its counts are replaced. An order that was answered before
   the page kept track of this is owed again when a trip that could have been its recount is removed,
   and no other that's left could be, apart from recounted ones.
+- **Can an old sheet overwrite a recount?** Yes, while the recount is in the queue with no pin. The
+  preview warns that a trip will replace earlier counts, without naming it, and no order comes back.
+- **Does a recount keep the old "Staying on"?** Yes, if it replaces the trip's counts. The recount sheet
+  has no place for those riders, so change the number on the trip if it's no longer right.
+- **What if a recount sheet is barely begun?** One count, even a 0, makes the trip's other blanks 0. It
+  replaces the old counts, and an empty trip balances, so it's accepted and is good.
+- **Does the preview say why a trip is outside the plan?** No, only its route and direction. A recount
+  that comes back dated 1/5/2027 answers its order, but fits no quota that has `days`.
+- **What does the paste dialog keep?** Cancel leaves its text, and the next paste into the field is added
+  to that. If several files are dropped on it, only the first is read, and it doesn't say so.
 - **Is a starting 0 the same as a blank?** Not when a removal links two trips. The 0 stays, and a blank
   takes the earlier trip's mark. A 0 that was saved before trips could be removed counts as a blank.
 - **Is the export a backup?** Of the plan, yes. The trips' file has only accepted ones. Pasted back, it
