@@ -78,8 +78,10 @@ view BalancedTrips() {
           if @waiting > 0 {
             " It leaves out the {@waiting.with_noun("trip", "trips")} still to review."
           }
-          if desk.has_sample { " These files include the sample trips, which are made up." }
         </p>
+        if desk.has_sample {
+          <p><strong>"These files include the sample trips, which are made up."</strong></p>
+        }
       </hgroup>
       <button
         class="primary"
