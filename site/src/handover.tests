@@ -50,41 +50,44 @@ test "changing the starting riders reopens the accepted trip before, and says so
 
 test "a trip that's pasted before one with starting riders is the one that they stayed on from" {
   tab = open_tab("/")
-  add_counts(tab, headed(trip("07:00", 10, 10) + trip("08:30", 4, 7, starting: "3")))
-  add_counts(tab, headed(trip("07:45", 9, 6)))
-  expect standings(tab, "To review") == ["07:00 0 0 Balances"]
-  expect standings(tab, "Accepted") == ["07:45 0 3 As counted", "08:30 3 0 As counted"]
+  add_counts(tab, headed([
+    trip("07:00", 10, 10, bus: "B1"),
+    trip("08:30", 4, 7, bus: "B1", starting: "3"),
+  ]))
+  add_counts(tab, headed([trip("07:45", 9, 6, bus: "B1")]))
+  expect standings(tab, "To review") == ["07:00 Out 0 0 Balances"]
+  expect standings(tab, "Accepted") == ["07:45 Out 0 3 As counted", "08:30 Out 3 0 As counted"]
 }
 
 test "riders who were marked as staying on start just the next trip, even after a reload" {
   tab = open_tab("/")
-  add_counts(tab, headed(trip("07:00", 10, 7) + trip("08:30", 4, 4)))
+  add_counts(tab, headed([trip("07:00", 10, 7, bus: "B1"), trip("08:30", 4, 4, bus: "B1")]))
   tab.type("Staying on", "3")
   tab.press("enter")
   tab.click("Accept")
   tab.reload()
 
-  expect try_pasting(tab, headed(trip("07:45", 6, 9))) == [
+  expect try_pasting(tab, headed([trip("07:45", 6, 9, bus: "B1")])) == [
     "1 trip will be accepted as counted.",
     "1 trip that you already have will get a different number starting or staying on.",
   ]
   tab.click("Add to the survey")
-  expect standings(tab, "To review") == ["08:30 0 0 Balances"]
-  expect standings(tab, "Accepted") == ["07:00 0 3 As counted", "07:45 3 0 As counted"]
+  expect standings(tab, "To review") == ["08:30 Out 0 0 Balances"]
+  expect standings(tab, "Accepted") == ["07:00 Out 0 3 As counted", "07:45 Out 3 0 As counted"]
 }
 
 test "two trips that are pasted between linked ones hand nobody to each other" {
   tab = open_tab("/")
-  add_counts(tab, headed(trip("07:00", 10, 7)))
+  add_counts(tab, headed([trip("07:00", 10, 7, bus: "B1")]))
   tab.type("Staying on", "3")
   tab.press("enter")
   tab.click("Accept")
-  add_counts(tab, headed(trip("08:30", 4, 7, starting: "3")))
-  add_counts(tab, headed(trip("07:30", 5, 8) + trip("08:00", 9, 6)))
+  add_counts(tab, headed([trip("08:30", 4, 7, bus: "B1", starting: "3")]))
+  add_counts(tab, headed([trip("07:30", 5, 8, bus: "B1"), trip("08:00", 9, 6, bus: "B1")]))
   expect standings(tab, "Accepted") == [
-    "07:00 0 3 As counted",
-    "07:30 3 0 As counted",
-    "08:00 0 3 As counted",
-    "08:30 3 0 As counted",
+    "07:00 Out 0 3 As counted",
+    "07:30 Out 3 0 As counted",
+    "08:00 Out 0 3 As counted",
+    "08:30 Out 3 0 As counted",
   ]
 }

@@ -1,7 +1,7 @@
 // Sample trips that are kept beside her own.
 import test_tabs { BrowserTab, css, open_tab }
 import ./steps {
-  add_counts, add_plan, open_trip, routes_heading, run, runs, standings, tray_sizes, try_pasting,
+  add_counts, add_plan, headed, open_trip, routes_heading, standings, tray_sizes, trip, try_pasting,
   try_plan, warnings,
 }
 
@@ -35,11 +35,11 @@ const every_screen: List<Text> = ["Queue", "Routes", "Export"]
 test "sample trips that are kept beside hers are still the sample, and only they are removed" {
   tab = open_tab("/")
   plan_beside_sample(tab, "route,trips\n7,4")
-  add_beside_sample(tab, runs([run("07:00")]))
+  add_beside_sample(tab, headed([trip("07:00", 10, 10)]))
   tab.reload()
   expect screens_of_sample(tab) == every_screen
 
-  _ = try_pasting(tab, runs([run("08:00")]))
+  _ = try_pasting(tab, headed([trip("08:00", 10, 10)]))
   expect tab.is_checked(offer)
   for control in ["Add to the survey", "2 Accepted"] { tab.click(control) }
   expect tray_sizes(tab) == "0 0 2"
@@ -73,7 +73,7 @@ test "whatever is added beside it, the sample is told of until it goes, and goes
     expect screens_of_sample(tab) == every_screen and total_trips(tab) == hers + made_up
     step = Step.all[(first + turn) % 3]
     match step {
-      :paste_new => add_beside_sample(tab, runs([run("07:00")]))
+      :paste_new => add_beside_sample(tab, headed([trip("07:00", 10, 10)]))
       :paste_over_sample => add_beside_sample(tab, over_sample)
       :plan => plan_beside_sample(tab, "route,trips\n7,4")
     }
@@ -109,7 +109,7 @@ test "each preview warns of what removing the sample does to her trips, as one b
   _ = if is_plan {
     try_plan(tab, "route,trips\n5,1")
   } else {
-    try_pasting(tab, runs([run("12:00")]))
+    try_pasting(tab, headed([trip("12:00", 10, 10)]))
   }
 
   tab.click(offer)
@@ -125,6 +125,6 @@ test "each preview warns of what removing the sample does to her trips, as one b
 
 test "the sample isn't removed by a paste that has no trips" {
   tab = open_tab("/")
-  expect try_pasting(tab, runs([])) == ["There are no rows under the headings."]
+  expect try_pasting(tab, headed([])) == ["There are no rows under the headings."]
   expect tab.is_disabled("Add to the survey")
 }

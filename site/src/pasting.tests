@@ -66,18 +66,26 @@ test "the preview says what will happen to trips that are already here" {
 
 test "the preview's warnings stand out from its other sentences" {
   tab = open_tab("/")
-  known = trip("06:00", 10, 10) + trip("09:00", 10, 7) + trip("12:00", 10, 10)
+  known: List<Text> = [
+    trip("06:00", 10, 10, bus: "B1"),
+    trip("09:00", 10, 7, bus: "B1"),
+    trip("12:00", 10, 10, bus: "B1"),
+  ]
   add_counts(tab, headed(known))
-  routine = trip("15:00", 9, 9) + trip("18:00", 9, 8) + "2027-01-05,B1,5,21:00,A,,,"
+  routine: List<Text> = [
+    trip("15:00", 9, 9, bus: "B1"),
+    trip("18:00", 9, 8, bus: "B1"),
+    "2027-01-05,B1,5,Out,21:00,A,,,",
+  ]
   expect try_pasting(tab, headed(known + routine)).size == 4 and warnings(tab).is_empty()
   tab.click("Cancel")
 
-  held = trip("06:00", 8, 8)
-  replacing = trip("09:00", 10, 8)
-  restarted = trip("12:00", 10, 10, starting: "2")
-  copied = trip("12:00", 10, 10, date: "1/5/2027")
-  doubled = trip("06:00", 3, 3).replace(",5,", ",05,")
-  said = try_pasting(tab, headed(held + replacing + restarted + copied + doubled))
+  held = trip("06:00", 8, 8, bus: "B1")
+  replacing = trip("09:00", 10, 8, bus: "B1")
+  restarted = trip("12:00", 10, 10, bus: "B1", starting: "2")
+  copied = trip("12:00", 10, 10, date: "1/5/2027", bus: "B1")
+  doubled = trip("06:00", 3, 3, bus: "B1", route: "05")
+  said = try_pasting(tab, headed([held, replacing, restarted, copied, doubled]))
   expect said.size == 8
     and said.filter(sentence => not warnings(tab).has(sentence)) == [
       "1 trip will join the queue.",
@@ -96,14 +104,14 @@ test "an accepted trip keeps its counts, even if a trip above it in the paste re
 
 test "the preview warns of a trip that's here under another date, and it can still be added" {
   tab = open_tab("/")
-  add_counts(tab, headed(trip("07:00", 10, 10)))
-  expect try_pasting(tab, headed(trip("07:00", 11, 11, date: "1/5/2027")))
+  add_counts(tab, headed([trip("07:00", 10, 10, bus: "B1")]))
+  expect try_pasting(tab, headed([trip("07:00", 11, 11, date: "1/5/2027", bus: "B1")]))
     == ["1 trip will be accepted as counted."]
   tab.click("Cancel")
 
-  expect try_pasting(tab, headed(trip("07:00", 10, 10, date: "1/5/2027"))) == [
+  expect try_pasting(tab, headed([trip("07:00", 10, 10, date: "1/5/2027", bus: "B1")])) == [
     "1 trip will be accepted as counted.",
-    "Route 5's 07:00 may be there twice. The stops and counts are the same for 2027-01-05 (bus B1) and 1/5/2027 (bus B1).",
+    "Route 5's 07:00 Out may be there twice. The stops and counts are the same for 2027-01-05 (bus B1) and 1/5/2027 (bus B1).",
   ]
   tab.click("Add to the survey")
   expect tray_sizes(tab) == "0 0 2"
@@ -112,7 +120,7 @@ test "the preview warns of a trip that's here under another date, and it can sti
 test "the buttons stay in view when a whole sheet is warned of" {
   tab = open_tab("/")
   tab.resize(1280, 800)
-  counts = headed(List.filled_by(20, hour => trip("{hour}:00", 10, 10)).join(""))
+  counts = headed(List.filled_by(20, hour => trip("{hour}:00", 10, 10, bus: "B1")))
   add_counts(tab, counts)
   expect try_pasting(tab, counts.replace("2027-01-05", "1/5/2027")).size == 21
   button = tab.bounding_box("Add to the survey")
@@ -121,44 +129,47 @@ test "the buttons stay in view when a whole sheet is warned of" {
 
 test "rows of totals may follow a trip, but can't be in the middle of one" {
   tab = open_tab("/")
-  counts = headed(trip("07:00", 10, 10))
-  add_counts(tab, counts + ",,,,Total:,10,10\n,,,,GRAND TOTAL,10,10")
-  expect standings(tab, "Accepted") == ["07:00 0 0 As counted"] and boardings(tab) == "10, 0"
+  counts = headed([trip("07:00", 10, 10, bus: "B1")])
+  add_counts(tab, counts + ",,,,,Total:,10,10\n,,,,,GRAND TOTAL,10,10")
+  expect standings(tab, "Accepted") == ["07:00 Out 0 0 As counted"] and boardings(tab) == "10, 0"
 
-  expect try_pasting(tab, counts.replace(",,,,B", ",,,,Subtotal,10,0\n,,,,B"))
+  expect try_pasting(tab, counts.replace(",,,,,B", ",,,,,Subtotal,10,0\n,,,,,B"))
     == ["Line 3: This trip goes on after its totals. Remove this row, or rename it if it's a stop."]
   expect tab.is_disabled("Add to the survey")
   tab.click("Cancel")
 
-  add_counts(tab, headed(trip("12:00", 10, 8) + ",,,,Total Fitness,0,2"))
-  expect standings(tab, "Accepted")[1] == "12:00 0 0 As counted" and exits(tab) == "0, 8, 2"
+  add_counts(tab, headed([trip("12:00", 10, 8, bus: "B1"), ",,,,,Total Fitness,0,2"]))
+  expect standings(tab, "Accepted")[1] == "12:00 Out 0 0 As counted" and exits(tab) == "0, 8, 2"
 }
 
 test "starting riders below a trip's first row are refused, unless they add nothing to it" {
   tab = open_tab("/")
-  expect try_pasting(tab, headed(trip("07:00", 4, 7).replace("B,0,7,", "B,0,7,3")))
+  expect try_pasting(tab, headed([trip("07:00", 4, 7, bus: "B1").replace("B,0,7,", "B,0,7,3")]))
     == ["Line 3: Starting riders go on a trip's first row. Move “3” there, or clear it."]
   expect tab.is_disabled("Add to the survey")
   tab.click("Cancel")
 
   below = each(3, 0)
-  add_counts(tab, headed(trip("07:00", 4, 7, starting: "3").replace("B,0,7,", "B,0,7,{below}")))
-  expect standings(tab, "Accepted") == ["07:00 3 0 As counted"]
+  add_counts(tab, headed([
+    trip("07:00", 4, 7, bus: "B1", starting: "3").replace("B,0,7,", "B,0,7,{below}"),
+  ]))
+  expect standings(tab, "Accepted") == ["07:00 Out 3 0 As counted"]
 }
 
 test "a trip that's pasted again with other starting riders is skipped, and the preview says so" {
   tab = open_tab("/")
-  add_counts(tab, headed(trip("07:00", 4, 7, starting: "0")))
+  add_counts(tab, headed([trip("07:00", 4, 7, bus: "B1", starting: "0")]))
   skipped = "1 trip that you already have will be skipped."
-  expect try_pasting(tab, headed(trip("07:00", 4, 7, starting: "3"))) == [
+  expect try_pasting(tab, headed([trip("07:00", 4, 7, bus: "B1", starting: "3")])) == [
     skipped,
-    "Route 5's 07:00 starts with 0 here and 3 in the paste (2027-01-05 · Bus B1). You can change it on the trip.",
+    "Route 5's 07:00 Out starts with 0 here and 3 in the paste (2027-01-05 · Bus B1). You can change it on the trip.",
   ]
   expect tab.is_disabled("Add to the survey")
 
   for starting in ["0", ""] {
     tab.click("Cancel")
-    expect try_pasting(tab, headed(trip("07:00", 4, 7, starting: starting))) == [skipped]
+    expect try_pasting(tab, headed([trip("07:00", 4, 7, bus: "B1", starting: starting)]))
+      == [skipped]
   }
 }
 

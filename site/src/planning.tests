@@ -3,8 +3,8 @@ import test_tabs { css, open_tab }
 import ./rules/cells { Column }
 import ./rules/examples { four_quotas }
 import ./steps {
-  add_counts, add_plan, outside_rows, routes_heading, run, runs, table_rows, tray_sizes, try_plan,
-  warnings,
+  add_counts, add_plan, headed, outside_rows, routes_heading, table_rows, tray_sizes, trip,
+  try_plan, warnings,
 }
 
 with test_tabs
@@ -35,15 +35,15 @@ test "the sample can be kept or loaded beside a plan, and counts still replace i
 
   expect routes_heading(tab) == "7 trips still to survey"
   expect tab.has_text(css("main"), "These figures count the sample trips.")
-  add_counts(tab, runs([run("07:00")]))
+  add_counts(tab, headed([trip("07:00", 10, 10)]))
   expect tray_sizes(tab) == "0 0 1" and routes_heading(tab) == "6 trips still to survey"
 }
 
 test "a plan's preview says what it replaces, and how many trips would fall outside it" {
   tab = open_tab("/")
-  add_counts(tab, runs([run("05:00", off: 7), run("05:30"), run("07:00")]))
+  add_counts(tab, headed([trip("05:00", 10, 7), trip("05:30", 10, 10), trip("07:00", 10, 10)]))
   tab.click("Order a recount")
-  add_counts(tab, runs([run("05:00", date: "2027-01-06")]))
+  add_counts(tab, headed([trip("05:00", 10, 10, date: "2027-01-06")]))
 
   // The trip that was recounted counts nowhere.
   expect try_plan(tab, four_quotas) == [
@@ -83,7 +83,7 @@ test "a plan that's refused names its lines, and leaves the old one in place" {
 
 test "the plan and the trips are removed apart, and each comes back with Undo" {
   tab = open_tab("/")
-  add_counts(tab, runs([run("07:00")]))
+  add_counts(tab, headed([trip("07:00", 10, 10)]))
   add_plan(tab, four_quotas)
   expect routes_heading(tab) == "6 trips still to survey"
   for control in ["Remove all trips", "Remove"] { tab.click(control) }
@@ -110,7 +110,9 @@ test "a plan's file can be opened before there are any trips" {
 
 test "the plan's progress is exported in the plan's order, and added back it changes nothing" {
   tab = open_tab("/")
-  add_counts(tab, runs([run("06:00"), run("07:00"), run("08:00"), run("08:59")]))
+  add_counts(tab, headed([
+    trip("06:00", 10, 10), trip("07:00", 10, 10), trip("08:00", 10, 10), trip("08:59", 10, 10),
+  ]))
   tab.click("Export")
   expect not tab.is_visible("Download plan progress")
   add_plan(tab, four_quotas)
@@ -133,7 +135,7 @@ test "the plan's progress is exported in the plan's order, and added back it cha
 test "a plan may be headed dir and day, as counts may" {
   tab = open_tab("/")
   add_plan(tab, "route,dir,day,trips\n5,In,Saturday,1")
-  add_counts(tab, runs([run("07:00")]))
+  add_counts(tab, headed([trip("07:00", 10, 10)]))
   expect routes_heading(tab) == "1 trip still to survey" and outside_rows(tab).size == 1
 
   for control in ["Export", "Download plan progress"] { tab.click(control) }
@@ -191,7 +193,7 @@ test "a plan can be exported before it has any trips" {
 test "a plan that's pasted anywhere in Routes opens its own dialog, and counts open theirs" {
   tab = open_tab("/")
   tab.click("Routes")
-  tab.paste("Routes", runs([run("07:00")]))
+  tab.paste("Routes", headed([trip("07:00", 10, 10)]))
   expect tab.texts(css("dialog h2")) == ["Paste counts"]
   tab.click("Cancel")
 
@@ -199,6 +201,6 @@ test "a plan that's pasted anywhere in Routes opens its own dialog, and counts o
   expect tab.texts(css("dialog h2")) == ["Paste a plan"] and tab.value("Plan") == four_quotas
 
   // One dialog never opens over the other.
-  tab.paste("Cancel", runs([run("07:00")]))
+  tab.paste("Cancel", headed([trip("07:00", 10, 10)]))
   expect tab.texts(css("dialog h2")) == ["Paste a plan"] and tab.value("Plan") == four_quotas
 }

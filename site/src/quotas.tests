@@ -2,7 +2,8 @@
 import test_tabs { becomes_true, css, open_tab }
 import ./rules/examples { four_quotas }
 import ./steps {
-  add_counts, add_plan, outside_rows, quota_rows, routes_heading, run, runs, try_pasting, warnings,
+  add_counts, add_plan, headed, outside_rows, quota_rows, routes_heading, trip, try_pasting,
+  warnings,
 }
 
 with test_tabs
@@ -24,7 +25,9 @@ test "every quota is shown before it has any trips, and again after a reload" {
 
 test "one quota's spare trips don't help another, and the route that needs most comes first" {
   tab = open_tab("/")
-  add_counts(tab, runs([run("06:00"), run("07:00"), run("08:00"), run("08:59")]))
+  add_counts(tab, headed([
+    trip("06:00", 10, 10), trip("07:00", 10, 10), trip("08:00", 10, 10), trip("08:59", 10, 10),
+  ]))
   expect routes_heading(tab) == "No route needs more surveying"
   add_plan(tab, four_quotas)
   expect quota_rows(tab) == [
@@ -52,7 +55,11 @@ test "routes that need the same keep the plan's order, and gather their quotas" 
 test "a trip that's too early is outside the plan, and one after midnight keeps its day" {
   tab = open_tab("/")
   add_plan(tab, four_quotas)
-  _ = try_pasting(tab, runs([run("05:59"), run("09:00"), run("24:10", date: "2027-01-08")]))
+  _ = try_pasting(tab, headed([
+    trip("05:59", 10, 10),
+    trip("09:00", 10, 10),
+    trip("24:10", 10, 10, date: "2027-01-08"),
+  ]))
   expect warnings(tab) == ["1 new trip will fall outside the plan, on route 5 Out."]
   tab.click("Add to the survey")
   expect quota_rows(tab)[1..3] == [
@@ -69,11 +76,11 @@ test "a trip that's too early is outside the plan, and one after midnight keeps 
 test "another day, an unreadable date or another spelling puts a trip outside the plan" {
   tab = open_tab("/")
   add_plan(tab, four_quotas)
-  add_counts(tab, runs([
-    run("07:00", date: "2027-01-09"),
-    run("07:10", date: "1/5/2027"),
-    run("07:20", direction: "Outbound"),
-    run("07:30", direction: "In", date: "1/5/2027"),
+  add_counts(tab, headed([
+    trip("07:00", 10, 10, date: "2027-01-09"),
+    trip("07:10", 10, 10, date: "1/5/2027"),
+    trip("07:20", 10, 10, direction: "Outbound"),
+    trip("07:30", 10, 10, date: "1/5/2027", direction: "In"),
   ]))
   expect quota_rows(tab)[3] == "5 In · Any day · Any time | None | 1 | 1 | 0 | 0 | 0"
   expect outside_rows(tab)
@@ -85,7 +92,7 @@ test "a quota follows a trip through the queue, a heavy repair and a recount" {
   tab = open_tab("/")
   quota = "5 Out · Weekday · 06:00–09:00"
   add_plan(tab, four_quotas.lines()[..2].join("\n"))
-  add_counts(tab, runs([run("07:00"), run("08:00", off: 7)]))
+  add_counts(tab, headed([trip("07:00", 10, 10), trip("08:00", 10, 7)]))
   expect quota_rows(tab) == [
     "Route 5 1 quota | Depends on the queue | 2 | 1 | 1 | 0 | 0",
     "{quota} | Depends on the queue | 2 | 1 | 1 | 0 | 0",
@@ -101,11 +108,11 @@ test "a quota follows a trip through the queue, a heavy repair and a recount" {
   expect quota_rows(tab)[1] == "{quota} | 1 more trip | 2 | 1 | 0 | 0 | 1"
 
   if each(true, false) {
-    add_counts(tab, runs([run("08:00", on: 9, off: 9, date: "2027-01-06")]))
+    add_counts(tab, headed([trip("08:00", 9, 9, date: "2027-01-06")]))
     expect quota_rows(tab)[1] == "{quota} | None | 2 | 2 | 0 | 0 | 0"
     expect tab.texts(css("h2")) == ["Surveying is done"]
   } else {
-    add_counts(tab, runs([run("08:00", on: 9, off: 9, date: "2027-01-09")]))
+    add_counts(tab, headed([trip("08:00", 9, 9, date: "2027-01-09")]))
     expect quota_rows(tab)[1] == "{quota} | 1 more trip | 2 | 1 | 0 | 0 | 0"
     expect outside_rows(tab) == ["Route 5 Out | None | 1 | 0 | 0 | 0"]
     expect routes_heading(tab) == "1 trip still to survey"
@@ -115,7 +122,7 @@ test "a quota follows a trip through the queue, a heavy repair and a recount" {
 test "a recount outside the plan is still owed" {
   tab = open_tab("/")
   add_plan(tab, "route,direction,days,from,to,trips\n5,Out,,06:00,09:00,1")
-  add_counts(tab, runs([run("07:00"), run("10:00", off: 7)]))
+  add_counts(tab, headed([trip("07:00", 10, 10), trip("10:00", 10, 7)]))
   tab.click("Order a recount")
   expect quota_rows(tab)[1] == "5 Out · Any day · 06:00–09:00 | None | 1 | 1 | 0 | 0 | 0"
   expect outside_rows(tab) == ["Route 5 Out | 1 more trip | 0 | 0 | 0 | 1"]
@@ -131,7 +138,7 @@ test "long names and every figure fit on a phone" {
   tab = open_tab("/")
   name = "Airport Express Northern Circular"
   add_plan(tab, "route,direction,trips\n{name},Towards_the_northern_terminal_building,99")
-  add_counts(tab, runs([run("07:00")]))
+  add_counts(tab, headed([trip("07:00", 10, 10)]))
   tab.click("Routes")
   for width in [1280, 780, 360] {
     tab.resize(width, 800)
@@ -150,8 +157,8 @@ test "with 600 quotas and 900 trips, a route can be found, and so can the trips 
   add_plan(tab, "route,from,to,trips\n" + quotas.join("\n"))
 
   // Each route has a trip an hour, of which the last ten are too late for the plan.
-  trips = List.filled_by(900, at => run("{at % 30}:30").replace(",5,", ",R{100 + at / 30},"))
-  add_counts(tab, runs(trips))
+  trips = List.filled_by(900, at => trip("{at % 30}:30", 10, 10, route: "R{100 + at / 30}"))
+  add_counts(tab, headed(trips))
   expect routes_heading(tab) == "600 trips still to survey" and quota_rows(tab).size < 100
 
   tab.type("Find a route", "R129")

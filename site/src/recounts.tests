@@ -1,8 +1,8 @@
 // What ends an order for a recount, and what brings one back.
 import test_tabs { BrowserTab, css, open_tab }
 import ./steps {
-  add_counts, add_plan, open_trip, remove_trip, routes_heading, run, runs, tray_sizes, try_pasting,
-  try_removing, warnings,
+  add_counts, add_plan, headed, open_trip, remove_trip, routes_heading, tray_sizes, trip,
+  try_pasting, try_removing, warnings,
 }
 
 with test_tabs
@@ -12,7 +12,7 @@ const one_trip = "route,trips\n5,1"
 test "correcting a stop's spelling keeps its trip's recount, and new numbers end it" {
   tab = open_tab("/")
   add_plan(tab, one_trip)
-  misspelled = runs([run("07:00", off: 3).replace(",A,", ",Mian St,"), run("08:00")])
+  misspelled = headed([trip("07:00", 10, 3, first_stop: "Mian St"), trip("08:00", 10, 10)])
   add_counts(tab, misspelled)
   tab.click("Order a recount")
 
@@ -27,7 +27,7 @@ test "correcting a stop's spelling keeps its trip's recount, and new numbers end
   expect tab.downloads()[0].text().lines()[1..]
     == ["2027-01-05,,5,Out,07:00,Main St,,,", "2027-01-05,,5,Out,07:00,B,,,"]
 
-  _ = try_pasting(tab, runs([run("07:00", on: 9, off: 9)]))
+  _ = try_pasting(tab, headed([trip("07:00", 9, 9)]))
   expect warnings(tab) == [
     "1 trip will replace earlier counts.",
     "1 trip will no longer be owed a recount, as the paste has new counts for it.",
@@ -38,10 +38,10 @@ test "correcting a stop's spelling keeps its trip's recount, and new numbers end
 
 test "a trip that has been recounted stays so when its stops are renamed" {
   tab = open_tab("/")
-  first = runs([run("07:00", off: 3)])
+  first = headed([trip("07:00", 10, 3)])
   add_counts(tab, first)
   tab.click("Order a recount")
-  add_counts(tab, runs([run("07:00", on: 9, off: 9, date: "2027-01-06")]))
+  add_counts(tab, headed([trip("07:00", 9, 9, date: "2027-01-06")]))
   add_counts(tab, first.replace(",A,", ",a,"))
   expect tray_sizes(tab) == "0 1 1"
   tab.click("1 Recount")
@@ -57,10 +57,10 @@ fn owed(tab: BrowserTab) -> List<Text> {
 test "removing a mistaken trip brings back its order, though a later day's was already in" {
   tab = open_tab("/")
   add_plan(tab, one_trip)
-  add_counts(tab, runs([run("07:00", off: 3), run("07:00", on: 12, off: 12, date: "2027-01-06")]))
+  add_counts(tab, headed([trip("07:00", 10, 3), trip("07:00", 12, 12, date: "2027-01-06")]))
   tab.click("Order a recount")
   (on, off, date, tray) = each((10, 3, "1/5/2027", "To review"), (9, 9, "2027-01-07", "Accepted"))
-  add_counts(tab, runs([run("07:00", on: on, off: off, date: date)]))
+  add_counts(tab, headed([trip("07:00", on, off, date: date)]))
   expect owed(tab).is_empty()
 
   tab.reload()
@@ -76,11 +76,11 @@ test "removing a mistaken trip brings back its order, though a later day's was a
 test "a trip that has been recounted itself still answers the order that it came in after" {
   tab = open_tab("/")
   for (off, date) in [(3, "2027-01-05"), (4, "2027-01-06")] {
-    add_counts(tab, runs([run("07:00", off: off, date: date)]))
+    add_counts(tab, headed([trip("07:00", 10, off, date: date)]))
     tab.click("Order a recount")
   }
 
-  add_counts(tab, runs([run("07:00", on: 9, off: 9, date: "2027-01-07")]))
+  add_counts(tab, headed([trip("07:00", 9, 9, date: "2027-01-07")]))
   tab.click("1 Accepted")
   remove_trip(tab)
   expect owed(tab) == ["2027-01-06"]

@@ -2,7 +2,7 @@
 import test_tabs { BrowserTab, css, open_tab, wait }
 import ./steps {
   add_counts, add_plan, headed, open_title, open_trip, outside_rows, remove_trip, routes_heading,
-  run, runs, standings, table_rows, tray_sizes, trip, try_pasting, try_removing,
+  standings, table_rows, tray_sizes, trip, try_pasting, try_removing,
 }
 
 with test_tabs
@@ -11,11 +11,14 @@ fn listed(tab: BrowserTab) -> List<Text> { tab.texts(css(".trip-row strong")) }
 
 fn pins(tab: BrowserTab) -> List<Text> { tab.texts(css(".count[aria-pressed=true]")) }
 
-fn faulty(times: [Str]) -> Text { runs(times.map(time => run(time, off: 7))) }
+fn faulty(times: [Str]) -> Text { headed(times.map(time => trip(time, 10, 7))) }
 
 test "a copy under the wrong date leaves Routes and the export" {
   tab = open_tab("/")
-  for date in ["2027-01-05", "1/5/2027"] { add_counts(tab, runs([run("07:00", date: date)])) }
+  for date in ["2027-01-05", "1/5/2027"] {
+    add_counts(tab, headed([trip("07:00", 10, 10, date: date)]))
+  }
+
   tab.click("Routes")
   expect table_rows(tab, 7) == ["Route 5 | 2 more trips |  | 2 | 0 | 0 | 0"]
 
@@ -87,7 +90,7 @@ test "a removed trip is forgotten, and is new if it's pasted again" {
 test "a trip's recount and its place in the plan go with it, and the plan stays" {
   tab = open_tab("/")
   add_plan(tab, "route,direction,days,from,to,trips\n5,Out,,06:00,09:00,1")
-  add_counts(tab, runs([run("07:00"), run("10:00", off: 7)]))
+  add_counts(tab, headed([trip("07:00", 10, 10), trip("10:00", 10, 7)]))
   tab.click("Order a recount")
   expect routes_heading(tab) == "1 trip still to survey" and outside_rows(tab).size == 1
 
@@ -128,7 +131,7 @@ test "what's left of the sample is still the sample" {
   tab = open_tab("/")
   remove_trip(tab)
   expect tray_sizes(tab) == "7 0 7"
-  _ = try_pasting(tab, runs([run("07:00")]))
+  _ = try_pasting(tab, headed([trip("07:00", 10, 10)]))
   expect tab.is_checked("Remove the sample trips")
   tab.click("Add to the survey")
   expect tray_sizes(tab) == "0 0 1"
@@ -151,10 +154,11 @@ const preamble = "It's dated 2027-01-05, and is on bus B1. Its counts, pins and 
 
 test "the question names the trips that lose a removed one's riders, and Undo gives them back" {
   tab = open_tab("/")
-  add_counts(
-    tab,
-    headed(trip("07:00", 10, 8) + trip("08:30", 10, 9, starting: "2") + trip("10:00", 4, 7)),
-  )
+  add_counts(tab, headed([
+    trip("07:00", 10, 8, bus: "B1"),
+    trip("08:30", 10, 9, bus: "B1", starting: "2"),
+    trip("10:00", 4, 7, bus: "B1"),
+  ]))
   tab.click("Mark 3 as staying on")
   for _ in 0..2 { tab.click("Accept") }
   tab.click("3 Accepted")
@@ -162,21 +166,21 @@ test "the question names the trips that lose a removed one's riders, and Undo gi
   before = tab.stored(:local, "survey")
   expect try_removing(tab)[1]
     == preamble
-      + "The 07:00 on route 5 will have 0 staying on instead of 2, and go back to the queue. "
-      + "The 10:00 on route 5 will start with 0 aboard instead of 3, and go back to the queue."
+      + "The 07:00 Out on route 5 will have 0 staying on instead of 2, and go back to the queue. "
+      + "The 10:00 Out on route 5 will start with 0 aboard instead of 3, and go back to the queue."
   for control in ["Remove", "Undo"] { tab.click(control) }
   expect tab.stored(:local, "survey") == before
 
   tab.click("Redo")
   tab.reload()
-  expect standings(tab, "To review") == ["07:00 0 0 2 extra on", "10:00 0 0 3 extra off"]
+  expect standings(tab, "To review") == ["07:00 Out 0 0 2 extra on", "10:00 Out 0 0 3 extra off"]
 }
 
 test "the question says when a recount will be owed again" {
   tab = open_tab("/")
   add_counts(tab, faulty(["07:00"]))
   tab.click("Order a recount")
-  add_counts(tab, runs([run("07:00", off: 9, date: "2027-01-06")]))
+  add_counts(tab, headed([trip("07:00", 10, 9, date: "2027-01-06")]))
   expect try_removing(tab)[1]
     == "It's dated 2027-01-06, and has no bus. Its counts, pins and decisions go too. "
       + "The 07:00 Out on route 5 (2027-01-05) will be owed a recount again."
@@ -186,17 +190,17 @@ test "the question says when a recount will be owed again" {
 
 test "she's asked again if another tab gives the removal a new effect" {
   first = open_tab("/")
-  add_counts(first, headed(trip("07:00", 10, 7) + trip("08:00", 4, 7)))
+  add_counts(first, headed([trip("07:00", 10, 7, bus: "B1"), trip("08:00", 4, 7, bus: "B1")]))
   second = open_tab("/")
   expect try_removing(first)[1] == preamble.trim()
   second.click("Mark 3 as staying on")
   first.click("Remove")
   expect tray_sizes(second) == "2 0 0"
     and first.texts(css("dialog p"))
-      == [preamble + "The 08:00 on route 5 will start with 0 aboard instead of 3."]
+      == [preamble + "The 08:00 Out on route 5 will start with 0 aboard instead of 3."]
   wait(1s)
   first.click("Remove")
-  expect standings(second, "To review") == ["08:00 0 0 3 extra off"]
+  expect standings(second, "To review") == ["08:00 Out 0 0 3 extra off"]
 }
 
 test "a trip can be removed on a phone, however long its names are" {

@@ -43,9 +43,9 @@ test "a heavy repair doesn't count as good, and a recount is owed even on a full
 
 test "the heading says so when only the queue stands between her and being done" {
   tab = open_tab("/")
-  sound = ["06:00", "09:00", "12:00"].map(time => trip(time, 10, 10)).join("")
+  sound = ["06:00", "09:00", "12:00"].map(time => trip(time, 10, 10, bus: "B1"))
   (exits, accepted) = each((9, "No route needs"), (7, "1 route needs"))
-  add_counts(tab, headed(sound + trip("15:00", 10, exits)))
+  add_counts(tab, headed(sound + [trip("15:00", 10, exits, bus: "B1")]))
   tab.click("Routes")
   expect tab.texts(css("h2")) == ["Whether to survey more depends on the queue"]
 
@@ -119,19 +119,19 @@ test "a recount that's made on another day is no longer owed" {
 
 test "last month's survey doesn't answer the order for a recount, and a later one does" {
   tab = open_tab("/")
-  add_counts(tab, headed(trip("07:00", 10, 7)))
+  add_counts(tab, headed([trip("07:00", 10, 7, bus: "B1")]))
   tab.click("Order a recount")
-  add_counts(tab, headed(trip("07:00", 8, 8, date: "2026-12-06")))
-  expect standings(tab, "Accepted") == ["07:00 0 0 As counted"]
+  add_counts(tab, headed([trip("07:00", 8, 8, date: "2026-12-06", bus: "B1")]))
+  expect standings(tab, "Accepted") == ["07:00 Out 0 0 As counted"]
   tab.click("Routes")
   expect table_rows(tab, 7) == ["Route 5 | 3 more trips |  | 1 | 0 | 0 | 1"]
   tab.click("Export")
   tab.click("Download recount sheet")
   expect tab.downloads()[0].text().lines()[1..]
-    == ["2027-01-05,B1,5,,07:00,A,,,", "2027-01-05,B1,5,,07:00,B,,,"]
+    == ["2027-01-05,B1,5,Out,07:00,A,,,", "2027-01-05,B1,5,Out,07:00,B,,,"]
 
-  add_counts(tab, headed(trip("07:00", 9, 9, date: each("2027-01-06", "Wed"))))
-  expect standings(tab, "Recount") == ["07:00 0 0 Recounted"]
+  add_counts(tab, headed([trip("07:00", 9, 9, date: each("2027-01-06", "Wed"), bus: "B1")]))
+  expect standings(tab, "Recount") == ["07:00 Out 0 0 Recounted"]
   tab.click("Routes")
   expect table_rows(tab, 7) == ["Route 5 | 2 more trips |  | 2 | 0 | 0 | 0"]
 }

@@ -134,7 +134,7 @@ test "an older survey opens as it was, and its numbers count as given for both l
   expect standings(tab, "Accepted") == ["07:00 0 3 As counted", "08:30 3 0 As counted"]
   expect routes_heading(tab) == "1 route needs more surveying" and tab.is_visible("Add a plan")
 
-  add_counts(tab, headed(trip("07:45", 5, 5)))
+  add_counts(tab, headed([trip("07:45", 5, 5, bus: "B1", direction: "")]))
   expect standings(tab, "Accepted")
     == ["07:00 0 3 As counted", "07:45 3 3 As counted", "08:30 3 0 As counted"]
 }

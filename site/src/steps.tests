@@ -44,12 +44,24 @@ pub fn table_rows(tab: BrowserTab, columns: Size) -> List<Text> {
   tab.texts(css("tbody tr:has(.route-sign) > *")).chunks(columns).map(cells => cells.join(" | "))
 }
 
-// The rows of a trip of bus B1 on route 5, where `on` board at stop A and `off` exit at stop B.
-pub fn trip(departs: Str, on: Int, off: Int, starting: Str = "", date: Str = "2027-01-05") -> Text {
-  "{date},B1,5,{departs},A,{on},0,{starting}\n,,,,B,0,{off},\n"
+// The rows of a trip of two stops, where `on` board at the first and `off` exit at stop B.
+pub fn trip(
+  departs: Str,
+  on: Int,
+  off: Int,
+  date: Str = "2027-01-05",
+  bus: Str = "",
+  route: Str = "5",
+  direction: Str = "Out",
+  first_stop: Str = "A",
+  starting: Str = "",
+) -> Text {
+  "{date},{bus},{route},{direction},{departs},{first_stop},{on},0,{starting}\n,,,,,B,0,{off},\n"
 }
 
-pub fn headed(rows: Str) -> Text { "date,bus,route,departs,stop,on,off,starting\n{rows}" }
+pub fn headed(trips: List<Text>) -> Text {
+  "date,bus,route,direction,departs,stop,on,off,starting\n{trips.join("")}"
+}
 
 // Each of a list's trips, with its starting riders, those staying on, and its badge.
 pub fn standings(tab: BrowserTab, tray: Str) -> List<Text> {
@@ -81,21 +93,6 @@ pub fn add_plan(tab: BrowserTab, text: Str) {
 pub fn routes_heading(tab: BrowserTab) -> Text {
   tab.click("Routes")
   tab.texts(css("h2"))[0]
-}
-
-// The rows of a trip on route 5, where `on` board at stop A and `off` exit at stop B.
-pub fn run(
-  departs: Str,
-  on: Int = 10,
-  off: Int = 10,
-  direction: Str = "Out",
-  date: Str = "2027-01-05",
-) -> Text {
-  "{date},5,{direction},{departs},A,{on},0\n,,,,B,0,{off}\n"
-}
-
-pub fn runs(rows: List<Text>) -> Text {
-  "date,route,direction,departs,stop,on,off\n{rows.join("")}"
 }
 
 // Each route's total and then its quotas: what's still to survey, the trips wanted, and the
