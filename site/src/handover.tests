@@ -1,6 +1,9 @@
 // Riders who stay on from one trip to the next, on each screen that shows them.
 import test_tabs { css, open_tab }
-import ./steps { add_counts, headed, standings, table_rows, tray_sizes, trip, try_pasting }
+import ./steps {
+  add_counts, headed, open_title, open_trip, standings, table_rows, tray_sizes, trip, try_pasting,
+  verdict,
+}
 
 with test_tabs
 
@@ -90,4 +93,57 @@ test "two trips that are pasted between linked ones hand nobody to each other" {
     "08:00 Out 0 3 As counted",
     "08:30 Out 3 0 As counted",
   ]
+}
+
+test "riders marked as staying on shrink the repair, and start the bus's next trip" {
+  tab = open_tab("/")
+  open_trip(tab, "08:05")
+  tab.click("Mark 7 as staying on")
+  expect verdict(tab) == ["The counts balance.", "No count needs changing."]
+  expect tab.texts(css(".total b")) == ["79", "72"] and tab.count(css(".carry-hint")) == 0
+
+  tab.click("Staying on: one fewer")
+  expect verdict(tab)[0] == "1 rider never got off."
+  expect tab.texts(css(".total b")) == ["78", "72"]
+  expect tab.texts(css(".total small")) == ["79 counted", "as counted"]
+
+  tab.click("for the 08:50 on route 12")
+  expect open_title(tab) == "08:50 Westbound" and tab.value("Starting riders") == "6"
+  expect tab.texts(css(".load"))[0] == "14"
+
+  tab.type("Starting riders", "2")
+  tab.click("from the 08:05 on route 12")
+  expect tab.value("Staying on") == "2" and tab.is_visible("Mark 7 as staying on")
+}
+
+test "carrying riders into an accepted trip sends it back to the queue, and says so" {
+  tab = open_tab("/")
+  tab.click("Staying on: one more")
+  expect tab.is_visible("That also changes the 07:55 on route 7, so it's back in the queue.")
+  expect tray_sizes(tab) == "9 0 6" and open_title(tab) == "07:10 Outbound"
+}
+
+test "a number of riders that isn't whole changes nothing, and doesn't follow to the next trip" {
+  tab = open_tab("/")
+  for typed in ["-2", "1.5", "1000", "", "few"] {
+    tab.type("Staying on", typed)
+    expect verdict(tab)[0] == "9 riders got off who never got on."
+  }
+
+  open_trip(tab, "08:05")
+  expect tab.value("Staying on") == "0" and tray_sizes(tab) == "8 0 7"
+}
+
+test "a number that's still being typed is shown, so Accept takes the repair on the screen" {
+  tab = open_tab("/")
+  open_trip(tab, "08:05")
+  tab.type("Staying on", "5")
+  expect verdict(tab)[0] == "2 riders never got off."
+  tab.click("Accept")
+  expect open_title(tab) == "08:50 Westbound" and tab.value("Starting riders") == "5"
+
+  tab.type("Starting riders", "1.5")
+  tab.press("enter")
+  expect tab.is_visible("Enter a whole number of riders, from 0 to 999.")
+  expect tab.value("Starting riders") == "5" and tray_sizes(tab) == "7 0 8"
 }

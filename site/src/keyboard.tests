@@ -1,3 +1,4 @@
+// Working the page by its keys.
 import test_tabs { css, open_tab }
 import ./steps { add_counts, open_title, tray_sizes }
 

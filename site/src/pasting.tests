@@ -1,3 +1,4 @@
+// Pasting counts, and the preview of what that will do.
 import test_tabs { css, open_tab, role }
 import ./steps {
   add_counts, boardings, exits, headed, standings, tray_sizes, trip, try_pasting, warnings,
@@ -8,28 +9,6 @@ with test_tabs
 const headings = "bus,route,departs,stop,on,off,starting\n"
 const sound = "B1,5,7:00,Depot,6,0\n,,,Quay,0,6\n"
 const faulty = "B2,5,8:00,Depot,9,0\n,,,Quay,0,8\n"
-
-test "the example replaces the sample, and Undo brings that back" {
-  tab = open_tab("/")
-  tab.click("Paste counts")
-  expect tab.is_disabled("Add to the survey")
-  tab.click("Show an example")
-  tab.click("Add to the survey")
-  expect tray_sizes(tab) == "1 0 0" and tab.count(css(".sample")) == 0
-  expect boardings(tab) == "14, 9 8, 3, 0" and exits(tab) == "0, 4 5, 8, 12"
-
-  tab.click("Undo")
-  expect tray_sizes(tab) == "8 0 7" and tab.count(css(".sample")) == 1
-}
-
-test "the sample can be kept" {
-  tab = open_tab("/")
-  expect try_pasting(tab, headings + sound + faulty)
-    == ["1 trip will join the queue.", "1 trip will be accepted as counted."]
-  tab.click("Remove the sample trips")
-  tab.click("Add to the survey")
-  expect tray_sizes(tab) == "9 0 8"
-}
 
 test "a paste with a mistake adds nothing, and is still there after Cancel" {
   tab = open_tab("/")
@@ -184,17 +163,4 @@ test "a dropped file is read, unless it isn't text" {
   tab.drop_files(css(".drop-zone"), ["counts.csv"])
   tab.click("Add to the survey")
   expect tab.texts(css(".trip-row .badge")) == ["1 extra on"]
-}
-
-test "removing all the trips asks first, and stays done after a reload" {
-  tab = open_tab("/")
-  tab.click("Remove all trips")
-  tab.click("Cancel")
-  expect tray_sizes(tab) == "8 0 7"
-
-  tab.click("Remove all trips")
-  tab.click("Remove")
-  tab.reload()
-  tab.click("Try the sample")
-  expect tray_sizes(tab) == "8 0 7"
 }

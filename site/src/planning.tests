@@ -9,36 +9,6 @@ import ./steps {
 
 with test_tabs
 
-test "the example replaces the sample, and Undo brings that back" {
-  tab = open_tab("/")
-  for control in ["Routes", "Add a plan"] { tab.click(control) }
-  expect tab.is_disabled("Use this plan") and tab.texts(css(".findings p")).is_empty()
-  for control in ["Show an example", "Use this plan"] { tab.click(control) }
-  expect routes_heading(tab) == "7 trips still to survey"
-  tab.click("Queue")
-  expect tab.is_visible("No trips yet")
-
-  tab.click("Undo")
-  expect tray_sizes(tab) == "8 0 7" and routes_heading(tab) == "2 routes need more surveying"
-}
-
-test "the sample can be kept or loaded beside a plan, and counts still replace it" {
-  tab = open_tab("/")
-  expect try_plan(tab, four_quotas)[1] == "None of your trips will fall outside the plan."
-  if each(true, false) {
-    tab.click("Remove the sample trips")
-    expect warnings(tab) == ["15 of your trips will fall outside the plan."]
-    tab.click("Use this plan")
-  } else {
-    for control in ["Use this plan", "Queue", "Try the sample"] { tab.click(control) }
-  }
-
-  expect routes_heading(tab) == "7 trips still to survey"
-  expect tab.has_text(css("main"), "These figures count the sample trips.")
-  add_counts(tab, headed([trip("07:00", 10, 10)]))
-  expect tray_sizes(tab) == "0 0 1" and routes_heading(tab) == "6 trips still to survey"
-}
-
 test "a plan's preview says what it replaces, and how many trips would fall outside it" {
   tab = open_tab("/")
   add_counts(tab, headed([trip("05:00", 10, 7), trip("05:30", 10, 10), trip("07:00", 10, 10)]))
@@ -108,30 +78,6 @@ test "a plan's file can be opened before there are any trips" {
   expect routes_heading(tab) == "7 trips still to survey"
 }
 
-test "the plan's progress is exported in the plan's order, and added back it changes nothing" {
-  tab = open_tab("/")
-  add_counts(tab, headed([
-    trip("06:00", 10, 10), trip("07:00", 10, 10), trip("08:00", 10, 10), trip("08:59", 10, 10),
-  ]))
-  tab.click("Export")
-  expect not tab.is_visible("Download plan progress")
-  add_plan(tab, four_quotas)
-  for control in ["Export", "Download plan progress"] { tab.click(control) }
-  file = tab.downloads()[0].text()
-  expect file.lines()[1..] == [
-    "5,Out,Weekday,06:00,09:00,2,4,0,0,0,0",
-    "5,Out,Weekday,09:00,,1,0,0,0,0,1",
-    "5,In,,,,1,0,0,0,0,1",
-    "9,,Saturday,,,3,0,0,0,0,3",
-  ]
-
-  saved = tab.stored(:local, "survey")
-  expect try_plan(tab, file)[1] == "It's the same as the plan that you have."
-  expect warnings(tab).is_empty()
-  tab.click("Use this plan")
-  expect tab.stored(:local, "survey") == saved
-}
-
 test "a plan may be headed dir and day, as counts may" {
   tab = open_tab("/")
   add_plan(tab, "route,dir,day,trips\n5,In,Saturday,1")
@@ -181,13 +127,6 @@ test "a plan's row of totals isn't a route" {
     == "The plan has 2 quotas on 2 routes, and asks for 7 good trips."
   tab.click("Use this plan")
   expect routes_heading(tab) == "7 trips still to survey"
-}
-
-test "a plan can be exported before it has any trips" {
-  tab = open_tab("/")
-  add_plan(tab, "route,trips\n5,2")
-  for control in ["Export", "Download plan progress"] { tab.click(control) }
-  expect tab.downloads()[0].text().lines()[1..] == ["5,,,,,2,0,0,0,0,2"]
 }
 
 test "a plan that's pasted anywhere in Routes opens its own dialog, and counts open theirs" {

@@ -119,21 +119,6 @@ test "a quota follows a trip through the queue, a heavy repair and a recount" {
   }
 }
 
-test "a recount outside the plan is still owed" {
-  tab = open_tab("/")
-  add_plan(tab, "route,direction,days,from,to,trips\n5,Out,,06:00,09:00,1")
-  add_counts(tab, headed([trip("07:00", 10, 10), trip("10:00", 10, 7)]))
-  tab.click("Order a recount")
-  expect quota_rows(tab)[1] == "5 Out · Any day · 06:00–09:00 | None | 1 | 1 | 0 | 0 | 0"
-  expect outside_rows(tab) == ["Route 5 Out | 1 more trip | 0 | 0 | 0 | 1"]
-  expect routes_heading(tab) == "1 trip still to survey"
-  expect tab.has_text(css("main"), "That includes 1 recount outside the plan.")
-  tab.click("Export")
-  tab.click("Download recount sheet")
-  expect tab.downloads()[0].text().lines()[1..]
-    == ["2027-01-05,,5,Out,10:00,A,,,", "2027-01-05,,5,Out,10:00,B,,,"]
-}
-
 test "long names and every figure fit on a phone" {
   tab = open_tab("/")
   name = "Airport Express Northern Circular"

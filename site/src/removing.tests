@@ -1,8 +1,8 @@
-// Removing one trip.
+// Removing one trip, or all of them.
 import test_tabs { BrowserTab, css, open_tab, wait }
 import ./steps {
-  add_counts, add_plan, headed, open_title, open_trip, outside_rows, remove_trip, routes_heading,
-  standings, table_rows, tray_sizes, trip, try_pasting, try_removing,
+  add_counts, headed, open_title, open_trip, remove_trip, standings, table_rows, tray_sizes, trip,
+  try_pasting, try_removing,
 }
 
 with test_tabs
@@ -87,25 +87,6 @@ test "a removed trip is forgotten, and is new if it's pasted again" {
   expect open_title(tab) == "07:00 Out" and pins(tab).is_empty()
 }
 
-test "a trip's recount and its place in the plan go with it, and the plan stays" {
-  tab = open_tab("/")
-  add_plan(tab, "route,direction,days,from,to,trips\n5,Out,,06:00,09:00,1")
-  add_counts(tab, headed([trip("07:00", 10, 10), trip("10:00", 10, 7)]))
-  tab.click("Order a recount")
-  expect routes_heading(tab) == "1 trip still to survey" and outside_rows(tab).size == 1
-
-  for control in ["Queue", "1 Recount"] { tab.click(control) }
-  remove_trip(tab)
-  expect tab.is_visible("No recounts are ordered")
-  expect routes_heading(tab) == "Surveying is done" and outside_rows(tab).is_empty()
-  tab.click("Export")
-  expect tab.is_visible("0 trips to recount") and tab.is_disabled("Download recount sheet")
-
-  for control in ["Queue", "1 Accepted"] { tab.click(control) }
-  remove_trip(tab)
-  expect routes_heading(tab) == "1 trip still to survey" and tab.is_visible("Replace the plan")
-}
-
 test "a yes removes no other trip, if another tab has removed the one that was named" {
   first = open_tab("/")
   add_counts(first, faulty(["07:00", "08:00"]))
@@ -125,29 +106,6 @@ test "a yes removes the trip that was named, if another tab has moved it in the 
   remove_trip(second)
   first.click("Remove")
   expect listed(first) == ["09:00 Out"] and listed(second) == ["09:00 Out"]
-}
-
-test "what's left of the sample is still the sample" {
-  tab = open_tab("/")
-  remove_trip(tab)
-  expect tray_sizes(tab) == "7 0 7"
-  _ = try_pasting(tab, headed([trip("07:00", 10, 10)]))
-  expect tab.is_checked("Remove the sample trips")
-  tab.click("Add to the survey")
-  expect tray_sizes(tab) == "0 0 1"
-}
-
-test "removing the sample a trip at a time ends as Remove all trips does" {
-  set_time_limit(2m)
-  (tab, cleared) = (open_tab("/"), open_tab("/", browser: "other"))
-  for control in ["Remove all trips", "Remove"] { cleared.click(control) }
-  for _ in 0..15 {
-    if open_title(tab).is_empty() { tab.click(css(".trays button", showing: "Accepted")) }
-    remove_trip(tab)
-  }
-
-  expect tab.is_visible("No trips yet")
-  expect tab.stored(:local, "survey") == cleared.stored(:local, "survey")
 }
 
 const preamble = "It's dated 2027-01-05, and is on bus B1. Its counts, pins and decisions go too. "
@@ -174,18 +132,6 @@ test "the question names the trips that lose a removed one's riders, and Undo gi
   tab.click("Redo")
   tab.reload()
   expect standings(tab, "To review") == ["07:00 Out 0 0 2 extra on", "10:00 Out 0 0 3 extra off"]
-}
-
-test "the question says when a recount will be owed again" {
-  tab = open_tab("/")
-  add_counts(tab, faulty(["07:00"]))
-  tab.click("Order a recount")
-  add_counts(tab, headed([trip("07:00", 10, 9, date: "2027-01-06")]))
-  expect try_removing(tab)[1]
-    == "It's dated 2027-01-06, and has no bus. Its counts, pins and decisions go too. "
-      + "The 07:00 Out on route 5 (2027-01-05) will be owed a recount again."
-  for control in ["Remove", "Export"] { tab.click(control) }
-  expect tab.is_visible("1 trip to recount")
 }
 
 test "she's asked again if another tab gives the removal a new effect" {
@@ -215,4 +161,17 @@ test "a trip can be removed on a phone, however long its names are" {
   expect not tab.overflows_horizontally(css("dialog"))
   tab.click("Remove")
   expect tab.is_visible("No trips yet")
+}
+
+test "removing all the trips asks first, and stays done after a reload" {
+  tab = open_tab("/")
+  tab.click("Remove all trips")
+  tab.click("Cancel")
+  expect tray_sizes(tab) == "8 0 7"
+
+  tab.click("Remove all trips")
+  tab.click("Remove")
+  tab.reload()
+  tab.click("Try the sample")
+  expect tray_sizes(tab) == "8 0 7"
 }

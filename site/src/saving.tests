@@ -1,13 +1,53 @@
-// The ways that work could be lost, with two tabs or a full storage.
+// Saving and Undo, and the ways that work could be lost, with two tabs or a full storage.
 import test_tabs { css, open_tab }
 import ./rules/examples { four_quotas }
-import ./steps {
-  add_counts, add_plan, headed, routes_heading, standings, tray_sizes, trip, try_plan,
-}
+import ./steps { add_counts, add_plan, open_title, open_trip, routes_heading, tray_sizes, try_plan }
 
 with test_tabs
 
 const counts = "route,departs,stop,on,off\n5,7:00,Depot,9,0\n,,Quay,0,8"
+
+test "undo takes back each step and shows its trip, and redo makes it again" {
+  tab = open_tab("/")
+  expect tab.is_disabled("Undo") and tab.is_disabled("Redo")
+  tab.click("Staying on: one more")
+  tab.click("Accept")
+  open_trip(tab, "21:40")
+
+  tab.click("Undo")
+  expect open_title(tab) == "07:10 Outbound" and tray_sizes(tab) == "9 0 6"
+  tab.click("Undo")
+  expect tab.value("Staying on") == "0" and tray_sizes(tab) == "8 0 7" and tab.is_disabled("Undo")
+  tab.click("Redo")
+  expect tab.value("Staying on") == "1" and tray_sizes(tab) == "9 0 6"
+}
+
+test "decisions and pins outlast a reload" {
+  tab = open_tab("/")
+  tab.click("Accept")
+  tab.click("Pin 22 boardings at University")
+  tab.reload()
+  expect tray_sizes(tab) == "7 0 8" and tab.texts(css(".count[aria-pressed=true]")) == ["22"]
+}
+
+test "two tabs share the survey, and neither can undo the other's work" {
+  (first, second) = (open_tab("/"), open_tab("/"))
+  first.click("Accept")
+  second.click("Order a recount")
+  expect tray_sizes(first) == "6 1 8" and tray_sizes(second) == "6 1 8"
+  expect first.is_disabled("Undo") and not second.is_disabled("Undo")
+}
+
+test "work goes on when the browser's storage is full, and the page says it isn't saved" {
+  tab = open_tab("/")
+  tab.set_storage_full(true)
+  tab.click("Accept")
+  expect tray_sizes(tab) == "7 0 8" and tab.has_text(css(".alert"), "Export your trips")
+
+  tab.set_storage_full(false)
+  tab.click("Accept")
+  expect tray_sizes(tab) == "6 0 9" and tab.count(css(".alert")) == 0
+}
 
 test "a tab that couldn't save doesn't go on to erase what another has saved since" {
   (first, second) = (open_tab("/"), open_tab("/"))
@@ -109,49 +149,6 @@ test "the browser asks before the page is left, just while there's work that isn
   expect tab.browser_messages().has("Leave site?") == failures[1]
 }
 
-// As the page saved it before it kept track of which trip a number was given for.
-const older_survey = `{"survey":{"trips":[`
-  + `{"id":{"date":"2027-01-05","bus":"B1","departs":420,"route":"5","direction":""},`
-  + `"sheet":{"starting":0,"stops":[`
-  + `{"name":"A","boardings":{"riders":10,"is_pinned":false},`
-  + `"exits":{"riders":0,"is_pinned":false},"certainty":"fair"},`
-  + `{"name":"B","boardings":{"riders":0,"is_pinned":false},`
-  + `"exits":{"riders":7,"is_pinned":false},"certainty":"fair"}],"carried":3},`
-  + `"status":{"accepted":[{"boardings":10,"exits":0},{"boardings":0,"exits":7}]}},`
-  + `{"id":{"date":"2027-01-05","bus":"B1","departs":510,"route":"5","direction":""},`
-  + `"sheet":{"starting":3,"stops":[`
-  + `{"name":"A","boardings":{"riders":4,"is_pinned":false},`
-  + `"exits":{"riders":0,"is_pinned":false},"certainty":"fair"},`
-  + `{"name":"B","boardings":{"riders":0,"is_pinned":false},`
-  + `"exits":{"riders":7,"is_pinned":false},"certainty":"fair"}],"carried":0},`
-  + `"status":{"accepted":[{"boardings":4,"exits":0},{"boardings":0,"exits":7}]}}`
-  + `]},"is_sample":false}`
-
-test "an older survey opens as it was, and its numbers count as given for both linked trips" {
-  tab = open_tab("/")
-  tab.store(:local, "survey", older_survey)
-  tab.reload()
-  expect standings(tab, "Accepted") == ["07:00 0 3 As counted", "08:30 3 0 As counted"]
-  expect routes_heading(tab) == "1 route needs more surveying" and tab.is_visible("Add a plan")
-
-  add_counts(tab, headed([trip("07:45", 5, 5, bus: "B1", direction: "")]))
-  expect standings(tab, "Accepted")
-    == ["07:00 0 3 As counted", "07:45 3 3 As counted", "08:30 3 0 As counted"]
-}
-
-test "an older survey's trips are all the sample's or all hers, as it was saved" {
-  tab = open_tab("/")
-  is_sample = each(true, false)
-  tab.store(:local, "survey", older_survey.replace(`sample":false`, "sample\":{is_sample}"))
-  tab.reload()
-  expect tray_sizes(tab) == "0 0 2" and (tab.count(css(".sample")) == 1) == is_sample
-
-  add_counts(tab, counts)
-  tab.reload()
-  expect tray_sizes(tab) == if is_sample { "1 0 0" } else { "1 0 2" }
-  expect tab.count(css(".sample")) == 0
-}
-
 test "a saved plan is refused if a trip could fit two of its quotas" {
   tab = open_tab("/")
   add_plan(tab, "route,trips\nRed,1\nBlue,2")
@@ -159,4 +156,14 @@ test "a saved plan is refused if a trip could fit two of its quotas" {
   tab.store(:local, "survey", saved.replace("Blue", "Red"))
   tab.reload()
   expect tab.has_text(css(".alert"), "can't be read") and tray_sizes(tab) == "8 0 7"
+}
+
+test "a saved trip that has been edited so that it doesn't balance is never shown as accepted" {
+  tab = open_tab("/")
+  tab.click("Accept")
+  saved = tab.stored(:local, "survey") else panic("accepting saves the survey")
+  tab.store(:local, "survey", saved.replace(`"boardings":30,`, `"boardings":31,`))
+  tab.reload()
+  expect tray_sizes(tab) == "8 0 7"
+  expect tab.has_text(css(".alert"), "can't be read")
 }

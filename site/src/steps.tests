@@ -106,3 +106,12 @@ pub fn outside_rows(tab: BrowserTab) -> List<Text> {
   tab.click("Routes")
   tab.texts(css(".outside td")).chunks(6).map(cells => cells.join(" | "))
 }
+
+// Two linked trips, under a date that can't be compared. Neither balances.
+pub const monday_counts = """
+  date,bus,route,departs,stop,on,off
+  Mon,B1,5,7:00,Depot,10,0
+  Mon,B1,5,7:00,Quay,0,7
+  Mon,B1,5,7:45,Quay,4,0
+  Mon,B1,5,7:45,Depot,0,9
+  """

@@ -1,8 +1,9 @@
-// Sample trips that are kept beside her own.
+// The sample: when it's shown, what the page says of it, and what removes it.
 import test_tabs { BrowserTab, css, open_tab }
+import ./rules/examples { four_quotas }
 import ./steps {
-  add_counts, add_plan, headed, open_trip, routes_heading, standings, tray_sizes, trip, try_pasting,
-  try_plan, warnings,
+  add_counts, add_plan, boardings, exits, headed, open_title, open_trip, remove_trip,
+  routes_heading, standings, tray_sizes, trip, try_pasting, try_plan, warnings,
 }
 
 with test_tabs
@@ -31,6 +32,71 @@ fn screens_of_sample(tab: BrowserTab) -> List<Text> {
 }
 
 const every_screen: List<Text> = ["Queue", "Routes", "Export"]
+
+test "a first visit shows the sample's faulty trips, with the sound ones already accepted" {
+  tab = open_tab("/")
+  expect tray_sizes(tab) == "8 0 7"
+  expect tab.texts(css(".trip-row .badge")) == [
+    "9 extra off", "7 extra on", "7 extra off", "14 extra off", "5 extra on", "4 extra on",
+    "3 extra off", "Below zero",
+  ]
+
+  tab.click("7 Accepted")
+  expect tab.texts(css(".trip-row .badge")) == List.filled(7, "As counted")
+}
+
+test "the example of counts replaces the sample, and Undo brings that back" {
+  tab = open_tab("/")
+  tab.click("Paste counts")
+  expect tab.is_disabled("Add to the survey")
+  tab.click("Show an example")
+  tab.click("Add to the survey")
+  expect tray_sizes(tab) == "1 0 0" and tab.count(css(".sample")) == 0
+  expect boardings(tab) == "14, 9 8, 3, 0" and exits(tab) == "0, 4 5, 8, 12"
+
+  tab.click("Undo")
+  expect tray_sizes(tab) == "8 0 7" and tab.count(css(".sample")) == 1
+}
+
+test "the sample can be kept" {
+  tab = open_tab("/")
+  counts = headed([trip("07:00", 6, 6, bus: "B1"), trip("08:00", 9, 8, bus: "B2")])
+  expect try_pasting(tab, counts)
+    == ["1 trip will join the queue.", "1 trip will be accepted as counted."]
+  tab.click("Remove the sample trips")
+  tab.click("Add to the survey")
+  expect tray_sizes(tab) == "9 0 8"
+}
+
+test "the example of a plan replaces the sample, and Undo brings that back" {
+  tab = open_tab("/")
+  for control in ["Routes", "Add a plan"] { tab.click(control) }
+  expect tab.is_disabled("Use this plan") and tab.texts(css(".findings p")).is_empty()
+  for control in ["Show an example", "Use this plan"] { tab.click(control) }
+  expect routes_heading(tab) == "7 trips still to survey"
+  tab.click("Queue")
+  expect tab.is_visible("No trips yet")
+
+  tab.click("Undo")
+  expect tray_sizes(tab) == "8 0 7" and routes_heading(tab) == "2 routes need more surveying"
+}
+
+test "the sample can be kept or loaded beside a plan, and counts still replace it" {
+  tab = open_tab("/")
+  expect try_plan(tab, four_quotas)[1] == "None of your trips will fall outside the plan."
+  if each(true, false) {
+    tab.click("Remove the sample trips")
+    expect warnings(tab) == ["15 of your trips will fall outside the plan."]
+    tab.click("Use this plan")
+  } else {
+    for control in ["Use this plan", "Queue", "Try the sample"] { tab.click(control) }
+  }
+
+  expect routes_heading(tab) == "7 trips still to survey"
+  expect tab.has_text(css("main"), "These figures count the sample trips.")
+  add_counts(tab, headed([trip("07:00", 10, 10)]))
+  expect tray_sizes(tab) == "0 0 1" and routes_heading(tab) == "6 trips still to survey"
+}
 
 test "sample trips that are kept beside hers are still the sample, and only they are removed" {
   tab = open_tab("/")
@@ -127,4 +193,27 @@ test "the sample isn't removed by a paste that has no trips" {
   tab = open_tab("/")
   expect try_pasting(tab, headed([])) == ["There are no rows under the headings."]
   expect tab.is_disabled("Add to the survey")
+}
+
+test "what's left of the sample is still the sample" {
+  tab = open_tab("/")
+  remove_trip(tab)
+  expect tray_sizes(tab) == "7 0 7"
+  _ = try_pasting(tab, headed([trip("07:00", 10, 10)]))
+  expect tab.is_checked("Remove the sample trips")
+  tab.click("Add to the survey")
+  expect tray_sizes(tab) == "0 0 1"
+}
+
+test "removing the sample a trip at a time ends as Remove all trips does" {
+  set_time_limit(2m)
+  (tab, cleared) = (open_tab("/"), open_tab("/", browser: "other"))
+  for control in ["Remove all trips", "Remove"] { cleared.click(control) }
+  for _ in 0..15 {
+    if open_title(tab).is_empty() { tab.click(css(".trays button", showing: "Accepted")) }
+    remove_trip(tab)
+  }
+
+  expect tab.is_visible("No trips yet")
+  expect tab.stored(:local, "survey") == cleared.stored(:local, "survey")
 }
