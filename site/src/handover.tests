@@ -147,3 +147,15 @@ test "a number that's still being typed is shown, so Accept takes the repair on 
   expect tab.is_visible("Enter a whole number of riders, from 0 to 999.")
   expect tab.value("Starting riders") == "5" and tray_sizes(tab) == "7 0 8"
 }
+
+test "a trip before midnight is linked to a 24:10, and not to the next day's 00:10" {
+  tab = open_tab("/")
+  add_counts(tab, headed([
+    trip("23:40", 10, 7, bus: "B1"),
+    trip("24:10", 4, 7, bus: "B1"),
+    trip("00:10", 4, 7, date: "2027-01-06", bus: "B1"),
+  ]))
+  tab.click("Mark 3 as staying on")
+  expect standings(tab, "To review")
+    == ["23:40 Out 0 3 Balances", "24:10 Out 3 0 Balances", "00:10 Out 0 0 3 extra off"]
+}

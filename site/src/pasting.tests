@@ -1,7 +1,8 @@
 // Pasting counts, and the preview of what that will do.
 import test_tabs { css, open_tab, role }
 import ./steps {
-  add_counts, boardings, exits, headed, standings, tray_sizes, trip, try_pasting, warnings,
+  add_counts, add_plan, boardings, exits, headed, standings, tray_sizes, trip, try_pasting,
+  warnings,
 }
 
 with test_tabs
@@ -20,6 +21,14 @@ test "a paste with a mistake adds nothing, and is still there after Cancel" {
   expect tray_sizes(tab) == "8 0 7"
   tab.click("Paste counts")
   expect tab.value("Counts") == text
+}
+
+test "the preview gives the first four mistakes, and counts the rest" {
+  tab = open_tab("/")
+  counts = headed(List.filled_by(6, at => trip("{7 + at}:00", 10, 3))).replace("A,10", "A,x")
+  expect try_pasting(tab, counts)
+    == [2, 4, 6, 8].map(line => "Line {line}: “x” isn't a whole number from 0 to 999.")
+      + ["And 2 more."]
 }
 
 test "the preview says what will happen to trips that are already here" {
@@ -71,6 +80,44 @@ test "the preview's warnings stand out from its other sentences" {
       "2 trips will be accepted as counted.",
       "1 trip that you already have will be skipped.",
     ]
+}
+
+test "the preview's sentences come in a fixed order" {
+  tab = open_tab("/")
+  add_plan(tab, "route,to,trips\n5,12:00,1")
+  add_counts(tab, headed([
+    trip("07:00", 10, 3),
+    trip("08:00", 10, 3),
+    trip("09:00", 10, 10),
+    trip("10:00", 10, 10),
+    trip("11:00", 10, 3),
+  ]))
+  for _ in 0..2 { tab.click("Order a recount") }
+
+  said = try_pasting(tab, headed([
+    trip("07:00", 9, 9),
+    trip("08:00", 10, 4, date: "2027-01-06"),
+    trip("09:00", 8, 8),
+    trip("10:00", 10, 10),
+    trip("10:00", 10, 10, date: "2027-01-06"),
+    trip("11:00", 10, 3, first_stop: "Z"),
+    trip("13:00", 6, 6),
+    "2027-01-05,,5,Out,14:00,A,,,\n,,,,,B,,,\n",
+  ]))
+  expect said == [
+    "1 trip's stops will be renamed. The numbers are the same, so they aren't new counts.",
+    "1 trip will join the queue.",
+    "3 trips will be accepted as counted.",
+    "1 trip will replace earlier counts.",
+    "1 trip that you already have will be skipped.",
+    "1 trip will be skipped, to keep counts that are accepted or pinned. Reopen and unpin those to replace them.",
+    "1 trip with no counts will be skipped.",
+    "1 trip will no longer be owed a recount, as the paste has new counts for it.",
+    "1 trip will no longer be owed a recount, as the paste has the same departure.",
+    "1 new trip will fall outside the plan, on route 5 Out.",
+    "Route 5's 10:00 Out may be there twice. The stops and counts are the same for 2027-01-05 (no bus) and 2027-01-06 (no bus).",
+  ]
+  expect warnings(tab) == [0, 3, 5, 7, 8, 9, 10].map(at => said[at])
 }
 
 test "an accepted trip keeps its counts, even if a trip above it in the paste reopens it" {

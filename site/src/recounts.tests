@@ -75,6 +75,17 @@ test "a recount outside the plan is still owed" {
     == ["2027-01-05,,5,Out,10:00,A,,,", "2027-01-05,,5,Out,10:00,B,,,"]
 }
 
+test "a recount that's dated 1/5/2027 answers its order, but fits no quota that has days" {
+  tab = open_tab("/")
+  add_plan(tab, "route,days,trips\n5,Weekday,1")
+  add_counts(tab, headed([trip("07:00", 10, 7)]))
+  tab.click("Order a recount")
+  add_counts(tab, headed([trip("07:00", 9, 9, date: "1/5/2027")]))
+  expect standings(tab, "Recount") == ["07:00 Out 0 0 Recounted"]
+  expect outside_rows(tab) == ["Route 5 Out | None | 1 | 0 | 0 | 0"]
+  expect routes_heading(tab) == "1 trip still to survey"
+}
+
 test "correcting a stop's spelling keeps its trip's recount, and new numbers end it" {
   tab = open_tab("/")
   add_plan(tab, one_trip)
@@ -112,6 +123,17 @@ test "a trip that has been recounted stays so when its stops are renamed" {
   expect tray_sizes(tab) == "0 1 1"
   tab.click("1 Recount")
   expect tab.texts(css(".trip-row .badge")) == ["Recounted"]
+}
+
+test "an old sheet can overwrite a recount that's in the queue, and no order comes back" {
+  tab = open_tab("/")
+  add_counts(tab, headed([trip("07:00", 20, 3)]))
+  tab.click("Order a recount")
+  add_counts(tab, headed([trip("07:00", 20, 19)]))
+  expect try_pasting(tab, headed([trip("07:00", 20, 3)]))
+    == ["1 trip will join the queue.", "1 trip will replace earlier counts."]
+  tab.click("Add to the survey")
+  expect tray_sizes(tab) == "1 0 0" and tab.texts(css(".trip-row .badge")) == ["17 extra on"]
 }
 
 test "a trip's recount and its place in the plan go with it, and the plan stays" {

@@ -155,14 +155,9 @@ test "whatever is added beside it, the sample is told of until it goes, and goes
   expect screens_of_sample(tab).is_empty() and total_trips(tab) == hers
 }
 
-test "each preview warns of what removing the sample does to her trips, as one by one would" {
-  tab = open_tab("/")
-
-  // Her trip follows the sample's 07:55 on its bus, and takes over three of its riders.
-  add_beside_sample(
-    tab,
-    "date,bus,route,direction,departs,stop,on,off\n2027-01-05,B14,5,Out,08:40,A,4,0\n,,,,,B,0,7",
-  )
+// Her accepted 08:40 follows the sample's 07:55 on its bus, and takes over three of its riders.
+fn follow_sample_trip(tab: BrowserTab) {
+  add_beside_sample(tab, headed([trip("08:40", 4, 7, bus: "B14")]))
   tab.click("7 Accepted")
   open_trip(tab, "07:55")
   tab.click("Reopen")
@@ -170,7 +165,13 @@ test "each preview warns of what removing the sample does to her trips, as one b
   tab.press("tab")
   open_trip(tab, "08:40")
   tab.click("Accept")
+}
 
+const loses_sample_riders = "Without the sample trips, your 08:40 Out on route 5 (2027-01-05 · Bus B14) will start with 0 aboard instead of 3, and go back to the queue."
+
+test "each preview warns of what removing the sample does to her trips, as one by one would" {
+  tab = open_tab("/")
+  follow_sample_trip(tab)
   is_plan = each(true, false)
   _ = if is_plan {
     try_plan(tab, "route,trips\n5,1")
@@ -181,12 +182,31 @@ test "each preview warns of what removing the sample does to her trips, as one b
   tab.click(offer)
   expect warnings(tab).all(warning => not warning.contains("08:40"))
   tab.click(offer)
-  expect warnings(tab) == [
-    "Without the sample trips, your 08:40 Out on route 5 (2027-01-05 · Bus B14) will start with 0 aboard instead of 3, and go back to the queue.",
-  ]
+  expect warnings(tab) == [loses_sample_riders]
   tab.click(if is_plan { "Use this plan" } else { "Add to the survey" })
   tab.click("Queue")
   expect standings(tab, "To review") == ["08:40 Out 0 0 3 extra off"]
+}
+
+test "the sample goes before the paste goes in, so that can replace a trip that this reopens" {
+  set_time_limit(2m)
+  tab = open_tab("/")
+  follow_sample_trip(tab)
+  expect try_pasting(tab, headed([trip("08:40", 6, 6, bus: "B14")])) == [
+    loses_sample_riders,
+    "1 trip will be accepted as counted.",
+    "1 trip will replace earlier counts.",
+  ]
+
+  tab.click(offer)
+  expect tab.texts(css(".findings p")) == [
+    "1 trip will be skipped, to keep counts that are accepted or pinned. Reopen and unpin those to replace them.",
+  ]
+  expect tab.is_disabled("Add to the survey")
+
+  for control in [offer, "Add to the survey"] { tab.click(control) }
+  expect tray_sizes(tab) == "0 0 1" and standings(tab, "Accepted") == ["08:40 Out 0 0 As counted"]
+  expect boardings(tab) == "6, 0"
 }
 
 test "the sample isn't removed by a paste that has no trips" {

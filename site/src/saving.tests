@@ -1,7 +1,9 @@
 // Saving and Undo, and the ways that work could be lost, with two tabs or a full storage.
 import test_tabs { css, open_tab }
 import ./rules/examples { four_quotas }
-import ./steps { add_counts, add_plan, open_title, open_trip, routes_heading, tray_sizes, try_plan }
+import ./steps {
+  add_counts, add_plan, headed, open_title, open_trip, routes_heading, tray_sizes, trip, try_plan,
+}
 
 with test_tabs
 
@@ -20,6 +22,15 @@ test "undo takes back each step and shows its trip, and redo makes it again" {
   expect tab.value("Staying on") == "0" and tray_sizes(tab) == "8 0 7" and tab.is_disabled("Undo")
   tab.click("Redo")
   expect tab.value("Staying on") == "1" and tray_sizes(tab) == "9 0 6"
+}
+
+test "undo takes back just the last 50 steps" {
+  set_time_limit(2m)
+  tab = open_tab("/")
+  add_counts(tab, headed([trip("07:00", 10, 3)]))
+  for _ in 0..52 { tab.click("Staying on: one more") }
+  for _ in 0..50 { tab.click("Undo") }
+  expect tab.is_disabled("Undo") and tab.value("Staying on") == "2"
 }
 
 test "decisions and pins outlast a reload" {
