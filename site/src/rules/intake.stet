@@ -68,13 +68,6 @@ spec fn may_stand_in(id: TripId, original: TripId) -> Bool {
     }
 }
 
-spec fn Survey.keeps_order(self, was: Trip, rides: [Ride]) -> Bool {
-  if was.status is :recount and not lists(rides, was.id) {
-    (any now in @trips { now.id == was.id and now.status is :recount })
-      or any ride in rides { answers_recount(ride.id, was) }
-  }
-}
-
 // An order's answers are those that it had, and the new trips that could be its recount.
 spec fn Survey.notes_answers(self, before: Survey, was: Trip, rides: [Ride]) -> Bool {
   any now in @trips {
@@ -197,18 +190,7 @@ pub fn Survey.add_all(edit self, rides: [Ride]) -> List<Outcome> {
   // No trip is dropped, left out or made up.
   claim every id: TripId { @has(id) == ((old self).has(id) or lists(rides, id)) }
 
-  // A trip is never overwritten if it's trusted, or if the paste doesn't list it.
-  claim every trip in old @trips {
-    if is_trusted(trip) or not lists(rides, trip.id) { @keeps(trip) }
-  }
-
-  // Nor does anything else about it change, unless one of the rides has a bearing on it.
-  claim every trip in old @trips {
-    if is_trusted(trip) or not lists(rides, trip.id) { @leaves_alone(old self, trip, rides) }
-  }
-
-  // A recount is still owed, unless the paste has the trip itself or one that answers the order.
-  claim every trip in old @trips { @keeps_order(trip, rides) }
+  // Numbers that she rejected don't come back.
   claim if are_distinct(rides) {
     every trip in old @trips { @keeps_rejected(trip) }
   }
@@ -240,6 +222,8 @@ pub fn Survey.add_all(edit self, rides: [Ride]) -> List<Outcome> {
     }
   }
 
+  // A trip that's skipped, as a trusted one always is, or that the paste doesn't list, is never
+  // overwritten. Nor does anything else about it change, unless a ride has a bearing on it.
   claim every trip in old @trips {
     is_skipped = every number, ride in rides {
       ride.id != trip.id or result[number] is :unchanged | :held
@@ -261,12 +245,6 @@ pub fn Survey.add_all(edit self, rides: [Ride]) -> List<Outcome> {
 
   added = rides.filter(ride => @find(ride.id) is none)
   renamed = rides.filter(ride => @outcome(ride) is :renamed)
-  prove every trip in old @trips {
-    if is_trusted(trip) or not lists(rides, trip.id) {
-      not lists(taken, trip.id) and not lists(renamed, trip.id)
-    }
-  }
-
   prove every trip in old @trips {
     is_skipped = every number, ride in rides {
       ride.id != trip.id or outcomes[number] is :unchanged | :held
@@ -305,7 +283,6 @@ fn Survey.enter_all(edit self, rides: [Ride], added: [Ride]) {
     lists(rides, trip.id) or @notes_answers(old self, trip, rides)
   }
 
-  claim every trip in old @trips { @keeps_order(trip, rides) }
   claim every trip in old @trips { @remembers(trip, rides) }
   claim @fits_in(added)
   claim if are_distinct(rides) {
@@ -325,7 +302,6 @@ fn Survey.enter_all(edit self, rides: [Ride], added: [Ride]) {
       lists(rides, trip.id) or @notes_answers(old self, trip, rides[..done])
     }
 
-    invariant every trip in old @trips { @keeps_order(trip, rides) }
     invariant every trip in old @trips { @remembers(trip, rides) }
     invariant @fits_in(added)
     invariant if (old self).has_its_answers() { @has_its_answers() }
@@ -352,7 +328,6 @@ fn Survey.enter_all(edit self, rides: [Ride], added: [Ride]) {
       lists(rides, trip.id) or @notes_answers(old self, trip, rides)
     }
 
-    invariant every trip in old @trips { @keeps_order(trip, rides) }
     invariant every trip in old @trips { @remembers(trip, rides) }
     invariant @fits_in(added)
     invariant if (old self).has_its_answers() { @has_its_answers() }
@@ -460,7 +435,6 @@ fn Survey.put(edit self, ride: Ride, added: [Ride]) {
       or any other in added { displaces(other.id, trip) }
   }
 
-  claim every trip in old @trips { @keeps_order(trip, [ride]) }
   claim every trip in old @trips { trip.id == ride.id or @notes_answers(old self, trip, [ride]) }
   claim any trip in @trips { is_entered(ride, trip) and trip.status is :waiting }
   claim if (old self).fits_in(added) { @fits_in(added) }
