@@ -16,23 +16,23 @@ spec fn is_trusted(trip: Trip) -> Bool {
 
 // The same counts, pins and certainties.
 spec fn is_intact(was: Trip, now: Trip) -> Bool {
-  now.sheet.stops == was.sheet.stops and keeps_standing(was, now)
+  now.sheet.stops == was.sheet.stops and has_only_side_effects(was, now)
 }
 
 // The same, but for the names of its stops, which are the ride's.
 spec fn is_renamed(was: Trip, now: Trip, ride: Ride) -> Bool {
-  keeps_standing(was, now)
+  has_only_side_effects(was, now)
     and now.sheet.stops.size == was.sheet.stops.size == ride.stops.size
     and every at, stop in was.sheet.stops {
       now.sheet.stops[at] == Stop { ..stop, name: ride.stops[at].name }
     }
 }
 
-// The same given numbers. It's not accepted now unless it was, with the same repair.
-spec fn keeps_standing(was: Trip, now: Trip) -> Bool {
-  now.id == was.id
-    and now.is_sample == was.is_sample
-    and now.given() == was.given()
+// Apart from its stops, it has at most what other trips can do to it: new riders at its ends, which
+// may reopen it, and an answer to its order. So it's not accepted now unless it was, with the same
+// repair.
+spec fn has_only_side_effects(was: Trip, now: Trip) -> Bool {
+  changes_only(was, now, [:stops, :ends, :status, :answers])
     and (now.sheet.starting == was.sheet.starting or now.sheet.starting == was.given().starting)
     and match (was.status, now.status) {
       (:accepted(_), :waiting) | (:recount, :recounted) => true
@@ -384,9 +384,7 @@ fn Survey.rename_all(edit self, rides: [Ride]) {
   claim @trips.size == old @trips.size
   claim every at, was in old @trips {
     now = @trips[at]
-    now.status == was.status
-      and now.answers == was.answers
-      and (now.sheet.starting, now.sheet.carried) == (was.sheet.starting, was.sheet.carried)
+    changes_only(was, now, [:stops])
       and if lists(rides, was.id) {
         any ride in rides { ride.id == was.id and is_renamed(was, now, ride) }
       } else {
@@ -403,12 +401,7 @@ fn Survey.rename_all(edit self, rides: [Ride]) {
 fn Survey.accept_if_balanced(edit self, id: TripId) {
   claim @trips.size == old @trips.size
   claim every place, was in old @trips {
-    @trips[place].id == was.id
-      and @trips[place].sheet == was.sheet
-      and @trips[place].given() == was.given()
-      and @trips[place].is_sample == was.is_sample
-      and @trips[place].answers == was.answers
-      and (was.id == id or @trips[place] == was)
+    changes_only(was, @trips[place], [:status]) and (was.id == id or @trips[place] == was)
   }
 
   claim every place, was in old @trips {

@@ -4,11 +4,7 @@ part of survey
 
 // The same counts, pins, certainties and given numbers.
 spec fn keeps_counts(was: Trip, now: Trip) -> Bool {
-  now.id == was.id
-    and now.sheet.stops == was.sheet.stops
-    and now.given() == was.given()
-    and now.own_start() == was.own_start()
-    and now.is_sample == was.is_sample
+  changes_only(was, now, [:ends, :status, :answers])
 }
 
 spec fn is_at_once(one: TripId, other: TripId) -> Bool {
@@ -51,11 +47,8 @@ spec fn keeps_other_answers(was: Trip, now: Trip, removed: TripId) -> Bool {
 }
 
 spec fn has_due_status(before: Survey, was: Trip, now: Trip, removed: TripId) -> Bool {
-  match was.status {
-    :accepted(_) if now.sheet != was.sheet => now.status is :waiting
-    :recounted if before.loses_recount(was, removed) => now.status is :recount
-    else => now.status == was.status
-  }
+  is_owed = was.status is :recounted and before.loses_recount(was, removed)
+  if is_owed { now.status is :recount } else { is_reopened_if_changed(was, now) }
 }
 
 pub fn Survey.remove(edit self, at: Size) {
@@ -133,12 +126,10 @@ fn Survey.take_out(edit self, at: Size) -> TripId {
   claim result == old @trips[at].id and @trips.size == old @trips.size - 1
   claim every place, now in @trips {
     was = (old @trips)[if place < at { place } else { place + 1 }]
-    is_reopened = was.status is :accepted(_) and now.sheet != was.sheet
-    keeps_counts(was, now)
-      and now.answers == was.answers
+    changes_only(was, now, [:ends, :status])
       and keeps_far_ends(was, now, result)
       and (if was.own_start() == was.sheet.starting { now.sheet.starting == was.sheet.starting })
-      and if is_reopened { now.status is :waiting } else { now.status == was.status }
+      and is_reopened_if_changed(was, now)
   }
 
   claim @joins_rightly(at, result)
@@ -162,9 +153,8 @@ spec fn owes_rightly(rest: Survey, was: Trip, now: Trip, removed: TripId) -> Boo
       was.answers.all(id => id == removed)
     }
 
-  keeps_counts(was, now)
+  changes_only(was, now, [:status, :answers])
     and keeps_other_answers(was, now, removed)
-    and now.sheet == was.sheet
     and if is_owed { now.status is :recount } else { now.status == was.status }
 }
 

@@ -3,7 +3,9 @@ import json { Json }
 import time
 import ./repair { repair }
 import ./sheet { Riders, Sheet, Stop, balances, have_same_counts, have_same_numbers }
-import ./trip { Decision, Ends, Trip, TripId, carries_out, respects_counts }
+import ./trip {
+  Decision, Ends, Trip, TripId, carries_out, changes_only, is_reopened_if_changed, respects_counts,
+}
 
 part intake
 part removal
@@ -159,14 +161,10 @@ pub fn Survey.decide(edit self, at: Size, decision: Decision) {
 spec fn hands_over(before: Survey, after: Survey, from: Size?, to: Size?, riders: Riders) -> Bool {
   after.trips.size == before.trips.size and every at, was in before.trips {
     now = after.trips[at]
-    is_reopened = was.status is :accepted(_) and now.sheet != was.sheet
-    now.id == was.id
-      and now.sheet.stops == was.sheet.stops
-      and now.answers == was.answers
-      and now.is_sample == was.is_sample
+    changes_only(was, now, [:ends, :given, :status])
       and now.sheet.carried == (if from == at { riders } else { was.sheet.carried })
       and now.sheet.starting == (if to == at { riders } else { was.sheet.starting })
-      and if is_reopened { now.status is :waiting } else { now.status == was.status }
+      and is_reopened_if_changed(was, now)
   }
 }
 

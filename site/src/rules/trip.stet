@@ -92,6 +92,31 @@ pub fn Trip.note_own_start(edit self, riders: Riders) {
   @is_start_zero = riders == 0
 }
 
+// What can change about a trip. `ends` are the riders that its sheet shows, and `given` are the
+// numbers that were pasted or typed for those.
+pub type Aspect = stops | ends | given | status | answers
+
+// The rest of the trip is as it was. This is the one list of a trip's fields that claims go by, so
+// a new field belongs here.
+pub spec fn changes_only(was: Trip, now: Trip, aspects: [Aspect]) -> Bool {
+  has_same_ends =
+    now.sheet.starting == was.sheet.starting and now.sheet.carried == was.sheet.carried
+  has_same_given = now.given() == was.given() and now.own_start() == was.own_start()
+  now.id == was.id
+    and now.is_sample == was.is_sample
+    and (aspects.has(:stops) or now.sheet.stops == was.sheet.stops)
+    and (aspects.has(:ends) or has_same_ends)
+    and (aspects.has(:given) or has_same_given)
+    and (aspects.has(:status) or now.status == was.status)
+    and (aspects.has(:answers) or now.answers == was.answers)
+}
+
+// An accepted trip goes back to the queue if its sheet changes, and any other keeps its status.
+pub spec fn is_reopened_if_changed(was: Trip, now: Trip) -> Bool {
+  is_reopened = was.status is :accepted(_) and now.sheet != was.sheet
+  if is_reopened { now.status is :waiting } else { now.status == was.status }
+}
+
 pub type Decision =
   | accept
   | order_recount
@@ -101,12 +126,7 @@ pub type Decision =
 
 // What the surveyor wrote down is never overwritten, and only toggling a pin can lift it.
 pub spec fn respects_counts(before: Trip, decision: Decision, after: Trip) -> Bool {
-  after.id == before.id
-    and after.sheet.starting == before.sheet.starting
-    and after.sheet.carried == before.sheet.carried
-    and after.given() == before.given()
-    and after.own_start() == before.own_start()
-    and after.is_sample == before.is_sample
+  changes_only(before, after, [:stops, :status, :answers])
     and after.sheet.stops.size == before.sheet.stops.size
     and every at, was in before.sheet.stops {
       now = after.sheet.stops[at]
