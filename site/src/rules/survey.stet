@@ -8,6 +8,8 @@ import ./trip {
 }
 
 part intake
+part intake_terms
+part intake_proof
 part removal
 
 pub type Survey { pub readonly trips: List<Trip> }
