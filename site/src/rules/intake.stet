@@ -146,7 +146,7 @@ fn Survey.put(edit self, ride: Ride, added: [Ride]) {
   claim if (old self).has_its_answers() { @has_its_answers() }
 
   if @find(ride.id) is some(at) { return @replace(at, ride) }
-  @note_new_survey(ride.id)
+  @answer_orders(ride.id)
   spec noted = self
   prove if (old self).has_its_answers() {
     every trip in @trips {
@@ -166,18 +166,6 @@ fn Survey.put(edit self, ride: Ride, added: [Ride]) {
 fn Survey.replace(edit self, at: Size, ride: Ride) {
   @trips[at].replace_stops(ride.stops)
   if ride.starting is some(riders) { @set_starting(at, riders) }
-}
-
-fn Survey.note_new_survey(edit self, id: TripId) {
-  claim @trips.size == old @trips.size
-  claim every at, was in old @trips {
-    now = @trips[at]
-    is_intact(was, now)
-      and now.sheet == was.sheet
-      and if answers_recount(id, was) { now.answers == was.answers + [id] } else { now == was }
-  }
-
-  for at in 0..@trips.size { @trips[at].note_new_survey(id) }
 }
 
 // Each neighbor's end is set just once, since an accepted trip is reopened by any change.

@@ -113,21 +113,6 @@ spec fn Survey.leaves_alone(self, before: Survey, was: Trip, rides: [Ride]) -> B
   }
 }
 
-spec fn answers_recount(id: TripId, trip: Trip) -> Bool {
-  takes_answers(trip) and may_stand_in(id, trip.id)
-}
-
-// It has an order for a recount, and wasn't saved as recounted without its answers.
-spec fn takes_answers(trip: Trip) -> Bool { trip.status is :recount or not trip.answers.is_empty() }
-
-spec fn may_stand_in(id: TripId, original: TripId) -> Bool {
-  TripId { ..id, date: original.date, bus: original.bus } == original
-    and match (time.Date.parse(id.date), time.Date.parse(original.date)) {
-      (some(surveyed), some(ordered)) => surveyed >= ordered
-      else => true
-    }
-}
-
 // An order's answers are those that it had, and the new trips that could be its recount.
 spec fn Survey.notes_answers(self, before: Survey, was: Trip, rides: [Ride]) -> Bool {
   any now in @trips {

@@ -27,27 +27,8 @@ spec fn Survey.joins_rightly(self, at: Int, removed: TripId) -> Bool {
   }
 }
 
-spec fn Survey.has_recount_of(self, id: TripId) -> Bool {
-  any trip in @trips { trip.status is not :recounted and may_stand_in(trip.id, id) }
-}
-
-// The removed trip was this one's only answer. If those weren't saved, it may have been the
-// recount, and no other may.
-spec fn Survey.loses_recount(self, was: Trip, removed: TripId) -> Bool {
-  if not was.answers.is_empty() { return was.answers.all(id => id == removed) }
-  may_stand_in(removed, was.id) and every trip in @trips {
-    trip.id == removed or trip.status is :recounted or not may_stand_in(trip.id, was.id)
-  }
-}
-
-spec fn keeps_other_answers(was: Trip, now: Trip, removed: TripId) -> Bool {
-  every id: TripId {
-    now.answers.has(id) == (was.answers.has(id) and id != removed)
-  }
-}
-
 spec fn has_due_status(before: Survey, was: Trip, now: Trip, removed: TripId) -> Bool {
-  is_owed = was.status is :recounted and before.loses_recount(was, removed)
+  is_owed = loses_last_answer(was, removed) or before.loses_last_guess(was, removed)
   if is_owed { now.status is :recount } else { is_reopened_if_changed(was, now) }
 }
 
@@ -65,13 +46,6 @@ pub fn Survey.remove(edit self, at: Size) {
       and keeps_other_answers(was, now, removed)
   }
 
-  // Even a trip that was saved without its answers doesn't count as recounted once the last trip
-  // that could be its recount has gone.
-  claim every trip in @trips {
-    is_untracked = trip.status is :recounted and trip.answers.is_empty()
-    if is_untracked and (old self).has_recount_of(trip.id) { @has_recount_of(trip.id) }
-  }
-
   // A trip that showed its own starting riders still does, whatever it's linked to now.
   claim every place, now in @trips {
     was = (old @trips)[if place < at { place } else { place + 1 }]
@@ -81,23 +55,22 @@ pub fn Survey.remove(edit self, at: Size) {
   // The type's own claims settle the ends that aren't linked.
   claim @joins_rightly(at, removed)
 
-  id = @take_out(at)
+  // Nor is an order from an older save left answered by nothing.
+  claim @keeps_guesses(old self)
 
-  // A trip can only have lost its recount if that was the one taken out.
-  spec rest = self
-  prove every place, trip in old @trips {
-    place == at
-      or (trip.status is :recounted)
-        == (rest.trips[if place < at { place } else { place - 1 }].status is :recounted)
-  }
+  id = copy @trips[at].id
 
-  prove every trip in rest.trips {
-    if (old self).has_recount_of(trip.id) {
-      rest.has_recount_of(trip.id) or may_stand_in(id, trip.id)
+  // The guess goes first, since it leaves out the trips that are recounted now.
+  @owe_untracked_orders(id)
+  @withdraw_answer(id)
+  @take_out(at)
+
+  prove every place, was in old @trips {
+    if place != at {
+      now = @trips[if place < at { place } else { place - 1 }]
+      now.id == was.id and (was.status is :recounted or now.status is not :recounted)
     }
   }
-
-  @owe_recounts(id)
 }
 
 pub fn Survey.remove_sample(edit self) {
@@ -122,17 +95,18 @@ pub fn Survey.without_sample(take self) -> Survey {
   self
 }
 
-fn Survey.take_out(edit self, at: Size) -> TripId {
-  claim result == old @trips[at].id and @trips.size == old @trips.size - 1
+fn Survey.take_out(edit self, at: Size) {
+  spec removed = old @trips[at].id
+  claim @trips.size == old @trips.size - 1
   claim every place, now in @trips {
     was = (old @trips)[if place < at { place } else { place + 1 }]
     changes_only(was, now, [:ends, :status])
-      and keeps_far_ends(was, now, result)
+      and keeps_far_ends(was, now, removed)
       and (if was.own_start() == was.sheet.starting { now.sheet.starting == was.sheet.starting })
       and is_reopened_if_changed(was, now)
   }
 
-  claim @joins_rightly(at, result)
+  claim @joins_rightly(at, removed)
 
   id = @trips.remove(at).id
   is_joining = 0 < at < @trips.size and is_between(@trips[at - 1].id, id, @trips[at].id)
@@ -141,53 +115,6 @@ fn Survey.take_out(edit self, at: Size) -> TripId {
   // A trip that left at the same time may have had this one's riders at its far end too.
   if at > 0 and not is_settled(@trips, at - 1) { settle(edit @trips, at - 1) }
   if at < @trips.size and not is_settled(@trips, at + 1) { settle(edit @trips, at + 1) }
-  id
-}
-
-// `rest` is the survey without the removed trip.
-spec fn owes_rightly(rest: Survey, was: Trip, now: Trip, removed: TripId) -> Bool {
-  is_owed = was.status is :recounted
-    and if was.answers.is_empty() {
-      may_stand_in(removed, was.id) and not rest.has_recount_of(was.id)
-    } else {
-      was.answers.all(id => id == removed)
-    }
-
-  changes_only(was, now, [:status, :answers])
-    and keeps_other_answers(was, now, removed)
-    and if is_owed { now.status is :recount } else { now.status == was.status }
-}
-
-fn Survey.owe_recounts(edit self, removed: TripId) {
-  claim @trips.size == old @trips.size
-  claim every at, was in old @trips { owes_rightly(old self, was, @trips[at], removed) }
-
-  // Where the answers weren't saved, any trip that could be one counts. Recounted trips don't, or
-  // two that shared a recount would owe none.
-  standing = @trips.filter(trip => trip.status is not :recounted).map(trip => trip.id)
-  prove every trip in @trips {
-    standing.any(other => other.could_recount(trip.id)) == @has_recount_of(trip.id)
-  }
-
-  for at in 0..@trips.size {
-    invariant every place, was in old @trips {
-      if place < at {
-        owes_rightly(old self, was, @trips[place], removed)
-      } else {
-        @trips[place] == was
-      }
-    }
-
-    edit trip = @trips[at]
-    if trip.status is not :recounted { continue }
-    is_answer = if trip.answers.is_empty() {
-      removed.could_recount(trip.id) and not standing.any(other => other.could_recount(trip.id))
-    } else {
-      trip.answers.has(removed)
-    }
-
-    if is_answer { trip.lose_answer(removed) }
-  }
 }
 
 // Whether the ends on either side of the gap before `at` have numbers that they may keep.

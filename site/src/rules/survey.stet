@@ -10,6 +10,8 @@ import ./trip {
 part intake
 part intake_terms
 part intake_proof
+part orders
+part older_orders
 part removal
 
 pub type Survey { pub readonly trips: List<Trip> }
@@ -32,13 +34,6 @@ pub type Survey { pub readonly trips: List<Trip> }
   claim every pub method {
     if (old self).has_its_answers() { @has_its_answers() }
   }
-
-// Each trip that answers an order is here, and could be that recount.
-spec fn Survey.has_its_answers(self) -> Bool {
-  every trip in @trips {
-    every id in trip.answers { @has(id) and may_stand_in(id, trip.id) }
-  }
-}
 
 // A linked start is the carried riders of the trip before, so `is_carry_given` covers it. Both
 // leave out a bus's two trips at one time, which may have the same riders at an end.

@@ -58,8 +58,7 @@ pub type Trip {
   set_aside: Ends? = none,
   // Its starting riders were given as 0, and not just left blank.
   is_start_zero: Bool = false,
-  // The trips that came in after its recount was ordered, and answer that. A recounted trip has
-  // none only if it was saved before the page kept track of them.
+  // The trips that came in after its recount was ordered, and answer that.
   pub readonly answers: List<TripId> = [],
   // Its counts are made up.
   pub readonly is_sample: Bool = false,
@@ -184,10 +183,15 @@ pub fn TripId.could_recount(self, ordered: TripId) -> Bool {
   is_same_departure and not @is_dated_before(ordered)
 }
 
-pub fn Trip.note_new_survey(edit self, other: TripId) {
-  if (@status is :recount or not @answers.is_empty()) and other.could_recount(@id) {
+// It was saved as recounted before the page kept track of answers. See older_orders.stet.
+pub fn Trip.has_untracked_order(self) -> Bool { @status is :recounted and @answers.is_empty() }
+
+// `added` has just come in, and is kept as an answer if it could be the recount that was ordered.
+pub fn Trip.note_if_answer(edit self, added: TripId) {
+  is_ordered = @status is :recount | :recounted
+  if is_ordered and not @has_untracked_order() and added.could_recount(@id) {
     @status = :recounted
-    @answers.push(other)
+    @answers.push(added)
   }
 }
 
@@ -203,6 +207,12 @@ pub fn Trip.lose_answer(edit self, removed: TripId) {
 
   @answers.retain(id => id != removed)
   if @answers.is_empty() { @status = :recount }
+}
+
+pub fn Trip.owe_untracked_order(edit self) {
+  require @has_untracked_order()
+
+  @status = :recount
 }
 
 pub fn Trip.replace_stops(edit self, stops: [Stop]) {
