@@ -67,6 +67,7 @@ live saved = storage.slot(
 pub live survey = @saved.value.survey
 pub live plan = @saved.value.plan
 pub live has_sample = @survey.sample_size() > 0
+pub live survey_without_sample = @survey.without_sample()
 pub live is_unreadable = @saved.is_unreadable
 pub live is_unsaved = @saved.has_failed
 pub live can_undo = @history.can_undo()
@@ -80,6 +81,11 @@ live position =
 pub live current: Size? = @listed.get(@position)
 
 fn sample_work() -> Work { Work { survey: sample_survey() } }
+
+// The survey that pasted counts or a pasted plan would meet.
+pub fn survey_for_paste(drops_sample: Bool) -> Survey {
+  if drops_sample { @survey_without_sample } else { @survey }
+}
 
 pub fn show_tray(chosen: Tray) { @place = Place { tray: chosen } }
 

@@ -11,6 +11,14 @@ pub data Ride { id: TripId, starting: Riders? = none, stops: List<Stop> }
 // `renamed` has the trip's own numbers, so only its stops' names are taken.
 pub type Outcome = added | replaced | renamed | unchanged | held
 
+// The survey that a paste makes, and the outcome of each of its rides.
+pub data Intake { survey: Survey, outcomes: List<Outcome> }
+
+pub fn Survey.with_paste(take self, rides: [Ride]) -> Intake {
+  outcomes = @add_all(rides)
+  Intake { survey: self, outcomes }
+}
+
 // Adds the rides, and accepts those that balance as they were counted.
 pub fn Survey.add_all(edit self, rides: [Ride]) -> List<Outcome> {
   // No trip is dropped, left out or made up.

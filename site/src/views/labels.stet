@@ -1,5 +1,5 @@
-// How trips, routes, numbers and changes are named wherever they appear.
-import ../rules/trip { Trip, TripId }
+// How trips, routes and numbers are named wherever they appear.
+import ../rules/trip { TripId }
 
 // A true minus sign is as wide as a plus, where a hyphen is easy to miss.
 pub fn number(n: Int) -> Text {
@@ -13,22 +13,6 @@ pub fn full_name(id: TripId) -> Text { "{title(id)} on route {id.route}" }
 pub fn date_and_bus(id: TripId) -> Text {
   bus = if id.bus.is_empty() { "" } else { "Bus {id.bus}" }
   [id.date, bus].filter(part => not part.is_empty()).join(" · ")
-}
-
-// What a trip will do when others are removed.
-pub fn removal_fates(was: Trip, now: Trip) -> List<Text> {
-  var fates = List<Text>()
-  if now.sheet.starting != was.sheet.starting {
-    fates.push("start with {now.sheet.starting} aboard instead of {was.sheet.starting}")
-  }
-
-  if now.sheet.carried != was.sheet.carried {
-    fates.push("have {now.sheet.carried} staying on instead of {was.sheet.carried}")
-  }
-
-  if was.status is :accepted(_) and now.status is :waiting { fates.push("go back to the queue") }
-  if was.status is :recounted and now.status is :recount { fates.push("be owed a recount again") }
-  fates
 }
 
 // A route's color comes from its name, so it stays the same as other routes come and go.

@@ -2,8 +2,8 @@
 import ../desk
 import ../rules/paste { read_counts }
 import ../rules/plan_paste { is_plan }
+import ./counts_preview { preview_counts }
 import ./paste_form { PasteForm, Wording }
-import ./paste_summary { summarize }
 import ./plan_dialog
 
 const example = """
@@ -44,12 +44,13 @@ pub view PasteDialog(on.add) {
 
 view CountsForm(on.add) {
   var drops_sample = true
-  live base = if @drops_sample { desk.survey.without_sample() } else { desk.survey }
+  live before = desk.survey_for_paste(@drops_sample)
   live reading = read_counts(@text)
-  live summary = summarize(@base, @reading, plan: desk.plan)
+  live intake = @before.with_paste(@reading.rides)
+  live sentences = preview_counts(@before, @reading, @intake, plan: desk.plan)
 
   fn add() {
-    if not desk.replace_survey(@summary.survey) { return }
+    if not desk.replace_survey(@intake.survey) { return }
     on.add()
     @text = ""
     @is_open = false
@@ -60,8 +61,8 @@ view CountsForm(on.add) {
     text={edit @text}
     drops_sample={edit @drops_sample}
     problems={@reading.problems}
-    sentences={if @reading.problems.is_empty() { @summary.sentences } else { [] }}
-    can_add={not @reading.rides.is_empty() and @summary.survey != desk.survey}
+    sentences={if @reading.problems.is_empty() { @sentences } else { [] }}
+    can_add={not @reading.rides.is_empty() and @intake.survey != desk.survey}
     on.add={add()}
     on.close={@is_open = false}
   >

@@ -7,7 +7,9 @@ import widgets/dialog
 import widgets/toasts
 import ../desk
 import ../rules/rows { Problem, find_long_cells }
-import ./paste_summary { Sentence, summarize_long_cells, summarize_sample_removal }
+import ./removal_preview { preview_sample_removal }
+import ./sentences { Sentence }
+import ./table_preview { tell_of_long_cells }
 
 const problems_shown = 4
 
@@ -33,8 +35,13 @@ pub view PasteForm(
     end: @lines.get(problem.line - 1)?.size else 0,
   })
 
-  live removal = if @drops_sample { summarize_sample_removal(desk.survey) } else { [] }
-  live long_cells = summarize_long_cells(find_long_cells(@text))
+  live removal = if @drops_sample {
+    preview_sample_removal(desk.survey, desk.survey_without_sample)
+  } else {
+    []
+  }
+
+  live long_cells = tell_of_long_cells(find_long_cells(@text))
 
   action open_file(file: File) {
     restart if running

@@ -3,7 +3,8 @@ import icons { Icon }
 import ../desk
 import ../rules/plan_paste { read_plan }
 import ./paste_form { PasteForm, Wording }
-import ./paste_summary { summarize_plan, warn_of_ignored }
+import ./plan_preview { preview_plan }
+import ./table_preview { tell_of_ignored }
 
 const example = """
   route,direction,days,from,to,trips
@@ -38,9 +39,9 @@ pub view PlanDialog() {
 
 view PlanForm() {
   var drops_sample = true
-  live survey = if @drops_sample { desk.survey.without_sample() } else { desk.survey }
+  live survey = desk.survey_for_paste(@drops_sample)
   live reading = read_plan(@text)
-  live sentences = @reading.plan.map(plan => summarize_plan(plan, desk.plan, @survey)) else []
+  live sentences = @reading.plan.map(plan => preview_plan(plan, desk.plan, @survey)) else []
 
   fn add() {
     plan = @reading.plan else return
@@ -54,7 +55,7 @@ view PlanForm() {
     text={edit @text}
     drops_sample={edit @drops_sample}
     problems={if @text.is_blank() { [] } else { @reading.problems }}
-    sentences={@sentences + @reading.ignored.map(warn_of_ignored)}
+    sentences={@sentences + tell_of_ignored(@reading.ignored)}
     can_add={@reading.plan is not none}
     on.add={add()}
     on.close={@is_open = false}

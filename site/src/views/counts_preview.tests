@@ -1,17 +1,19 @@
 import ../rules/examples { Few, sheet_of }
 import ../rules/plan { Quota }
-import ../rules/sheet { Riders }
-import ../rules/survey { Ride }
 
 fn ride(departs: Int, date: Str = "Tue", route: Str = "7", starting: Riders? = none) -> Ride {
   id = TripId { date, bus: "B1", departs, route }
   Ride { id, starting, stops: sheet_of([(7, 0), (0, 4)]).stops }
 }
 
-fn survey_of(rides: List<Ride>) -> Survey { summarize(Survey(), Reading { rides }).survey }
+fn survey_of(rides: List<Ride>) -> Survey { Survey().with_paste(rides).survey }
+
+fn sentences_of(survey: Survey, rides: List<Ride>, plan: Plan? = none) -> List<Sentence> {
+  preview_counts(survey, Reading { rides }, survey.with_paste(rides), plan: plan)
+}
 
 fn preview(survey: Survey, rides: List<Ride>) -> List<Text> {
-  summarize(survey, Reading { rides }).sentences.map(said => said.text)
+  sentences_of(survey, rides).map(said => said.text)
 }
 
 test "the preview says if a paste overrides the riders who were marked as staying on" {
@@ -114,8 +116,8 @@ test "a known trip changes just when the preview warns of it" (
   }
 
   was = survey.trips[0]
-  summary = summarize(survey, Reading { rides })
-  now = summary.survey.trips.first_where(trip => trip.id == was.id) else panic("none is dropped")
+  after = survey.with_paste(rides).survey
+  now = after.trips.first_where(trip => trip.id == was.id) else panic("none is dropped")
   harmless = [
     "will join the queue",
     "will be accepted",
@@ -124,7 +126,8 @@ test "a known trip changes just when the preview warns of it" (
     "change it on the trip",
     "no rows",
   ]
-  changes = summary.sentences.filter(said => not harmless.any(words => said.text.contains(words)))
+  changes =
+    sentences_of(survey, rides).filter(said => not harmless.any(words => said.text.contains(words)))
   expect changes.all(said => said.tone is :warning)
   warnings = changes.map(said => said.text).join(" ")
   expect warnings.is_empty() == (now == was)
@@ -207,8 +210,8 @@ test "a repeated trip has its pasted starting riders afterward, or the preview g
   // A new trip before the repeated one takes away the riders that it had been handed.
   again = ride(500, starting: pasted.map(riders => riders))
   rides: List<Ride> = each([again], [again, ride(460)])
-  summary = summarize(survey, Reading { rides })
-  now = trip_in(summary.survey, again.id)
+  after = survey.with_paste(rides).survey
+  now = trip_in(after, again.id)
   expect now.sheet.starting == if rides.size == 1 { carried } else { 0 }
 
   notes = preview(survey, rides).filter(said => said.contains("change it on the trip"))
@@ -243,15 +246,5 @@ test "the preview counts the new trips that are outside the plan, and names each
 }
 
 fn mentions(survey: Survey, rides: List<Ride>, plan: Plan?) -> List<Sentence> {
-  sentences = summarize(survey, Reading { rides }, plan: plan).sentences
-  sentences.filter(said => said.text.contains("plan"))
-}
-
-test "several long cells are given in one warning" {
-  cells = [LongCell { first: 3, last: 4 }, LongCell { first: 7, last: 9 }]
-  expect summarize_long_cells(cells) == [
-    warning(
-      "Cells run from line 3 to line 4, and from line 7 to line 9. Any rows inside them aren't read, so check for stray quotes or ditto marks (\")."
-    ),
-  ]
+  sentences_of(survey, rides, plan: plan).filter(said => said.text.contains("plan"))
 }
