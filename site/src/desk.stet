@@ -9,6 +9,7 @@ import ./rules/sheet { Riders }
 import ./rules/survey { Survey }
 import ./rules/trip { Decision, TripId }
 import ./sample { sample_survey }
+import ./trip_names { time_and_route }
 
 // `is_sample` is only true in text that was saved before each trip had its own mark.
 data Work { survey: Survey, is_sample: Bool = false, plan: Plan? = none }
@@ -105,8 +106,9 @@ pub fn decide(decision: Decision) {
   if tray_for(decided.status) == @tray { return }
   match decided.status {
     :waiting => open(at)
-    :accepted(_) => toasts.show("Accepted {decided.id.name()}.", kind: :success, duration: 3s)
-    else => toasts.show("Ordered a recount of {decided.id.name()}.", duration: 3s)
+    :accepted(_) =>
+      toasts.show("Accepted the {time_and_route(decided.id)}.", kind: :success, duration: 3s)
+    else => toasts.show("Ordered a recount of the {time_and_route(decided.id)}.", duration: 3s)
   }
 }
 
@@ -125,19 +127,26 @@ fn hand_over(at: Size, neighbor: Size?, change: fn(edit Survey)) {
   if not change_trip(at, change) { return }
   trip = @survey.trips[neighbor else return]
   if was_accepted and trip.status is :waiting {
-    toasts.show("That also changes {trip.id.name()}, so it's back in the queue.", kind: :warning)
+    toasts.show(
+      "That also changes the {time_and_route(trip.id)}, so it's back in the queue.",
+      kind: :warning,
+    )
   }
 }
 
 // It goes by the trip's id, since another tab may have changed the list while she was being asked.
 pub fn remove_trip(id: TripId) {
-  at = @survey.find(id)
-    else return toasts.show("Another tab has already removed {id.name()}.", kind: :warning)
+  at = @survey.find(id) else return toasts.show(
+    "Another tab has already removed the {time_and_route(id)}.",
+    kind: :warning,
+  )
 
   open(at)
   work = @saved.value.without_trip(at)
   is_saved = if work.survey.trips.is_empty() { start_on(work) } else { take_step(work) }
-  if is_saved { toasts.show("Removed {id.name()}.", duration: 3s) }
+  if is_saved {
+    toasts.show("Removed the {time_and_route(id)}.", duration: 3s)
+  }
 }
 
 pub fn replace_survey(take next: Survey) -> Bool { start_on(@saved.value.with_survey(next)) }

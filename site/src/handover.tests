@@ -1,8 +1,8 @@
 // Riders who stay on from one trip to the next, on each screen that shows them.
 import test_tabs { css, open_tab }
 import ./steps {
-  add_counts, headed, open_title, open_trip, standings, table_rows, tray_sizes, trip, try_pasting,
-  verdict,
+  add_counts, ends_and_badges, headed, open_title, open_trip, table_rows, tray_sizes, trip,
+  try_pasting, verdict,
 }
 
 with test_tabs
@@ -58,8 +58,9 @@ test "a trip that's pasted before one with starting riders is the one that they 
     trip("08:30", 4, 7, bus: "B1", starting: "3"),
   ]))
   add_counts(tab, headed([trip("07:45", 9, 6, bus: "B1")]))
-  expect standings(tab, "To review") == ["07:00 Out 0 0 Balances"]
-  expect standings(tab, "Accepted") == ["07:45 Out 0 3 As counted", "08:30 Out 3 0 As counted"]
+  expect ends_and_badges(tab, "To review") == ["07:00 Out 0 0 Balances"]
+  expect ends_and_badges(tab, "Accepted")
+    == ["07:45 Out 0 3 As counted", "08:30 Out 3 0 As counted"]
 }
 
 test "riders who were marked as staying on start just the next trip, even after a reload" {
@@ -75,8 +76,9 @@ test "riders who were marked as staying on start just the next trip, even after 
     "1 trip that you already have will get a different number starting or staying on.",
   ]
   tab.click("Add to the survey")
-  expect standings(tab, "To review") == ["08:30 Out 0 0 Balances"]
-  expect standings(tab, "Accepted") == ["07:00 Out 0 3 As counted", "07:45 Out 3 0 As counted"]
+  expect ends_and_badges(tab, "To review") == ["08:30 Out 0 0 Balances"]
+  expect ends_and_badges(tab, "Accepted")
+    == ["07:00 Out 0 3 As counted", "07:45 Out 3 0 As counted"]
 }
 
 test "two trips that are pasted between linked ones hand nobody to each other" {
@@ -87,7 +89,7 @@ test "two trips that are pasted between linked ones hand nobody to each other" {
   tab.click("Accept")
   add_counts(tab, headed([trip("08:30", 4, 7, bus: "B1", starting: "3")]))
   add_counts(tab, headed([trip("07:30", 5, 8, bus: "B1"), trip("08:00", 9, 6, bus: "B1")]))
-  expect standings(tab, "Accepted") == [
+  expect ends_and_badges(tab, "Accepted") == [
     "07:00 Out 0 3 As counted",
     "07:30 Out 3 0 As counted",
     "08:00 Out 0 3 As counted",
@@ -156,6 +158,6 @@ test "a trip before midnight is linked to a 24:10, and not to the next day's 00:
     trip("00:10", 4, 7, date: "2027-01-06", bus: "B1"),
   ]))
   tab.click("Mark 3 as staying on")
-  expect standings(tab, "To review")
+  expect ends_and_badges(tab, "To review")
     == ["23:40 Out 0 3 Balances", "24:10 Out 3 0 Balances", "00:10 Out 0 0 3 extra off"]
 }

@@ -1,7 +1,7 @@
 // Surveys that earlier versions of the page saved.
 import test_tabs { css, open_tab }
 import ./steps {
-  add_counts, headed, open_trip, routes_heading, standings, tray_sizes, trip, try_removing,
+  add_counts, ends_and_badges, headed, open_trip, routes_heading, tray_sizes, trip, try_removing,
 }
 
 with test_tabs
@@ -28,11 +28,11 @@ test "an older survey opens as it was, and its numbers count as given for both l
   tab = open_tab("/")
   tab.store(:local, "survey", older_survey)
   tab.reload()
-  expect standings(tab, "Accepted") == ["07:00 0 3 As counted", "08:30 3 0 As counted"]
+  expect ends_and_badges(tab, "Accepted") == ["07:00 0 3 As counted", "08:30 3 0 As counted"]
   expect routes_heading(tab) == "1 route needs more surveying" and tab.is_visible("Add a plan")
 
   add_counts(tab, headed([trip("07:45", 5, 5, bus: "B1", direction: "")]))
-  expect standings(tab, "Accepted")
+  expect ends_and_badges(tab, "Accepted")
     == ["07:00 0 3 As counted", "07:45 3 3 As counted", "08:30 3 0 As counted"]
 }
 

@@ -1,7 +1,7 @@
 // Pasting counts, and the preview of what that will do.
 import test_tabs { css, open_tab, role }
 import ./steps {
-  add_counts, add_plan, boardings, exits, headed, standings, tray_sizes, trip, try_pasting,
+  add_counts, add_plan, boardings, ends_and_badges, exits, headed, tray_sizes, trip, try_pasting,
   warnings,
 }
 
@@ -157,7 +157,8 @@ test "rows of totals may follow a trip, but can't be in the middle of one" {
   tab = open_tab("/")
   counts = headed([trip("07:00", 10, 10, bus: "B1")])
   add_counts(tab, counts + ",,,,,Total:,10,10\n,,,,,GRAND TOTAL,10,10")
-  expect standings(tab, "Accepted") == ["07:00 Out 0 0 As counted"] and boardings(tab) == "10, 0"
+  expect ends_and_badges(tab, "Accepted") == ["07:00 Out 0 0 As counted"]
+    and boardings(tab) == "10, 0"
 
   expect try_pasting(tab, counts.replace(",,,,,B", ",,,,,Subtotal,10,0\n,,,,,B"))
     == ["Line 3: This trip goes on after its totals. Remove this row, or rename it if it's a stop."]
@@ -165,7 +166,8 @@ test "rows of totals may follow a trip, but can't be in the middle of one" {
   tab.click("Cancel")
 
   add_counts(tab, headed([trip("12:00", 10, 8, bus: "B1"), ",,,,,Total Fitness,0,2"]))
-  expect standings(tab, "Accepted")[1] == "12:00 Out 0 0 As counted" and exits(tab) == "0, 8, 2"
+  expect ends_and_badges(tab, "Accepted")[1] == "12:00 Out 0 0 As counted"
+    and exits(tab) == "0, 8, 2"
 }
 
 test "starting riders below a trip's first row are refused, unless they add nothing to it" {
@@ -179,7 +181,7 @@ test "starting riders below a trip's first row are refused, unless they add noth
   add_counts(tab, headed([
     trip("07:00", 4, 7, bus: "B1", starting: "3").replace("B,0,7,", "B,0,7,{below}"),
   ]))
-  expect standings(tab, "Accepted") == ["07:00 Out 3 0 As counted"]
+  expect ends_and_badges(tab, "Accepted") == ["07:00 Out 3 0 As counted"]
 }
 
 test "a trip that's pasted again with other starting riders is skipped, and the preview says so" {

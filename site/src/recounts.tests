@@ -1,8 +1,8 @@
 // Orders for recounts: their sheet, what ends one, and what brings one back.
 import test_tabs { BrowserTab, css, open_tab }
 import ./steps {
-  add_counts, add_plan, headed, monday_counts, open_trip, outside_rows, quota_rows, remove_trip,
-  routes_heading, standings, table_rows, tray_sizes, trip, try_pasting, try_removing, warnings,
+  add_counts, add_plan, ends_and_badges, headed, monday_counts, open_trip, outside_rows, quota_rows,
+  remove_trip, routes_heading, table_rows, tray_sizes, trip, try_pasting, try_removing, warnings,
 }
 
 with test_tabs
@@ -46,7 +46,7 @@ test "last month's survey doesn't answer the order for a recount, and a later on
   add_counts(tab, headed([trip("07:00", 10, 7, bus: "B1")]))
   tab.click("Order a recount")
   add_counts(tab, headed([trip("07:00", 8, 8, date: "2026-12-06", bus: "B1")]))
-  expect standings(tab, "Accepted") == ["07:00 Out 0 0 As counted"]
+  expect ends_and_badges(tab, "Accepted") == ["07:00 Out 0 0 As counted"]
   tab.click("Routes")
   expect table_rows(tab, 7) == ["Route 5 | 3 more trips |  | 1 | 0 | 0 | 1"]
   tab.click("Export")
@@ -55,7 +55,7 @@ test "last month's survey doesn't answer the order for a recount, and a later on
     == ["2027-01-05,B1,5,Out,07:00,A,,,", "2027-01-05,B1,5,Out,07:00,B,,,"]
 
   add_counts(tab, headed([trip("07:00", 9, 9, date: each("2027-01-06", "Wed"), bus: "B1")]))
-  expect standings(tab, "Recount") == ["07:00 Out 0 0 Recounted"]
+  expect ends_and_badges(tab, "Recount") == ["07:00 Out 0 0 Recounted"]
   tab.click("Routes")
   expect table_rows(tab, 7) == ["Route 5 | 2 more trips |  | 2 | 0 | 0 | 0"]
 }
@@ -81,7 +81,7 @@ test "a recount that's dated 1/5/2027 answers its order, but fits no quota that 
   add_counts(tab, headed([trip("07:00", 10, 7)]))
   tab.click("Order a recount")
   add_counts(tab, headed([trip("07:00", 9, 9, date: "1/5/2027")]))
-  expect standings(tab, "Recount") == ["07:00 Out 0 0 Recounted"]
+  expect ends_and_badges(tab, "Recount") == ["07:00 Out 0 0 Recounted"]
   expect outside_rows(tab) == ["Route 5 Out | None | 1 | 0 | 0 | 0"]
   expect routes_heading(tab) == "1 trip still to survey"
 }

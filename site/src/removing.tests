@@ -1,8 +1,8 @@
 // Removing one trip, or all of them.
 import test_tabs { BrowserTab, css, open_tab, wait }
 import ./steps {
-  add_counts, headed, open_title, open_trip, remove_trip, standings, table_rows, tray_sizes, trip,
-  try_pasting, try_removing,
+  add_counts, ends_and_badges, headed, open_title, open_trip, remove_trip, table_rows, tray_sizes,
+  trip, try_pasting, try_removing,
 }
 
 with test_tabs
@@ -131,7 +131,8 @@ test "the question names the trips that lose a removed one's riders, and Undo gi
 
   tab.click("Redo")
   tab.reload()
-  expect standings(tab, "To review") == ["07:00 Out 0 0 2 extra on", "10:00 Out 0 0 3 extra off"]
+  expect ends_and_badges(tab, "To review")
+    == ["07:00 Out 0 0 2 extra on", "10:00 Out 0 0 3 extra off"]
 }
 
 test "she's asked again if another tab gives the removal a new effect" {
@@ -146,7 +147,7 @@ test "she's asked again if another tab gives the removal a new effect" {
       == [preamble + "The 08:00 Out on route 5 will start with 0 aboard instead of 3."]
   wait(1s)
   first.click("Remove")
-  expect standings(second, "To review") == ["08:00 Out 0 0 3 extra off"]
+  expect ends_and_badges(second, "To review") == ["08:00 Out 0 0 3 extra off"]
 }
 
 test "a trip can be removed on a phone, however long its names are" {

@@ -2,8 +2,8 @@
 import test_tabs { BrowserTab, css, open_tab }
 import ./rules/examples { four_quotas }
 import ./steps {
-  add_counts, add_plan, boardings, exits, headed, open_title, open_trip, remove_trip,
-  routes_heading, standings, tray_sizes, trip, try_pasting, try_plan, warnings,
+  add_counts, add_plan, boardings, ends_and_badges, exits, headed, open_title, open_trip,
+  remove_trip, routes_heading, tray_sizes, trip, try_pasting, try_plan, warnings,
 }
 
 with test_tabs
@@ -185,7 +185,7 @@ test "each preview warns of what removing the sample does to her trips, as one b
   expect warnings(tab) == [loses_sample_riders]
   tab.click(if is_plan { "Use this plan" } else { "Add to the survey" })
   tab.click("Queue")
-  expect standings(tab, "To review") == ["08:40 Out 0 0 3 extra off"]
+  expect ends_and_badges(tab, "To review") == ["08:40 Out 0 0 3 extra off"]
 }
 
 test "the sample goes before the paste goes in, so that can replace a trip that this reopens" {
@@ -205,7 +205,8 @@ test "the sample goes before the paste goes in, so that can replace a trip that 
   expect tab.is_disabled("Add to the survey")
 
   for control in [offer, "Add to the survey"] { tab.click(control) }
-  expect tray_sizes(tab) == "0 0 1" and standings(tab, "Accepted") == ["08:40 Out 0 0 As counted"]
+  expect tray_sizes(tab) == "0 0 1"
+    and ends_and_badges(tab, "Accepted") == ["08:40 Out 0 0 As counted"]
   expect boardings(tab) == "6, 0"
 }
 

@@ -64,7 +64,7 @@ pub fn headed(trips: List<Text>) -> Text {
 }
 
 // Each of a list's trips, with its starting riders, those staying on, and its badge.
-pub fn standings(tab: BrowserTab, tray: Str) -> List<Text> {
+pub fn ends_and_badges(tab: BrowserTab, tray: Str) -> List<Text> {
   tab.click(css(".trays button", showing: tray))
   var found = List<Text>()
   for time in tab.texts(css(".trip-row strong")) {

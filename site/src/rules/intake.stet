@@ -75,6 +75,10 @@ pub fn Survey.add_all(edit self, rides: [Ride]) -> List<Outcome> {
   prove every number, ride in rides { taken.has(ride) == (outcomes[number] is :added | :replaced) }
   prove every ride in taken { rides.has(ride) }
   prove every trip in old @trips {
+    lists(taken, trip.id) == is_replaced(trip.id, rides, outcomes)
+  }
+
+  prove every trip in old @trips {
     if is_skipped(trip.id, rides, outcomes) {
       not lists(taken, trip.id) and not lists(renamed, trip.id)
     }
@@ -98,11 +102,11 @@ fn Survey.outcome(self, ride: Ride) -> Outcome {
   claim is_due(self, ride, result)
 
   known = @trips[@find(ride.id) else return :added]
-  if known.sheet.has_counts_of(ride.stops) { return :unchanged }
+  if known.sheet.has_same_numbers_and_names(ride.stops) { return :unchanged }
   match known.status {
     :accepted(_) => :held
     :waiting if known.sheet.has_pins() => :held
-    _ if known.sheet.has_numbers_of(ride.stops) => :renamed
+    _ if known.sheet.has_same_numbers_under_any_names(ride.stops) => :renamed
     else => :replaced
   }
 }

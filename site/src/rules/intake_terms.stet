@@ -23,11 +23,12 @@ spec fn is_trusted(trip: Trip) -> Bool {
 spec fn is_due(survey: Survey, ride: Ride, outcome: Outcome) -> Bool {
   (outcome is :added) == (not survey.has(ride.id)) and every trip in survey.trips {
     if trip.id == ride.id {
-      is_repeat = have_same_counts(trip.sheet.stops, ride.stops)
+      is_repeat = have_same_numbers_and_names(trip.sheet.stops, ride.stops)
       (outcome is :unchanged) == is_repeat
         and (outcome is :held) == (is_trusted(trip) and not is_repeat)
         and (outcome is :replaced)
-          == (not is_trusted(trip) and not have_same_numbers(trip.sheet.stops, ride.stops))
+          == (not is_trusted(trip)
+            and not have_same_numbers_under_any_names(trip.sheet.stops, ride.stops))
     }
   }
 }
@@ -129,7 +130,7 @@ spec fn Survey.keeps_rejected(self, was: Trip) -> Bool {
     any now in @trips {
       now.id == was.id
         and (now.status is :recount | :recounted
-          or not have_same_numbers(was.sheet.stops, now.sheet.stops))
+          or not have_same_numbers_under_any_names(was.sheet.stops, now.sheet.stops))
     }
   }
 }
@@ -167,8 +168,8 @@ spec fn meet_rightly(first: Trip, next: Trip, added: [Ride]) -> Bool {
 spec fn is_right_link(trips: [Trip], at: Int, added: [Ride]) -> Bool {
   not (0 < at < trips.size)
     or not trips[at - 1].id.runs_into(trips[at].id)
-    or is_doubled(trips, at - 2)
-    or is_doubled(trips, at)
+    or is_at_once_with_previous(trips, at - 1)
+    or is_at_once_with_previous(trips, at + 1)
     or meet_rightly(trips[at - 1], trips[at], added)
 }
 

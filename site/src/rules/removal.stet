@@ -7,10 +7,6 @@ spec fn keeps_counts(was: Trip, now: Trip) -> Bool {
   changes_only(was, now, [:ends, :status, :answers])
 }
 
-spec fn is_at_once(one: TripId, other: TripId) -> Bool {
-  one.bus != "" and (one.date, one.bus, one.departs) == (other.date, other.bus, other.departs)
-}
-
 // An end changes only if it could have met the removed trip, or its own trip left at the same time.
 spec fn keeps_far_ends(was: Trip, now: Trip, removed: TripId) -> Bool {
   is_at_once(was.id, removed)
@@ -119,11 +115,11 @@ fn Survey.take_out(edit self, at: Size) {
 
 // Whether the ends on either side of the gap before `at` have numbers that they may keep.
 fn is_settled(trips: [Trip], at: Size) -> Bool {
-  if leave_together(trips, at) { return true }
+  if leaves_with_previous(trips, at) { return true }
   has_own_carry = at == 0 or trips[at - 1].sheet.carried == trips[at - 1].given().carried
   has_own_start = at == trips.size or trips[at].sheet.starting == trips[at].given().starting
   if not are_linked(trips, at) { return has_own_carry and has_own_start }
-  is_beside_double = leave_together(trips, at - 1) or leave_together(trips, at + 1)
+  is_beside_double = leaves_with_previous(trips, at - 1) or leaves_with_previous(trips, at + 1)
   trips[at - 1].sheet.carried == trips[at].sheet.starting
     and (has_own_carry or has_own_start or is_beside_double)
 }
@@ -146,14 +142,4 @@ fn settle(edit trips: List<Trip>, at: Size) {
 
 fn are_linked(trips: [Trip], at: Size) -> Bool {
   0 < at < trips.size and trips[at - 1].id.runs_into(trips[at].id)
-}
-
-// The trip at `at` and the one before it are on one bus at one time.
-fn leave_together(trips: [Trip], at: Size) -> Bool {
-  if not (0 < at < trips.size) { return false }
-  (first, next) = (trips[at - 1].id, trips[at].id)
-  not first.bus.is_empty()
-    and first.bus == next.bus
-    and first.date == next.date
-    and first.departs == next.departs
 }

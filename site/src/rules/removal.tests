@@ -20,7 +20,7 @@ fn accept_all(edit survey: Survey) {
 }
 
 // Each trip's starting riders and those staying on, and whether it's in the queue.
-fn standings(survey: Survey) -> List<(Int, Int, Bool)> {
+fn ends_and_queued(survey: Survey) -> List<(Int, Int, Bool)> {
   survey.trips.map(trip => {
     (Int(trip.sheet.starting), Int(trip.sheet.carried), trip.status is :waiting)
   })
@@ -31,7 +31,7 @@ test "a removed trip's riders go with it, and a trip that has lost them is reope
   survey.set_carried(1, 3)
   accept_all(edit survey)
   survey.remove(1)
-  expect standings(survey) == [(0, 0, true), (0, 0, true)]
+  expect ends_and_queued(survey) == [(0, 0, true), (0, 0, true)]
 }
 
 test "the trips beside a removed one keep the numbers that were given for them" {
@@ -39,7 +39,7 @@ test "the trips beside a removed one keep the numbers that were given for them" 
   survey.set_carried(0, 2)
   accept_all(edit survey)
   survey.remove(1)
-  expect standings(survey) == [(0, 2, false), (3, 0, false)]
+  expect ends_and_queued(survey) == [(0, 2, false), (3, 0, false)]
 }
 
 test "two trips that a removal links take the later one's own start, or else the earlier's mark" {
@@ -48,7 +48,7 @@ test "two trips that a removal links take the later one's own start, or else the
   survey.set_carried(0, 3)
   accept_all(edit survey)
   survey.remove(1)
-  expect standings(survey) == [(0, riders, riders != 3), (riders, 0, starting is none)]
+  expect ends_and_queued(survey) == [(0, riders, riders != 3), (riders, 0, starting is none)]
 }
 
 test "a mark that a stray trip's 0 overrode comes back when that's removed" {
@@ -77,7 +77,7 @@ test "removing the first listing takes its riders from the second, and from the 
   survey.set_carried(1, 3)
   _ = survey.add_all([listing(450, route: each("5", "9"))])
   survey.remove(survey.find(listing(450).id) else panic("it was pasted"))
-  expect standings(survey).map(((starting, carried, _)) => starting + carried) == [0, 0, 0]
+  expect ends_and_queued(survey).map(((starting, carried, _)) => starting + carried) == [0, 0, 0]
 }
 
 fn dated(date: Str, bus: Str = "B1") -> Ride {

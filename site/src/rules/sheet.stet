@@ -56,16 +56,16 @@ pub fn Sheet.has_pins(self) -> Bool {
   @stops.any(stop => stop.boardings.is_pinned or stop.exits.is_pinned)
 }
 
-// The same numbers, stop for stop, whatever the stops are called.
-pub spec fn have_same_numbers(stops: [Stop], others: [Stop]) -> Bool {
+// This and the next leave out pins and certainties, since the supervisor may have changed those
+// since.
+pub spec fn have_same_numbers_under_any_names(stops: [Stop], others: [Stop]) -> Bool {
   stops.size == others.size and every at, stop in stops {
     stop.boardings.riders == others[at].boardings.riders
       and stop.exits.riders == others[at].exits.riders
   }
 }
 
-// Pins and certainties are left out, since the supervisor may have changed those since.
-pub spec fn have_same_counts(stops: [Stop], others: [Stop]) -> Bool {
+pub spec fn have_same_numbers_and_names(stops: [Stop], others: [Stop]) -> Bool {
   stops.size == others.size and every at, stop in stops {
     stop.name == others[at].name
       and stop.boardings.riders == others[at].boardings.riders
@@ -73,14 +73,14 @@ pub spec fn have_same_counts(stops: [Stop], others: [Stop]) -> Bool {
   }
 }
 
-pub fn Sheet.has_counts_of(self, stops: [Stop]) -> Bool {
-  claim result == have_same_counts(@stops, stops)
+pub fn Sheet.has_same_numbers_and_names(self, stops: [Stop]) -> Bool {
+  claim result == have_same_numbers_and_names(@stops, stops)
 
   @stops.map(as_counted) == stops.map(as_counted)
 }
 
-pub fn Sheet.has_numbers_of(self, stops: [Stop]) -> Bool {
-  claim result == have_same_numbers(@stops, stops)
+pub fn Sheet.has_same_numbers_under_any_names(self, stops: [Stop]) -> Bool {
+  claim result == have_same_numbers_under_any_names(@stops, stops)
 
   @counted() == Sheet { stops }.counted()
 }

@@ -2,7 +2,9 @@
 import json { Json }
 import time
 import ./repair { repair }
-import ./sheet { Riders, Sheet, Stop, balances, have_same_counts, have_same_numbers }
+import ./sheet {
+  Riders, Sheet, Stop, balances, have_same_numbers_and_names, have_same_numbers_under_any_names,
+}
 import ./trip {
   Decision, Ends, Trip, TripId, carries_out, changes_only, is_reopened_if_changed, respects_counts,
 }
@@ -41,7 +43,7 @@ spec fn is_start_given(trips: [Trip], at: Int) -> Bool {
   require 0 <= at < trips.size
 
   trips[at].sheet.starting == trips[at].given().starting
-    or is_doubled(trips, at - 1)
+    or is_at_once_with_previous(trips, at)
     or (at > 0 and trips[at - 1].id.runs_into(trips[at].id))
 }
 
@@ -51,16 +53,19 @@ spec fn is_carry_given(trips: [Trip], at: Int) -> Bool {
   carried = trips[at].sheet.carried
   is_linked = at + 1 < trips.size and trips[at].id.runs_into(trips[at + 1].id)
   carried == trips[at].given().carried
-    or is_doubled(trips, at)
+    or is_at_once_with_previous(trips, at + 1)
     or (is_linked and carried == trips[at + 1].given().starting)
-    or (is_linked and (is_doubled(trips, at - 1) or is_doubled(trips, at + 1)))
+    or (is_linked
+      and (is_at_once_with_previous(trips, at) or is_at_once_with_previous(trips, at + 2)))
 }
 
-// The bus makes this trip and the next in the list at the same time.
-spec fn is_doubled(trips: [Trip], at: Int) -> Bool {
-  if not (0 <= at < trips.size - 1) { return false }
-  (one, other) = (trips[at].id, trips[at + 1].id)
+// One bus makes both trips at one time.
+spec fn is_at_once(one: TripId, other: TripId) -> Bool {
   one.bus != "" and one.bus == other.bus and one.date == other.date and one.departs == other.departs
+}
+
+spec fn is_at_once_with_previous(trips: [Trip], at: Int) -> Bool {
+  0 < at < trips.size and is_at_once(trips[at - 1].id, trips[at].id)
 }
 
 pub Survey is Json
@@ -135,6 +140,25 @@ pub fn Survey.before(self, at: Size) -> Size? {
 // The trip that this one hands its riders over to.
 pub fn Survey.after(self, at: Size) -> Size? {
   if at + 1 < @trips.size and @trips[at].id.runs_into(@trips[at + 1].id) { at + 1 } else { none }
+}
+
+// Whether the bus makes another trip at the same time as this one.
+pub fn Survey.has_double(self, at: Size) -> Bool {
+  require at < @trips.size
+  claim result == any other, trip in @trips { other != at and is_at_once(trip.id, @trips[at].id) }
+
+  proof lists_each_trip_once(self)  // So such trips are next to each other.
+  leaves_with_previous(@trips, at) or leaves_with_previous(@trips, at + 1)
+}
+
+// The trip at `at` and the one before it are on one bus at one time.
+fn leaves_with_previous(trips: [Trip], at: Size) -> Bool {
+  if not (0 < at < trips.size) { return false }
+  (first, next) = (trips[at - 1].id, trips[at].id)
+  not first.bus.is_empty()
+    and first.bus == next.bus
+    and first.date == next.date
+    and first.departs == next.departs
 }
 
 pub fn Survey.decide(edit self, at: Size, decision: Decision) {

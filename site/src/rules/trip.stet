@@ -42,8 +42,6 @@ pub fn clock_time(minutes: Departure) -> Text {
 
 pub fn TripId.time(self) -> Text { clock_time(@departs) }
 
-pub fn TripId.name(self) -> Text { "the {@time()} on route {@route}" }
-
 // A trip is `recounted` once it has been surveyed again on another day or another bus.
 pub type Status = waiting | accepted(List<Flow>) | recount | recounted
 

@@ -4,7 +4,7 @@ import ../rules/plan { Plan }
 import ../rules/sheet { Riders, Stop, as_counted }
 import ../rules/survey { Intake, Outcome, Ride, Survey }
 import ../rules/trip { Trip, TripId }
-import ./labels { date_and_bus, title }
+import ../trip_names { date_and_bus, route_time_and_direction }
 import ./sentences { Sentence, Tone, plain, warning }
 
 // What a paste can do to a trip, in the order that the preview says it. `words` follow "2 trips".
@@ -58,7 +58,7 @@ fn tell_of_fates(before: Survey, reading: Reading, intake: Intake) -> List<Sente
 fn fates_of_pasted(id: TripId, outcome: Outcome, after: Survey) -> List<Fate> {
   match outcome {
     // A bus can't make two trips at once, so they're likely to be one that's spelled in two ways.
-    :added if has_double(after, id) => [queued_or_accepted(id, after), :doubled]
+    :added if after.has_double(place_in(after, id)) => [queued_or_accepted(id, after), :doubled]
     :added => [queued_or_accepted(id, after)]
     :replaced => [queued_or_accepted(id, after), :replaced]
     :renamed => [:renamed]
@@ -84,15 +84,6 @@ fn fates_of_known(was: Trip, now: Trip) -> List<Fate> {
   }
 
   fates
-}
-
-fn has_double(survey: Survey, id: TripId) -> Bool {
-  not id.bus.is_empty() and survey.trips.any(trip => {
-    trip.id.departs == id.departs
-      and trip.id.bus == id.bus
-      and trip.id.date == id.date
-      and trip.id != id
-  })
 }
 
 fn tell_of_outside(rides: [Ride], intake: Intake, plan: Plan?) -> List<Sentence> {
@@ -121,7 +112,7 @@ fn tell_of_copies(before: Survey, rides: [Ride]) -> List<Sentence> {
     })
 
     warning(
-      "{full_title(copies[0])} may be there {times}. "
+      "{route_time_and_direction(copies[0])} may be there {times}. "
         + "The stops and counts are the same for {listings.join(" and ")}."
     )
   })
@@ -160,19 +151,19 @@ fn tell_of_skipped_starts(before: Survey, rides: [Ride], intake: Intake) -> List
     was = trip_in(before, ride.id)
     starts = if now.sheet.starting == was.sheet.starting { "starts" } else { "will start" }
     details = date_and_bus(now.id)
-    text =
-      "{full_title(now.id)} {starts} with {now.sheet.starting} here and {starting} in the paste"
-        + (if details.is_empty() { "" } else { " ({details})" })
-        + ". You can change it on the trip"
-        + (if now.status is :waiting { "." } else { ", once you reopen it." })
+    text = "{route_time_and_direction(now.id)} {starts} with {now.sheet.starting} here"
+      + " and {starting} in the paste"
+      + (if details.is_empty() { "" } else { " ({details})" })
+      + ". You can change it on the trip"
+      + (if now.status is :waiting { "." } else { ", once you reopen it." })
     sentences.push(warning(text))
   }
 
   sentences
 }
 
-fn trip_in(survey: Survey, id: TripId) -> read Trip {
-  survey.trips[survey.find(id) else panic("a paste drops no trip, and leaves out no new one")]
+fn place_in(survey: Survey, id: TripId) -> Size {
+  survey.find(id) else panic("a paste drops no trip, and leaves out no new one")
 }
 
-fn full_title(id: TripId) -> Text { "Route {id.route}'s {title(id)}" }
+fn trip_in(survey: Survey, id: TripId) -> read Trip { survey.trips[place_in(survey, id)] }

@@ -9,7 +9,8 @@ import ../rules/plan { Plan }
 import ../rules/progress { Progress }
 import ../rules/sheet { total }
 import ../rules/trip { Correction, Trip }
-import ./labels { RouteSign, date_and_bus, title }
+import ../trip_names { date_and_bus, time_and_direction }
+import ./labels { RouteSign }
 
 pub data TripRow {
   place: Size,
@@ -32,7 +33,7 @@ fn accepted_rows(trips: [Trip]) -> List<TripRow> {
     rows.push(TripRow {
       place,
       route: trip.id.route,
-      trip: title(trip.id),
+      trip: time_and_direction(trip.id),
       surveyed: date_and_bus(trip.id),
       starting: trip.sheet.starting,
       boardings: total(flows, :boardings),

@@ -5,6 +5,7 @@ import ../desk
 import ../rules/cells { read_riders }
 import ../rules/queue { likely_carried }
 import ../rules/sheet { Flow, Riders, Sheet, Side, max_riders, total }
+import ../trip_names { time_and_route }
 
 // The numbers that are being typed in the two fields, if they're valid so far.
 pub data Preview { starting: Riders? = none, carried: Riders? = none }
@@ -134,7 +135,7 @@ view Handover(
 view Neighbor(at: Size?, relation: Str, otherwise: Str) {
   if at is some(place) {
     <button class="link" on.click={desk.open(place)}>
-      "{relation} {desk.survey.trips[place].id.name()}"
+      "{relation} the {time_and_route(desk.survey.trips[place].id)}"
     </button>
   } else {
     {otherwise}

@@ -1,7 +1,7 @@
 // What removing one trip, or the sample, will do to the trips that are left.
 import ../rules/survey { Survey }
 import ../rules/trip { Trip, TripId }
-import ./labels { date_and_bus, full_name }
+import ../trip_names { date_and_bus, time_direction_and_route }
 import ./sentences { Sentence, warning }
 
 // `fate` says all that will happen to the trip, and follows "will".
@@ -16,7 +16,8 @@ pub fn preview_removal(before: Survey, removed: TripId) -> List<Text> {
   find_changes(before, after).map(change => {
     is_same_bus = change.id.date == removed.date and change.id.bus == removed.bus
     details = if is_same_bus { "" } else { date_and_bus(change.id) }
-    name = full_name(change.id) + if details.is_empty() { "" } else { " ({details})" }
+    name = time_direction_and_route(change.id)
+      + if details.is_empty() { "" } else { " ({details})" }
     "The {name} will {change.fate}."
   })
 }
@@ -24,7 +25,7 @@ pub fn preview_removal(before: Survey, removed: TripId) -> List<Text> {
 // A warning for each of her own trips that would change. `after` is the survey without the sample.
 pub fn preview_sample_removal(before: Survey, after: Survey) -> List<Sentence> {
   find_changes(before, after).map(change => {
-    name = "{full_name(change.id)} ({date_and_bus(change.id)})"
+    name = "{time_direction_and_route(change.id)} ({date_and_bus(change.id)})"
     warning("Without the sample trips, your {name} will {change.fate}.")
   })
 }

@@ -2,7 +2,7 @@
 import widgets/dialog
 import ../desk
 import ../rules/trip { TripId }
-import ./labels { full_name }
+import ../trip_names { time_direction_and_route }
 import ./removal_preview { preview_removal }
 
 pub action ask_to_remove(id: TripId) {
@@ -11,7 +11,7 @@ pub action ask_to_remove(id: TripId) {
   loop {
     effects = preview_removal(desk.survey, id)
     is_sure = await dialog.confirm(
-      "Remove the {full_name(id)}?",
+      "Remove the {time_direction_and_route(id)}?",
       detail: ([describe(id)] + effects).join(" "),
       accept: "Remove",
       is_destructive: true,

@@ -2,7 +2,8 @@
 import ../desk
 import ../rules/queue { Tray, find_fault }
 import ../rules/trip { Correction, Trip }
-import ./labels { RouteSign, date_and_bus, title }
+import ../trip_names { date_and_bus, time_and_direction }
+import ./labels { RouteSign }
 
 pub view TripList() {
   task keep_open_trip_in_view {
@@ -26,8 +27,8 @@ pub view TripList() {
         <li>
           <button class="plain trip-row" aria-current={at == desk.current} on.click={desk.open(at)}>
             <RouteSign route={trip.id.route}/>
-            <strong>{title(trip.id)}</strong>
-            <Standing trip={trip}/>
+            <strong>{time_and_direction(trip.id)}</strong>
+            <StatusBadge trip={trip}/>
             <small class="muted">{date_and_bus(trip.id)}</small>
           </button>
         </li>
@@ -46,7 +47,7 @@ pub view TripList() {
   </nav>
 }
 
-view Standing(trip: Trip) {
+view StatusBadge(trip: Trip) {
   match trip.status {
     :waiting => match find_fault(trip.sheet) {
       some(:extra_on(riders)) => <span class="badge warning">"{riders} extra on"</span>

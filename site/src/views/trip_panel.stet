@@ -5,7 +5,8 @@ import ../rules/conflict { find_conflict }
 import ../rules/repair { repair }
 import ../rules/sheet { Flow }
 import ../rules/trip { Trip, TripId }
-import ./labels { RouteSign, date_and_bus, title }
+import ../trip_names { date_and_bus, time_and_direction }
+import ./labels { RouteSign }
 import ./ledger { CarryHint, Ledger, Preview }
 import ./load_chart { LoadChart }
 import ./removal_question
@@ -29,7 +30,7 @@ pub view TripPanel(at: Size, saved: Trip) {
     <header class="panel-heading">
       <RouteSign route={@trip.id.route}/>
       <hgroup>
-        <h2 id="trip-title">{title(@trip.id)}</h2>
+        <h2 id="trip-title">{time_and_direction(@trip.id)}</h2>
         <p>{date_and_bus(@trip.id)}</p>
       </hgroup>
       <Decisions id={@trip.id} is_waiting={@is_waiting} can_accept={@repaired is not none}/>
