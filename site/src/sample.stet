@@ -6,7 +6,7 @@ const counts: Str = embed "sample.csv"
 
 pub fn sample_survey() -> Survey {
   var survey = Survey()
-  _ = survey.add_all(read_counts(counts).rides)
+  _ = survey.add_all(read_counts(counts).listings)
   survey.mark_as_sample()
   survey
 }

@@ -2,29 +2,29 @@
 import json
 import ./examples { Few, sheet_of }
 import ./sheet { Riders }
-import ./survey { Ride, Survey }
+import ./survey { Listing, Survey }
 import ./trip { TripId }
 
 // Trips are linked if they're up to three turns apart. One in four is on a second route, so the bus
 // sometimes has two at once.
 type Turn = Int where 0 <= it <= 5
 type Quarter = Int where 0 <= it <= 3
-data Listing { turn: Turn, quarter: Quarter, starting: Few?, exits: Few }
+data Drawn { turn: Turn, quarter: Quarter, starting: Few?, exits: Few }
 type Step = carry(Turn, Few) | start(Turn, Few) | accept(Turn) | reload
 
 // The number that was last pasted or typed for each end, which the test keeps for itself.
 data Given { starting: Map<TripId, Riders> = Map(), carried: Map<TripId, Riders> = Map() }
 
-fn rides_of(listings: [Listing]) -> List<Ride> {
-  var rides = Map<TripId, Ride>()
-  for listing in listings {
-    route = if listing.quarter == 3 { "9" } else { "7" }
-    id = TripId { bus: "B1", departs: 40 * listing.turn, route }
-    stops = sheet_of([(2, 0), (0, listing.exits)]).stops
-    rides[id] = Ride { id, starting: listing.starting.map(riders => riders), stops }
+fn paste_of(draws: [Drawn]) -> List<Listing> {
+  var listings = Map<TripId, Listing>()
+  for drawn in draws {
+    route = if drawn.quarter == 3 { "9" } else { "7" }
+    id = TripId { bus: "B1", departs: 40 * drawn.turn, route }
+    stops = sheet_of([(2, 0), (0, drawn.exits)]).stops
+    listings[id] = Listing { id, starting: drawn.starting.map(riders => riders), stops }
   }
 
-  rides.values()
+  listings.values()
 }
 
 fn take_step(edit survey: Survey, edit given: Given, step: Step) {
@@ -43,13 +43,13 @@ fn take_step(edit survey: Survey, edit given: Given, step: Step) {
   }
 }
 
-// Returns the rides that went in.
-fn paste(edit survey: Survey, edit given: Given, rides: [Ride]) -> List<Ride> {
-  var entered = List<Ride>()
-  for number, outcome in survey.add_all(rides) {
+// Returns the listings that went in.
+fn paste(edit survey: Survey, edit given: Given, listings: [Listing]) -> List<Listing> {
+  var entered = List<Listing>()
+  for number, outcome in survey.add_all(listings) {
     if outcome is :unchanged | :held { continue }
-    entered.push(rides[number])
-    if rides[number].starting is some(riders) { given.starting[rides[number].id] = riders }
+    entered.push(listings[number])
+    if listings[number].starting is some(riders) { given.starting[listings[number].id] = riders }
   }
 
   entered
@@ -60,15 +60,15 @@ fn is_doubled(survey: Survey, at: Size) -> Bool {
 }
 
 test "riders are aboard only if that number was given for that end, or the one it's linked to" (
-  rounds: [([Listing; 2], [Step; 2]); 3],
+  rounds: [([Drawn; 2], [Step; 2]); 3],
 ) {
   var survey = Survey(), given = Given {}
-  for (listings, steps) in rounds {
+  for (draws, steps) in rounds {
     for step in steps {
       if not survey.trips.is_empty() { take_step(edit survey, edit given, step) }
     }
 
-    _ = paste(edit survey, edit given, rides_of(listings))
+    _ = paste(edit survey, edit given, paste_of(draws))
     for at, trip in survey.trips {
       (previous, next) = (survey.before(at) else at, survey.after(at) else at)
       expect trip.sheet.starting == 0
@@ -87,11 +87,11 @@ test "riders are aboard only if that number was given for that end, or the one i
 
 // What the known trips have at their ends once new ones have parted them, but before any
 // pasted starting riders.
-fn parted_ends(before: Survey, given: Given, rides: [Ride]) -> Map<TripId, (Riders, Riders)> {
+fn parted_ends(before: Survey, given: Given, listings: [Listing]) -> Map<TripId, (Riders, Riders)> {
   var ends = Map.of(before.trips, trip => (trip.id, (trip.sheet.starting, trip.sheet.carried)))
   for at in 0..before.trips.size {
     (first, next) = (before.trips[at].id, before.trips[before.after(at) else continue].id)
-    if rides.any(ride => first.departs < ride.id.departs < next.departs) {
+    if listings.any(listing => first.departs < listing.id.departs < next.departs) {
       ends.get_or_insert(first, (0, 0)).1 = given.carried.get(first) else 0
       ends.get_or_insert(next, (0, 0)).0 = given.starting.get(next) else 0
     }
@@ -101,13 +101,13 @@ fn parted_ends(before: Survey, given: Given, rides: [Ride]) -> Map<TripId, (Ride
 }
 
 test "a paste leaves the right riders at every end, and reopens just the trips that it changes" (
-  rounds: [([Listing; 3], [Step; 3]); 3],
+  rounds: [([Drawn; 3], [Step; 3]); 3],
 ) {
   var survey = Survey(), given = Given {}
-  for (listings, steps) in rounds {
+  for (draws, steps) in rounds {
     before = copy survey
-    known = parted_ends(before, given, rides_of(listings))
-    entered = paste(edit survey, edit given, rides_of(listings))
+    known = parted_ends(before, given, paste_of(draws))
+    entered = paste(edit survey, edit given, paste_of(draws))
     for at, trip in survey.trips {
       handed = if survey.before(at) is some(previous) {
         known.get(survey.trips[previous].id).map(ends => ends.1)
@@ -115,7 +115,7 @@ test "a paste leaves the right riders at every end, and reopens just the trips t
         none
       }
 
-      pasted = entered.first_where(ride => ride.id == trip.id)
+      pasted = entered.first_where(listing => listing.id == trip.id)
       kept = known.get(trip.id)
       expect trip.sheet.starting
         == (pasted?.starting else kept.map(ends => ends.0) else handed else 0)
@@ -137,11 +137,11 @@ test "a paste leaves the right riders at every end, and reopens just the trips t
 }
 
 test "a removal leaves only riders that were given for the trips that are left" (
-  rounds: [([Listing; 4], [Step; 3], Turn); 3],
+  rounds: [([Drawn; 4], [Step; 3], Turn); 3],
 ) {
   var survey = Survey(), given = Given {}
-  for (listings, steps, turn) in rounds {
-    _ = paste(edit survey, edit given, rides_of(listings))
+  for (draws, steps, turn) in rounds {
+    _ = paste(edit survey, edit given, paste_of(draws))
     for step in steps { take_step(edit survey, edit given, step) }
     before = copy survey
     removed = before.trips[turn % before.trips.size].id

@@ -3,7 +3,7 @@ import ./paste { read_counts }
 import ./plan { Plan, Quota }
 import ./plan_paste { read_plan }
 import ./sheet { Side }
-import ./survey { Ride }
+import ./survey { Listing }
 
 type Third = Int where 0 <= it <= 2
 
@@ -16,9 +16,9 @@ type Step =
   | start(Few)
   | paste([SmallStop; 3], Few?)
 
-fn ride(at: Third, stops: [SmallStop], starting: Few?) -> Ride {
+fn listing(at: Third, stops: [SmallStop], starting: Few?) -> Listing {
   id = TripId { bus: "B1", departs: 60 * at, route: "7" }
-  Ride { id, starting: starting.map(riders => riders), stops: small_sheet(stops, 0, 0).stops }
+  Listing { id, starting: starting.map(riders => riders), stops: small_sheet(stops, 0, 0).stops }
 }
 
 data Line {
@@ -40,7 +40,7 @@ test "whatever is done to a survey, the exported file keeps the rules" (
   steps: List<(Third, Step)>,
 ) {
   var survey = Survey()
-  for at, stops in trips { _ = survey.add_all([ride(at, stops, none)]) }
+  for at, stops in trips { _ = survey.add_all([listing(at, stops, none)]) }
   for at in 0..3 { survey.decide(at, :accept) }
   for (at, step) in steps {
     match step {
@@ -50,7 +50,7 @@ test "whatever is done to a survey, the exported file keeps the rules" (
       :pin(stop, side) => survey.decide(at, :toggle_pin(stop, side))
       :carry(riders) => survey.set_carried(at, riders)
       :start(riders) => survey.set_starting(at, riders)
-      :paste(stops, starting) => _ = survey.add_all([ride(at, stops, starting)])
+      :paste(stops, starting) => _ = survey.add_all([listing(at, stops, starting)])
     }
   }
 
@@ -71,7 +71,7 @@ test "whatever is done to a survey, the exported file keeps the rules" (
 }
 
 test "awkward names can't run as formulas, and read back as they were" {
-  var odd = Ride {
+  var odd = Listing {
     id: TripId { bus: "007", departs: 1510, route: "3-4" },
     starting: 0,
     stops: sheet_of([(2, 0), (0, 2)]).stops,
@@ -82,14 +82,14 @@ test "awkward names can't run as formulas, and read back as they were" {
   var survey = Survey()
   _ = survey.add_all([odd])
   expect balanced_csv(survey).contains("'=1+1")
-  expect read_counts(balanced_csv(survey)).rides == [odd]
+  expect read_counts(balanced_csv(survey)).listings == [odd]
 }
 
 test "the file says which trip each row is from, and which of its counts were pinned" {
   id = TripId { date: "Mon", bus: "B1", departs: 425, route: "7", direction: "North" }
   var survey = Survey()
   _ = survey.add_all([
-    Ride { id, starting: 2, stops: sheet_of([(9, 1), (4, 0), (0, 6), (0, 6)]).stops },
+    Listing { id, starting: 2, stops: sheet_of([(9, 1), (4, 0), (0, 6), (0, 6)]).stops },
   ])
   survey.set_carried(0, 1)
   for (stop, side) in [(0, Side.boardings), (0, :exits), (1, :boardings), (2, :exits)] {
@@ -149,7 +149,7 @@ test "the progress file has each of a quota's figures under its own heading" {
   exits: List<Few> = [4, 4, 4, 4, 1, 1, 1, 1, 1, 1]
   for at, off in exits {
     id = TripId { departs: at, route: "=7" }
-    _ = survey.add_all([Ride { id, stops: sheet_of([(4, 0), (0, off)]).stops }])
+    _ = survey.add_all([Listing { id, stops: sheet_of([(4, 0), (0, off)]).stops }])
   }
 
   for at in 7..9 { survey.decide(at, :accept) }

@@ -3,43 +3,49 @@
 part of survey
 
 // After `rename_all`.
-spec fn Survey.has_renamed(self, before: Survey, rides: [Ride]) -> Bool {
+spec fn Survey.has_renamed(self, before: Survey, listings: [Listing]) -> Bool {
   @trips.size == before.trips.size and every at, was in before.trips {
     now = @trips[at]
-    takes_names = any ride in rides { ride.id == was.id and is_renamed(was, now, ride) }
-    changes_only(was, now, [:stops]) and if lists(rides, was.id) { takes_names } else { now == was }
+    takes_names = any listing in listings { listing.id == was.id and is_renamed(was, now, listing) }
+    changes_only(was, now, [:stops])
+      and if lists(listings, was.id) { takes_names } else { now == was }
   }
 }
 
-// What `enter_all` keeps true of the survey, once `so_far` of the rides are in.
+// What `enter_all` keeps true of the survey, once `so_far` of the listings are in.
 spec fn Survey.has_taken(
   self,
   before: Survey,
-  so_far: [Ride],
-  rides: [Ride],
-  added: [Ride],
+  so_far: [Listing],
+  listings: [Listing],
+  added: [Listing],
 ) -> Bool {
   (every id: TripId { @has(id) == (before.has(id) or lists(so_far, id)) })
-    and (every was in before.trips { lists(rides, was.id) or @keeps(was) })
-    and (every was in before.trips { lists(rides, was.id) or @leaves_alone(before, was, rides) })
-    and (every was in before.trips { lists(rides, was.id) or @notes_answers(before, was, so_far) })
-    and (every was in before.trips { @remembers(was, rides) })
+    and (every was in before.trips { lists(listings, was.id) or @keeps(was) })
+    and (every was in before.trips {
+      lists(listings, was.id) or @leaves_alone(before, was, listings)
+    })
+    and (every was in before.trips {
+      lists(listings, was.id) or @notes_answers(before, was, so_far)
+    })
+    and (every was in before.trips { @remembers(was, listings) })
     and @fits_in(added)
     and if before.has_its_answers() { @has_its_answers() }
 }
 
-// The rides are all in, and in the queue.
-spec fn Survey.has_queued(self, rides: [Ride]) -> Bool {
-  every ride in rides {
-    any trip in @trips { is_entered(ride, trip) and trip.status is :waiting }
+// The listings are all in, and in the queue.
+spec fn Survey.has_queued(self, listings: [Listing]) -> Bool {
+  every listing in listings {
+    any trip in @trips { is_entered(listing, trip) and trip.status is :waiting }
   }
 }
 
-// The rides are all in. The first `sorted` are sorted out, and the rest may still be in the queue.
-spec fn Survey.has_entered(self, rides: [Ride], sorted: Int) -> Bool {
-  every number, ride in rides {
+// The listings are all in. The first `sorted` are sorted out, and the rest may still be in the
+// queue.
+spec fn Survey.has_entered(self, listings: [Listing], sorted: Int) -> Bool {
+  every number, listing in listings {
     any trip in @trips {
-      is_entered(ride, trip)
+      is_entered(listing, trip)
         and (is_sorted_out(trip) or (number >= sorted and trip.status is :waiting))
     }
   }
@@ -56,53 +62,59 @@ spec fn Survey.has_sorted_out(self, before: Survey, id: TripId) -> Bool {
 }
 
 // After `put`.
-spec fn Survey.has_put(self, before: Survey, ride: Ride, added: [Ride]) -> Bool {
-  (every id: TripId { @has(id) == (before.has(id) or id == ride.id) })
-    and (any trip in @trips { is_entered(ride, trip) and trip.status is :waiting })
+spec fn Survey.has_put(self, before: Survey, listing: Listing, added: [Listing]) -> Bool {
+  (every id: TripId { @has(id) == (before.has(id) or id == listing.id) })
+    and (any trip in @trips { is_entered(listing, trip) and trip.status is :waiting })
     and every was in before.trips {
-      is_spared = @keeps(was) and (@trips.has(was) or may_change(was, ride, added))
-      @remembers(was, [ride]) and (was.id == ride.id or is_spared)
+      is_spared = @keeps(was) and (@trips.has(was) or may_change(was, listing, added))
+      @remembers(was, [listing]) and (was.id == listing.id or is_spared)
     }
 }
 
-// After `insert`, which put the ride at `place`.
-spec fn Survey.has_inserted(self, before: Survey, place: Size, ride: Ride, added: [Ride]) -> Bool {
+// After `insert`, which put the listing at `place`.
+spec fn Survey.has_inserted(
+  self,
+  before: Survey,
+  place: Size,
+  listing: Listing,
+  added: [Listing],
+) -> Bool {
   @trips.size == before.trips.size + 1
     and place < @trips.size
-    and is_entered(ride, @trips[place])
+    and is_entered(listing, @trips[place])
     and @trips[place].status is :waiting
-    and (every trip in @trips { trip.id == ride.id or before.has(trip.id) })
+    and (every trip in @trips { trip.id == listing.id or before.has(trip.id) })
     and every at, was in before.trips {
       now = @trips[if at < place { at } else { at + 1 }]
       is_intact(was, now)
         and now.answers == was.answers
         and (if was.status is :recount { now.status is :recount })
-        and (now == was or may_change(was, ride, added))
+        and (now == was or may_change(was, listing, added))
     }
 }
 
-spec fn may_change(trip: Trip, ride: Ride, added: [Ride]) -> Bool {
-  bears_on(ride, trip) or any other in added { displaces(other.id, trip) }
+spec fn may_change(trip: Trip, listing: Listing, added: [Listing]) -> Bool {
+  bears_on(listing, trip) or any other in added { displaces(other.id, trip) }
 }
 
-// The answers that one more ride gives add to those that the rides before it gave.
+// The answers that one more listing gives add to those that the listings before it gave.
 proof fn notes_one_more(
   first: Survey,
   before: Survey,
   after: Survey,
   was: Trip,
-  rides: [Ride],
+  listings: [Listing],
   done: Int,
 ) {
-  require 0 <= done < rides.size and was.id != rides[done].id
+  require 0 <= done < listings.size and was.id != listings[done].id
   require every id: TripId {
-    before.has(id) == (first.has(id) or lists(rides[..done], id))
+    before.has(id) == (first.has(id) or lists(listings[..done], id))
   }
 
-  require before.notes_answers(first, was, rides[..done])
+  require before.notes_answers(first, was, listings[..done])
   require every trip in before.trips {
-    trip.id == rides[done].id or after.notes_answers(before, trip, [rides[done]])
+    trip.id == listings[done].id or after.notes_answers(before, trip, [listings[done]])
   }
 
-  claim after.notes_answers(first, was, rides[..done + 1])
+  claim after.notes_answers(first, was, listings[..done + 1])
 }

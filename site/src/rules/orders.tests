@@ -1,7 +1,7 @@
 // Orders for recounts through drawn histories, against a model that notes when each thing happened.
 import json
 import ./examples { sheet_of }
-import ./survey { Ride, Survey }
+import ./survey { Listing, Survey }
 import ./trip { TripId }
 
 // All are one departure. The last date can't be compared with the others.
@@ -24,7 +24,7 @@ fn take_step(edit survey: Survey, step: Step) {
     :paste(day, has_other_numbers, has_other_names) => {
       var stops = sheet_of([(10, 0), (0, if has_other_numbers { 4 } else { 3 })]).stops
       if has_other_names { stops[0].name = "Depot" }
-      _ = survey.add_all([Ride { id: id_on(day), stops }])
+      _ = survey.add_all([Listing { id: id_on(day), stops }])
     }
     :order(day) => survey.decide(survey.find(id_on(day)) else return, :order_recount)
     :reopen(day) => survey.decide(survey.find(id_on(day)) else return, :reopen)

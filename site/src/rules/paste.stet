@@ -2,11 +2,11 @@
 import ./cells { Column, names_total, read_certainty, read_departure, read_riders }
 import ./rows { Problem, Row, read_table }
 import ./sheet { Count, Riders, Stop, max_riders }
-import ./survey { Ride, are_distinct }
+import ./survey { Listing, are_distinct }
 import ./trip { TripId }
 
 // `uncounted` trips have no count at all, as on a recount sheet that hasn't been filled in yet.
-pub data Reading { rides: List<Ride> = [], uncounted: Int = 0, problems: List<Problem> = [] }
+pub data Reading { listings: List<Listing> = [], uncounted: Int = 0, problems: List<Problem> = [] }
 
 type StopRow = Row<Column>
 
@@ -14,7 +14,7 @@ type StopRow = Row<Column>
 data Group { id: TripId, rows: List<StopRow> }
 
 pub fn read_counts(text: Str) -> Reading {
-  claim are_distinct(result.rides)
+  claim are_distinct(result.listings)
 
   var reading = Reading {}
   groups = group_by_trip(read_table<Column>(text).rows) catch problem {
@@ -22,8 +22,8 @@ pub fn read_counts(text: Str) -> Reading {
   }
 
   for done, group in groups {
-    invariant every ride in reading.rides {
-      any above in groups[..done] { above.id == ride.id }
+    invariant every listing in reading.listings {
+      any above in groups[..done] { above.id == listing.id }
     }
 
     if group.rows.all(row => row.cell(:on).is_empty() and row.cell(:off).is_empty()) {
@@ -31,12 +31,12 @@ pub fn read_counts(text: Str) -> Reading {
       continue
     }
 
-    ride = read_ride(group) catch problem {
+    listing = read_listing(group) catch problem {
       reading.problems.push(problem)
       continue
     }
 
-    reading.rides.push(ride)
+    reading.listings.push(listing)
   }
 
   reading
@@ -77,7 +77,7 @@ fn group_by_trip(rows: [StopRow]) -> List<Group> {
   groups
 }
 
-fn read_ride(group: Group) -> Ride {
+fn read_listing(group: Group) -> Listing {
   claim if succeeds { result.id == group.id }
 
   first = group.rows[0]
@@ -103,7 +103,7 @@ fn read_ride(group: Group) -> Ride {
   }
 
   if is_listed_again(stops) { fail first.problem("This trip's stops are listed twice.") }
-  Ride { id: group.id, starting, stops }
+  Listing { id: group.id, starting, stops }
 }
 
 // Whether these are the same stops two or more times over, whatever was counted at them.
@@ -113,7 +113,7 @@ fn is_listed_again(stops: [Stop]) -> Bool {
 
   names = stops.map(stop => stop.name)
   for length in 2..=names.size / 2 {
-    if names.chunks(length).all(listing => listing == names[..length]) { return true }
+    if names.chunks(length).all(round => round == names[..length]) { return true }
   }
 
   false

@@ -22,25 +22,25 @@ test "cells from a spreadsheet are read by their headings, in any order" {
     Stop { name: "Quay", boardings: Count { riders: 0 }, exits: Count { riders: 9 } },
   ]
   expect reading == Reading {
-    rides: [Ride { id: TripId { bus: "B1", departs: 460, route: "7" }, starting: 2, stops }],
+    listings: [Listing { id: TripId { bus: "B1", departs: 460, route: "7" }, starting: 2, stops }],
   }
 }
 
 test "a trip with no counts is left out, and one counted as empty is not" {
   reading = read_counts(headings + "7,7:00,A,,\n7,7:00,B,,\n7,8:00,A,0,\n7,8:00,B,,")
-  expect reading.uncounted == 1 and reading.rides.map(ride => ride.id.time()) == ["08:00"]
+  expect reading.uncounted == 1 and reading.listings.map(listing => listing.id.time()) == ["08:00"]
 }
 
 test "a trip is counted even if one of its columns is blank" {
   reading = read_counts(headings + "7,7:00,A,,\n7,7:00,B,,3\n7,8:00,A,3,\n7,8:00,B,,")
-  expect reading.uncounted == 0 and reading.rides.size == 2
+  expect reading.uncounted == 0 and reading.listings.size == 2
 }
 
 test "blank starting riders aren't taken as 0, which would undo those marked as staying on" {
   reading = read_counts(
     "route,departs,stop,on,off,starting\n7,7:00,A,1,0,\n,,B,0,1\n7,8:00,A,1,0,0\n,,B,0,1"
   )
-  expect reading.rides[0].starting is none and reading.rides[1].starting == 0
+  expect reading.listings[0].starting is none and reading.listings[1].starting == 0
 }
 
 data Tally { on: Riders, off: Riders, certainty: Certainty }
@@ -48,15 +48,16 @@ data Tally { on: Riders, off: Riders, certainty: Certainty }
 test "any trips that are written in a table are read back as they were" (
   trips: [(Departure, Riders?, [Tally; 3]); 3],
 ) {
-  var text = "date,bus,route,direction,departs,starting,stop,on,off,certainty", rides = List<Ride>()
+  var text = "date,bus,route,direction,departs,starting,stop,on,off,certainty"
+  var listings = List<Listing>()
   for number, (departs, starting, tallies) in trips {
     id = TripId { date: "Mon", bus: "B1", departs, route: "7", direction: "Loop {number}" }
-    var ride = Ride { id, starting, stops: [] }
+    var listing = Listing { id, starting, stops: [] }
     for at, tally in tallies {
       aboard = if at == 0 and starting is some(riders) { "{riders}" } else { "" }
       text.add("\nMon,B1,7,{id.direction},{id.time()},{aboard},")
       text.add("Stop {at},{tally.on},{tally.off},{tally.certainty.name}")
-      ride.stops.push(Stop {
+      listing.stops.push(Stop {
         name: "Stop {at}",
         boardings: Count { riders: tally.on },
         exits: Count { riders: tally.off },
@@ -64,10 +65,10 @@ test "any trips that are written in a table are read back as they were" (
       })
     }
 
-    rides.push(ride)
+    listings.push(listing)
   }
 
-  expect read_counts(text.replace(",", each(",", ";", "\t"))) == Reading { rides }
+  expect read_counts(text.replace(",", each(",", ";", "\t"))) == Reading { listings }
 }
 
 fn complaints(text: Str) -> List<Text> {
@@ -119,7 +120,8 @@ test "two counts of one trip aren't read as one long trip, in which their errors
 test "a trip may come back to a stop" {
   stops = each("AA", "ABA", "ABCBA", "ABCAB", "ABCABCA").chars.list()
   rows = List.filled_by(stops.size, at => "7,7:00,{stops[at]},{at},0")
-  expect read_counts(headings + rows.join("\n")).rides.map(ride => ride.stops.size) == [stops.size]
+  expect read_counts(headings + rows.join("\n")).listings.map(listing => listing.stops.size)
+    == [stops.size]
 }
 
 test "a row with another date, bus or direction doesn't continue the trip above" {
@@ -145,10 +147,10 @@ test "a trip starts with the riders that each of its rows gives, or a row that d
 
   reading = read_counts(text)
   if cells.find_where(cell => cell is not none and cell != 0 and cell != cells[0]) is some(at) {
-    expect reading.rides.is_empty() and reading.problems.map(problem => problem.line) == [at + 2]
+    expect reading.listings.is_empty() and reading.problems.map(problem => problem.line) == [at + 2]
   } else {
     expect reading.problems.is_empty()
-      and reading.rides[0].starting == cells[0].map(riders => riders)
+      and reading.listings[0].starting == cells[0].map(riders => riders)
   }
 }
 
@@ -166,47 +168,47 @@ test "rows of totals change no trip that they follow, and are refused within one
   totals = spellings[..each(1..=3)].map(spelling => "{trip},{spell(spelling)},7,7\n").join("")
   (first, last, next) = (headings + "7,7:00,A,7,0\n", "{trip},B,0,7\n", "7,8:00,A,1,0\n,,B,0,1\n")
   plain = read_counts(first + last + next)
-  expect plain.rides.size == 2 and read_counts(first + last + totals + next + totals) == plain
+  expect plain.listings.size == 2 and read_counts(first + last + totals + next + totals) == plain
 
   refused = read_counts(first + totals + last + next)
-  expect refused.rides.is_empty() and refused.problems.size == 1
+  expect refused.listings.is_empty() and refused.problems.size == 1
 }
 
 test "a name that's only like a total's is a stop" {
   name = each("Total Fitness", "Grand", "Sub-total", "Grandtotal", "Total::", "Total :", "Totalss")
   reading = read_counts(headings + "7,7:00,{name},7,0\n,,B,0,5\n,,{name},0,2")
-  expect reading.rides[0].stops.map(stop => stop.name) == [name, "B", name]
+  expect reading.listings[0].stops.map(stop => stop.name) == [name, "B", name]
 }
 
 // One trip of a sheet. Its first row has its date and bus, but may lack its route and time.
-data Listing { is_later: Bool, is_other_bus: Bool, is_named: Bool, has_total: Bool, on: Riders }
+data Drawn { is_later: Bool, is_other_bus: Bool, is_named: Bool, has_total: Bool, on: Riders }
 
-test "a sheet is read as the trips that it lists, or else refused" (listings: [Listing; 3]) {
+test "a sheet is read as the trips that it lists, or else refused" (draws: [Drawn; 3]) {
   has_same_stops = each(true, false)
   var text = "date,bus,route,departs,stop,on,off", listed = List<(TripId, Int, Riders)>()
   var is_clear = true
-  for number, listing in listings {
-    date = if listing.is_later { "Tue" } else { "Mon" }
-    bus = if listing.is_other_bus { "B2" } else { "B1" }
+  for number, drawn in draws {
+    date = if drawn.is_later { "Tue" } else { "Mon" }
+    bus = if drawn.is_other_bus { "B2" } else { "B1" }
     id = TripId { date, bus, departs: 420, route: "7" }
-    is_clear = is_clear and listing.is_named and listed.all(above => above.0 != id)
+    is_clear = is_clear and drawn.is_named and listed.all(above => above.0 != id)
 
     // With other stops, no totals and the same date and bus, nothing would show where one began.
-    is_set_apart = number > 0 and (listings[number - 1].has_total or listed[number - 1].0 != id)
+    is_set_apart = number > 0 and (draws[number - 1].has_total or listed[number - 1].0 != id)
     first = if number == 2 and is_set_apart and not has_same_stops { "C" } else { "A" }
-    trip = if listing.is_named { "7,7:00" } else { "," }
-    text.add("\n{date},{bus},{trip},{first},{listing.on},0\n,,,,B,0,1")
-    if listing.has_total { text.add("\n,,,,Total,{listing.on},1") }
-    listed.push((id, 2, listing.on))
+    trip = if drawn.is_named { "7,7:00" } else { "," }
+    text.add("\n{date},{bus},{trip},{first},{drawn.on},0\n,,,,B,0,1")
+    if drawn.has_total { text.add("\n,,,,Total,{drawn.on},1") }
+    listed.push((id, 2, drawn.on))
   }
 
   reading = read_counts(text)
   expect reading.problems.is_empty() == is_clear
-  for ride in reading.rides {
-    expect listed.has((ride.id, ride.stops.size, ride.stops[0].boardings.riders))
+  for listing in reading.listings {
+    expect listed.has((listing.id, listing.stops.size, listing.stops[0].boardings.riders))
   }
 
-  if is_clear { expect reading.rides.size == listed.size }
+  if is_clear { expect reading.listings.size == listed.size }
 }
 
 test "no text makes the reader panic" (text: Text) {

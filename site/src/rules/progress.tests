@@ -1,6 +1,6 @@
 import ./examples { sheet_of }
 import ./plan { Days }
-import ./survey { Ride }
+import ./survey { Listing }
 import ./trip { TripId }
 
 // A small world, in which trips and quotas often meet at their edges.
@@ -45,7 +45,7 @@ fn survey_of(edit drawn: List<Drawn>) -> Survey {
     }
 
     stops = sheet_of([(10, 0), (0, if trip.fate is :good { 10 } else { 7 })]).stops
-    _ = survey.add_all([Ride { id, stops }])
+    _ = survey.add_all([Listing { id, stops }])
     if trip.fate is :recounted { survey.decide(place_of(survey, id), :order_recount) }
     ids.push(id)
   }

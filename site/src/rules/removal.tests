@@ -1,17 +1,17 @@
 import json
 import ./examples { Few, sheet_of }
 
-fn listing(departs: Int, starting: Riders? = none, route: Str = "7") -> Ride {
-  Ride {
+fn listing(departs: Int, starting: Riders? = none, route: Str = "7") -> Listing {
+  Listing {
     id: TripId { bus: "B1", departs, route },
     starting,
     stops: sheet_of([(9, 0), (0, 9)]).stops,
   }
 }
 
-fn survey_of(rides: [Ride]) -> Survey {
+fn survey_of(listings: [Listing]) -> Survey {
   var survey = Survey()
-  _ = survey.add_all(rides)
+  _ = survey.add_all(listings)
   survey
 }
 
@@ -80,10 +80,10 @@ test "removing the first listing takes its riders from the second, and from the 
   expect ends_and_queued(survey).map(((starting, carried, _)) => starting + carried) == [0, 0, 0]
 }
 
-fn dated(date: Str, bus: Str = "B1") -> Ride {
-  var ride = listing(400)
-  (ride.id.date, ride.id.bus) = (date, bus)
-  ride
+fn dated(date: Str, bus: Str = "B1") -> Listing {
+  var listed = listing(400)
+  (listed.id.date, listed.id.bus) = (date, bus)
+  listed
 }
 
 fn order_recount(edit survey: Survey, at: Size) {
@@ -145,10 +145,10 @@ test "an order that was saved without its answers is owed once no trip that's le
 data Slot { is_sample: Bool, starting: Few?, carried: Few? }
 
 test "removing the sample does what removing its trips one by one would" (slots: [Slot; 5]) {
-  var made_up = List<Ride>(), own = List<Ride>()
+  var made_up = List<Listing>(), own = List<Listing>()
   for number, slot in slots {
-    ride = listing(40 * number, starting: slot.starting.map(riders => riders))
-    if slot.is_sample { made_up.push(ride) } else { own.push(ride) }
+    listed = listing(40 * number, starting: slot.starting.map(riders => riders))
+    if slot.is_sample { made_up.push(listed) } else { own.push(listed) }
   }
 
   var survey = survey_of(made_up)
@@ -160,8 +160,8 @@ test "removing the sample does what removing its trips one by one would" (slots:
 
   accept_all(edit survey)
   var by_hand = copy survey
-  for ride in made_up {
-    by_hand.remove(by_hand.find(ride.id) else panic("it's still there"))
+  for listed in made_up {
+    by_hand.remove(by_hand.find(listed.id) else panic("it's still there"))
   }
 
   expect survey.without_sample() == by_hand

@@ -2,7 +2,7 @@
 import ../rules/paste { Reading }
 import ../rules/plan { Plan }
 import ../rules/sheet { Riders, Stop, as_counted }
-import ../rules/survey { Intake, Outcome, Ride, Survey }
+import ../rules/survey { Intake, Listing, Outcome, Survey }
 import ../rules/trip { Trip, TripId }
 import ../trip_names { date_and_bus, route_time_and_direction }
 import ./sentences { Sentence, Tone, plain, warning }
@@ -32,16 +32,16 @@ pub fn preview_counts(
   plan: Plan? = none,
 ) -> List<Sentence> {
   sentences = tell_of_fates(before, reading, intake)
-    + tell_of_outside(reading.rides, intake, plan)
-    + tell_of_copies(before, reading.rides)
-    + tell_of_skipped_starts(before, reading.rides, intake)
+    + tell_of_outside(reading.listings, intake, plan)
+    + tell_of_copies(before, reading.listings)
+    + tell_of_skipped_starts(before, reading.listings, intake)
   if sentences.is_empty() { [plain("There are no rows under the headings.")] } else { sentences }
 }
 
 fn tell_of_fates(before: Survey, reading: Reading, intake: Intake) -> List<Sentence> {
   var fates = List.filled(reading.uncounted, Fate.uncounted)
-  for at, ride in reading.rides {
-    fates.append(fates_of_pasted(ride.id, intake.outcomes[at], intake.survey))
+  for at, listing in reading.listings {
+    fates.append(fates_of_pasted(listing.id, intake.outcomes[at], intake.survey))
   }
 
   for was in before.trips {
@@ -86,14 +86,19 @@ fn fates_of_known(was: Trip, now: Trip) -> List<Fate> {
   fates
 }
 
-fn tell_of_outside(rides: [Ride], intake: Intake, plan: Plan?) -> List<Sentence> {
+fn tell_of_outside(listings: [Listing], intake: Intake, plan: Plan?) -> List<Sentence> {
   quotas = plan else return []
   var outside = 0, by_route = Map<Text, List<Text>>()
-  for at, ride in rides {
-    if intake.outcomes[at] is not :added or quotas.place(ride.id) is not none { continue }
+  for at, listing in listings {
+    if intake.outcomes[at] is not :added or quotas.place(listing.id) is not none { continue }
     outside += 1
-    direction = if ride.id.direction.is_empty() { "(no direction)" } else { ride.id.direction }
-    edit directions = by_route.get_or_insert(ride.id.route, [])
+    direction = if listing.id.direction.is_empty() {
+      "(no direction)"
+    } else {
+      listing.id.direction
+    }
+
+    edit directions = by_route.get_or_insert(listing.id.route, [])
     if not directions.has(direction) { directions.push(direction) }
   }
 
@@ -103,17 +108,17 @@ fn tell_of_outside(rides: [Ride], intake: Intake, plan: Plan?) -> List<Sentence>
   [warning("{trips} will fall outside the plan, on {ways.join(", ")}.")]
 }
 
-fn tell_of_copies(before: Survey, rides: [Ride]) -> List<Sentence> {
-  find_copies(before, rides).map(copies => {
+fn tell_of_copies(before: Survey, listings: [Listing]) -> List<Sentence> {
+  find_copies(before, listings).map(copies => {
     times = if copies.size == 2 { "twice" } else { "{copies.size} times" }
-    listings = copies.map(id => {
+    days = copies.map(id => {
       date = if id.date.is_empty() { "no date" } else { id.date }
       if id.bus.is_empty() { "{date} (no bus)" } else { "{date} (bus {id.bus})" }
     })
 
     warning(
       "{route_time_and_direction(copies[0])} may be there {times}. "
-        + "The stops and counts are the same for {listings.join(" and ")}."
+        + "The stops and counts are the same for {days.join(" and ")}."
     )
   })
 }
@@ -126,29 +131,29 @@ fn likeness(id: TripId, stops: [Stop]) -> Likeness {
 }
 
 // Each group of trips that are alike, in the survey or in the paste, if one of them is new.
-fn find_copies(before: Survey, rides: [Ride]) -> List<List<TripId>> {
+fn find_copies(before: Survey, listings: [Listing]) -> List<List<TripId>> {
   var alike = Map<Likeness, List<TripId>>()
   for trip in before.trips {
     alike.get_or_insert(likeness(trip.id, trip.sheet.stops), []).push(trip.id)
   }
 
-  for ride in rides {
-    edit ids = alike.get_or_insert(likeness(ride.id, ride.stops), [])
-    if not ids.has(ride.id) { ids.push(ride.id) }
+  for listing in listings {
+    edit ids = alike.get_or_insert(likeness(listing.id, listing.stops), [])
+    if not ids.has(listing.id) { ids.push(listing.id) }
   }
 
   alike.values().filter(ids => ids.size > 1 and ids.any(id => before.find(id) is none))
 }
 
 // A repeated trip's `starting` is skipped with it, but a new trip before it may change its riders.
-fn tell_of_skipped_starts(before: Survey, rides: [Ride], intake: Intake) -> List<Sentence> {
+fn tell_of_skipped_starts(before: Survey, listings: [Listing], intake: Intake) -> List<Sentence> {
   var sentences = List<Sentence>()
-  for at, ride in rides {
+  for at, listing in listings {
     if intake.outcomes[at] is not (:unchanged | :renamed) { continue }
-    starting = ride.starting else continue
-    now = trip_in(intake.survey, ride.id)
+    starting = listing.starting else continue
+    now = trip_in(intake.survey, listing.id)
     if starting == now.sheet.starting { continue }
-    was = trip_in(before, ride.id)
+    was = trip_in(before, listing.id)
     starts = if now.sheet.starting == was.sheet.starting { "starts" } else { "will start" }
     details = date_and_bus(now.id)
     text = "{route_time_and_direction(now.id)} {starts} with {now.sheet.starting} here"

@@ -1,40 +1,40 @@
 import ../rules/examples { Few, sheet_of }
 import ../rules/plan { Quota }
 
-fn ride(departs: Int, date: Str = "Tue", route: Str = "7", starting: Riders? = none) -> Ride {
+fn listing(departs: Int, date: Str = "Tue", route: Str = "7", starting: Riders? = none) -> Listing {
   id = TripId { date, bus: "B1", departs, route }
-  Ride { id, starting, stops: sheet_of([(7, 0), (0, 4)]).stops }
+  Listing { id, starting, stops: sheet_of([(7, 0), (0, 4)]).stops }
 }
 
-fn survey_of(rides: List<Ride>) -> Survey { Survey().with_paste(rides).survey }
+fn survey_of(listings: List<Listing>) -> Survey { Survey().with_paste(listings).survey }
 
-fn sentences_of(survey: Survey, rides: List<Ride>, plan: Plan? = none) -> List<Sentence> {
-  preview_counts(survey, Reading { rides }, survey.with_paste(rides), plan: plan)
+fn sentences_of(survey: Survey, listings: List<Listing>, plan: Plan? = none) -> List<Sentence> {
+  preview_counts(survey, Reading { listings }, survey.with_paste(listings), plan: plan)
 }
 
-fn preview(survey: Survey, rides: List<Ride>) -> List<Text> {
-  sentences_of(survey, rides).map(said => said.text)
+fn preview(survey: Survey, listings: List<Listing>) -> List<Text> {
+  sentences_of(survey, listings).map(said => said.text)
 }
 
 test "the preview says if a paste overrides the riders who were marked as staying on" {
-  var survey = survey_of([ride(420)])
+  var survey = survey_of([listing(420)])
   survey.set_carried(0, 3)
-  expect preview(survey, [ride(460, starting: 3)]) == ["1 trip will join the queue."]
-  expect preview(survey, [ride(460, starting: 0)])[1..]
+  expect preview(survey, [listing(460, starting: 3)]) == ["1 trip will join the queue."]
+  expect preview(survey, [listing(460, starting: 0)])[1..]
     == ["1 trip that you already have will get a different number starting or staying on."]
 }
 
 test "the preview says if a paste ends the orders for recounts" {
-  var survey = survey_of([ride(420), ride(420, date: "Wed"), ride(460)])
+  var survey = survey_of([listing(420), listing(420, date: "Wed"), listing(460)])
   for at in 0..3 { survey.decide(at, :order_recount) }
-  expect preview(survey, [ride(420, date: "Mon")])[1..] == [
+  expect preview(survey, [listing(420, date: "Mon")])[1..] == [
     "2 trips will no longer be owed a recount, as the paste has the same departure.",
     "Route 7's 07:00 may be there 3 times. The stops and counts are the same for Tue (bus B1) and Wed (bus B1) and Mon (bus B1).",
   ]
 }
 
 test "the preview says if a recount's new counts take away pins" {
-  var survey = survey_of([ride(420)]), again = ride(420)
+  var survey = survey_of([listing(420)]), again = listing(420)
   survey.decide(0, :toggle_pin(0, :boardings))
   survey.decide(0, :order_recount)
   again.stops[0].boardings.riders = 5
@@ -46,9 +46,9 @@ test "the preview says if a recount's new counts take away pins" {
 }
 
 test "a renamed trip's starting riders are skipped with a warning, as a repeat's are" {
-  var rides: List<Ride> = [ride(420, starting: 2), ride(600)]
-  for edit again in rides { again.stops[0].name = "Depot" }
-  expect preview(survey_of([ride(420), ride(600)]), rides) == [
+  var listings: List<Listing> = [listing(420, starting: 2), listing(600)]
+  for edit again in listings { again.stops[0].name = "Depot" }
+  expect preview(survey_of([listing(420), listing(600)]), listings) == [
     "2 trips' stops will be renamed. The numbers are the same, so they aren't new counts.",
     "Route 7's 07:00 starts with 0 here and 2 in the paste (Tue · Bus B1). You can change it on the trip.",
   ]
@@ -56,16 +56,16 @@ test "a renamed trip's starting riders are skipped with a warning, as a repeat's
 
 test "the preview says if a new trip would have its bus making two at once" {
   warning = "will leave at the same time as another on that bus, so riders may be counted twice. Check the route and direction."
-  survey = survey_of([ride(420)])
-  expect preview(survey, [ride(420, route: each("07", "9"))])[1..] == ["1 trip {warning}"]
-  expect preview(Survey(), [ride(420), ride(420, route: "9")])[1..] == ["2 trips {warning}"]
+  survey = survey_of([listing(420)])
+  expect preview(survey, [listing(420, route: each("07", "9"))])[1..] == ["1 trip {warning}"]
+  expect preview(Survey(), [listing(420), listing(420, route: "9")])[1..] == ["2 trips {warning}"]
 
-  var others: List<Ride> = [
-    ride(420, date: "Wed"),
-    ride(421),
-    ride(420),
-    ride(420),
-    ride(420, route: "9"),
+  var others: List<Listing> = [
+    listing(420, date: "Wed"),
+    listing(421),
+    listing(420),
+    listing(420),
+    listing(420, route: "9"),
   ]
   (others[2].id.bus, others[3].id.bus, others[4].id.bus) = ("B2", "", "")
   expect preview(survey, others) == [
@@ -75,10 +75,10 @@ test "the preview says if a new trip would have its bus making two at once" {
 }
 
 test "a trip is known as a copy whatever its pins, certainties and starting riders" {
-  var survey = survey_of([ride(420, date: "")])
+  var survey = survey_of([listing(420, date: "")])
   survey.decide(0, :toggle_pin(0, :boardings))
   survey.decide(0, :set_certainty(1, :guess))
-  expect preview(survey, [ride(420, starting: 2)])[1..] == [
+  expect preview(survey, [listing(420, starting: 2)])[1..] == [
     "Route 7's 07:00 may be there twice. The stops and counts are the same for no date (bus B1) and Tue (bus B1).",
   ]
 }
@@ -90,7 +90,7 @@ test "a known trip changes just when the preview warns of it" (
   steps: [Step; 3],
   pasted: Map<Relation, (Few?, Few?, Bool)>,
 ) {
-  var survey = survey_of([ride(420)]), rides = List<Ride>()
+  var survey = survey_of([listing(420)]), listings = List<Listing>()
   for step in steps {
     match step {
       :accept => survey.decide(0, :accept)
@@ -103,20 +103,20 @@ test "a known trip changes just when the preview warns of it" (
 
   for relation, (starting, exits, is_respelled) in pasted {
     var other = match relation {
-      :same_trip => ride(420)
-      :trip_before => ride(380)
-      :trip_after => ride(460)
-      :another_day => ride(420, date: "Wed")
+      :same_trip => listing(420)
+      :trip_before => listing(380)
+      :trip_after => listing(460)
+      :another_day => listing(420, date: "Wed")
     }
 
     other.starting = starting.map(riders => riders)
     if exits is some(riders) { other.stops[1].exits.riders = riders }
     if is_respelled { other.stops[0].name = "Depot" }
-    rides.push(other)
+    listings.push(other)
   }
 
   was = survey.trips[0]
-  after = survey.with_paste(rides).survey
+  after = survey.with_paste(listings).survey
   now = after.trips.first_where(trip => trip.id == was.id) else panic("none is dropped")
   harmless = [
     "will join the queue",
@@ -126,8 +126,8 @@ test "a known trip changes just when the preview warns of it" (
     "change it on the trip",
     "no rows",
   ]
-  changes =
-    sentences_of(survey, rides).filter(said => not harmless.any(words => said.text.contains(words)))
+  changes = sentences_of(survey, listings)
+    .filter(said => not harmless.any(words => said.text.contains(words)))
   expect changes.all(said => said.tone is :warning)
   warnings = changes.map(said => said.text).join(" ")
   expect warnings.is_empty() == (now == was)
@@ -146,14 +146,14 @@ test "a known trip changes just when the preview warns of it" (
 // hasn't.
 type Difference = route | direction | time | stop | boardings | exits
 type Day = Int where 0 <= it <= 2
-data Listing { day: Day, is_other_bus: Bool, difference: Difference? }
+data Drawn { day: Day, is_other_bus: Bool, difference: Difference? }
 
-fn rides_of(listings: [Listing]) -> List<Ride> {
-  var rides = Map<TripId, Ride>()
-  for listing in listings {
-    var listed = ride(420, date: ["Mon", "Tue", "Wed"][listing.day])
-    if listing.is_other_bus { listed.id.bus = "B2" }
-    match listing.difference {
+fn paste_of(draws: [Drawn]) -> List<Listing> {
+  var listings = Map<TripId, Listing>()
+  for drawn in draws {
+    var listed = listing(420, date: ["Mon", "Tue", "Wed"][drawn.day])
+    if drawn.is_other_bus { listed.id.bus = "B2" }
+    match drawn.difference {
       some(:route) => listed.id.route = "9"
       some(:direction) => listed.id.direction = "north"
       some(:time) => listed.id.departs = 421
@@ -163,23 +163,23 @@ fn rides_of(listings: [Listing]) -> List<Ride> {
       none => {}
     }
 
-    rides[listed.id] = copy listed
+    listings[listed.id] = copy listed
   }
 
-  rides.values()
+  listings.values()
 }
 
-fn is_copy(one: Ride, other: Ride) -> Bool {
+fn is_copy(one: Listing, other: Listing) -> Bool {
   one.id != other.id
     and TripId { ..one.id, date: other.id.date, bus: other.id.bus } == other.id
     and one.stops == other.stops
 }
 
 test "the preview names each new trip that's a copy of another, and warns of no others" (
-  earlier: [Listing; 2],
-  later: [Listing; 3],
+  earlier: [Drawn; 2],
+  later: [Drawn; 3],
 ) {
-  (known, pasted) = (rides_of(earlier), rides_of(later))
+  (known, pasted) = (paste_of(earlier), paste_of(later))
   warnings = preview(survey_of(known), pasted).filter(said => said.contains("may be there"))
   var has_copy = false
   for new in pasted {
@@ -203,18 +203,18 @@ test "a repeated trip has its pasted starting riders afterward, or the preview g
   pasted: Few?,
   is_accepted: Bool,
 ) {
-  var survey = survey_of([ride(420), ride(500)])
+  var survey = survey_of([listing(420), listing(500)])
   survey.set_carried(0, carried)
   if is_accepted { survey.decide(1, :accept) }
 
   // A new trip before the repeated one takes away the riders that it had been handed.
-  again = ride(500, starting: pasted.map(riders => riders))
-  rides: List<Ride> = each([again], [again, ride(460)])
-  after = survey.with_paste(rides).survey
+  again = listing(500, starting: pasted.map(riders => riders))
+  listings: List<Listing> = each([again], [again, listing(460)])
+  after = survey.with_paste(listings).survey
   now = trip_in(after, again.id)
-  expect now.sheet.starting == if rides.size == 1 { carried } else { 0 }
+  expect now.sheet.starting == if listings.size == 1 { carried } else { 0 }
 
-  notes = preview(survey, rides).filter(said => said.contains("change it on the trip"))
+  notes = preview(survey, listings).filter(said => said.contains("change it on the trip"))
   if pasted is some(riders) and riders != now.sheet.starting {
     expect notes.size == 1 and notes[0].starts_with("Route 7's 08:20 ")
     expect notes[0].contains("with {now.sheet.starting} here and {riders} in the paste")
@@ -227,15 +227,15 @@ test "a repeated trip has its pasted starting riders afterward, or the preview g
 
 test "the preview counts the new trips that are outside the plan, and names each direction once" {
   plan = Plan.of([Quota { route: "7", from: 360, trips: 1 }])
-  known: List<Ride> = [ride(60), ride(120)]
-  var replacing = ride(120), northward = ride(300, route: "9")
+  known: List<Listing> = [listing(60), listing(120)]
+  var replacing = listing(120), northward = listing(300, route: "9")
   replacing.stops[0].boardings.riders = 5
   northward.id.direction = "North"
-  inside: List<Ride> = [ride(60), replacing, ride(360)]
+  inside: List<Listing> = [listing(60), replacing, listing(360)]
   expect mentions(survey_of(known), inside, plan).is_empty()
   expect mentions(
     survey_of(known),
-    inside + [ride(180), northward, ride(359), ride(200, route: "9")],
+    inside + [listing(180), northward, listing(359), listing(200, route: "9")],
     plan,
   )
     == [
@@ -245,6 +245,6 @@ test "the preview counts the new trips that are outside the plan, and names each
     ]
 }
 
-fn mentions(survey: Survey, rides: List<Ride>, plan: Plan?) -> List<Sentence> {
-  sentences_of(survey, rides, plan: plan).filter(said => said.text.contains("plan"))
+fn mentions(survey: Survey, listings: List<Listing>, plan: Plan?) -> List<Sentence> {
+  sentences_of(survey, listings, plan: plan).filter(said => said.text.contains("plan"))
 }

@@ -46,7 +46,7 @@ view CountsForm(on.add) {
   var drops_sample = true
   live before = desk.survey_for_paste(@drops_sample)
   live reading = read_counts(@text)
-  live intake = @before.with_paste(@reading.rides)
+  live intake = @before.with_paste(@reading.listings)
   live sentences = preview_counts(@before, @reading, @intake, plan: desk.plan)
 
   fn add() {
@@ -62,7 +62,7 @@ view CountsForm(on.add) {
     drops_sample={edit @drops_sample}
     problems={@reading.problems}
     sentences={if @reading.problems.is_empty() { @sentences } else { [] }}
-    can_add={not @reading.rides.is_empty() and @intake.survey != desk.survey}
+    can_add={not @reading.listings.is_empty() and @intake.survey != desk.survey}
     on.add={add()}
     on.close={@is_open = false}
   >
