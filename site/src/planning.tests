@@ -1,6 +1,6 @@
 // Adding, replacing and removing a plan.
 import test_tabs { css, open_tab }
-import ./rules/cells { Column }
+import ./rules/columns { CountsColumn }
 import ./rules/examples { four_quotas }
 import ./steps {
   add_counts, add_plan, headed, outside_rows, routes_heading, table_rows, tray_sizes, trip,
@@ -110,7 +110,7 @@ test "each column either narrows a plan's quota or is named in the preview, and 
   set_time_limit(2m)
   tab = open_tab("/")
   add_plan(tab, "route,trips\n5,1")
-  of_counts = Column.all.flat_map(column => column.headings.split(',').list().map(it => "{it}"))
+  of_counts = CountsColumn.all.flat_map(column => column.names.split(',').list().map(it => "{it}"))
   for heading in of_counts + ["Days", "DIR", "Day", "Day of week", "trips wanted", "Période"] {
     if heading == "route" { continue }
     said = try_plan(tab, "route,trips,{heading}\n5,1,Saturday")

@@ -1,32 +1,7 @@
-// The columns of a pasted table, and how to read one cell of each.
+// How to read one cell of a pasted table, whether of counts or of a plan.
 import unicode
-import ./rows { Heading }
 import ./sheet { Certainty, Riders }
 import ./trip { Departure }
-
-pub table Column | is_required: Bool | headings: Str {
-  date           | false             | "date,day"
-  bus            | false             | "bus,vehicle,block"
-  route          | true              | "route,line"
-  direction      | false             | "direction,dir"
-  departs        | true              | "departs,departure,start time,trip time"
-  starting       | false             | "starting,starting riders"
-  stop           | true              | "stop,stop name"
-  on             | true              | "on,ons,boardings"
-  off            | true              | "off,offs,exits,alightings"
-  certainty      | false             | "certainty,confidence"
-}
-
-pub Column is Heading {
-  fn headed(heading: Str) -> Column? {
-    name = heading.lower_ascii().replace("_", " ")
-    Column.all.first_where(column => column.headings.split(',').list().has(name))
-  }
-
-  fn columns() -> List<Column> { Column.all }
-  fn is_needed(self) -> Bool { @is_required }
-  fn label(self) -> Text { @name }
-}
 
 pub fn names_total(cell: Str) -> Bool {
   text = cell.lower_ascii()

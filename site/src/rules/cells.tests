@@ -9,25 +9,6 @@ expect ["", "740", "7:4", "7:60", "48:00", "13:00 pm", "-1:00", "7:40:"].all(
 expect read_riders("") == 0 and read_riders("999") == 999
 expect ["-1", "2.5", "1000", "x", "99999999999999999999"].all(cell => read_riders(cell) is none)
 
-expect Column.headed("Stop_Name") == :stop and Column.headed("stop id") is none
-
-test "each column is known by all its headings" {
-  for (column, headings) in [
-    (Column.date, "date|day"),
-    (:bus, "bus|vehicle|block"),
-    (:route, "route|line"),
-    (:direction, "direction|dir"),
-    (:departs, "departs|departure|start time|trip time"),
-    (:starting, "starting|starting riders"),
-    (:stop, "stop|stop name"),
-    (:on, "on|ons|boardings"),
-    (:off, "off|offs|exits|alightings"),
-    (:certainty, "certainty|confidence"),
-  ] {
-    for heading in headings.split('|') { expect Column.headed(heading) == column }
-  }
-}
-
 expect ["sure", "High"].all(cell => read_certainty(cell) == :sure)
 expect ["fair", "Medium", ""].all(cell => read_certainty(cell) == :fair)
 expect ["guess", "Low"].all(cell => read_certainty(cell) == :guess)

@@ -1,5 +1,6 @@
 // Reads pasted counts: a row of headings, and then a row for each stop of each trip.
-import ./cells { Column, names_total, read_certainty, read_departure, read_riders }
+import ./cells { names_total, read_certainty, read_departure, read_riders }
+import ./columns { CountsColumn }
 import ./rows { Problem, Row, read_table }
 import ./sheet { Count, Riders, Stop, max_riders }
 import ./survey { Listing, are_distinct }
@@ -8,7 +9,7 @@ import ./trip { TripId }
 // `uncounted` trips have no count at all, as on a recount sheet that hasn't been filled in yet.
 pub data Reading { listings: List<Listing> = [], uncounted: Int = 0, problems: List<Problem> = [] }
 
-type StopRow = Row<Column>
+type StopRow = Row<CountsColumn>
 
 // The rows of one trip.
 data Group { id: TripId, rows: List<StopRow> }
@@ -17,7 +18,7 @@ pub fn read_counts(text: Str) -> Reading {
   claim are_distinct(result.listings)
 
   var reading = Reading {}
-  groups = group_by_trip(read_table<Column>(text).rows) catch problem {
+  groups = group_by_trip(read_table<CountsColumn>(text).rows) catch problem {
     return Reading { problems: [problem] }
   }
 
@@ -129,9 +130,9 @@ fn continues(row: StopRow, above: TripId) -> Bool {
   }
 
   for (column, expected) in [
-    (Column.date, above.date),
-    (Column.bus, above.bus),
-    (Column.direction, above.direction),
+    (CountsColumn.date, above.date),
+    (CountsColumn.bus, above.bus),
+    (CountsColumn.direction, above.direction),
   ] {
     if not row.cell(column).is_empty() and row.cell(column) != expected {
       fail row.problem(
@@ -156,7 +157,7 @@ fn read_trip_id(row: StopRow) -> TripId {
   }
 }
 
-fn read_number(row: StopRow, column: Column) -> Riders {
+fn read_number(row: StopRow, column: CountsColumn) -> Riders {
   read_riders(row.cell(column))
     else fail row.problem("“{row.cell(column)}” isn't a whole number from 0 to {max_riders}.")
 }

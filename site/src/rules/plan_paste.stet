@@ -1,26 +1,11 @@
 // Reads a pasted plan: a row of headings, and then a row for each quota.
 import ./cells { names_total, read_departure }
+import ./columns { CountsColumn, PlanColumn }
 import ./coverage { Target }
 import ./exports { progress_headings }
 import ./plan { Days, Plan, Quota }
-import ./rows { Heading, Ignored, Problem, Row, has_headings, read_table }
+import ./rows { Ignored, Problem, Row, has_headings, read_table }
 import ./trip { Departure }
-
-type Column = route | direction | days | from | to | trips
-
-Column is Heading {
-  fn headed(heading: Str) -> Column? {
-    match heading.lower_ascii() {
-      "dir" => :direction
-      "day" => :days
-      name => Column.from_name(name)
-    }
-  }
-
-  fn columns() -> List<Column> { Column.all }
-  fn is_needed(self) -> Bool { self is :route | :trips }
-  fn label(self) -> Text { @name }
-}
 
 // `ignored` leaves out the progress file's own columns, since that's meant to be pasted back.
 pub data PlanReading {
@@ -31,13 +16,13 @@ pub data PlanReading {
 
 // Counts may have a column named `trips` too, and are still counts.
 pub fn is_plan(text: Str) -> Bool {
-  has_headings<Column>(text) and not has_headings<cells.Column>(text)
+  has_headings<PlanColumn>(text) and not has_headings<CountsColumn>(text)
 }
 
 pub fn read_plan(text: Str) -> PlanReading {
   claim (result.plan is none) == (not result.problems.is_empty())
 
-  pasted = read_table<Column>(text) catch problem { return PlanReading { problems: [problem] } }
+  pasted = read_table<PlanColumn>(text) catch problem { return PlanReading { problems: [problem] } }
   rows = pasted.rows.filter(row => not names_total(row.cell(:route)))
   ignored = pasted.ignored.filter(column => not progress_headings.has(column.heading.lower_ascii()))
   var listed = List<(Size, Quota)>(), problems = List<Problem>()
@@ -67,7 +52,7 @@ pub fn read_plan(text: Str) -> PlanReading {
   PlanReading { plan, ignored }
 }
 
-fn read_quota(row: Row<Column>) -> Quota {
+fn read_quota(row: Row<PlanColumn>) -> Quota {
   if row.cell(:route).is_empty() { fail row.problem("The route is missing.") }
   days = read_days(row)
   (from, to) = (read_time(row, :from), read_time(row, :to))
@@ -83,7 +68,7 @@ fn read_quota(row: Row<Column>) -> Quota {
   Quota { route: row.cell(:route), direction: row.cell(:direction), days, from, to, trips }
 }
 
-fn read_days(row: Row<Column>) -> Days? {
+fn read_days(row: Row<PlanColumn>) -> Days? {
   cell = row.cell(:days)
   if cell.is_empty() { return none }
   days = Days.from_name(cell.lower_ascii())
@@ -91,7 +76,7 @@ fn read_days(row: Row<Column>) -> Days? {
   days
 }
 
-fn read_time(row: Row<Column>, column: Column) -> Departure? {
+fn read_time(row: Row<PlanColumn>, column: PlanColumn) -> Departure? {
   cell = row.cell(column)
   if cell.is_empty() { return none }
   minutes = read_departure(cell) else fail row.problem("“{cell}” isn't a time such as 07:40.")

@@ -1,21 +1,12 @@
 // Splits a pasted table into rows, and finds each cell's column by the headings in the first.
 import csv
 import unicode
-
-const leniency = csv.Leniency { quotes: :allow_bare, trim_around_quotes: true }
+import ./columns { Column, column_headed }
 
 pub data Problem { line: Size, message: Text }
 
-// The columns of one kind of table.
-pub trait Heading: Key + Plain {
-  headed(heading: Str) -> Self?
-  columns() -> List<Self>
-  is_needed(self) -> Bool
-  label(self) -> Text
-}
-
 // One line's cells, by their columns.
-pub data Row<C: Heading> { line: Size, cells: Map<C, Text> }
+pub data Row<C: Column> { line: Size, cells: Map<C, Text> }
 
 pub fn Row.cell(self, column: C) -> Str { @cells.get(column) else "" }
 
@@ -24,9 +15,9 @@ pub fn Row.problem(self, message: Str) -> Problem { Problem { line: @line, messa
 // A column that isn't read. `number` counts from 1, and its heading may be blank.
 pub data Ignored { number: Int, heading: Text }
 
-pub data Table<C: Heading> { rows: List<Row<C>> = [], ignored: List<Ignored> = [] }
+pub data Table<C: Column> { rows: List<Row<C>> = [], ignored: List<Ignored> = [] }
 
-pub fn read_table<C: Heading>(text: Str) -> Table<C> {
+pub fn read_table<C: Column>(text: Str) -> Table<C> {
   lines = read_lines(text) catch error {
     fail Problem {
       line: error.line,
@@ -62,7 +53,7 @@ pub fn read_table<C: Heading>(text: Str) -> Table<C> {
 }
 
 // Whether the first line has the headings that this kind of table needs.
-pub fn has_headings<C: Heading>(text: Str) -> Bool {
+pub fn has_headings<C: Column>(text: Str) -> Bool {
   (first_line, _) = text.trim().cut('\n')
   _ = read_table<C>(first_line) catch _ { return false }
   true
@@ -74,41 +65,50 @@ pub data LongCell { first: Int, last: Int }
 // Two ditto marks in a column are read as quotes around one cell, which hides the rows between.
 pub fn find_long_cells(text: Str) -> List<LongCell> {
   if not text.has('"') { return [] }
-  separator = csv.guess_separator(text)
-
-  // Inside a cell, the reader wouldn't count the lone CR that ends an old Mac's lines.
-  uniform = text.replace("\r\r\n", "\n").replace("\r\n", "\n").replace("\r", "\n")
-  strict = csv.repair(uniform, separator, leniency)
-  var reader = csv.reader(strict, separator), found = List<LongCell>()
+  var found = List<LongCell>()
 
   // `read_table` refuses a text that can't be split, and says where.
-  while (reader.next() catch _ { false }) {
-    var first: Int = reader.line
-    for cell in reader.row {
+  split_rows(text, counts_every_break: true, (line, cells) => {
+    var first: Int = line
+    for cell in cells {
       last = first + cell.bytes.count(byte => byte == '\n')
       if last > first { found.push(LongCell { first, last }) }
       first = last
     }
-  }
+  }) catch _ {}
 
   found
 }
 
 // Each line that isn't blank, with its number.
 fn read_lines(text: Str) -> List<(Size, List<Text>)> {
-  separator = csv.guess_separator(text)
-  strict = csv.repair(text, separator, leniency)
-  var reader = csv.reader(strict, separator), lines = List<(Size, List<Text>)>()
-  while reader.next() {
-    cells = reader.row.map(cell => csv.unescape_formula(unicode.trim(cell)))
-    if cells.any(cell => not cell.is_empty()) { lines.push((reader.line, cells)) }
-  }
+  var lines = List<(Size, List<Text>)>()
+  split_rows(text, counts_every_break: false, (line, written) => {
+    cells = written.map(cell => csv.unescape_formula(unicode.trim(cell)))
+    if cells.any(cell => not cell.is_empty()) { lines.push((line, cells)) }
+  })
 
   lines
 }
 
-fn read_headings<C: Heading>(line: Size, headings: [Text]) -> List<C?> {
-  columns = headings.map(heading => C.headed(heading))
+// This alone decides what a cell is. It gives `visit` each row's first line and its cells, up to
+// any row that can't be split. Inside a cell, the reader doesn't count the lone CR that ends an old
+// Mac's lines, unless `counts_every_break` has first turned each line break into an LF.
+fn split_rows(text: Str, counts_every_break: Bool, visit: fn(Size, [Text])) {
+  separator = csv.guess_separator(text)
+  leniency = csv.Leniency { quotes: :allow_bare, trim_around_quotes: true }
+  source = if counts_every_break { with_lf_breaks(text) } else { text }
+  strict = csv.repair(source, separator, leniency)
+  var reader = csv.reader(strict, separator)
+  while reader.next() { visit(reader.line, reader.row) }
+}
+
+fn with_lf_breaks(text: Str) -> Text {
+  text.replace("\r\r\n", "\n").replace("\r\n", "\n").replace("\r", "\n")
+}
+
+fn read_headings<C: Column>(line: Size, headings: [Text]) -> List<C?> {
+  columns = headings.map(heading => column_headed<C>(heading))
   missing = C.columns().filter(column => column.is_needed() and not columns.has(column))
   if not missing.is_empty() {
     names = missing.map(column => column.label()).join(", ")

@@ -1,4 +1,4 @@
-import ./cells { Column }
+import ./columns { CountsColumn }
 
 table Note | cell: Str {
   blank    | ""
@@ -13,7 +13,7 @@ test "each line is read as a row, or is inside a cell that's reported" (notes: [
   text = lines.join(ending).replace(",", separator)
 
   // A mark that's left open, or is closed in the middle of a note, has the paste refused.
-  rows = read_table<Column>(text).rows catch _ {
+  rows = read_table<CountsColumn>(text).rows catch _ {
     expect notes.has(:ditto)
     return
   }
