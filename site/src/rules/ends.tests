@@ -1,6 +1,6 @@
 // The riders at every end of a bus's trips, through drawn histories of pasting and typing.
 import json
-import ./examples { Few, sheet_of }
+import ./examples { Few, listing, paste_of }
 import ./sheet { Riders }
 import ./survey { Listing, Survey }
 import ./trip { TripId }
@@ -15,16 +15,9 @@ type Step = carry(Turn, Few) | start(Turn, Few) | accept(Turn) | reload
 // The number that was last pasted or typed for each end, which the test keeps for itself.
 data Given { starting: Map<TripId, Riders> = Map(), carried: Map<TripId, Riders> = Map() }
 
-fn paste_of(draws: [Drawn]) -> List<Listing> {
-  var listings = Map<TripId, Listing>()
-  for drawn in draws {
-    route = if drawn.quarter == 3 { "9" } else { "7" }
-    id = TripId { bus: "B1", departs: 40 * drawn.turn, route }
-    stops = sheet_of([(2, 0), (0, drawn.exits)]).stops
-    listings[id] = Listing { id, starting: drawn.starting.map(riders => riders), stops }
-  }
-
-  listings.values()
+fn Drawn.listed(self) -> Listing {
+  route = if @quarter == 3 { "9" } else { "7" }
+  listing(40 * @turn, 2, @exits, route: route, starting: @starting.map(riders => riders))
 }
 
 fn take_step(edit survey: Survey, edit given: Given, step: Step) {
@@ -68,7 +61,7 @@ test "riders are aboard only if that number was given for that end, or the one i
       if not survey.trips.is_empty() { take_step(edit survey, edit given, step) }
     }
 
-    _ = paste(edit survey, edit given, paste_of(draws))
+    _ = paste(edit survey, edit given, paste_of(draws.map(drawn => drawn.listed())))
     for at, trip in survey.trips {
       (previous, next) = (survey.before(at) else at, survey.after(at) else at)
       expect trip.sheet.starting == 0
@@ -91,7 +84,7 @@ fn parted_ends(before: Survey, given: Given, listings: [Listing]) -> Map<TripId,
   var ends = Map.of(before.trips, trip => (trip.id, (trip.sheet.starting, trip.sheet.carried)))
   for at in 0..before.trips.size {
     (first, next) = (before.trips[at].id, before.trips[before.after(at) else continue].id)
-    if listings.any(listing => first.departs < listing.id.departs < next.departs) {
+    if listings.any(listed => first.departs < listed.id.departs < next.departs) {
       ends.get_or_insert(first, (0, 0)).1 = given.carried.get(first) else 0
       ends.get_or_insert(next, (0, 0)).0 = given.starting.get(next) else 0
     }
@@ -106,8 +99,9 @@ test "a paste leaves the right riders at every end, and reopens just the trips t
   var survey = Survey(), given = Given {}
   for (draws, steps) in rounds {
     before = copy survey
-    known = parted_ends(before, given, paste_of(draws))
-    entered = paste(edit survey, edit given, paste_of(draws))
+    listings = paste_of(draws.map(drawn => drawn.listed()))
+    known = parted_ends(before, given, listings)
+    entered = paste(edit survey, edit given, listings)
     for at, trip in survey.trips {
       handed = if survey.before(at) is some(previous) {
         known.get(survey.trips[previous].id).map(ends => ends.1)
@@ -115,7 +109,7 @@ test "a paste leaves the right riders at every end, and reopens just the trips t
         none
       }
 
-      pasted = entered.first_where(listing => listing.id == trip.id)
+      pasted = entered.first_where(listed => listed.id == trip.id)
       kept = known.get(trip.id)
       expect trip.sheet.starting
         == (pasted?.starting else kept.map(ends => ends.0) else handed else 0)
@@ -141,7 +135,7 @@ test "a removal leaves only riders that were given for the trips that are left" 
 ) {
   var survey = Survey(), given = Given {}
   for (draws, steps, turn) in rounds {
-    _ = paste(edit survey, edit given, paste_of(draws))
+    _ = paste(edit survey, edit given, paste_of(draws.map(drawn => drawn.listed())))
     for step in steps { take_step(edit survey, edit given, step) }
     before = copy survey
     removed = before.trips[turn % before.trips.size].id

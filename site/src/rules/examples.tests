@@ -1,6 +1,9 @@
-// Short ways for tests to write counts. Each pair is one stop's boardings and then its exits.
+// Short ways for tests to write counts, pastes and surveys.
 import ./sheet { Certainty, Count, Flow, Riders, Sheet, Stop }
+import ./survey { Listing, Survey }
+import ./trip { TripId }
 
+// Each pair is one stop's boardings and then its exits.
 pub fn sheet_of(counts: [(Riders, Riders)], starting: Riders = 0, carried: Riders = 0) -> Sheet {
   var stops = List<Stop>()
   for at, (boardings, exits) in counts {
@@ -16,6 +19,40 @@ pub fn sheet_of(counts: [(Riders, Riders)], starting: Riders = 0, carried: Rider
 
 pub fn flows_of(counts: [(Int, Int)]) -> List<Flow> {
   counts.map(((boardings, exits)) => Flow { boardings, exits })
+}
+
+// A trip of two stops, where `on` board at the first and `off` exit at the second.
+pub fn listing(
+  departs: Int,
+  on: Riders,
+  off: Riders,
+  date: Str = "Tue",
+  bus: Str = "B1",
+  route: Str = "7",
+  starting: Riders? = none,
+) -> Listing {
+  id = TripId { date, bus, departs, route }
+  Listing { id, starting, stops: sheet_of([(on, 0), (0, off)]).stops }
+}
+
+// A paste that lists a trip twice is refused as it's read, so only the last listing is kept.
+pub fn paste_of(listings: [Listing]) -> List<Listing> {
+  var by_id = Map<TripId, Listing>()
+  for listed in listings { by_id[listed.id] = listed }
+  by_id.values()
+}
+
+pub fn survey_of(listings: [Listing]) -> Survey { Survey().with_paste(listings).survey }
+
+// Bus B1 ends its first trip with three riders too many, and its second with three too few.
+pub fn morning() -> Survey {
+  survey_of([listing(420, 10, 7), listing(460, 5, 8), listing(480, 5, 4, bus: "B2")])
+}
+
+pub fn place_of(survey: Survey, id: TripId) -> Size { survey.find(id) else panic("it was added") }
+
+pub fn accept_all(edit survey: Survey) {
+  for at in 0..survey.trips.size { survey.decide(at, :accept) }
 }
 
 // Generated counts are small, so that they often tie, run the bus empty or clash with a pin.

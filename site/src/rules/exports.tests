@@ -1,4 +1,4 @@
-import ./examples { Few, SmallStop, sheet_of, small_sheet }
+import ./examples { Few, SmallStop, accept_all, listing, sheet_of, small_sheet, survey_of }
 import ./paste { read_counts }
 import ./plan { Plan, Quota }
 import ./plan_paste { read_plan }
@@ -16,9 +16,9 @@ type Step =
   | start(Few)
   | paste([SmallStop; 3], Few?)
 
-fn listing(at: Third, stops: [SmallStop], starting: Few?) -> Listing {
-  id = TripId { bus: "B1", departs: 60 * at, route: "7" }
-  Listing { id, starting: starting.map(riders => riders), stops: small_sheet(stops, 0, 0).stops }
+fn with_stops(at: Third, stops: [SmallStop], starting: Few?) -> Listing {
+  listed = listing(60 * at, 0, 0, starting: starting.map(riders => riders))
+  Listing { ..listed, stops: small_sheet(stops, 0, 0).stops }
 }
 
 data Line {
@@ -40,8 +40,8 @@ test "whatever is done to a survey, the exported file keeps the rules" (
   steps: List<(Third, Step)>,
 ) {
   var survey = Survey()
-  for at, stops in trips { _ = survey.add_all([listing(at, stops, none)]) }
-  for at in 0..3 { survey.decide(at, :accept) }
+  for at, stops in trips { _ = survey.add_all([with_stops(at, stops, none)]) }
+  accept_all(edit survey)
   for (at, step) in steps {
     match step {
       :accept => survey.decide(at, :accept)
@@ -50,7 +50,7 @@ test "whatever is done to a survey, the exported file keeps the rules" (
       :pin(stop, side) => survey.decide(at, :toggle_pin(stop, side))
       :carry(riders) => survey.set_carried(at, riders)
       :start(riders) => survey.set_starting(at, riders)
-      :paste(stops, starting) => _ = survey.add_all([listing(at, stops, starting)])
+      :paste(stops, starting) => _ = survey.add_all([with_stops(at, stops, starting)])
     }
   }
 
@@ -71,16 +71,10 @@ test "whatever is done to a survey, the exported file keeps the rules" (
 }
 
 test "awkward names can't run as formulas, and read back as they were" {
-  var odd = Listing {
-    id: TripId { bus: "007", departs: 1510, route: "3-4" },
-    starting: 0,
-    stops: sheet_of([(2, 0), (0, 2)]).stops,
-  }
-
+  var odd = listing(1510, 2, 2, date: "", bus: "007", route: "3-4", starting: 0)
   odd.stops[0].name = "=1+1"
   odd.stops[1].name = `Café "Ost", north`
-  var survey = Survey()
-  _ = survey.add_all([odd])
+  survey = survey_of([odd])
   expect balanced_csv(survey).contains("'=1+1")
   expect read_counts(balanced_csv(survey)).listings == [odd]
 }
@@ -148,8 +142,7 @@ test "the progress file has each of a quota's figures under its own heading" {
   var survey = Survey()
   exits: List<Few> = [4, 4, 4, 4, 1, 1, 1, 1, 1, 1]
   for at, off in exits {
-    id = TripId { departs: at, route: "=7" }
-    _ = survey.add_all([Listing { id, stops: sheet_of([(4, 0), (0, off)]).stops }])
+    _ = survey.add_all([listing(at, 4, off, date: "", bus: "", route: "=7")])
   }
 
   for at in 7..9 { survey.decide(at, :accept) }

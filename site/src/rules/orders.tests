@@ -1,8 +1,6 @@
 // Orders for recounts through drawn histories, against a model that notes when each thing happened.
 import json
-import ./examples { sheet_of }
-import ./survey { Listing, Survey }
-import ./trip { TripId }
+import ./examples { listing, place_of }
 
 // All are one departure. The last date can't be compared with the others.
 const dates: List<Text> = ["2027-01-05", "2027-01-06", "2027-01-07", "1/5/2027"]
@@ -22,9 +20,10 @@ fn id_on(day: Day) -> TripId { TripId { date: dates[day], departs: 420, route: "
 fn take_step(edit survey: Survey, step: Step) {
   match step {
     :paste(day, has_other_numbers, has_other_names) => {
-      var stops = sheet_of([(10, 0), (0, if has_other_numbers { 4 } else { 3 })]).stops
-      if has_other_names { stops[0].name = "Depot" }
-      _ = survey.add_all([Listing { id: id_on(day), stops }])
+      var listed = listing(420, 10, if has_other_numbers { 4 } else { 3 })
+      listed.id = id_on(day)
+      if has_other_names { listed.stops[0].name = "Depot" }
+      _ = survey.add_all([listed])
     }
     :order(day) => survey.decide(survey.find(id_on(day)) else return, :order_recount)
     :reopen(day) => survey.decide(survey.find(id_on(day)) else return, :reopen)
@@ -60,7 +59,7 @@ test "an order is answered just while a trip that came in after it could answer 
 
     expect survey.trips.size == model.size
     for day, known in model {
-      status = survey.trips[survey.find(id_on(day)) else panic("it's in the model")].status
+      status = survey.trips[place_of(survey, id_on(day))].status
       if known.ordered is some(ordered) {
         is_answered = model.any((other, it) => it.added > ordered and (other > day or day == 3))
         expect status == if is_answered { :recounted } else { :recount }

@@ -1,4 +1,4 @@
-import ./examples { sheet_of }
+import ./examples { place_of, sheet_of }
 import ./plan { Days }
 import ./survey { Listing }
 import ./trip { TripId }
@@ -27,7 +27,7 @@ fn direction(way: Way) -> Text {
 fn minutes(hour: Hour) -> Int { hour * 9 * 60 }
 
 // A recounted trip is followed by the good one that answered its order, so `drawn` gains that.
-fn survey_of(edit drawn: List<Drawn>) -> Survey {
+fn survey_with_fates(edit drawn: List<Drawn>) -> Survey {
   var survey = Survey()
 
   // These go first, or the trip that answers them could answer other orders too.
@@ -57,8 +57,6 @@ fn survey_of(edit drawn: List<Drawn>) -> Survey {
 
   survey
 }
-
-fn place_of(survey: Survey, id: TripId) -> Size { survey.find(id) else panic("it was added") }
 
 // Leaves in `asked` just those that the plan can have.
 fn plan_of(edit asked: List<Asked>) -> Plan? {
@@ -111,7 +109,7 @@ test "the figures, the needs and the order of the routes agree with a plain mode
 ) {
   var trips: List<Drawn> = drawn, rows: List<Asked> = asked
   plan = plan_of(edit rows) else return
-  progress = Progress.of(plan, survey_of(edit trips))
+  progress = Progress.of(plan, survey_with_fates(edit trips))
   expect trips.all(trip => rows.count(row => suits(trip, row)) <= 1)
   expect progress.quotas.map(row => row.quota) == plan.quotas
   expect progress.quotas.map(row => (shown(row.coverage), row.need().to_survey()))
@@ -161,5 +159,5 @@ test "surveying is done only when the good trips are in, and no recount is owed 
   trip = Drawn { route: 0, way: :out, day: :friday, hour: 1, fate: inside }
   var trips: List<Drawn> = [trip, Drawn { ..trip, route: 1, fate: outside }]
   plan = Plan.of([Quota { route: "0", trips: 1 }]) else panic("one quota is a plan")
-  expect Progress.of(plan, survey_of(edit trips)).need() == need
+  expect Progress.of(plan, survey_with_fates(edit trips)).need() == need
 }

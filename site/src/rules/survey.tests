@@ -1,17 +1,6 @@
 import json
-import ./examples { Few, sheet_of }
+import ./examples { Few, listing, morning, paste_of, place_of, sheet_of, survey_of }
 import ./sheet { Flow }
-
-// Bus B1 ends its first trip with three riders too many, and its second with three too few.
-fn morning() -> Survey {
-  Survey {
-    trips: [
-      Trip(TripId { bus: "B1", departs: 420, route: "7" }, sheet_of([(10, 0), (0, 7)])),
-      Trip(TripId { bus: "B1", departs: 460, route: "7" }, sheet_of([(5, 0), (0, 8)])),
-      Trip(TripId { bus: "B2", departs: 480, route: "7" }, sheet_of([(5, 0), (0, 4)])),
-    ],
-  }
-}
 
 fn ends(survey: Survey) -> List<(Int, Int)> {
   survey.trips.map(trip => (Int(trip.sheet.starting), Int(trip.sheet.carried)))
@@ -67,17 +56,10 @@ test "a decided trip has to be reopened before it's pinned or decided again" {
   expect survey == morning()
 }
 
-fn listing(departs: Int, counts: [(Riders, Riders)], starting: Riders? = none) -> Listing {
-  Listing { id: TripId { bus: "B1", departs, route: "7" }, starting, stops: sheet_of(counts).stops }
-}
-
 test "trips go in the bus's order, and those that balance skip the queue" {
   var survey = Survey()
-  outcomes = survey.add_all([
-    listing(500, [(5, 0), (0, 4)]),
-    listing(420, [(10, 0), (0, 7)]),
-    listing(460, [(5, 0), (0, 8)], starting: 3),
-  ])
+  outcomes =
+    survey.add_all([listing(500, 5, 4), listing(420, 10, 7), listing(460, 5, 8, starting: 3)])
   expect outcomes == [:added, :added, :added]
   expect ends(survey) == [(0, 3), (3, 0), (0, 0)]
   expect survey.trips.map(trip => trip.status is :waiting) == [false, false, true]
@@ -86,7 +68,7 @@ test "trips go in the bus's order, and those that balance skip the queue" {
 test "a trip that's pasted later takes over the riders who were marked as staying on" {
   var survey = morning()
   survey.set_carried(1, 2)
-  _ = survey.add_all([listing(500, [(5, 0), (0, 4)])])
+  _ = survey.add_all([listing(500, 5, 4)])
   expect ends(survey) == [(0, 0), (0, 2), (2, 0), (0, 0)]
 }
 
@@ -95,7 +77,7 @@ test "a new trip has nobody aboard at an end that no other trip meets" {
   survey.set_starting(0, 4)
   survey.set_carried(1, 2)
   survey.set_starting(2, 1)
-  _ = survey.add_all([listing(380, [(5, 0), (0, 4)]), listing(700, [(5, 0), (0, 4)])])
+  _ = survey.add_all([listing(380, 5, 4), listing(700, 5, 4)])
   expect ends(survey) == [(0, 4), (4, 0), (0, 2), (0, 0), (1, 0)]
 }
 
@@ -104,7 +86,7 @@ test "two linked trips go back to their own numbers when a trip is pasted betwee
   survey.set_starting(1, 4)
   survey.set_carried(0, 1)
   survey.set_carried(0, 3)
-  _ = survey.add_all([listing(440, [(5, 0), (0, 4)])])
+  _ = survey.add_all([listing(440, 5, 4)])
   expect ends(survey) == [(0, 3), (3, 4), (4, 0), (0, 0)]
 }
 
@@ -112,7 +94,7 @@ test "a new trip's starting riders win, and don't reopen a trip that already car
   var survey = morning()
   survey.set_starting(1, 3)
   survey.decide(0, :accept)
-  _ = survey.add_all([listing(440, [(5, 0), (0, 5)], starting: 3)])
+  _ = survey.add_all([listing(440, 5, 5, starting: 3)])
   expect ends(survey) == [(0, 3), (3, 3), (3, 0), (0, 0)]
   expect survey.trips[0].status is :accepted(_)
 }
@@ -121,24 +103,24 @@ test "trips between two linked ones get the same riders, pasted together or in e
   var survey = morning()
   survey.set_carried(0, 3)
   survey.set_starting(1, 3)
-  (first, second) = (listing(430, [(5, 0), (0, 8)]), listing(450, [(9, 0), (0, 6)]))
+  (first, second) = (listing(430, 5, 8), listing(450, 9, 6))
   pastes: List<List<Listing>> = each([[first, second]], [[first], [second]], [[second], [first]])
   for listings in pastes { _ = survey.add_all(listings) }
   expect ends(survey) == [(0, 3), (3, 0), (0, 3), (3, 0), (0, 0)]
 }
 
 test "a second trip at one time parts nothing, so both may have the same riders at an end" {
-  var survey = morning(), twin = listing(420, [(5, 0), (0, 4)])
-  twin.id.route = "9"
+  var survey = morning()
+  twin = listing(420, 5, 4, route: "9")
   survey.set_starting(1, 3)
   _ = survey.add_all([twin])
   expect ends(survey) == [(0, 3), (0, 3), (3, 0), (0, 0)]
 }
 
 test "two trips that a bus makes at one time go in their routes' order, and aren't linked" {
-  var survey = morning(), twin = listing(460, [(5, 0), (0, 4)])
-  twin.id.route = "9"
-  _ = survey.add_all([twin, listing(500, [(5, 0), (0, 4)], starting: 2)])
+  var survey = morning()
+  twin = listing(460, 5, 4, route: "9")
+  _ = survey.add_all([twin, listing(500, 5, 4, starting: 2)])
   survey.set_carried(0, 3)
   expect survey.find(twin.id) == 2
   expect ends(survey) == [(0, 3), (3, 0), (0, 2), (2, 0), (0, 0)]
@@ -147,10 +129,10 @@ test "two trips that a bus makes at one time go in their routes' order, and aren
 test "a start that's pasted or typed as 0 is the trip's own, and a blank one isn't" {
   var survey = morning()
   _ = survey.add_all([
-    listing(460, [(1, 0), (0, 4)], starting: 0),
-    listing(500, [(5, 0), (0, 4)], starting: 0),
-    listing(540, [(5, 0), (0, 4)], starting: 2),
-    listing(580, [(5, 0), (0, 4)]),
+    listing(460, 1, 4, starting: 0),
+    listing(500, 5, 4, starting: 0),
+    listing(540, 5, 4, starting: 2),
+    listing(580, 5, 4),
   ])
   survey.set_starting(5, 0)
   for at in 0..5 { survey.set_carried(at, 3) }
@@ -162,8 +144,7 @@ test "a trip whose counts are replaced keeps the riders at its ends" {
   var survey = morning()
   survey.set_starting(0, 4)
   survey.set_carried(1, 2)
-  expect survey.add_all([listing(420, [(1, 0), (0, 4)]), listing(460, [(1, 0), (0, 4)])])
-    == [:replaced, :replaced]
+  expect survey.add_all([listing(420, 1, 4), listing(460, 1, 4)]) == [:replaced, :replaced]
   expect ends(survey) == [(4, 0), (0, 2), (0, 0)]
 }
 
@@ -172,10 +153,8 @@ test "pasting the same counts again undoes no decision" {
   survey.set_carried(0, 3)
   survey.decide(0, :order_recount)
   decided = copy survey
-  expect survey.add_all([
-    listing(420, [(10, 0), (0, 7)]),
-    listing(460, [(5, 0), (0, 8)], starting: 0),
-  ]) == [:unchanged, :unchanged]
+  expect survey.add_all([listing(420, 10, 7), listing(460, 5, 8, starting: 0)])
+    == [:unchanged, :unchanged]
   expect survey == decided
 }
 
@@ -186,7 +165,7 @@ test "the same numbers under other names change just the names, unless the trip 
     ([:toggle_pin(0, :boardings)], :held),
     ([:accept], :held),
   )
-  var survey = morning(), again = listing(420, [(10, 0), (0, 7)], starting: 2)
+  var survey = morning(), again = listing(420, 10, 7, starting: 2)
   survey.set_carried(0, 3)
   for decision in decisions { survey.decide(0, decision) }
   before = json.encode(survey)
@@ -201,7 +180,7 @@ test "new counts don't overwrite accepted or pinned ones, until a recount is ord
   survey.decide(0, :accept)
   survey.decide(1, :toggle_pin(0, :boardings))
   decided = copy survey
-  listings = [listing(420, [(9, 0), (0, 8)]), listing(460, [(9, 0), (0, 8)])]
+  listings = [listing(420, 9, 8), listing(460, 9, 8)]
   expect survey.add_all(listings) == [:held, :held]
   expect survey == decided
 
@@ -213,8 +192,7 @@ test "new counts don't overwrite accepted or pinned ones, until a recount is ord
 test "a paste that reopens an accepted trip can't go on to overwrite it" {
   var survey = morning()
   survey.decide(0, :accept)
-  outcomes =
-    survey.add_all([listing(460, [(5, 0), (0, 7)], starting: 2), listing(420, [(9, 0), (0, 8)])])
+  outcomes = survey.add_all([listing(460, 5, 7, starting: 2), listing(420, 9, 8)])
   expect outcomes == [:replaced, :held]
   expect survey.trips[0].sheet == sheet_of([(10, 0), (0, 7)], carried: 2)
   expect survey.trips[0].status is :waiting
@@ -222,19 +200,15 @@ test "a paste that reopens an accepted trip can't go on to overwrite it" {
 
 test "starting riders come from the trip before, even if that's further down the paste" {
   var survey = Survey()
-  _ = survey.add_all([
-    listing(420, [(5, 0), (0, 5)]),
-    listing(500, [(5, 0), (0, 8)], starting: 3),
-    listing(460, [(5, 0), (0, 2)]),
-  ])
+  _ = survey.add_all([listing(420, 5, 5), listing(500, 5, 8, starting: 3), listing(460, 5, 2)])
   expect ends(survey) == [(0, 0), (0, 3), (3, 0)]
   expect survey.trips.all(trip => trip.status is :accepted(_))
 }
 
 test "a later trip's starting riders come from the last new trip before it, and no other" {
   var survey = Survey()
-  _ = survey.add_all([listing(540, [(1, 0), (0, 4)], starting: 3)])
-  _ = survey.add_all([listing(450, [(5, 0), (0, 5)]), listing(495, [(5, 0), (0, 2)])])
+  _ = survey.add_all([listing(540, 1, 4, starting: 3)])
+  _ = survey.add_all([listing(450, 5, 5), listing(495, 5, 2)])
   expect ends(survey) == [(0, 0), (0, 3), (3, 0)]
   expect survey.trips.all(trip => trip.status is :accepted(_))
 }
@@ -243,18 +217,8 @@ test "a later trip's starting riders come from the last new trip before it, and 
 type Hour = Int where 0 <= it <= 4
 data Drawn { hour: Hour, starting: Few?, boardings: Few, exits: Few }
 
-// A paste that lists a trip twice is refused as it's read, so only the last listing is kept.
-fn paste_of(draws: [Drawn]) -> List<Listing> {
-  var listings = Map<Hour, Listing>()
-  for drawn in draws {
-    listings[drawn.hour] = listing(
-      50 * drawn.hour,
-      [(drawn.boardings, 0), (0, drawn.exits)],
-      starting: drawn.starting.map(riders => riders),
-    )
-  }
-
-  listings.values()
+fn Drawn.listed(self) -> Listing {
+  listing(50 * @hour, @boardings, @exits, starting: @starting.map(riders => riders))
 }
 
 test "the order of the trips in a paste makes no difference" (
@@ -263,13 +227,13 @@ test "the order of the trips in a paste makes no difference" (
   later: [Drawn; 4],
 ) {
   var forward = Survey()
-  _ = forward.add_all(paste_of(earlier))
+  _ = forward.add_all(paste_of(earlier.map(drawn => drawn.listed())))
   for at in 0..forward.trips.size {
     if accepts[at] { forward.decide(at, :accept) }
   }
 
   var backward = copy forward
-  listings = paste_of(later)
+  listings = paste_of(later.map(drawn => drawn.listed()))
   outcomes = forward.add_all(listings)
   expect backward.add_all(listings.reversed()) == outcomes.reversed()
   expect forward == backward
@@ -283,7 +247,7 @@ test "new trips have only the riders that known trips hand to them or take from 
 ) {
   var before = Survey(), listings = List<Listing>()
   for number, slot in slots {
-    trip = listing(40 * number, [(1, 0), (0, 1)])
+    trip = listing(40 * number, 1, 1)
     if slot is :pasted { listings.push(trip) }
     if slot is :known(starting, carried) {
       _ = before.add_all([Listing { ..trip, starting }])
@@ -294,7 +258,7 @@ test "new trips have only the riders that known trips hand to them or take from 
   var after = copy before
   _ = after.add_all(listings)
   for trip in listings {
-    at = after.find(trip.id) else panic("it was pasted")
+    at = place_of(after, trip.id)
     earlier = after.before(at).map(previous => slots[after.trips[previous].id.departs / 40])
     later = after.after(at).map(next => slots[after.trips[next].id.departs / 40])
     starting = if earlier is some(:known(_, riders)) { riders } else { 0 }
@@ -307,9 +271,7 @@ test "a recount is answered by the same departure on another day, and by no othe
   var survey = morning()
   survey.decide(0, :order_recount)
   survey.decide(1, :order_recount)
-  var again = listing(420, [(9, 0), (0, 9)])
-  again.id.date = "Tue"
-  _ = survey.add_all([again])
+  _ = survey.add_all([listing(420, 9, 9, date: "Wed")])
   expect survey.trips[0].status is :recounted and survey.trips[1].status is :recount
 }
 
@@ -327,13 +289,9 @@ test "a recount isn't answered by an earlier day's trip, if both dates are YYYY-
     ("Tue", "2026-12-06", true),
     ("", "2026-12-06", true),
   )
-  var survey = Survey()
-  var first = listing(420, [(9, 0), (0, 7)])
-  var again = listing(420, [(9, 0), (0, 9)])
-  (first.id.date, again.id.date, again.id.bus) = (ordered, pasted, "B2")
-  _ = survey.add_all([first])
+  var survey = survey_of([listing(420, 9, 7, date: ordered)])
   survey.decide(0, :order_recount)
-  _ = survey.add_all([again])
+  _ = survey.add_all([listing(420, 9, 9, date: pasted, bus: "B2")])
   expect survey.trips.count(trip => trip.status is :recounted) == if answers { 1 } else { 0 }
   expect survey.trips.count(trip => trip.status is :recount) == if answers { 0 } else { 1 }
 }

@@ -1,12 +1,5 @@
-import ../rules/examples { Few, sheet_of }
+import ../rules/examples { Few, listing, paste_of, survey_of }
 import ../rules/plan { Quota }
-
-fn listing(departs: Int, date: Str = "Tue", route: Str = "7", starting: Riders? = none) -> Listing {
-  id = TripId { date, bus: "B1", departs, route }
-  Listing { id, starting, stops: sheet_of([(7, 0), (0, 4)]).stops }
-}
-
-fn survey_of(listings: List<Listing>) -> Survey { Survey().with_paste(listings).survey }
 
 fn sentences_of(survey: Survey, listings: List<Listing>, plan: Plan? = none) -> List<Sentence> {
   preview_counts(survey, Reading { listings }, survey.with_paste(listings), plan: plan)
@@ -17,24 +10,24 @@ fn preview(survey: Survey, listings: List<Listing>) -> List<Text> {
 }
 
 test "the preview says if a paste overrides the riders who were marked as staying on" {
-  var survey = survey_of([listing(420)])
+  var survey = survey_of([listing(420, 7, 4)])
   survey.set_carried(0, 3)
-  expect preview(survey, [listing(460, starting: 3)]) == ["1 trip will join the queue."]
-  expect preview(survey, [listing(460, starting: 0)])[1..]
+  expect preview(survey, [listing(460, 7, 4, starting: 3)]) == ["1 trip will join the queue."]
+  expect preview(survey, [listing(460, 7, 4, starting: 0)])[1..]
     == ["1 trip that you already have will get a different number starting or staying on."]
 }
 
 test "the preview says if a paste ends the orders for recounts" {
-  var survey = survey_of([listing(420), listing(420, date: "Wed"), listing(460)])
+  var survey = survey_of([listing(420, 7, 4), listing(420, 7, 4, date: "Wed"), listing(460, 7, 4)])
   for at in 0..3 { survey.decide(at, :order_recount) }
-  expect preview(survey, [listing(420, date: "Mon")])[1..] == [
+  expect preview(survey, [listing(420, 7, 4, date: "Mon")])[1..] == [
     "2 trips will no longer be owed a recount, as the paste has the same departure.",
     "Route 7's 07:00 may be there 3 times. The stops and counts are the same for Tue (bus B1) and Wed (bus B1) and Mon (bus B1).",
   ]
 }
 
 test "the preview says if a recount's new counts take away pins" {
-  var survey = survey_of([listing(420)]), again = listing(420)
+  var survey = survey_of([listing(420, 7, 4)]), again = listing(420, 7, 4)
   survey.decide(0, :toggle_pin(0, :boardings))
   survey.decide(0, :order_recount)
   again.stops[0].boardings.riders = 5
@@ -46,9 +39,9 @@ test "the preview says if a recount's new counts take away pins" {
 }
 
 test "a renamed trip's starting riders are skipped with a warning, as a repeat's are" {
-  var listings: List<Listing> = [listing(420, starting: 2), listing(600)]
+  var listings: List<Listing> = [listing(420, 7, 4, starting: 2), listing(600, 7, 4)]
   for edit again in listings { again.stops[0].name = "Depot" }
-  expect preview(survey_of([listing(420), listing(600)]), listings) == [
+  expect preview(survey_of([listing(420, 7, 4), listing(600, 7, 4)]), listings) == [
     "2 trips' stops will be renamed. The numbers are the same, so they aren't new counts.",
     "Route 7's 07:00 starts with 0 here and 2 in the paste (Tue · Bus B1). You can change it on the trip.",
   ]
@@ -56,18 +49,18 @@ test "a renamed trip's starting riders are skipped with a warning, as a repeat's
 
 test "the preview says if a new trip would have its bus making two at once" {
   warning = "will leave at the same time as another on that bus, so riders may be counted twice. Check the route and direction."
-  survey = survey_of([listing(420)])
-  expect preview(survey, [listing(420, route: each("07", "9"))])[1..] == ["1 trip {warning}"]
-  expect preview(Survey(), [listing(420), listing(420, route: "9")])[1..] == ["2 trips {warning}"]
+  survey = survey_of([listing(420, 7, 4)])
+  expect preview(survey, [listing(420, 7, 4, route: each("07", "9"))])[1..] == ["1 trip {warning}"]
+  expect preview(Survey(), [listing(420, 7, 4), listing(420, 7, 4, route: "9")])[1..]
+    == ["2 trips {warning}"]
 
-  var others: List<Listing> = [
-    listing(420, date: "Wed"),
-    listing(421),
-    listing(420),
-    listing(420),
-    listing(420, route: "9"),
+  others: List<Listing> = [
+    listing(420, 7, 4, date: "Wed"),
+    listing(421, 7, 4),
+    listing(420, 7, 4, bus: "B2"),
+    listing(420, 7, 4, bus: ""),
+    listing(420, 7, 4, bus: "", route: "9"),
   ]
-  (others[2].id.bus, others[3].id.bus, others[4].id.bus) = ("B2", "", "")
   expect preview(survey, others) == [
     "5 trips will join the queue.",
     "Route 7's 07:00 may be there 4 times. The stops and counts are the same for Tue (bus B1) and Wed (bus B1) and Tue (bus B2) and Tue (no bus).",
@@ -75,10 +68,10 @@ test "the preview says if a new trip would have its bus making two at once" {
 }
 
 test "a trip is known as a copy whatever its pins, certainties and starting riders" {
-  var survey = survey_of([listing(420, date: "")])
+  var survey = survey_of([listing(420, 7, 4, date: "")])
   survey.decide(0, :toggle_pin(0, :boardings))
   survey.decide(0, :set_certainty(1, :guess))
-  expect preview(survey, [listing(420, starting: 2)])[1..] == [
+  expect preview(survey, [listing(420, 7, 4, starting: 2)])[1..] == [
     "Route 7's 07:00 may be there twice. The stops and counts are the same for no date (bus B1) and Tue (bus B1).",
   ]
 }
@@ -90,7 +83,7 @@ test "a known trip changes just when the preview warns of it" (
   steps: [Step; 3],
   pasted: Map<Relation, (Few?, Few?, Bool)>,
 ) {
-  var survey = survey_of([listing(420)]), listings = List<Listing>()
+  var survey = survey_of([listing(420, 7, 4)]), listings = List<Listing>()
   for step in steps {
     match step {
       :accept => survey.decide(0, :accept)
@@ -103,10 +96,10 @@ test "a known trip changes just when the preview warns of it" (
 
   for relation, (starting, exits, is_respelled) in pasted {
     var other = match relation {
-      :same_trip => listing(420)
-      :trip_before => listing(380)
-      :trip_after => listing(460)
-      :another_day => listing(420, date: "Wed")
+      :same_trip => listing(420, 7, 4)
+      :trip_before => listing(380, 7, 4)
+      :trip_after => listing(460, 7, 4)
+      :another_day => listing(420, 7, 4, date: "Wed")
     }
 
     other.starting = starting.map(riders => riders)
@@ -148,25 +141,25 @@ type Difference = route | direction | time | stop | boardings | exits
 type Day = Int where 0 <= it <= 2
 data Drawn { day: Day, is_other_bus: Bool, difference: Difference? }
 
-fn paste_of(draws: [Drawn]) -> List<Listing> {
-  var listings = Map<TripId, Listing>()
-  for drawn in draws {
-    var listed = listing(420, date: ["Mon", "Tue", "Wed"][drawn.day])
-    if drawn.is_other_bus { listed.id.bus = "B2" }
-    match drawn.difference {
-      some(:route) => listed.id.route = "9"
-      some(:direction) => listed.id.direction = "north"
-      some(:time) => listed.id.departs = 421
-      some(:stop) => listed.stops[1].name = "Quay"
-      some(:boardings) => listed.stops[0].boardings.riders = 8
-      some(:exits) => listed.stops[1].exits.riders = 7
-      none => {}
-    }
-
-    listings[listed.id] = copy listed
+fn Drawn.listed(self) -> Listing {
+  var listed = listing(
+    420,
+    7,
+    4,
+    date: ["Mon", "Tue", "Wed"][@day],
+    bus: if @is_other_bus { "B2" } else { "B1" },
+  )
+  match @difference {
+    some(:route) => listed.id.route = "9"
+    some(:direction) => listed.id.direction = "north"
+    some(:time) => listed.id.departs = 421
+    some(:stop) => listed.stops[1].name = "Quay"
+    some(:boardings) => listed.stops[0].boardings.riders = 8
+    some(:exits) => listed.stops[1].exits.riders = 7
+    none => {}
   }
 
-  listings.values()
+  listed
 }
 
 fn is_copy(one: Listing, other: Listing) -> Bool {
@@ -179,7 +172,8 @@ test "the preview names each new trip that's a copy of another, and warns of no 
   earlier: [Drawn; 2],
   later: [Drawn; 3],
 ) {
-  (known, pasted) = (paste_of(earlier), paste_of(later))
+  known = paste_of(earlier.map(drawn => drawn.listed()))
+  pasted = paste_of(later.map(drawn => drawn.listed()))
   warnings = preview(survey_of(known), pasted).filter(said => said.contains("may be there"))
   var has_copy = false
   for new in pasted {
@@ -203,13 +197,13 @@ test "a repeated trip has its pasted starting riders afterward, or the preview g
   pasted: Few?,
   is_accepted: Bool,
 ) {
-  var survey = survey_of([listing(420), listing(500)])
+  var survey = survey_of([listing(420, 7, 4), listing(500, 7, 4)])
   survey.set_carried(0, carried)
   if is_accepted { survey.decide(1, :accept) }
 
   // A new trip before the repeated one takes away the riders that it had been handed.
-  again = listing(500, starting: pasted.map(riders => riders))
-  listings: List<Listing> = each([again], [again, listing(460)])
+  again = listing(500, 7, 4, starting: pasted.map(riders => riders))
+  listings: List<Listing> = each([again], [again, listing(460, 7, 4)])
   after = survey.with_paste(listings).survey
   now = trip_in(after, again.id)
   expect now.sheet.starting == if listings.size == 1 { carried } else { 0 }
@@ -227,15 +221,15 @@ test "a repeated trip has its pasted starting riders afterward, or the preview g
 
 test "the preview counts the new trips that are outside the plan, and names each direction once" {
   plan = Plan.of([Quota { route: "7", from: 360, trips: 1 }])
-  known: List<Listing> = [listing(60), listing(120)]
-  var replacing = listing(120), northward = listing(300, route: "9")
+  known: List<Listing> = [listing(60, 7, 4), listing(120, 7, 4)]
+  var replacing = listing(120, 7, 4), northward = listing(300, 7, 4, route: "9")
   replacing.stops[0].boardings.riders = 5
   northward.id.direction = "North"
-  inside: List<Listing> = [listing(60), replacing, listing(360)]
+  inside: List<Listing> = [listing(60, 7, 4), replacing, listing(360, 7, 4)]
   expect mentions(survey_of(known), inside, plan).is_empty()
   expect mentions(
     survey_of(known),
-    inside + [listing(180), northward, listing(359), listing(200, route: "9")],
+    inside + [listing(180, 7, 4), northward, listing(359, 7, 4), listing(200, 7, 4, route: "9")],
     plan,
   )
     == [
