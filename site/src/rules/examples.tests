@@ -51,8 +51,19 @@ pub fn morning() -> Survey {
 
 pub fn place_of(survey: Survey, id: TripId) -> Size { survey.find(id) else panic("it was added") }
 
+// Each trip's starting riders, and those staying on.
+pub fn ends_of(survey: Survey) -> List<(Int, Int)> {
+  survey.trips.map(trip => (Int(trip.sheet.starting), Int(trip.sheet.carried)))
+}
+
 pub fn accept_all(edit survey: Survey) {
   for at in 0..survey.trips.size { survey.decide(at, :accept) }
+}
+
+// It's reopened first, in case it was accepted as counted.
+pub fn order_recount(edit survey: Survey, at: Size) {
+  survey.decide(at, :reopen)
+  survey.decide(at, :order_recount)
 }
 
 // Generated counts are small, so that they often tie, run the bus empty or clash with a pin.

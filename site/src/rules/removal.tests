@@ -1,5 +1,8 @@
+// What a removal does to the riders at other trips' ends. orders.tests has the recounts that it
+// brings back.
 import json
-import ./examples { Few, accept_all, listing, place_of, survey_of }
+import ./examples { accept_all, listing, paste_of, place_of, survey_of }
+import ./histories { Drawn, Given, Step, Turn, is_doubled, paste, take_step }
 
 // Each trip's starting riders and those staying on, and whether it's in the queue.
 fn ends_and_queued(survey: Survey) -> List<(Int, Int, Bool)> {
@@ -67,101 +70,45 @@ test "removing the first listing takes its riders from the second, and from the 
   expect ends_and_queued(survey).map(((starting, carried, _)) => starting + carried) == [0, 0, 0]
 }
 
-fn order_recount(edit survey: Survey, at: Size) {
-  survey.decide(at, :reopen)
-  survey.decide(at, :order_recount)
-}
+test "a removal leaves only riders that were given for the trips that are left" (
+  rounds: [([Drawn; 4], [Step; 3], Turn); 3],
+) {
+  var survey = Survey(), given = Given {}
+  for (draws, steps, turn) in rounds {
+    _ = paste(edit survey, edit given, paste_of(draws.map(drawn => drawn.listed())))
+    for step in steps { take_step(edit survey, edit given, step) }
+    before = copy survey
+    removed = before.trips[turn % before.trips.size].id
+    survey.remove(turn % before.trips.size)
+    _ = given.starting.swap_remove(removed)
+    _ = given.carried.swap_remove(removed)
 
-test "a recount is owed again once the last trip that could have been it is removed" {
-  var survey =
-    survey_of([listing(400, 9, 9, date: "2027-01-04"), listing(400, 9, 9, date: "2027-01-05")])
-  order_recount(edit survey, 1)
-  ordered = copy survey
-  _ = survey.add_all([
-    listing(400, 9, 9, date: "2027-01-06"),
-    listing(400, 9, 9, date: "2027-06-01"),
-  ])
-  survey.remove(each(2, 3))
-  expect survey.trips[1].status is :recounted
-  survey.remove(2)
-  expect survey == ordered
-}
+    expect json.try_decode<Survey>(json.encode(survey)) == survey
+    others = before.trips.filter(trip => trip.id != removed)
+    expect survey.trips.map(trip => trip.id) == others.map(trip => trip.id)
+    for at, trip in survey.trips {
+      was = others[at]
+      expect trip.sheet.stops == was.sheet.stops
+      expect trip.status == (if trip.sheet == was.sheet { was.status } else { :waiting })
+      expect trip.own_start() == given.starting.get(trip.id)
+      if given.starting.get(trip.id) == was.sheet.starting {
+        expect trip.sheet.starting == was.sheet.starting
+      }
 
-test "two trips that shared a recount are both owed one again" {
-  var survey = survey_of([
-    listing(400, 9, 9, date: "2027-01-05"),
-    listing(400, 9, 9, date: "2027-01-05", bus: "B2"),
-  ])
-  for at in 0..2 { order_recount(edit survey, at) }
-  ordered = copy survey
-  _ = survey.add_all([listing(400, 9, 9, date: "2027-01-06")])
-  survey.remove(2)
-  expect survey == ordered
-}
-
-test "removing a trip that was recounted, or one that wasn't its recount, orders nothing" {
-  var survey =
-    survey_of([listing(400, 9, 9, date: "2027-01-04"), listing(400, 9, 9, date: "2027-01-05")])
-  order_recount(edit survey, 1)
-  _ = survey.add_all([listing(400, 9, 9, date: "2027-01-06")])
-  var others = copy survey.trips
-  at = each(0, 1)
-  _ = others.remove(at)
-  survey.remove(at)
-  expect survey.trips == others
-}
-
-test "an order that was saved without its answers is owed once no trip that's left could be one" {
-  var survey =
-    survey_of([listing(400, 9, 9, date: "2027-01-05"), listing(400, 9, 9, date: "2027-01-06")])
-  order_recount(edit survey, 0)
-  _ = survey.add_all([listing(400, 9, 9, date: "2027-01-07")])
-
-  // A field that the page doesn't know is skipped.
-  older = json.encode(survey).replace(`"answers"`, `"unknown"`)
-  survey = json.try_decode<Survey>(older) else panic("it still opens")
-
-  _ = survey.add_all([listing(400, 9, 9, date: "2027-01-08")])
-  for at in [3, 2] {
-    survey.remove(at)
-    expect survey.trips[0].status is :recounted
+      if is_doubled(survey, at) { continue }
+      (starting, carried) = (given.starting.get(trip.id), given.carried.get(trip.id) else 0)
+      if survey.after(at) is none { expect trip.sheet.carried == carried }
+      if survey.before(at) is some(previous) {
+        first = survey.trips[previous].id
+        marked = given.carried.get(first) else 0
+        if first.departs < removed.departs < trip.id.departs {
+          expect trip.sheet.starting == (starting else marked)
+        } else if not is_doubled(survey, previous) {
+          expect trip.sheet.starting == marked or trip.sheet.starting == (starting else 0)
+        }
+      } else {
+        expect trip.sheet.starting == (starting else 0)
+      }
+    }
   }
-
-  survey.remove(1)
-  expect survey.trips[0].status is :recount
-}
-
-// One bus's trips, 40 minutes apart.
-data Slot { is_sample: Bool, starting: Few?, carried: Few? }
-
-test "removing the sample does what removing its trips one by one would" (slots: [Slot; 5]) {
-  var made_up = List<Listing>(), own = List<Listing>()
-  for number, slot in slots {
-    listed = listing(40 * number, 9, 9, starting: slot.starting.map(riders => riders))
-    if slot.is_sample { made_up.push(listed) } else { own.push(listed) }
-  }
-
-  var survey = survey_of(made_up)
-  survey.mark_as_sample()
-  _ = survey.add_all(own)
-  for at, slot in slots {
-    if slot.carried is some(riders) { survey.set_carried(at, riders) }
-  }
-
-  accept_all(edit survey)
-  var by_hand = copy survey
-  for listed in made_up { by_hand.remove(place_of(by_hand, listed.id)) }
-
-  expect survey.without_sample() == by_hand
-}
-
-test "a sample trip stays one until a paste replaces its counts" {
-  var survey = survey_of([listing(400, 9, 9)]), again = listing(400, 9, 9)
-  survey.mark_as_sample()
-  is_reopened = each(true, false)
-  if is_reopened { survey.decide(0, :reopen) }
-  (name, riders): (Text, Riders) = each(("Stop 1", 9), ("Depot", 9), ("Stop 1", 8))
-  (again.stops[0].name, again.stops[0].boardings.riders) = (name, riders)
-  _ = survey.add_all([again])
-  expect survey.trips[0].is_sample == not (is_reopened and riders == 8)
 }
