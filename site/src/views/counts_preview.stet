@@ -57,18 +57,21 @@ fn tell_of_fates(before: Survey, reading: Reading, intake: Intake) -> List<Sente
 
 fn fates_of_pasted(id: TripId, outcome: Outcome, after: Survey) -> List<Fate> {
   match outcome {
-    // A bus can't make two trips at once, so they're likely to be one that's spelled in two ways.
-    :added if after.has_double(place_in(after, id)) => [queued_or_accepted(id, after), :doubled]
-    :added => [queued_or_accepted(id, after)]
-    :replaced => [queued_or_accepted(id, after), :replaced]
     :renamed => [:renamed]
     :unchanged => [:unchanged]
     :held => [:held]
-  }
-}
+    :added | :replaced => {
+      at = place_in(after, id)
+      var fates: List<Fate> = [
+        if after.trips[at].status is :accepted(_) { :accepted } else { :queued },
+      ]
+      if outcome is :replaced { fates.push(:replaced) }
 
-fn queued_or_accepted(id: TripId, after: Survey) -> Fate {
-  if trip_in(after, id).status is :accepted(_) { :accepted } else { :queued }
+      // A bus can't make two trips at once, so they're likely to be one that's spelled in two ways.
+      if outcome is :added and after.has_double(at) { fates.push(:doubled) }
+      fates
+    }
+  }
 }
 
 // What happens to a trip that's already here, besides to its counts.
