@@ -12,7 +12,8 @@ spec fn Survey.has_renamed(self, before: Survey, listings: [Listing]) -> Bool {
   }
 }
 
-// What `enter_all` keeps true of the survey, once `so_far` of the listings are in.
+// What `enter_all` keeps true of the survey, once `so_far` of the listings are in. Each fact has
+// its own `every`, since one for them all takes several times as long to prove.
 spec fn Survey.has_taken(
   self,
   before: Survey,

@@ -43,7 +43,7 @@ fn Survey.answer_orders(edit self, added: TripId) {
   for at in 0..@trips.size { @trips[at].note_if_answer(added) }
 }
 
-// Then the recount is owed again.
+// That's when its recount is owed again.
 spec fn loses_last_answer(trip: Trip, removed: TripId) -> Bool {
   trip.answers.has(removed) and trip.answers.all(id => id == removed)
 }

@@ -51,7 +51,7 @@ pub fn Survey.remove(edit self, at: Size) {
   // The type's own claims settle the ends that aren't linked.
   claim @joins_rightly(at, removed)
 
-  // Nor is an order from an older save left answered by nothing.
+  // An order from an older save isn't left answered by nothing.
   claim @keeps_guesses(old self)
 
   id = copy @trips[at].id
