@@ -296,7 +296,8 @@ These are proved, in plan.stet, progress.stet and desk.stet:
 - A trip is placed in a quota just when it fits that one, and no trip fits two. Quotas that have been
   read make a plan unless there are none, or one trip could fit two of them.
 - Each quota's four figures are those of the trips that fit it, and every other trip is under its route
-  and direction, in "Outside the plan". Together they count each trip once, and a recounted one not at all.
+  and direction, in "Outside the plan". Together they count each trip once, and a recounted one not
+  at all.
 - A quota needs its target less its good and waiting trips, or its recounts if those are more, so its
   spare trips help no other. The total is what the quotas need, plus the recounts outside the plan.
 - Surveying is done just when every quota has its good trips and no recount is owed.

@@ -91,7 +91,7 @@ pub fn Trip.note_own_start(edit self, riders: Riders) {
 
 // What can change about a trip. `ends` are the riders that its sheet shows, and `given` are the
 // numbers that were pasted or typed for those.
-pub type Aspect = stops | ends | given | status | answers
+pub spec type Aspect = stops | ends | given | status | answers
 
 // The rest of the trip is as it was. This is the one list of a trip's fields that claims go by, so
 // a new field belongs here.
